@@ -1,0 +1,57 @@
+test "a file is read as pages of letters, in order" {
+  letters: List<Letter> = [Letter { symbol: 'é', x: 9, y: -2 }, Letter { symbol: '7', x: 0, y: 4 }]
+  expect parse("page\n9 -2 é\n0 4 7\npage\n") == Book { pages: [letters, []] }
+  expect parse("") == Book {}
+}
+
+test "the file's own spacing isn't kept" {
+  expect parse("\u{feff}page\r\n\n  007\t-0  a").to_text() == "page\n7 0 a\n"
+}
+
+test "every coordinate gets as many places as the most exact one" {
+  expect parse("page\n1 -0.5 a\npage\n2.25 3 b\n").to_text()
+    == "page\n1.00 -0.50 a\npage\n2.25 3.00 b\n"
+}
+
+test "fifteen digits are kept exactly" {
+  text = each(
+    "page\n999999999999999 -999999999999999 a\n",
+    "page\n9.99999999999999 -0.00000000000001 a\n",
+  )
+
+  expect parse(text).to_text() == text
+}
+
+fn problem_in(line: Str) -> Problem? {
+  _ = parse("page\n{line}") catch bad { return bad.problem }
+  none
+}
+
+test problem_in {
+  "1 2"                   => :bad_line
+  "1 2 a b"               => :bad_line
+  "page 2"                => :bad_line
+  "1 2 ab"                => :bad_letter
+  "1e3 2 a"               => :bad_number
+  "1. 2 a"                => :bad_number
+  "1 .5 a"                => :bad_number
+  "--1 2 a"               => :bad_number
+  "1000000000000000 2 a"  => :too_many_digits
+  "0.000000000000001 0 a" => :too_many_digits
+  "100000000000000 0.5 a" => :too_many_digits
+}
+
+test "a problem comes with its line's number" {
+  expect parse("\n1 2 a") fails BadLine { number: 2, problem: :no_page }
+  expect parse(concat(["page\n1 2 ", [0xff]])) fails BadLine { number: 2, problem: :not_utf8 }
+  expect parse("page\n100000000000000 0 a\n0.5 0 b") fails BadLine {
+    number: 3,
+    problem: :too_many_digits,
+  }
+}
+
+test "any book can be written and read back" (book: Book) {
+  read_back = parse(book.to_text())
+  expect read_back.pages == book.pages
+  if book.pages.any(page => not page.is_empty()) { expect read_back.places == book.places }
+}

@@ -1,0 +1,120 @@
+// Models for flags and numbers, which learn what to expect from the ones that came before.
+import ./coder { Chance, Coder, Damaged, certain }
+
+pub const max_width = 60
+
+pub type Width = Int where 0 <= it <= max_width
+pub type Number = Int where -(1 << max_width) < it < 1 << max_width
+
+// A distance or a position on the page. A Number has room for a sum of several.
+pub type Length = Int where -(1 << 56) < it < 1 << 56
+
+// Once a flag has been seen this often, it starts to forget the oldest ones.
+const flag_memory = 1000
+
+pub type Flag { chance: Chance = certain / 2, seen: Int = 0 }
+
+pub fn Flag.new() -> Flag { Flag {} }
+
+pub fn Flag.code<C: Coder>(edit self, edit coder: C, value: Bool) -> Bool {
+  bit = coder.bit(@chance, value)
+  target = if bit { certain - 1 } else { 1 }
+  @chance += (target - @chance) / (@seen + 2)
+  if @seen < flag_memory { @seen += 1 }
+  bit
+}
+
+// Codes a value from 0 to `flags.size` by halving that range, with a flag for each dividing point.
+pub fn code_choice<C: Coder>(edit coder: C, edit flags: [Flag], value: Int) -> Int {
+  claim 0 <= result <= flags.size
+
+  var low = 0, high = flags.size
+  while low < high {
+    middle = (low + high) / 2
+    if flags[middle].code(edit coder, value > middle) { low = middle + 1 } else { high = middle }
+  }
+
+  low
+}
+
+// Codes the low bits of a value, for one bit of output each.
+pub fn code_bits<C: Coder>(edit coder: C, count: Width, value: Int) -> Int {
+  var bits = 0
+  for place in reverse 0..count {
+    bits = bits * 2 + Int(coder.bit(certain / 2, (value >> place) & 1 == 1))
+  }
+
+  bits
+}
+
+// Learns the usual sign of its numbers, and how many bits they have.
+pub type Numbers { widths: [Flag; max_width] = [Flag {}; max_width], is_negative: Flag = Flag {} }
+
+pub fn Numbers.new() -> Numbers { Numbers {} }
+
+pub fn Numbers.code<C: Coder>(edit self, edit coder: C, value: Number) -> Number {
+  width = code_choice(edit coder, edit @widths, u64(value.abs()).bit_width())
+  if width == 0 { return 0 }
+  magnitude = (1 << (width - 1)) + code_bits(edit coder, width - 1, value.abs())
+  if @is_negative.code(edit coder, value < 0) { -magnitude } else { magnitude }
+}
+
+pub fn Numbers.code_length<C: Coder>(edit self, edit coder: C, value: Length) -> Length {
+  Length.of(@code(edit coder, value)) else fail Damaged {}
+}
+
+const recent_size = 24
+
+// A value's rank among the recent ones is predicted from the last two, each of which counts as
+// first, second, further back or new.
+const rank_kinds = 4
+const histories = rank_kinds * rank_kinds
+
+// A model for lengths that keep coming back, such as margins and indents.
+pub type Recent {
+  values: List<Length> = [0],  // The latest is first.
+  history: Int = 0,
+  is_at_rank: List<[Flag; recent_size]>,
+  changes: Numbers = Numbers {},
+}
+
+// A caller tells its `situations` apart by number, and each learns ranks of its own.
+pub fn Recent.new(situations: Size) -> Recent {
+  Recent { is_at_rank: List.filled(situations * histories, [Flag {}; recent_size]) }
+}
+
+pub fn Recent.latest(self) -> Length { @values[0] }
+
+pub fn Recent.code<C: Coder>(edit self, edit coder: C, situation: Size, value: Length) -> Length {
+  if @code_rank(edit coder, situation, @values.find(value)) is some(rank) {
+    @values.insert(0, @values.remove(rank))
+  } else {
+    change = @changes.code(edit coder, value - @latest())
+    @values.insert(0, Length.of(@latest() + change) else fail Damaged {})
+    @values.truncate(recent_size)
+  }
+
+  @latest()
+}
+
+// The first two ranks are asked about in turn, and then whether the value is further back at all.
+fn Recent.code_rank<C: Coder>(edit self, edit coder: C, situation: Size, rank: Int?) -> Int? {
+  edit flags = @is_at_rank[situation * histories + @history]
+  var found: Int? = none
+  if flags[0].code(edit coder, rank == 0) {
+    found = 0
+  } else if @values.size > 1 and flags[1].code(edit coder, rank == 1) {
+    found = 1
+  } else if @values.size > 2 and flags[2].code(edit coder, rank is not none) {
+    var next = 2
+    while next + 1 < @values.size and not flags[next + 1].code(edit coder, rank == next) {
+      next += 1
+    }
+
+    found = next
+  }
+
+  kind = if found is some(known) { min(known, 2) } else { 3 }
+  @history = (@history * rank_kinds + kind) % histories
+  found
+}

@@ -1,0 +1,114 @@
+// A book as its typesetter would describe it, and the typesetting that turns that into coordinates.
+import ./book { Book, Coordinate, Letter, Places, Symbol }
+import ./coder { Damaged }
+import ./numbers { Length }
+
+pub data Layout {
+  places: Places = 0,
+  page_count: Size = 0,
+  lines: List<Line> = [],  // In drawing order.
+  metrics: Metrics = Metrics {},
+}
+
+pub data Metrics {
+  widths: Map<Symbol, Length> = Map(),  // This has every symbol in the book.
+  space: Length = 0,
+  line_spacing: Length = 0,
+}
+
+pub type Opening = page | stanza | line
+
+// A run of letters that were drawn from left to right. It has at least one.
+pub data Line {
+  page: Size,
+  opens: Opening,
+  glyphs: List<Glyph>,
+  x: Length = 0,
+  baseline: Length = 0,
+}
+
+pub data Glyph {
+  symbol: Symbol,
+  has_space_after: Bool,
+
+  // What's added to the step to the next letter, whether by a rule for the pair or by hand.
+  adjustment: Length = 0,
+
+  // How far the letter is from the baseline.
+  lift: Length = 0,
+}
+
+pub fn Metrics.width(self, symbol: Symbol) -> Length {
+  @widths.get(symbol) else panic("every symbol in the book has a width")
+}
+
+// How far the pen moves after drawing a glyph.
+fn Metrics.step(self, glyph: Glyph) -> Int {
+  @width(glyph.symbol) + glyph.adjustment + if glyph.has_space_after { @space } else { 0 }
+}
+
+// Fails if a letter would be off the range of coordinates, as it never is in a book that was read.
+pub fn Layout.typeset(self) -> Book fails Damaged {
+  var pages = List.filled(@page_count, List<Letter>())
+  for line in @lines { line.typeset(@metrics, edit pages[line.page]) }
+  Book { places: @places, pages }
+}
+
+fn Line.typeset(self, metrics: Metrics, edit page: List<Letter>) fails Damaged {
+  var pen: Int = @x
+  for glyph in @glyphs {
+    x = Coordinate.of(pen) else fail Damaged {}
+    y = Coordinate.of(@baseline + glyph.lift) else fail Damaged {}
+    page.push(Letter { symbol: glyph.symbol, x, y })
+    pen = x + metrics.step(glyph)
+  }
+}
+
+const page_end = '\u{c}'
+
+// Returns the text as it would be typed, with a blank line before a stanza and a form feed after
+// each page.
+pub fn Layout.text(self) -> Text {
+  var text = "", pages_ended = 0
+  for line in @lines {
+    for _ in pages_ended..line.page { text.push(page_end) }
+    pages_ended = line.page
+    if line.opens is :stanza { text.push('\n') }
+    for glyph in line.glyphs {
+      text.push_char(glyph.symbol)
+      if glyph.has_space_after { text.push(' ') }
+    }
+
+    text.push('\n')
+  }
+
+  for _ in pages_ended..@page_count { text.push(page_end) }
+  text
+}
+
+// Undoes `text`. Every length in the result is zero, including the width of each symbol.
+pub fn Layout.from_text(text: Str) -> Layout fails Damaged {
+  var layout = Layout {}, glyphs = List<Glyph>(), opens = Opening.page
+  for char in text.chars {
+    match char {
+      _ if char == page_end and glyphs.is_empty() => {
+        layout.page_count += 1
+        opens = :page
+      }
+      '\n' if glyphs.is_empty() and opens is :line => opens = :stanza
+      '\n' if glyphs.last() is some(last) and not last.has_space_after => {
+        layout.lines.push(Line { page: layout.page_count, opens, glyphs: replace(edit glyphs, []) })
+        opens = :line
+      }
+      ' ' if not glyphs.is_empty() => glyphs[glyphs.size - 1].has_space_after = true
+      else => {
+        symbol = Symbol.of(char) else fail Damaged {}
+        layout.metrics.widths[symbol] = 0
+        glyphs.push(Glyph { symbol, has_space_after: false })
+      }
+    }
+  }
+
+  if not glyphs.is_empty() or opens is not :page { fail Damaged {} }
+  layout
+}

@@ -1,0 +1,44 @@
+import ./press
+
+test "any book's layout gives its exact coordinates" (book: Book) {
+  expect layout_of(book).typeset() == book
+}
+
+test "so does a doodle's" (strokes: List<press.Stroke>) {
+  book = press.doodle(strokes)
+  expect layout_of(book).typeset() == book
+}
+
+test "so does a scattered poem's" (seed: u64) {
+  book = press.scattered(seed)
+  expect layout_of(book).typeset() == book
+}
+
+test "one poem is enough to recover its text, its space and its line spacing" {
+  layout = layout_of(press.set(press.poem()))
+  expect layout.text() == press.poem() + "\u{c}"
+  expect layout.metrics.space == press.space
+  expect layout.metrics.line_spacing == press.line_spacing
+}
+
+test "each letter's width is found, in spite of the kerns" {
+  // The poem has T only in "Th" and "To", and nothing could tell which of those two is kerned.
+  layout = layout_of(press.set(press.prose(600) + "The Tide Turns"))
+  for symbol, width in layout.metrics.widths { expect width == press.width(symbol) }
+}
+
+test "y may be measured from the foot of the page" {
+  var book = press.set(press.poem())
+  for edit letter in book.pages[0] { letter.y = 80_000 - letter.y }
+  layout = layout_of(book)
+  expect layout.text() == press.poem() + "\u{c}"
+  expect layout.metrics.line_spacing == -press.line_spacing
+}
+
+test "a raised letter stays in its word, even at the start of a line" {
+  var book = press.set(press.poem())
+  book.pages[0][0].y -= 300
+  layout = layout_of(book)
+  expect layout.text() == press.poem() + "\u{c}"
+  expect layout.lines[0].glyphs[0].lift == -300
+}

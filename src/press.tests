@@ -1,0 +1,100 @@
+// A small typesetter that makes books for the tests. It shares nothing with the program's own.
+import random
+import ./book { Book, Letter }
+
+const poem_bytes: [u8] = embed "../examples/harbour.txt"
+
+pub fn poem() -> Text { poem_bytes.utf8_lossy() }
+
+// Paragraphs of the poem's words in a random order, with each on one line.
+pub fn prose(word_count: Int, seed: u64 = 1) -> Text {
+  source = poem()
+  words = source.words().list()
+  var rng = random.new(seed), text = ""
+  for i in 1..=word_count {
+    text.add(words[rng.below(words.size)])
+    text.add(if i == word_count or rng.below(50) == 0 { "\n" } else { " " })
+  }
+
+  text
+}
+
+pub const space = 250
+pub const line_spacing = 1200
+const left_margin = 7200
+const lines_per_page = 30
+
+pub fn width(char: Char) -> Int {
+  match char {
+    ',' | '.' => 250
+    'i' | 'j' | 'l' | 't' => 278
+    'f' | 'r' | 'I' | '-' => 333
+    'a' | 'c' | 'e' | 's' | 'z' => 444
+    'm' | 'w' | 'A'..='Z' => 722
+    else => 500 + Int(char) % 7
+  }
+}
+
+pub table kern(first: Char, second: Char) -> Int {
+  'T' | 'o' => -80
+  'a' | 'v' => -20
+  'w' | 'a' => -10
+  'r' | 'e' => 15
+  'e' | ',' => -35
+  _   | _   => 0
+}
+
+pub data Style { is_kerned: Bool = true }
+
+// Sets each line of the text as a line of type.
+pub fn set(text: Str, style: Style = Style {}) -> Book {
+  var book = Book {}
+  for number, line in text.lines() {
+    if number % lines_per_page == 0 { book.pages.push([]) }
+    y = 9000 + number % lines_per_page * line_spacing
+    var x = left_margin
+    for word in line.words() {
+      x = set_word(edit book.pages[book.pages.size - 1], word, x, y, style) + space
+    }
+  }
+
+  book
+}
+
+// Returns where the word ends.
+fn set_word(edit page: List<Letter>, word: Str, start: Int, y: Int, style: Style) -> Int {
+  var x = start, last = ' '
+  for char in word.chars {
+    if style.is_kerned { x += kern(last, char) }
+    page.push(Letter { symbol: char, x, y })
+    x += width(char)
+    last = char
+  }
+
+  x
+}
+
+// A poem whose letters are thrown anywhere on one page, in no order.
+pub fn scattered(seed: u64) -> Book {
+  var rng = random.new(seed), letters = List<Letter>()
+  for char in poem().chars {
+    if char.is_space() { continue }
+    letters.push(Letter { symbol: char, x: rng.below(1 << 16), y: rng.below(1 << 16) })
+  }
+
+  Book { pages: [letters] }
+}
+
+// Letters of three kinds that are mostly close together, so that they form lines, words and ties.
+pub data Stroke { kind: Int where 0 <= it < 3, dx: i8, dy: Int where -2 <= it <= 2 }
+
+pub fn doodle(strokes: [Stroke]) -> Book {
+  var x = 0, y = 0, letters = List<Letter>()
+  for stroke in strokes {
+    x = if stroke.dx < -2 { 0 } else { x + stroke.dx }
+    y += stroke.dy * stroke.dy * stroke.dy
+    letters.push(Letter { symbol: ['a', ',', 'é'][stroke.kind], x, y })
+  }
+
+  Book { pages: [letters] }
+}

@@ -14,8 +14,8 @@ pub data Damaged {}
 pub trait Coder {
   bit(edit self, chance: Chance, bit: Bool) -> Bool
 
-  // Whether more bits have been read than were ever written.
-  has_overrun(self) -> Bool
+  // How long the stream would be if it ended here.
+  bytes_used(self) -> Int
 }
 
 const full_range = 1 << 32
@@ -52,7 +52,7 @@ pub Encoder is Coder {
     bit
   }
 
-  fn has_overrun(self) -> Bool { false }
+  fn bytes_used(self) -> Int { @bytes.size + 1 }
 }
 
 // Moves the top byte of `low` to the output, after carrying into the bytes that are there.
@@ -99,7 +99,7 @@ pub Decoder is Coder {
     bit
   }
 
-  fn has_overrun(self) -> Bool { @bytes_used() > @bytes.size }
+  fn bytes_used(self) -> Int { @next - implied_bytes }
 }
 
 fn Decoder.shift_in(edit self) {
@@ -108,8 +108,8 @@ fn Decoder.shift_in(edit self) {
   @next += 1
 }
 
-// How many bytes an Encoder would have written if it had finished here.
-pub fn Decoder.bytes_used(self) -> Int { @next - implied_bytes }
+// Whether more bits have been read than were ever written.
+pub fn Decoder.has_overrun(self) -> Bool { @bytes_used() > @bytes.size }
 
 pub fn Decoder.finish(self) fails Damaged {
   if @bytes_used() != @bytes.size { fail Damaged {} }

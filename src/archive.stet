@@ -1,0 +1,105 @@
+// The compressed file:
+//
+//   3 bytes   "PGP"
+//   1 byte    the format's version
+//   the body  one arithmetic-coded stream: the text, and then what `code_geometry` describes
+//   4 bytes   the CRC-32 of all that's before it, lowest byte first
+import crc
+import ./book { Book, Places }
+import ./coder { Coder, Damaged, Decoder, Encoder }
+import ./corrections { Plan }
+import ./infer
+import ./layout { Layout, Metrics }
+import ./numbers { Numbers, Recent }
+import ./placement
+import ./text_model
+
+const magic = "PGP"
+const version: u8 = 1
+const header_size = 4
+const checksum_size = 4
+
+pub table Refusal | message: Str {
+  not_an_archive  | "this isn't a compressed book"
+  unknown_version | "this book was compressed in a format that this version can't read"
+  damaged         | "the compressed book is damaged or incomplete"
+}
+
+pub fn compress(book: Book) -> List<u8> {
+  // The press may delete its original, so the result is decompressed and compared on every call.
+  claim gives_back(result, book)
+
+  layout = infer.layout_of(book)
+  plan = corrections.plan(layout.lines)
+  bytes = write(layout, plan)
+  if not gives_back(bytes, book) { panic("the compressed book doesn't match the original") }
+  bytes
+}
+
+fn gives_back(bytes: [u8], book: Book) -> Bool {
+  restored = decompress(bytes) catch _ { return false }
+  restored == book
+}
+
+pub fn decompress(bytes: [u8]) -> Book fails Refusal {
+  layout = read(bytes)
+  layout.typeset() catch _ { fail :damaged }
+}
+
+fn write(take layout: Layout, take plan: Plan) -> List<u8> {
+  var encoder = Encoder()
+  text_model.write(edit encoder, layout.text())
+  code_geometry(edit encoder, edit layout, edit plan) catch _ {
+    panic("a length in a book's layout is out of range")
+  }
+
+  seal(encoder.finish())
+}
+
+fn seal(body: [u8]) -> List<u8> {
+  var bytes = concat([magic, [version], body])
+  bytes.put_le32(crc.crc32(0, bytes))
+  bytes
+}
+
+fn unseal(bytes: [u8]) -> [u8] fails Refusal {
+  if not bytes.starts_with(magic) { fail :not_an_archive }
+  end = bytes.size - checksum_size
+  if end < header_size or bytes.le32(end) != crc.crc32(0, bytes[..end]) { fail :damaged }
+  if bytes[magic.size] != version { fail :unknown_version }
+  bytes[header_size..end]
+}
+
+pub fn read(bytes: [u8]) -> Layout fails Refusal {
+  body = unseal(bytes)
+  read_body(body) catch _ { fail :damaged }
+}
+
+fn read_body(body: [u8]) -> Layout fails Damaged {
+  var decoder = Decoder(body)
+  text = text_model.read(edit decoder).into_text() else fail Damaged {}
+  var layout = Layout.from_text(text)
+  var plan = Plan.blank(layout.lines)
+  code_geometry(edit decoder, edit layout, edit plan)
+  decoder.finish()
+  layout
+}
+
+// Codes everything but the text. An encoder leaves the layout and the plan as they were, and a
+// decoder fills them in.
+fn code_geometry<C: Coder>(edit coder: C, edit layout: Layout, edit plan: Plan) fails Damaged {
+  layout.places = Places.of(Numbers().code(edit coder, layout.places)) else fail Damaged {}
+  code_metrics(edit coder, edit layout.metrics)
+  plan.code_corrections(edit coder, edit layout.lines)
+  placement.code_lifts(edit coder, edit layout.lines)
+  placement.code_lines(edit coder, edit layout.lines, layout.metrics)
+}
+
+fn code_metrics<C: Coder>(edit coder: C, edit metrics: Metrics) fails Damaged {
+  var lengths = Numbers(), widths = Recent(1)
+  metrics.space = lengths.code_length(edit coder, metrics.space)
+  metrics.line_spacing = lengths.code_length(edit coder, metrics.line_spacing)
+  for symbol in metrics.widths.keys().sorted() {
+    metrics.widths[symbol] = widths.code(edit coder, 0, metrics.width(symbol))
+  }
+}

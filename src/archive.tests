@@ -1,0 +1,85 @@
+import tasks
+import ./press
+
+fn round_trip(book: Book) -> Int {
+  bytes = compress(book)
+  expect decompress(bytes) == book
+  bytes.size
+}
+
+fn size_of_text(text: Str) -> Int {
+  var encoder = Encoder()
+  text_model.write(edit encoder, text)
+  encoder.finish().size
+}
+
+test "any book comes back exactly" (book: Book) { _ = round_trip(book) }
+
+test "any doodle comes back exactly" (strokes: List<press.Stroke>) {
+  _ = round_trip(press.doodle(strokes))
+}
+
+test "letters at the corners of the range come back exactly" (corners: List<(u8, u8)>) {
+  ends = ["-999999999999999", "-1", "0", "999999999999999"]
+  letters = corners.map(((x, y)) => "{ends[x % 4]} {ends[y % 4]} {x % 3}\n")
+  _ = round_trip(book.parse("page\n" + letters.join("")))
+}
+
+test "a scattered poem comes back, for little more than the bits of its coordinates" {
+  book = press.scattered(1)
+  letter_count = book.pages[0].size
+  expect round_trip(book) < size_of_text(press.poem()) + letter_count * 38 / 8
+}
+
+test "a plainly set poem costs little more than its text" {
+  book = press.set(press.poem(), press.Style { is_kerned: false })
+  expect round_trip(book) < size_of_text(press.poem()) + 100
+}
+
+test "a hand adjustment costs a few bytes" {
+  plain = press.set(press.poem(), press.Style { is_kerned: false })
+  var nudged = copy plain
+  edit letter = nudged.pages[0][each(0, 1, 2, 150)]
+  if each(false, true) { letter.x += 17 } else { letter.y -= 90 }
+  expect round_trip(nudged) <= round_trip(plain) + 10
+}
+
+fn small_archive() -> List<u8> {
+  var book = press.set("To the wall,\n\nto the tide")
+  book.pages[0][3].y += 5
+  compress(book)
+}
+
+test "a file with any bit flipped, or cut short anywhere, is refused" {
+  bytes = small_archive()
+  for at in 0..bytes.size {
+    expected: Refusal = if at < magic.size { :not_an_archive } else { :damaged }
+    expect refusal(bytes[..at]) == expected
+    for bit in 0..8 {
+      var flipped = copy bytes
+      flipped[at] ^= u8(1) << bit
+      expect refusal(flipped) == expected
+    }
+  }
+
+  expect refusal(bytes + [0]) == :damaged
+}
+
+fn refusal(bytes: [u8]) -> Refusal? {
+  _ = decompress(bytes) catch reason { return reason }
+  none
+}
+
+test "a later version's file is refused as such" {
+  var bytes = concat([magic, [version + 1, 0]])
+  bytes.put_le32(crc.crc32(0, bytes))
+  expect refusal(bytes) == :unknown_version
+}
+
+// The checksum would keep these from the decoder, so it's made to match.
+test "a forged file doesn't crash or hang the decoder" (position: u16, garbage: List<u8>) {
+  bytes = small_archive()
+  body = unseal(bytes)
+  forged = seal(concat([body[..Int(position) % body.size], garbage]))
+  _ = tasks.isolated(limits: tasks.Limits { cpu: :total(20s) }, () => refusal(forged))
+}

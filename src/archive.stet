@@ -7,8 +7,9 @@
 import crc
 import ./book { Book, Places }
 import ./coder { Coder, Damaged, Decoder, Encoder }
-import ./corrections { Plan }
+import ./corrections
 import ./infer
+import ./kerning { Plan }
 import ./layout { Layout, Metrics }
 import ./numbers { Numbers, Recent }
 import ./placement
@@ -30,7 +31,7 @@ pub fn compress(book: Book) -> List<u8> {
   claim gives_back(result, book)
 
   layout = infer.layout_of(book)
-  plan = corrections.plan(layout.lines)
+  plan = kerning.plan(layout.lines)
   bytes = write(layout, plan)
   if not gives_back(bytes, book) { panic("the compressed book doesn't match the original") }
   bytes
@@ -90,7 +91,8 @@ fn read_body(body: [u8]) -> Layout fails Damaged {
 fn code_geometry<C: Coder>(edit coder: C, edit layout: Layout, edit plan: Plan) fails Damaged {
   layout.places = Places.of(Numbers().code(edit coder, layout.places)) else fail Damaged {}
   code_metrics(edit coder, edit layout.metrics)
-  plan.code_corrections(edit coder, edit layout.lines)
+  corrections.code_rules(edit coder, edit plan, layout.lines)
+  corrections.code_steps(edit coder, edit plan, edit layout.lines)
   placement.code_lifts(edit coder, edit layout.lines)
   placement.code_lines(edit coder, edit layout.lines, layout.metrics)
 }

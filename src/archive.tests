@@ -44,6 +44,43 @@ test "a hand adjustment costs a few bytes" {
   expect round_trip(nudged) <= round_trip(plain) + 10
 }
 
+// This goes by the size of real files, and so doesn't trust the costs that the rules were chosen
+// by.
+test "no file would be smaller without one of its rules" (
+  kerns: List<(u8, i8)>,
+  nudges: List<(u8, i8)>,
+) {
+  var layout = infer.layout_of(press.set("To a wall, to a wave\nand away to the water we wade"))
+  for edit line in layout.lines {
+    for at in 0..line.step_count() {
+      (first, second) = line.pair(at)
+      for (which, kern) in kerns {
+        if (Int(first) * 7 + Int(second)) % 16 == which % 16 { line.glyphs[at].adjustment = kern }
+      }
+    }
+  }
+
+  for (which, nudge) in nudges {
+    layout.lines[which % 2].glyphs[which % 15].adjustment += nudge
+  }
+
+  plan = kerning.plan(layout.lines)
+  size = write(layout, plan).size
+  for pair in plan.rules.keys() {
+    var without = copy plan
+    _ = without.rules.swap_remove(pair)
+
+    // Two streams of nearly the same cost can end a byte apart, either way.
+    expect write(layout, without).size >= size - 1
+  }
+}
+
+test "rules make a kerned book hardly larger than an unkerned one" {
+  text = press.prose(1000)
+  unkerned = press.set(text, press.Style { is_kerned: false })
+  expect round_trip(press.set(text)) <= round_trip(unkerned) + 16
+}
+
 fn small_archive() -> List<u8> {
   var book = press.set("To the wall,\n\nto the tide")
   book.pages[0][3].y += 5

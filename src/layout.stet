@@ -38,6 +38,15 @@ pub data Glyph {
   lift: Length = 0,
 }
 
+// A letter and what follows it, which is another letter or a space.
+pub type Pair = (Char, Char)
+
+pub fn Line.step_count(self) -> Int { @glyphs.size - 1 }
+
+pub fn Line.pair(self, at: Int) -> Pair {
+  (@glyphs[at].symbol, if @glyphs[at].has_space_after { ' ' } else { @glyphs[at + 1].symbol })
+}
+
 pub fn Metrics.width(self, symbol: Symbol) -> Length {
   @widths.get(symbol) else panic("every symbol in the book has a width")
 }

@@ -1,0 +1,153 @@
+// Decides which pair adjustments are stored as rules, and at what prices everything is stored.
+import ./layout { Line, Pair }
+import ./numbers { Length }
+import ./price { Demand, Price }
+import ./tally { Tally }
+
+// A rough line is one that's full of corrections, such as a heading in other type. Those have a
+// price of their own, so that they don't make every plain line dearer.
+pub data Prices { rule: Price = Price {}, plain: Price = Price {}, rough: Price = Price {} }
+
+pub fn Prices.correction(self, is_rough: Bool) -> Price {
+  if is_rough { @rough } else { @plain }
+}
+
+pub data Plan {
+  is_rough: List<Bool>,  // For each line.
+  prices: Prices = Prices {},
+  rules: Map<Pair, Length> = Map(),
+}
+
+// A plan with no rules and no rough lines, which is what a decoder starts with.
+pub fn Plan.blank(lines: [Line]) -> Plan { Plan { is_rough: List.filled(lines.size, false) } }
+
+pub fn Plan.rule(self, pair: Pair) -> Length { @rules.get(pair) else 0 }
+
+data Occurrence { adjustment: Length, is_rough: Bool }
+
+// What's stored for a pair: its rule, or zero for none, and a correction at each occurrence.
+spec fn stored_cost(rule: Length, occurrences: [Occurrence], prices: Prices) -> Int {
+  prices.rule.cost(rule)
+    + occurrences.sum(each => prices.correction(each.is_rough).cost(each.adjustment - rule))
+}
+
+spec fn pays(rule: Length, occurrences: [Occurrence], prices: Prices) -> Bool {
+  stored_cost(rule, occurrences, prices) < stored_cost(0, occurrences, prices)
+}
+
+spec fn all_pay(
+  rules: Map<Pair, Length>,
+  pairs: Map<Pair, List<Occurrence>>,
+  prices: Prices,
+) -> Bool {
+  every pair, rule in rules {
+    pairs.get(pair) is some(occurrences) and pays(rule, occurrences, prices)
+  }
+}
+
+// The best prices depend on the rules and the rules on the prices, so each is chosen in turn. The
+// rules come last, so that they're judged by the very prices that the file will use.
+pub fn plan(lines: [Line]) -> Plan {
+  // A pair adjustment is a rule only when that's cheaper than correcting each occurrence.
+  claim all_pay(result.rules, gather(lines, result.is_rough), result.prices)
+
+  var draft = Plan.blank(lines)
+  for pair, occurrences in gather(lines, draft.is_rough) {
+    adjustments = tally_of(occurrences)
+    if adjustments.commonest() is some(usual) and usual != 0 and adjustments.count(usual) > 1 {
+      draft.rules[pair] = usual
+    }
+  }
+
+  for _ in 0..2 { draft = revise(draft, lines) }
+  revise(draft, lines)
+}
+
+fn revise(draft: Plan, lines: [Line]) -> Plan {
+  claim all_pay(result.rules, gather(lines, result.is_rough), result.prices)
+
+  is_rough = lines.map(line => looks_rough(line, draft))
+  pairs = gather(lines, is_rough)
+  prices = fit_prices(pairs, draft)
+  Plan { is_rough, prices, rules: choose_rules(pairs, prices) }
+}
+
+fn choose_rules(pairs: Map<Pair, List<Occurrence>>, prices: Prices) -> Map<Pair, Length> {
+  claim all_pay(result, pairs, prices)
+
+  var rules = Map<Pair, Length>()
+  for pair, occurrences in pairs {
+    if rule_for(occurrences, prices) is some(rule) { rules[pair] = rule }
+  }
+
+  rules
+}
+
+fn rule_for(occurrences: [Occurrence], prices: Prices) -> Length? {
+  claim if result is some(rule) { pays(rule, occurrences, prices) }
+
+  // Nor is the pair's usual adjustment passed over when it would pay.
+  claim if candidate(occurrences) is some(rule) and pays(rule, occurrences, prices) {
+    result == rule
+  }
+
+  rule = try candidate(occurrences)
+  if cost(rule, occurrences, prices) < cost(0, occurrences, prices) { rule } else { none }
+}
+
+fn cost(rule: Length, occurrences: [Occurrence], prices: Prices) -> Int {
+  claim result == stored_cost(rule, occurrences, prices)
+
+  var total = Int(prices.rule.cost(rule))
+  for occurrence in occurrences {
+    total += prices.correction(occurrence.is_rough).cost(occurrence.adjustment - rule)
+  }
+
+  total
+}
+
+// The commonest adjustment other than zero.
+fn candidate(occurrences: [Occurrence]) -> Length? {
+  Length(try tally_of(occurrences.filter(each => each.adjustment != 0)).commonest())
+}
+
+fn tally_of(occurrences: [Occurrence]) -> Tally {
+  var adjustments = Tally()
+  for occurrence in occurrences { adjustments.add(occurrence.adjustment) }
+  adjustments
+}
+
+fn gather(lines: [Line], is_rough: [Bool]) -> Map<Pair, List<Occurrence>> {
+  var pairs = Map<Pair, List<Occurrence>>()
+  for number, line in lines {
+    for at in 0..line.step_count() {
+      occurrence = Occurrence { adjustment: line.glyphs[at].adjustment, is_rough: is_rough[number] }
+      pairs.get_or_insert(line.pair(at), []).push(occurrence)
+    }
+  }
+
+  pairs
+}
+
+fn looks_rough(line: Line, draft: Plan) -> Bool {
+  var corrections = 0
+  for at in 0..line.step_count() {
+    corrections += Int(line.glyphs[at].adjustment != draft.rule(line.pair(at)))
+  }
+
+  3 * corrections > line.step_count()
+}
+
+fn fit_prices(pairs: Map<Pair, List<Occurrence>>, draft: Plan) -> Prices {
+  var rules = Demand(), plain = Demand(), rough = Demand()
+  for pair, occurrences in pairs {
+    rule = draft.rule(pair)
+    rules.add(rule)
+    for occurrence in occurrences {
+      edit demand = if occurrence.is_rough { rough } else { plain }
+      demand.add(occurrence.adjustment - rule)
+    }
+  }
+
+  Prices { rule: rules.best_price(), plain: plain.best_price(), rough: rough.best_price() }
+}

@@ -1,5 +1,7 @@
 import tasks
+import ./layout { Justified }
 import ./press
+import ./sharing { Sharing }
 
 fn round_trip(book: Book) -> Int {
   bytes = compress(book)
@@ -79,6 +81,12 @@ test "rules make a kerned book hardly larger than an unkerned one" {
   text = press.prose(1000)
   unkerned = press.set(text, press.Style { is_kerned: false })
   expect round_trip(press.set(text)) <= round_trip(unkerned) + 16
+}
+
+test "a line's justification is stored" (sharing: Sharing, margin: i16) {
+  var layout = infer.layout_of(press.set(press.poem()))
+  for edit line in layout.lines[..6] { line.justified = Justified { margin, sharing } }
+  expect decompress(write(layout, kerning.plan(layout.lines))) == layout.typeset()
 }
 
 fn small_archive() -> List<u8> {

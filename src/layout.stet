@@ -2,6 +2,7 @@
 import ./book { Book, Coordinate, Letter, Places, Symbol }
 import ./coder { Damaged }
 import ./numbers { Length }
+import ./sharing { Sharing, Spread }
 
 pub data Layout {
   places: Places = 0,
@@ -25,7 +26,11 @@ pub data Line {
   glyphs: List<Glyph>,
   x: Length = 0,
   baseline: Length = 0,
+  justified: Justified? = none,  // Only a line with a gap can be.
 }
+
+// The room that's left between the line's natural end and the margin is spread across its gaps.
+pub data Justified { margin: Length, sharing: Sharing }
 
 pub data Glyph {
   symbol: Symbol,
@@ -56,6 +61,25 @@ fn Metrics.step(self, glyph: Glyph) -> Int {
   @width(glyph.symbol) + glyph.adjustment + if glyph.has_space_after { @space } else { 0 }
 }
 
+pub fn Line.gap_count(self) -> Size { @glyphs.count(glyph => glyph.has_space_after) }
+
+// Where the line would end if it weren't justified. This counts every adjustment, so a kern that's
+// made by hand in a justified line is one correction, and doesn't disturb the prediction of its
+// gaps.
+pub fn Line.natural_end(self, metrics: Metrics) -> Length fails Damaged {
+  var end = @x
+  for glyph in @glyphs {
+    end = Length.of(end + metrics.step(glyph)) else fail Damaged {}
+  }
+
+  end
+}
+
+fn Line.spread(self, metrics: Metrics) -> Spread? fails Damaged {
+  Justified { margin, sharing } = try @justified
+  Spread { sharing, spare: margin - @natural_end(metrics), gaps: @gap_count() }
+}
+
 // Fails if a letter would be off the range of coordinates, as it never is in a book that was read.
 pub fn Layout.typeset(self) -> Book fails Damaged {
   var pages = List.filled(@page_count, List<Letter>())
@@ -64,12 +88,17 @@ pub fn Layout.typeset(self) -> Book fails Damaged {
 }
 
 fn Line.typeset(self, metrics: Metrics, edit page: List<Letter>) fails Damaged {
-  var pen: Int = @x
+  spread = @spread(metrics)
+  var pen: Int = @x, gaps_done = 0
   for glyph in @glyphs {
     x = Coordinate.of(pen) else fail Damaged {}
     y = Coordinate.of(@baseline + glyph.lift) else fail Damaged {}
     page.push(Letter { symbol: glyph.symbol, x, y })
     pen = x + metrics.step(glyph)
+    if glyph.has_space_after and spread is some(spare) {
+      pen += spare.share(gaps_done)
+      gaps_done += 1
+    }
   }
 }
 

@@ -15,6 +15,13 @@ test "letters are placed by their widths, the spaces and the adjustments" {
   expect layout.typeset() == book.parse("page\n100 0 a\n109 3 b\n134 0 a\n0 40 b\npage")
 }
 
+test "a justified line ends at its margin, whatever its adjustments" {
+  var layout = sample()
+  layout.lines[0].glyphs[0].adjustment = each(0, -3, 40)
+  layout.lines[0].justified = Justified { margin: 60, sharing: each(Sharing.all) }
+  expect layout.typeset().pages[0][2].x == 60 - 10
+}
+
 test "a letter beyond the range of coordinates is refused" {
   var layout = sample()
   layout.lines[0].x = 999_999_999_999_999

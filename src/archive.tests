@@ -38,6 +38,11 @@ test "a plainly set poem costs little more than its text" {
   expect round_trip(book) < size_of_text(press.poem()) + 100
 }
 
+test "a plainly set book costs little more than its text, however it's justified" {
+  book = press.set(press.prose(3000), press.Style { justified: each(press.Leftover.all) })
+  expect round_trip(book) < size_of_text(infer.layout_of(book).text()) * 106 / 100
+}
+
 test "a hand adjustment costs a few bytes" {
   plain = press.set(press.poem(), press.Style { is_kerned: false })
   var nudged = copy plain

@@ -3,6 +3,7 @@
 // The inferences here are guesses. A wrong one costs bytes and never exactness, because whatever
 // it leaves unexplained becomes an adjustment.
 import ./book { Book }
+import ./justify
 import ./layout { Glyph, Layout, Line, Metrics, Opening }
 import ./rows { Row }
 import ./widths
@@ -18,6 +19,7 @@ pub fn layout_of(book: Book) -> Layout {
     lines.push(describe(row, opens, metrics, typical))
   }
 
+  justify.find(edit lines, metrics)
   Layout { places: book.places, page_count: book.pages.size, lines, metrics }
 }
 

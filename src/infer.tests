@@ -27,6 +27,12 @@ test "each letter's width is found, in spite of the kerns" {
   for symbol, width in layout.metrics.widths { expect width == press.width(symbol) }
 }
 
+test "a letter with few pairs isn't misjudged by a coincidence between stretched lines" {
+  layout = layout_of(press.set(press.prose(3000), press.Style { justified: :to_first }))
+  expect layout.lines.all(line => line.glyphs.all(glyph => glyph.adjustment.abs() <= 80))
+  expect not layout.text().contains("T ")
+}
+
 test "y may be measured from the foot of the page" {
   var book = press.set(press.poem())
   for edit letter in book.pages[0] { letter.y = 80_000 - letter.y }

@@ -22,6 +22,7 @@ pub fn prose(word_count: Int, seed: u64 = 1) -> Text {
 pub const space = 250
 pub const line_spacing = 1200
 const left_margin = 7200
+pub const right_margin = 34_200
 const lines_per_page = 30
 
 pub fn width(char: Char) -> Int {
@@ -44,21 +45,76 @@ pub table kern(first: Char, second: Char) -> Int {
   _   | _   => 0
 }
 
-pub data Style { is_kerned: Bool = true }
+// What's done with the units of spare room that don't divide evenly among a line's gaps.
+pub type Leftover = to_first | to_last | by_turns | by_rounding | dropped
 
-// Sets each line of the text as a line of type.
+pub data Style { is_kerned: Bool = true, justified: Leftover? = none }
+
+data TypeLine { words: List<Text> = [], is_full: Bool = false }
+
+// Sets each line of the text as a line of type, or as a paragraph if it's too long.
 pub fn set(text: Str, style: Style = Style {}) -> Book {
-  var book = Book {}
-  for number, line in text.lines() {
+  var book = Book {}, full_lines = 0
+  for number, line in break_lines(text, style) {
     if number % lines_per_page == 0 { book.pages.push([]) }
     y = 9000 + number % lines_per_page * line_spacing
+    spare = right_margin - left_margin - natural_width(line.words, style)
+    gaps = line.words.size - 1
     var x = left_margin
-    for word in line.words() {
+    for gap, word in line.words {
       x = set_word(edit book.pages[book.pages.size - 1], word, x, y, style) + space
+      if line.is_full and style.justified is some(leftover) {
+        x += stretch(leftover, spare, gaps, gap, full_lines)
+      }
     }
+
+    full_lines += Int(line.is_full)
   }
 
   book
+}
+
+fn stretch(leftover: Leftover, spare: Int, gaps: Int, gap: Int, line_number: Int) -> Int {
+  if leftover is :by_turns {
+    return stretch(if line_number % 2 == 0 { :to_first } else { :to_last }, spare, gaps, gap, 0)
+  }
+
+  if leftover is :by_rounding {
+    return (2 * spare * (gap + 1) + gaps) / (2 * gaps) - (2 * spare * gap + gaps) / (2 * gaps)
+  }
+
+  gets_one_more = leftover is :to_first and gap < spare % gaps
+    or leftover is :to_last and gaps - 1 - gap < spare % gaps
+  spare / gaps + Int(gets_one_more)
+}
+
+fn break_lines(text: Str, style: Style) -> List<TypeLine> {
+  var lines = List<TypeLine>()
+  for paragraph in text.lines() {
+    var words = List<Text>(), x = left_margin
+    for word in paragraph.words() {
+      if x + word_width(word, style) > right_margin {
+        lines.push(TypeLine { words: replace(edit words, []), is_full: true })
+        x = left_margin
+      }
+
+      words.push(word)
+      x += word_width(word, style) + space
+    }
+
+    lines.push(TypeLine { words })
+  }
+
+  lines
+}
+
+fn natural_width(words: [Text], style: Style) -> Int {
+  words.sum(word => word_width(word, style)) + space * (words.size - 1)
+}
+
+fn word_width(word: Str, style: Style) -> Int {
+  var scratch = List<Letter>()
+  set_word(edit scratch, word, 0, 0, style)
 }
 
 // Returns where the word ends.

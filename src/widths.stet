@@ -70,9 +70,10 @@ fn natural_space(rows: [Row], metrics: Metrics, typical: Int) -> Length? {
 // One way to account for a step: as a width alone, or as a width and then a space.
 data Reading { symbol: Symbol, next: Symbol, width: Int, has_space: Bool }
 
-// A width is supported by each different letter that has followed at that distance, so one pair
-// that's both common and kerned can't outvote the rest.
-data Support { pairs: Int = 0, steps: Int = 0, is_expected: Bool = false }
+// Each pair supports a width by the square root of its votes. By the votes themselves, one common
+// kerned pair could beat all the rest. By pairs alone, so could a coincidence of two stretched
+// lines.
+data Support { weight: Int = 0, is_expected: Bool = false }
 
 Support is Ordered
 
@@ -96,8 +97,7 @@ fn vote(rows: [Row], space_in: fn(Row) -> Int) -> Map<Symbol, Length> {
   var supports = Map<(Symbol, Int), Support>(), best = Map<Symbol, Support>()
   for reading, count in readings {
     edit support = supports.get_or_insert((reading.symbol, reading.width), Support {})
-    support.pairs += 1
-    support.steps += count
+    support.weight += (256 * count).isqrt()
     if reading.has_space == usually_ends_word(reading.symbol) { support.is_expected = true }
   }
 

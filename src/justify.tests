@@ -1,0 +1,43 @@
+import ./infer
+import ./press { Leftover, Style }
+
+table sharing_for(leftover: Leftover) -> Sharing? {
+  :to_first    => :first_gaps
+  :to_last     => :last_gaps
+  :by_turns    => none
+  :by_rounding => :rounded
+  :dropped     => :unused
+}
+
+test "the margin and the way of sharing are found, and leave nothing to correct" {
+  leftover = each(Leftover.all)
+  book = press.set(press.prose(1200), Style { is_kerned: false, justified: leftover })
+  layout = infer.layout_of(book)
+  expect layout.typeset() == book
+  expect layout.metrics.space == press.space
+  expect layout.lines.all(line => line.glyphs.all(glyph => glyph.adjustment == 0))
+
+  justified = layout.lines.filter_map(line => line.justified)
+  expect justified.size > layout.lines.size / 2
+  expect justified.all(line => line.margin == press.right_margin)
+  if sharing_for(leftover) is some(sharing) {
+    expect justified.all(line => line.sharing == sharing)
+  }
+}
+
+test "a gap that was changed by hand leaves the rest of its line explained" {
+  var book = press.set(press.prose(300), Style { is_kerned: false, justified: :to_first })
+  first_word = infer.layout_of(book).lines[0].glyphs.find_where(glyph => glyph.has_space_after)
+    else panic("the first line has a gap")
+  for edit letter in book.pages[0][..first_word + 1] { letter.x -= 123 }
+
+  line = infer.layout_of(book).lines[0]
+  expect line.justified?.margin == press.right_margin
+  expect line.glyphs.count(glyph => glyph.adjustment != 0) == 1
+}
+
+test "one wide gap in a ragged poem is a correction, and not a margin" {
+  var book = press.set(press.poem())
+  for edit letter in book.pages[0][..3] { letter.x -= 900 }
+  expect infer.layout_of(book).lines.all(line => line.justified is none)
+}

@@ -26,6 +26,22 @@ pub table Refusal | message: Str {
   damaged         | "the compressed book is damaged or incomplete"
 }
 
+pub table Part | description: Str {
+  text         | "text"
+  metrics      | "widths and spacing"
+  rules        | "pair rules"
+  corrections  | "corrections"
+  lines        | "line positions"
+}
+
+// A compressed file, decoded but not yet typeset.
+pub data Contents { layout: Layout, plan: Plan, part_ends: List<Int> }
+
+// The parts share a stream, so a byte on a boundary counts toward just one of them.
+pub fn Contents.size_of(self, part: Part) -> Int {
+  @part_ends[Int(part)] - if Int(part) == 0 { 0 } else { @part_ends[Int(part) - 1] }
+}
+
 pub fn compress(book: Book) -> List<u8> {
   // The press may delete its original, so the result is decompressed and compared on every call.
   claim gives_back(result, book)
@@ -43,14 +59,14 @@ fn gives_back(bytes: [u8], book: Book) -> Bool {
 }
 
 pub fn decompress(bytes: [u8]) -> Book fails Refusal {
-  layout = read(bytes)
-  layout.typeset() catch _ { fail :damaged }
+  contents = read(bytes)
+  contents.layout.typeset() catch _ { fail :damaged }
 }
 
 fn write(take layout: Layout, take plan: Plan) -> List<u8> {
   var encoder = Encoder()
   text_model.write(edit encoder, layout.text())
-  code_geometry(edit encoder, edit layout, edit plan) catch _ {
+  _ = code_geometry(edit encoder, edit layout, edit plan) catch _ {
     panic("a length in a book's layout is out of range")
   }
 
@@ -71,30 +87,40 @@ fn unseal(bytes: [u8]) -> [u8] fails Refusal {
   bytes[header_size..end]
 }
 
-pub fn read(bytes: [u8]) -> Layout fails Refusal {
+pub fn read(bytes: [u8]) -> Contents fails Refusal {
   body = unseal(bytes)
   read_body(body) catch _ { fail :damaged }
 }
 
-fn read_body(body: [u8]) -> Layout fails Damaged {
+fn read_body(body: [u8]) -> Contents fails Damaged {
   var decoder = Decoder(body)
   text = text_model.read(edit decoder).into_text() else fail Damaged {}
   var layout = Layout.from_text(text)
   var plan = Plan.blank(layout.lines)
-  code_geometry(edit decoder, edit layout, edit plan)
+  part_ends = code_geometry(edit decoder, edit layout, edit plan)
   decoder.finish()
-  layout
+  Contents { layout, plan, part_ends }
 }
 
-// Codes everything but the text. An encoder leaves the layout and the plan as they were, and a
-// decoder fills them in.
-fn code_geometry<C: Coder>(edit coder: C, edit layout: Layout, edit plan: Plan) fails Damaged {
+// Codes all that comes after the text, and returns where each Part ended. An encoder leaves the
+// layout and the plan meaning what they did, and a decoder fills them in.
+fn code_geometry<C: Coder>(edit coder: C, edit layout: Layout, edit plan: Plan) -> List<Int>
+    fails Damaged {
+  var ends: List<Int> = [coder.bytes_used()]
   layout.places = Places.of(Numbers().code(edit coder, layout.places)) else fail Damaged {}
   code_metrics(edit coder, edit layout.metrics)
+  ends.push(coder.bytes_used())
+
   corrections.code_rules(edit coder, edit plan, layout.lines)
+  ends.push(coder.bytes_used())
+
   corrections.code_steps(edit coder, edit plan, edit layout.lines)
   placement.code_lifts(edit coder, edit layout.lines)
+  ends.push(coder.bytes_used())
+
   placement.code_lines(edit coder, edit layout.lines, layout.metrics)
+  ends.push(coder.bytes_used())
+  ends
 }
 
 fn code_metrics<C: Coder>(edit coder: C, edit metrics: Metrics) fails Damaged {

@@ -118,7 +118,13 @@ pub fn Book.to_text(self) -> Text {
   text
 }
 
-pub fn add_decimal(edit text: Text, value: Int, places: Places) {
+pub fn decimal(value: Int, places: Places) -> Text {
+  var text = ""
+  add_decimal(edit text, value, places)
+  text
+}
+
+fn add_decimal(edit text: Text, value: Int, places: Places) {
   if places == 0 { return text.add_int(value) }
   unit = Int(10).pow(places)
   if value < 0 { text.push('-') }

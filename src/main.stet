@@ -7,11 +7,14 @@ import io
 import system
 import ./archive
 import ./book
+import ./report
 
 // Compresses pages of positioned letters. A file can be -, for standard input or output.
 type Command =
-  | compress(book: cli.FileOrDash, output: cli.FileOrDash)       // compress a list of letters
+  | compress(book: cli.FileOrDash, output: cli.FileOrDash)  // compress a list of letters
   | decompress(archive: cli.FileOrDash, output: cli.FileOrDash)  // get the list of letters back
+  | inspect(archive: cli.FileOrDash)  // show the rules that were found, and what each part costs
+  | text(archive: cli.FileOrDash)  // print the recovered text
 
 Command is cli.Cli
 
@@ -21,6 +24,9 @@ fn run(command: Command) fails Failure {
   match command {
     :compress(input, output) => convert(input, output.path(), bytes => compress(bytes))
     :decompress(input, output) => convert(input, output.path(), bytes => decompress(bytes))
+    :inspect(input) =>
+      convert(input, none, bytes => report.of(open(bytes), bytes.size).into_bytes())
+    :text(input) => convert(input, none, bytes => open(bytes).layout.text().into_bytes())
   }
 }
 
@@ -35,6 +41,10 @@ fn compress(input: [u8]) -> List<u8> fails Failure {
 fn decompress(input: [u8]) -> List<u8> fails Failure {
   pages = archive.decompress(input) catch refusal { fail refused(refusal) }
   pages.to_text().into_bytes()
+}
+
+fn open(input: [u8]) -> archive.Contents fails Failure {
+  archive.read(input) catch refusal { fail refused(refusal) }
 }
 
 fn refused(refusal: archive.Refusal) -> Failure {

@@ -27,6 +27,16 @@ test "a book comes back through files or through the standard streams" with scen
   })
 }
 
+test "inspect and text show what was recovered" with scenarios {
+  with_tool(() => {
+    _ = run_command("compress book packed")
+    expect run_command("text packed") == CommandResult { stdout: "Hi\n\u{c}\u{c}é\n\u{c}" }
+    expect run_command("inspect packed").stdout.starts_with("pages: 3\nlines: 2\nletters: 3\n")
+    expect run_command(each("text book", "inspect book"))
+      == failure(1, "this isn't a compressed book")
+  })
+}
+
 test "a run that fails says why, and leaves the files as they were" with scenarios {
   with_tool(() => {
     expect run_command("compress bad old") == failure(1, "line 2: expected `page` or `X Y LETTER`")

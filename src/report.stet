@@ -1,0 +1,65 @@
+// Describes a compressed book for a person: the rules that were found, and where the bytes went.
+import ./archive { Contents, Part }
+import ./book { decimal }
+import ./layout { Layout }
+import ./sharing { Sharing }
+
+pub fn of(contents: Contents, file_size: Int) -> Text {
+  layout = contents.layout
+  var report = ""
+  report.add("pages: {layout.page_count}\n")
+  report.add("lines: {layout.lines.size}\n")
+  report.add("letters: {layout.lines.sum(line => line.glyphs.size)}\n")
+  report.add("line spacing: {decimal(layout.metrics.line_spacing, layout.places)}\n")
+  report.add("word space: {decimal(layout.metrics.space, layout.places)}\n")
+  add_justification(edit report, layout)
+  report.add("corrections: {correction_count(contents)}\n")
+
+  report.add("bytes: {file_size}\n")
+  for part in Part.all {
+    report.add("  {part.description}: {contents.size_of(part)}\n")
+  }
+
+  framing = file_size - Part.all.sum(part => contents.size_of(part))
+  report.add("  header and checksum: {framing}\n")
+
+  report.add("widths: {layout.metrics.widths.size}\n")
+  for symbol in layout.metrics.widths.keys().sorted() {
+    report.add("  {shown(symbol)} {decimal(layout.metrics.width(symbol), layout.places)}\n")
+  }
+
+  report.add("pair rules: {contents.plan.rules.size}\n")
+  for pair in contents.plan.rules.keys().sorted() {
+    amount = decimal(contents.plan.rule(pair), layout.places)
+    report.add("  {shown(pair.0)} {shown(pair.1)} {amount}\n")
+  }
+
+  report
+}
+
+fn add_justification(edit report: Text, layout: Layout) {
+  justified = layout.lines.filter_map(line => line.justified)
+  report.add("justified lines: {justified.size}\n")
+  for sharing in Sharing.all {
+    count = justified.count(line => line.sharing == sharing)
+    if count > 0 { report.add("  {sharing.description}: {count}\n") }
+  }
+}
+
+// Counts the steps that differ from their pair's rule, and the letters that are off their baseline.
+fn correction_count(contents: Contents) -> Int {
+  var count = 0
+  for line in contents.layout.lines {
+    count += line.glyphs.count(glyph => glyph.lift != 0)
+    for at in 0..line.step_count() {
+      count += Int(line.glyphs[at].adjustment != contents.plan.rule(line.pair(at)))
+    }
+  }
+
+  count
+}
+
+fn shown(char: Char) -> Text {
+  if char == ' ' { return "space" }
+  if char.is_unsafe_to_print() { "U+{Int(char).hex(4).upper_ascii()}" } else { "{char}" }
+}

@@ -13,7 +13,7 @@ pub fn of(contents: Contents, file_size: Int) -> Text {
   report.add("line spacing: {decimal(layout.metrics.line_spacing, layout.places)}\n")
   report.add("word space: {decimal(layout.metrics.space, layout.places)}\n")
   add_justification(edit report, layout)
-  report.add("corrections: {correction_count(contents)}\n")
+  report.add("hand adjustments: {correction_count(contents)}\n")
 
   report.add("bytes: {file_size}\n")
   for part in Part.all {

@@ -10,7 +10,7 @@ test "the report has the rules that the book was set by, and counts its hand adj
   expected = each(
     "line spacing: 12.00",
     "word space: 2.50",
-    "corrections: 1",
+    "hand adjustments: 1",
     "bytes: {bytes.size}",
     "  header and checksum: 8",
     "  m 7.22",

@@ -34,7 +34,7 @@ test "a scattered poem comes back, for little more than the bits of its coordina
 }
 
 test "a plainly set poem costs little more than its text" {
-  book = press.set(press.poem(), press.Style { is_kerned: false })
+  book = press.set(press.poem(), press.Style { is_kerned: false, halves_before: each(0, 1, 2) })
   expect round_trip(book) < size_of_text(press.poem()) + 100
 }
 

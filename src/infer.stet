@@ -19,7 +19,8 @@ pub fn layout_of(book: Book) -> Layout {
     lines.push(describe(row, opens, metrics, typical))
   }
 
-  justify.find(edit lines, metrics)
+  justify.find_margins(edit lines, metrics)
+  justify.find_alignments(edit lines, metrics)
   Layout { places: book.places, page_count: book.pages.size, lines, metrics }
 }
 

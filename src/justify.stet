@@ -1,5 +1,6 @@
-// Finds which lines were justified, to what margin, and how their spare room was shared out.
-import ./layout { Justified, Line, Metrics }
+// Finds which lines were justified, to what margin, and how their spare room was shared out. Of the
+// other lines, it finds which were centered or set flush right.
+import ./layout { Align, Justified, Line, Metrics }
 import ./numbers { Length }
 import ./sharing { Sharing, Spread }
 import ./tally { Tally }
@@ -11,7 +12,7 @@ data Stretched { number: Size, stretches: List<Length>, end: Length }
 data Fit { spread: Spread, misses: Int }
 
 // Replaces the adjustments at a line's gaps with a margin, wherever that leaves fewer to store.
-pub fn find(edit lines: [Line], metrics: Metrics) {
+pub fn find_margins(edit lines: [Line], metrics: Metrics) {
   stretched = stretched_lines(lines, metrics)
   var ends = Tally()
   for line in stretched { ends.add(line.end) }
@@ -45,11 +46,14 @@ fn stretched_lines(lines: [Line], metrics: Metrics) -> List<Stretched> {
   for number, line in lines {
     stretches = line.glyphs.filter(glyph => glyph.has_space_after).map(glyph => glyph.adjustment)
     if stretches.all(stretch => stretch == 0) { continue }
-    end = line.natural_end(metrics) catch _ { panic("a line ends a width past its last letter") }
-    found.push(Stretched { number, stretches, end })
+    found.push(Stretched { number, stretches, end: line.x + width_of(line, metrics) })
   }
 
   found
+}
+
+fn width_of(line: Line, metrics: Metrics) -> Length {
+  line.natural_width(metrics) catch _ { panic("a line ends a letter's width past a coordinate") }
 }
 
 fn fit(line: Stretched, sharing: Sharing, ends: Tally) -> Fit? {
@@ -111,4 +115,25 @@ fn apply(edit line: Line, spread: Spread, margin: Length) {
   }
 
   line.justified = Justified { margin, sharing: spread.sharing }
+}
+
+// A line is placed by its center or its right end if far more lines share that than its left end.
+pub fn find_alignments(edit lines: [Line], metrics: Metrics) {
+  var anchors = List.filled(Align.all.size, Tally())
+  for line in lines {
+    if line.justified is not none { continue }
+    width = width_of(line, metrics)
+    for align in Align.all { anchors[Int(align)].add(line.x + align.offset(width)) }
+  }
+
+  for edit line in lines {
+    if line.justified is not none { continue }
+    (left, width) = (line.x, width_of(line, metrics))
+    var to_beat = 2 * anchors[Int(Align.left)].count(left)
+    for align in [Align.center, :right] {
+      x = left + align.offset(width)
+      count = anchors[Int(align)].count(x)
+      if count > to_beat { (line.align, line.x, to_beat) = (align, x, count) }
+    }
+  }
 }

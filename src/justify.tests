@@ -41,3 +41,13 @@ test "one wide gap in a ragged poem is a correction, and not a margin" {
   for edit letter in book.pages[0][..3] { letter.x -= 900 }
   expect infer.layout_of(book).lines.all(line => line.justified is none)
 }
+
+test "lines that are centered or flush right are placed by the point that they share" {
+  (halves_before, align, x) = each((0, Align.left, 7200), (1, :center, 20_700), (2, :right, 34_200))
+
+  // The last line shows how wide a full stop is.
+  book = press.set(press.poem() + "Dr. Who", Style { is_kerned: false, halves_before })
+  layout = infer.layout_of(book)
+  expect layout.typeset() == book
+  expect layout.lines.all(line => line.align == align and line.x == x)
+}

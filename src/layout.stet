@@ -19,14 +19,17 @@ pub data Metrics {
 
 pub type Opening = page | stanza | line
 
+pub type Align = left | center | right
+
 // A run of letters that were drawn from left to right. It has at least one.
 pub data Line {
   page: Size,
   opens: Opening,
   glyphs: List<Glyph>,
-  x: Length = 0,
+  align: Align = :left,
+  x: Length = 0,  // Where its left end, its center or its right end is.
   baseline: Length = 0,
-  justified: Justified? = none,  // Only a line with a gap can be.
+  justified: Justified? = none,  // Only a line with a gap that's aligned left can be.
 }
 
 // The room that's left between the line's natural end and the margin is spread across its gaps.
@@ -63,21 +66,30 @@ fn Metrics.step(self, glyph: Glyph) -> Int {
 
 pub fn Line.gap_count(self) -> Size { @glyphs.count(glyph => glyph.has_space_after) }
 
-// Where the line would end if it weren't justified. This counts every adjustment, so a kern that's
-// made by hand in a justified line is one correction, and doesn't disturb the prediction of its
-// gaps.
-pub fn Line.natural_end(self, metrics: Metrics) -> Length fails Damaged {
-  var end = @x
+// How wide the line would be if it weren't justified. This counts every adjustment, so a kern
+// that's made by hand is one correction, and doesn't disturb the prediction of the line's gaps or
+// its start.
+pub fn Line.natural_width(self, metrics: Metrics) -> Length fails Damaged {
+  var width: Length = 0
   for glyph in @glyphs {
-    end = Length.of(end + metrics.step(glyph)) else fail Damaged {}
+    width = Length.of(width + metrics.step(glyph)) else fail Damaged {}
   }
 
-  end
+  width
 }
 
-fn Line.spread(self, metrics: Metrics) -> Spread? fails Damaged {
+// How far a line's x is from its left end.
+pub fn Align.offset(self, width: Length) -> Length {
+  match self {
+    :left => 0
+    :center => width.ceil_div(2)
+    :right => width
+  }
+}
+
+fn Line.spread(self, natural_width: Length) -> Spread? {
   Justified { margin, sharing } = try @justified
-  Spread { sharing, spare: margin - @natural_end(metrics), gaps: @gap_count() }
+  Spread { sharing, spare: margin - @x - natural_width, gaps: @gap_count() }
 }
 
 // Fails if a letter would be off the range of coordinates, as it never is in a book that was read.
@@ -88,8 +100,9 @@ pub fn Layout.typeset(self) -> Book fails Damaged {
 }
 
 fn Line.typeset(self, metrics: Metrics, edit page: List<Letter>) fails Damaged {
-  spread = @spread(metrics)
-  var pen: Int = @x, gaps_done = 0
+  width = @natural_width(metrics)
+  spread = @spread(width)
+  var pen = @x - @align.offset(width), gaps_done = 0
   for glyph in @glyphs {
     x = Coordinate.of(pen) else fail Damaged {}
     y = Coordinate.of(@baseline + glyph.lift) else fail Damaged {}

@@ -1,35 +1,65 @@
 // Stores where each line is on its page, how it was justified, and how far its letters are from its
 // baseline.
 import ./coder { Coder, Damaged }
-import ./layout { Justified, Line, Metrics, Opening }
+import ./layout { Align, Justified, Line, Metrics, Opening }
 import ./numbers { Flag, Length, Recent, code_choice }
 import ./sharing { Sharing }
 
 pub fn code_lines<C: Coder>(edit coder: C, edit lines: [Line], metrics: Metrics) fails Damaged {
-  var drops = List.filled(Opening.all.size, Recent(1)), starts = Recent(2 * Opening.all.size)
-  var margins = Margins {}, above: Length = 0, follows_justified = false
+  var baselines = Baselines {}, anchors = Anchors {}, margins = Margins {}
+  var follows_justified = false
   for number in 0..lines.size {
     ends_stanza = number + 1 == lines.size or lines[number + 1].opens is :stanza
     edit line = lines[number]
-    expected = match line.opens {
-      :page => 0
-      :stanza => above + 2 * metrics.line_spacing
-      :line => above + metrics.line_spacing
-    }
-
-    wanted = Length.of(line.baseline - expected) else fail Damaged {}
-    error = drops[Int(line.opens)].code(edit coder, 0, wanted)
-    line.baseline = Length.of(expected + error) else fail Damaged {}
-
-    // An indent usually comes after the short line that ends a paragraph.
-    line.x = starts.code(edit coder, 2 * Int(line.opens) + Int(follows_justified), line.x)
-    if line.gap_count() > 0 {
+    line.baseline = baselines.code(edit coder, line, metrics.line_spacing)
+    (line.align, line.x) = anchors.code(edit coder, line, follows_justified)
+    if line.align is :left and line.gap_count() > 0 {
       line.justified = margins.code(edit coder, line, ends_stanza, metrics)
     }
 
-    above = line.baseline
     follows_justified = line.justified is not none
   }
+}
+
+const opening_count = Opening.all.size
+
+type Baselines { errors: List<Recent> = List.filled(opening_count, Recent(1)), latest: Length = 0 }
+
+fn Baselines.code<C: Coder>(edit self, edit coder: C, line: Line, line_spacing: Length) -> Length
+    fails Damaged {
+  expected = match line.opens {
+    :page => 0
+    :stanza => @latest + 2 * line_spacing
+    :line => @latest + line_spacing
+  }
+
+  wanted = Length.of(line.baseline - expected) else fail Damaged {}
+  error = @errors[Int(line.opens)].code(edit coder, 0, wanted)
+  @latest = Length.of(expected + error) else fail Damaged {}
+  @latest
+}
+
+const align_count = Align.all.size
+
+type Anchors {
+  aligns: List<[Flag; align_count - 1]> =
+    List.filled(opening_count * align_count, [Flag(); align_count - 1]),
+  last_align: Align = :left,
+  positions: List<Recent> = List.filled(align_count, Recent(2 * opening_count)),
+}
+
+fn Anchors.code<C: Coder>(
+  edit self,
+  edit coder: C,
+  line: Line,
+  follows_justified: Bool,
+) -> (Align, Length) fails Damaged {
+  edit flags = @aligns[align_count * Int(line.opens) + Int(@last_align)]
+  @last_align = Align.all[code_choice(edit coder, edit flags, Int(line.align))]
+
+  // An indent usually comes after the short line that ends a paragraph.
+  situation = 2 * Int(line.opens) + Int(follows_justified)
+  (@last_align, @positions[Int(@last_align)].code(edit coder, situation, line.x))
 }
 
 const room_classes = 8
@@ -56,7 +86,7 @@ fn Margins.code<C: Coder>(
   metrics: Metrics,
 ) -> Justified? fails Damaged {
   // The more spaces would fit before the latest margin, the less likely the line is to reach it.
-  end = line.natural_end(metrics)
+  end = line.x + line.natural_width(metrics)
   room = (@recent.latest() - end).abs() / max(metrics.space, 1)
   room_class = min(u64(room).bit_width(), room_classes - 1)
   edit flag = @is_justified[4 * room_class + 2 * Int(ends_stanza) + Int(@was_justified)]

@@ -48,7 +48,13 @@ pub table kern(first: Char, second: Char) -> Int {
 // What's done with the units of spare room that don't divide evenly among a line's gaps.
 pub type Leftover = to_first | to_last | by_turns | by_rounding | dropped
 
-pub data Style { is_kerned: Bool = true, justified: Leftover? = none }
+pub data Style {
+  is_kerned: Bool = true,
+  justified: Leftover? = none,
+
+  // How many halves of a line's spare room go on its left: 1 centers it, and 2 sets it flush right.
+  halves_before: Int = 0,
+}
 
 data TypeLine { words: List<Text> = [], is_full: Bool = false }
 
@@ -60,7 +66,7 @@ pub fn set(text: Str, style: Style = Style {}) -> Book {
     y = 9000 + number % lines_per_page * line_spacing
     spare = right_margin - left_margin - natural_width(line.words, style)
     gaps = line.words.size - 1
-    var x = left_margin
+    var x = left_margin + spare * style.halves_before / 2
     for gap, word in line.words {
       x = set_word(edit book.pages[book.pages.size - 1], word, x, y, style) + space
       if line.is_full and style.justified is some(leftover) {

@@ -12,7 +12,7 @@ pub fn of(contents: Contents, file_size: Int) -> Text {
   report.add("letters: {layout.lines.sum(line => line.glyphs.size)}\n")
   report.add("line spacing: {decimal(layout.metrics.line_spacing, layout.places)}\n")
   report.add("word space: {decimal(layout.metrics.space, layout.places)}\n")
-  add_justification(edit report, layout)
+  add_alignments(edit report, layout)
   report.add("hand adjustments: {correction_count(contents)}\n")
 
   report.add("bytes: {file_size}\n")
@@ -37,13 +37,16 @@ pub fn of(contents: Contents, file_size: Int) -> Text {
   report
 }
 
-fn add_justification(edit report: Text, layout: Layout) {
+fn add_alignments(edit report: Text, layout: Layout) {
   justified = layout.lines.filter_map(line => line.justified)
   report.add("justified lines: {justified.size}\n")
   for sharing in Sharing.all {
     count = justified.count(line => line.sharing == sharing)
     if count > 0 { report.add("  {sharing.description}: {count}\n") }
   }
+
+  report.add("centered lines: {layout.lines.count(line => line.align is :center)}\n")
+  report.add("flush right lines: {layout.lines.count(line => line.align is :right)}\n")
 }
 
 // Counts the steps that differ from their pair's rule, and the letters that are off their baseline.

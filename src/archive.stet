@@ -118,6 +118,7 @@ fn code_geometry<C: Coder>(edit coder: C, edit layout: Layout, edit plan: Plan) 
   placement.code_lifts(edit coder, edit layout.lines)
   ends.push(coder.bytes_used())
 
+  placement.code_tracking(edit coder, edit layout.lines)
   placement.code_lines(edit coder, edit layout.lines, layout.metrics)
   ends.push(coder.bytes_used())
   ends

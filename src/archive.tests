@@ -94,6 +94,20 @@ test "a line's justification is stored" (sharing: Sharing, margin: i16) {
   expect decompress(write(layout, kerning.plan(layout.lines))) == layout.typeset()
 }
 
+// Each page is set another way, so that one book has every part of the format.
+fn mixed_book() -> Book {
+  var book = press.set(press.prose(150), press.Style { justified: :by_turns })
+  book.pages.push([])
+  book.pages.append(press.set(press.poem(), press.Style { halves_before: 1 }).pages)
+  book.pages.push(copy press.scattered(1).pages[0][..20])
+  for at, edit letter in book.pages[2][..38] { letter.x += at * 90 }
+  book.pages[2][60].y -= 200
+  book.pages[2][90].x += 35
+  book
+}
+
+test "a book with a little of everything comes back exactly" { _ = round_trip(mixed_book()) }
+
 fn small_archive() -> List<u8> {
   var book = press.set("To the wall,\n\nto the tide")
   book.pages[0][3].y += 5

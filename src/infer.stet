@@ -6,7 +6,7 @@ import ./book { Book }
 import ./justify
 import ./layout { Glyph, Layout, Line, Metrics, Opening }
 import ./rows { Row }
-import ./widths
+import ./widths { Slack }
 
 pub fn layout_of(book: Book) -> Layout {
   typical = rows.typical_step(book)
@@ -33,18 +33,18 @@ fn opening(earlier: [Line], row: Row, line_spacing: Int) -> Opening {
 }
 
 fn describe(row: Row, opens: Opening, metrics: Metrics, typical: Int) -> Line {
+  Slack { tracking, extras } = widths.slack(row, metrics, typical)
   var glyphs = List<Glyph>()
   for at, letter in row.letters {
-    is_last = at == row.letters.size - 1
-    beyond_width = if is_last { 0 } else { row.step(at) - metrics.width(letter.symbol) }
-    has_space_after = widths.is_word_gap(beyond_width, typical)
+    extra = if at < extras.size { extras[at] } else { 0 }
+    has_space_after = widths.is_word_gap(extra, typical)
     glyphs.push(Glyph {
       symbol: letter.symbol,
       has_space_after,
-      adjustment: if has_space_after { beyond_width - metrics.space } else { beyond_width },
+      adjustment: if has_space_after { extra - metrics.space } else { extra },
       lift: letter.y - row.baseline,
     })
   }
 
-  Line { page: row.page, opens, glyphs, x: row.letters[0].x, baseline: row.baseline }
+  Line { page: row.page, opens, glyphs, x: row.letters[0].x, baseline: row.baseline, tracking }
 }

@@ -48,3 +48,18 @@ test "a raised letter stays in its word, even at the start of a line" {
   expect layout.text() == press.poem() + "\u{c}"
   expect layout.lines[0].glyphs[0].lift == -300
 }
+
+test "a letterspaced line keeps its words, and needs one number" {
+  tracking = each(-20, 60, 200)
+  var book = press.set(press.poem())
+  top = book.pages[0][0].y
+  for at, edit letter in book.pages[0] {
+    if letter.y == top { letter.x += at * tracking }
+  }
+
+  layout = layout_of(book)
+  expect layout.typeset() == book
+  expect layout.text() == press.poem() + "\u{c}"
+  expect layout.lines[0].tracking == tracking
+  expect layout.lines[1..].all(line => line.tracking == 0)
+}

@@ -29,6 +29,7 @@ pub data Line {
   align: Align = :left,
   x: Length = 0,  // Where its left end, its center or its right end is.
   baseline: Length = 0,
+  tracking: Length = 0,  // What's added between all of its letters, as in a letterspaced title.
   justified: Justified? = none,  // Only a line with a gap that's aligned left can be.
 }
 
@@ -70,9 +71,9 @@ pub fn Line.gap_count(self) -> Size { @glyphs.count(glyph => glyph.has_space_aft
 // that's made by hand is one correction, and doesn't disturb the prediction of the line's gaps or
 // its start.
 pub fn Line.natural_width(self, metrics: Metrics) -> Length fails Damaged {
-  var width: Length = 0
+  var width: Length = -@tracking  // There's none after the last letter.
   for glyph in @glyphs {
-    width = Length.of(width + metrics.step(glyph)) else fail Damaged {}
+    width = Length.of(width + metrics.step(glyph) + @tracking) else fail Damaged {}
   }
 
   width
@@ -107,7 +108,7 @@ fn Line.typeset(self, metrics: Metrics, edit page: List<Letter>) fails Damaged {
     x = Coordinate.of(pen) else fail Damaged {}
     y = Coordinate.of(@baseline + glyph.lift) else fail Damaged {}
     page.push(Letter { symbol: glyph.symbol, x, y })
-    pen = x + metrics.step(glyph)
+    pen = x + metrics.step(glyph) + @tracking
     if glyph.has_space_after and spread is some(spare) {
       pen += spare.share(gaps_done)
       gaps_done += 1

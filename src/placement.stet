@@ -1,5 +1,5 @@
-// Stores where each line is on its page, how it was justified, and how far its letters are from its
-// baseline.
+// Stores where each line is on its page, how it was justified or letterspaced, and how far its
+// letters are from its baseline.
 import ./coder { Coder, Damaged }
 import ./layout { Align, Justified, Line, Metrics, Opening }
 import ./numbers { Flag, Length, Recent, code_choice }
@@ -123,5 +123,13 @@ pub fn code_lifts<C: Coder>(edit coder: C, edit lines: [Line]) fails Damaged {
     for edit glyph in line.glyphs {
       glyph.lift = lifts.code(edit coder, Int(lifts.latest() == 0), glyph.lift)
     }
+  }
+}
+
+pub fn code_tracking<C: Coder>(edit coder: C, edit lines: [Line]) fails Damaged {
+  var amounts = Recent(opening_count)
+  for edit line in lines {
+    if line.step_count() == 0 { continue }
+    line.tracking = amounts.code(edit coder, Int(line.opens), line.tracking)
   }
 }

@@ -13,6 +13,7 @@ pub fn of(contents: Contents, file_size: Int) -> Text {
   report.add("line spacing: {decimal(layout.metrics.line_spacing, layout.places)}\n")
   report.add("word space: {decimal(layout.metrics.space, layout.places)}\n")
   add_alignments(edit report, layout)
+  report.add("letterspaced lines: {layout.lines.count(line => line.tracking != 0)}\n")
   report.add("hand adjustments: {correction_count(contents)}\n")
 
   report.add("bytes: {file_size}\n")

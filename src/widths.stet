@@ -14,23 +14,42 @@ pub fn is_word_gap(beyond_width: Int, typical: Int) -> Bool { beyond_width > typ
 // A letter that never has another after it gets a width of zero.
 pub fn infer(rows: [Row], typical: Int) -> Metrics {
   space = guess_space(rows, typical)
-  var metrics = Metrics { widths: vote(rows, _ => space), space }
+  var metrics = Metrics { widths: vote(rows, _ => Spacing { tracking: 0, space }), space }
 
-  // Rough widths are enough to measure each line's own spaces, which may have been stretched.
+  // Rough widths are enough to measure each line's own spacing, which may have been stretched.
   metrics.space = natural_space(rows, metrics, typical) else space
-  widths = vote(rows, row => median(word_gaps(row, metrics, typical)) else metrics.space)
+  widths = vote(rows, row => {
+    found = slack(row, metrics, typical)
+    Spacing { tracking: found.tracking, space: median(found.word_gaps(typical)) else metrics.space }
+  })
+
   Metrics { widths, space: metrics.space }
 }
 
-// The room that's left between the words of a row.
-fn word_gaps(row: Row, metrics: Metrics, typical: Int) -> List<Int> {
-  var gaps = List<Int>()
+data Spacing { tracking: Int, space: Int }
+
+// What a row's steps have beyond their letters' widths: a part that they share, and the rest of
+// each.
+pub data Slack { tracking: Int, extras: List<Int> }
+
+// A row is letterspaced if most of its steps, and at least three, are out by the same amount. If
+// that's just a space, they're words of one letter.
+pub fn slack(row: Row, metrics: Metrics, typical: Int) -> Slack {
+  var extras = List<Int>()
   for at in 0..row.letters.size - 1 {
-    gap = row.step(at) - metrics.width(row.letters[at].symbol)
-    if is_word_gap(gap, typical) { gaps.push(gap) }
+    extras.push(row.step(at) - metrics.width(row.letters[at].symbol))
   }
 
-  gaps
+  usual = median(extras) else 0
+  count = extras.count(extra => extra == usual)
+  is_plausible = usual != metrics.space and usual.abs() <= 2 * typical
+  tracking = if is_plausible and count >= 3 and 2 * count > extras.size { usual } else { 0 }
+  for edit extra in extras { extra -= tracking }
+  Slack { tracking, extras }
+}
+
+fn Slack.word_gaps(self, typical: Int) -> List<Int> {
+  @extras.filter(extra => is_word_gap(extra, typical))
 }
 
 // A letter that's seen both inside a word and at the end of one has two steps, a space apart.
@@ -60,7 +79,7 @@ fn natural_space(rows: [Row], metrics: Metrics, typical: Int) -> Length? {
   var spaces = Tally()
   for i in 1..rows.size {
     if rows[i].extent() + 8 * typical >= rows[i - 1].extent() { continue }
-    for gap in word_gaps(rows[i], metrics, typical) { spaces.add(gap) }
+    for gap in slack(rows[i], metrics, typical).word_gaps(typical) { spaces.add(gap) }
   }
 
   space = try spaces.commonest()
@@ -70,23 +89,27 @@ fn natural_space(rows: [Row], metrics: Metrics, typical: Int) -> Length? {
 // One way to account for a step: as a width alone, or as a width and then a space.
 data Reading { symbol: Symbol, next: Symbol, width: Int, has_space: Bool }
 
-// Each pair supports a width by the square root of its votes. By the votes themselves, one common
+// A pair supports a width by the square root of its votes. By the votes themselves, one common
 // kerned pair could beat all the rest. By pairs alone, so could a coincidence of two stretched
 // lines.
-data Support { weight: Int = 0, is_expected: Bool = false }
-
-Support is Ordered
+//
+// A letter that's never last in a word has as many votes for a width that's a space too small. The
+// likelier reading gets a little more weight, so that a tie, or one stray step, can't decide that.
+fn Reading.support(self, votes: Int) -> Int {
+  weight = if @has_space == usually_ends_word(@symbol) { 17 } else { 16 }
+  (weight * weight * votes).isqrt()
+}
 
 // Every step votes for both of its readings. The true width collects the votes from inside words
 // and from their ends, where a wrong one collects just one kind.
-fn vote(rows: [Row], space_in: fn(Row) -> Int) -> Map<Symbol, Length> {
+fn vote(rows: [Row], spacing_in: fn(Row) -> Spacing) -> Map<Symbol, Length> {
   var readings = Map<Reading, Int>(), widths = Map<Symbol, Length>()
   for row in rows {
-    space = space_in(row)
+    Spacing { tracking, space } = spacing_in(row)
     for letter in row.letters { widths[letter.symbol] = 0 }
     for at in 0..row.letters.size - 1 {
       (symbol, next) = (row.letters[at].symbol, row.letters[at + 1].symbol)
-      step = row.step(at)
+      step = row.step(at) - tracking
       readings.increment(Reading { symbol, next, width: step, has_space: false })
       if step > space {
         readings.increment(Reading { symbol, next, width: step - space, has_space: true })
@@ -94,11 +117,9 @@ fn vote(rows: [Row], space_in: fn(Row) -> Int) -> Map<Symbol, Length> {
     }
   }
 
-  var supports = Map<(Symbol, Int), Support>(), best = Map<Symbol, Support>()
-  for reading, count in readings {
-    edit support = supports.get_or_insert((reading.symbol, reading.width), Support {})
-    support.weight += (256 * count).isqrt()
-    if reading.has_space == usually_ends_word(reading.symbol) { support.is_expected = true }
+  var supports = Map<(Symbol, Int), Int>(), best = Map<Symbol, Int>()
+  for reading, votes in readings {
+    supports.get_or_insert((reading.symbol, reading.width), 0) += reading.support(votes)
   }
 
   for (symbol, width), support in supports {
@@ -110,7 +131,6 @@ fn vote(rows: [Row], space_in: fn(Row) -> Int) -> Map<Symbol, Length> {
   widths
 }
 
-// This settles a tie, as for a comma that has a space after it wherever it's seen.
 fn usually_ends_word(symbol: Symbol) -> Bool {
   symbol is ',' | '.' | ';' | ':' | '!' | '?' | ')' | ']' | '&' | '”' | '»' | '…'
 }

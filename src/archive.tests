@@ -108,6 +108,15 @@ fn mixed_book() -> Book {
 
 test "a book with a little of everything comes back exactly" { _ = round_trip(mixed_book()) }
 
+const example_pages: [u8] = embed "../examples/harbour.pages"
+const example_packed: [u8] = embed "../examples/harbour.packed"
+
+// If this fails, a change to a model has changed the format. The press's archives must stay
+// readable.
+test "a book that was compressed by the first version still comes back" {
+  expect decompress(example_packed).to_text().bytes == example_pages
+}
+
 fn small_archive() -> List<u8> {
   var book = press.set("To the wall,\n\nto the tide")
   book.pages[0][3].y += 5

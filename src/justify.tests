@@ -51,3 +51,18 @@ test "lines that are centered or flush right are placed by the point that they s
   expect layout.typeset() == book
   expect layout.lines.all(line => line.align == align and line.x == x)
 }
+
+test "squeezed lines are explained too" {
+  var layout = infer.layout_of(press.set(press.prose(1200), Style { is_kerned: false }))
+  margin = press.right_margin - 500
+  sharing = each(Sharing.first_gaps, :last_gaps, :rounded, :rounded_down, :rounded_up)
+  for edit line in layout.lines {
+    if line.x + width_of(line, layout.metrics) > margin {
+      line.justified = Justified { margin, sharing }
+    }
+  }
+
+  found = infer.layout_of(layout.typeset())
+  expect found.lines.count(line => line.justified is not none) > 10
+  expect found.lines == layout.lines
+}

@@ -1,0 +1,26 @@
+#!/bin/sh
+# Sends large books through the built program. Each has a shape that could make some step quadratic.
+set -eu
+
+letters=300000
+
+# Takes awk expressions for the x and y of letter i.
+round_trip() {
+  awk -v n=$letters "BEGIN {
+    srand(1)
+    print \"page\"
+    for (i = 0; i < n; i++) printf \"%d %d %c\\n\", $1, $2, 97 + int(rand() * rand() * 26)
+  }" > book
+  timeout 120 "$PROGRAM" compress book packed
+  timeout 120 "$PROGRAM" decompress packed restored
+  cmp book restored
+}
+
+round_trip 'rand() * 600000' 'rand() * 800000'                 # scattered
+round_trip 'i * 500 + int(i / 5) * 300 + (i % 35 == 0)' 0      # one line, with uneven gaps
+round_trip '(i % 80) * 500' 'int(i / 80) * 1200 + 300 * sin(i / 7)'  # wavy lines
+
+# In plain lines, everything but the text fits in a few hundred bytes.
+round_trip '(i % 60) * 500 + int(i % 60 / 6) * 250' 'int(i / 60) * 1200'
+text_size=$("$PROGRAM" inspect packed | sed -n 's/^  text: //p')
+[ "$(wc -c < packed)" -lt $((text_size + 300)) ]

@@ -3,6 +3,7 @@
 ## Open questions about the spec
 - **What do the press's files look like?** The spec doesn't say, so a book is a text file with a line `X Y LETTER` for each letter and a line `page` before each page. If the press has another format, only src/book.stet has to change.
 - **Does a letter have a font or a size?** The spec names neither, so a letter is one Unicode character and a book has one set of widths. A heading in other type comes back exactly, but is paid for as corrections.
+- **Are the press's coordinates exact, or rounded from something finer?** The spec says exact, so widths are whole numbers of the book's smallest unit. Rounded coordinates still come back exactly, but cost about a bit more for each letter.
 
 ## Rules that must always hold
 1. Every letter comes back at its exact coordinates, on its page, in its original drawing order, however it was scattered.
@@ -10,3 +11,13 @@
 3. A plainly set book costs little more than its text.
 4. A damaged file is refused. It never gives me a different book, and never crashes the program.
 5. A run that fails leaves my files as they were.
+
+## Other rules
+- A coordinate is a plain decimal number. Written with as many places as the book's most exact one, it can have at most 15 digits, and a book with a longer one is refused.
+- The letters and their values are kept, but not the list's spelling. It comes back with single spaces, LF line ends, no blank lines, and the same number of decimal places in every coordinate. A list that's already in that form comes back byte for byte.
+- Empty pages are kept, and an empty file is a book with no pages.
+- An output file that exists is replaced, unless it's the input.
+- A letter and the space after it count as a pair, so they can have a rule.
+- `inspect` and `text` show inferences, which can differ from the font's own values where the book doesn't settle them. A letter that never has another after it has a width of 0. One that's mostly kerned has the kern in its width, and one that's only ever last in a word may have the space in it.
+- `text` prints a blank line for a gap of a line and a quarter or more, and a form feed after each page.
+- The models are part of the format. A change to one needs a new version number, and archives of version 1 must stay readable.

@@ -16,7 +16,7 @@
 - A coordinate is a plain decimal number. Written with as many places as the book's most exact one, it can have at most 15 digits, and a book with a longer one is refused.
 - The letters and their values are kept, but not the list's spelling. It comes back with single spaces, LF line ends, no blank lines, and the same number of decimal places in every coordinate. A list that's already in that form comes back byte for byte.
 - Empty pages are kept, and an empty file is a book with no pages.
-- An output file that exists is replaced, unless it's the input.
+- An output file that exists is replaced, unless it's the input. That's refused under any name, and through a redirection such as `< book` or `>> book`. It can't be seen behind a pipe, as in `cat book |`, and the shell's `> book` empties the file before the program starts.
 - A letter and the space after it count as a pair, so they can have a rule.
 - `inspect` and `text` show inferences, which can differ from the font's own values where the book doesn't settle them. A letter that never has another after it has a width of 0. One that's mostly kerned has the kern in its width, and one that's only ever last in a word may have the space in it.
 - `text` prints a blank line for a gap of a line and a quarter or more, and a form feed after each page.

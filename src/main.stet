@@ -58,15 +58,21 @@ fn convert(input: cli.FileOrDash, output: Path?, make: fn([u8]) -> List<u8> fail
     fail Failure { exit_code: 2, message: "{e}" }
   }
 
-  if input.path() is some(from) and output is some(to) {
-    is_same = io.is_same_file(from, to) catch e { fail write_failed(e) }
-    if is_same {
-      fail Failure { exit_code: 2, message: "the output would replace the input" }
-    }
+  is_same = is_same_file(input.path(), output) catch e { fail write_failed(e) }
+  if is_same {
+    fail Failure { exit_code: 2, message: "the output would replace the input" }
   }
 
   made = make(bytes)
   io.save_or_print(output, add => add(made)) catch e { fail write_failed(e) }
+}
+
+// A standard stream may have been redirected to a file, as in `compress - book < book`. A terminal
+// or a socket can be both the input and the output, since writing to it destroys nothing.
+fn is_same_file(input: Path?, output: Path?) -> Bool fails io.Error {
+  source = io.stat(input else "/dev/stdin") else return false
+  target = io.stat(output else "/dev/stdout") else return false
+  source.kind is :file and source.is_same_file(target)
 }
 
 fn write_failed(error: io.Error) -> Failure { Failure { exit_code: 3, message: "{error}" } }

@@ -20,7 +20,23 @@ Command is cli.Cli
 
 data Failure { exit_code: u8, message: Text }
 
+// Files change in just one way, which replaces a whole file in one step.
+claim never uses files except [files.read, io.save_or_print]
+
 fn run(command: Command) fails Failure {
+  // A run that's refused has written nothing, and one that succeeds has written its output.
+  claim if fails failure { failure.exit_code == 3 or io.save_or_print never called }
+  claim if succeeds { io.save_or_print returned _ }
+  claim io.save_or_print.calls.size <= 1
+
+  // The output was found not to be the input.
+  claim before io.save_or_print(target, _) { last is_same_file(_, target) returned false }
+
+  // What `compress` writes has passed its check.
+  claim before io.save_or_print(_, _) {
+    command is not :compress(_, _) or archive.compress returned _
+  }
+
   match command {
     :compress(input, output) => convert(input, output.path(), bytes => compress(bytes))
     :decompress(input, output) => convert(input, output.path(), bytes => decompress(bytes))

@@ -52,3 +52,10 @@ test "a run that fails says why, and leaves the files as they were" with scenari
 test "whatever happens to the machine, the output is the old one or the new one" with scenarios {
   with_tool(() => check_all_or_nothing("compress book old"))
 }
+
+test "so is a decompressed one" with scenarios {
+  with_tool(() => {
+    _ = run_command("compress book packed")
+    check_all_or_nothing("decompress packed old")
+  })
+}

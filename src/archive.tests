@@ -1,5 +1,5 @@
 import tasks
-import ./layout { Justified }
+import ./layout { Align, Justified, Opening }
 import ./press
 import ./sharing { Sharing }
 
@@ -115,6 +115,29 @@ const example_packed: [u8] = embed "../examples/harbour.packed"
 // readable.
 test "a book that was compressed by the first version still comes back" {
   expect decompress(example_packed).to_text().bytes == example_pages
+}
+
+const layouts_packed: [u8] = embed "../examples/version1/layouts.packed"
+const remainders_packed: [u8] = embed "../examples/version1/remainders.packed"
+
+// test/version1.sh can only notice a change to a part of the format that its archives use.
+test "the first version's archives have every kind of line" {
+  contents = read(layouts_packed)
+  lines = contents.layout.lines + read(remainders_packed).layout.lines
+  for sharing in Sharing.all { expect lines.any(line => line.justified?.sharing == sharing) }
+  for align in Align.all {
+    for opens in Opening.all {
+      expect lines.any(line => line.align == align and line.opens == opens)
+    }
+  }
+
+  expect lines.any(line => line.tracking > 0) and lines.any(line => line.tracking < 0)
+  expect lines.any(line => line.glyphs.any(glyph => glyph.lift != 0))
+  expect contents.plan.is_rough.has(true) and contents.plan.rules.any((pair, _) => pair.1 == ' ')
+  expect contents.layout.lines.any(line => {
+    width = line.natural_width(contents.layout.metrics) catch _ { return false }
+    line.justified is some(justified) and justified.margin < line.x + width
+  })
 }
 
 fn small_archive() -> List<u8> {

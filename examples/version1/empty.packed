@@ -1,0 +1,1 @@
+PGPÿÿ๕O้fXนา

@@ -2,6 +2,7 @@
 //
 // Everything that's stored is described once, by a function that takes any Coder. Such a function
 // is passed the value and returns it. A Decoder ignores what it's passed, and returns what it read.
+part proofs/coder
 
 pub const certain = 1 << 16
 
@@ -11,8 +12,20 @@ pub type Chance = Int where 0 < it < certain
 // The bytes aren't something that an Encoder wrote.
 pub data Damaged {}
 
+// A bit, with the chance that it was given of being set.
+pub data Coded { chance: Chance, bit: Bool }
+
 pub trait Coder {
+  // Every bit that has been written or read so far.
+  spec coded(self) -> [Coded]
+
+  // What's being read, or none for a coder that writes.
+  spec source(self) -> [u8]?
+
   bit(edit self, chance: Chance, bit: Bool) -> Bool
+    claim @coded() == (old self).coded() + [Coded { chance, bit: result }]
+    claim @source() == (old self).source()
+    claim if @source() is some(bytes) { spells(bytes, @coded()) } else { result == bit }
 
   // How long the stream would be if it ended here.
   bytes_used(self) -> Int
@@ -34,21 +47,43 @@ fn split(range: Range, chance: Chance) -> Int {
   range * chance / certain
 }
 
-pub type Encoder { bytes: List<u8> = [], low: Int = 0, range: Range = full_range }
+// The stream's value is narrowed down to an interval. `bytes` and then `low` are its lower end.
+pub type Encoder {
+  bytes: List<u8> = [],
+  low: Int = 0,
+  range: Range = full_range,
+  history: ProofOnly<List<Coded>> = proof_only([]),
+}
+  claim interval(@history)
+    == Interval { low: low_end(@bytes, @low), range: @range, shifts: @bytes.size }
+  claim has_room(@bytes, @low, @range)
 
-pub fn Encoder.new() -> Encoder { Encoder {} }
+pub fn Encoder.new() -> Encoder {
+  claim result.coded() == []
+
+  Encoder {}
+}
 
 pub Encoder is Coder {
+  spec fn coded(self) -> [Coded] { @history }
+  spec fn source(self) -> [u8]? { none }
+
   fn bit(edit self, chance: Chance, bit: Bool) -> Bool {
+    spec goal = interval(@history).after(Coded { chance, bit })
     set_part = split(@range, chance)
     var range = if bit { set_part } else { @range - set_part }
     if not bit { @low += set_part }
     while range < least_range {
-      @shift_out()
+      invariant 0 < range <= full_range and has_room(@bytes, @low, range)
+      invariant goal
+        == Interval { low: low_end(@bytes, @low), range, shifts: @bytes.size }.widened()
+
+      shift_out(edit @bytes, edit @low)
       range <<= 8
     }
 
     @range = range
+    @history = proof_only(@history + [Coded { chance, bit }])
     bit
   }
 
@@ -56,61 +91,121 @@ pub Encoder is Coder {
 }
 
 // Moves the top byte of `low` to the output, after carrying into the bytes that are there.
-fn Encoder.shift_out(edit self) {
-  if @low >= full_range {
-    for at in reverse 0..@bytes.size {
-      @bytes[at] = @bytes[at] +% 1
-      if @bytes[at] != 0 { break }
-    }
+fn shift_out(edit bytes: List<u8>, edit low: Int) {
+  proved require has_room(bytes, low, 1)
+  claim bytes.size == old bytes.size + 1
+  claim low == old low % least_range * 256
+  claim low_end(bytes, low) == 256 * low_end(old bytes, old low)
 
-    @low -= full_range
+  if low >= full_range {
+    carry(edit bytes)
+    low -= full_range
   }
 
-  @bytes.push(u8(@low / least_range))
-  @low = (@low % least_range) << 8
+  bytes.push(u8(low / least_range))
+  low = (low % least_range) << 8
+}
+
+fn carry(edit bytes: [u8]) {
+  proved require big_endian(bytes) + 1 < pow256(bytes.size)
+  claim big_endian(bytes) == big_endian(old bytes) + 1
+
+  for at in reverse 0..bytes.size {
+    invariant bytes[..at] == (old bytes)[..at]
+    invariant every i in at..bytes.size { (old bytes)[i] == 255 and bytes[i] == 0 }
+
+    bytes[at] = bytes[at] +% 1
+    if bytes[at] != 0 {
+      proof carry_adds_one(old bytes, bytes, at)
+      return
+    }
+  }
+
+  proof all_full(old bytes)
 }
 
 pub fn Encoder.finish(take self) -> List<u8> {
-  @low = @low.round_up(least_range)
-  @shift_out()
-  take @bytes
+  claim spells(result, (old self).coded())
+  claim result.size == stream_size((old self).coded())
+
+  var low = @low.round_up(least_range), bytes = take @bytes
+  shift_out(edit bytes, edit low)
+  proof leading_is_big_endian(bytes, bytes.size)
+  prove leading(bytes, bytes.size + 3) == big_endian(bytes) * least_range by {
+    unfold leading(bytes, bytes.size + 3) 4
+  }
+
+  bytes
 }
 
-pub type Decoder { bytes: [u8], next: Size = 0, offset: Int = 0, range: Range = full_range }
+// `offset` is how far the bytes before `next` are above the lower end of the interval.
+pub type Decoder {
+  bytes: [u8],
+  next: Size,
+  offset: Int,
+  range: Range = full_range,
+  history: ProofOnly<List<Coded>> = proof_only([]),
+}
+  claim interval(@history)
+    == Interval { low: leading(@bytes, @next) - @offset, range: @range, shifts: @next - 4 }
+  claim 0 <= @offset < @range
 
 pub fn Decoder.new(bytes: [u8]) -> Decoder {
-  var decoder = Decoder { bytes }
-  for _ in 0..4 { decoder.shift_in() }
-  decoder
+  claim result.coded() == [] and result.source() == bytes
+
+  var next: Size = 0, offset = 0
+  for _ in 0..4 { shift_in(bytes, edit next, edit offset) }
+  Decoder { bytes, next, offset }
 }
 
 pub Decoder is Coder {
+  spec fn coded(self) -> [Coded] { @history }
+  spec fn source(self) -> [u8]? { @bytes }
+
   fn bit(edit self, chance: Chance, _bit: Bool) -> Bool {
     set_part = split(@range, chance)
     bit = @offset < set_part
+    spec goal = interval(@history).after(Coded { chance, bit })
     var range = if bit { set_part } else { @range - set_part }
     if not bit { @offset -= set_part }
     while range < least_range {
-      @shift_in()
+      invariant 0 <= @offset < range <= full_range
+      invariant goal
+        == Interval { low: leading(@bytes, @next) - @offset, range, shifts: @next - 4 }.widened()
+
+      shift_in(@bytes, edit @next, edit @offset)
       range <<= 8
     }
 
     @range = range
+    @history = proof_only(@history + [Coded { chance, bit }])
     bit
   }
 
   fn bytes_used(self) -> Int { @next - implied_bytes }
 }
 
-fn Decoder.shift_in(edit self) {
-  @offset <<= 8
-  if @next < @bytes.size { @offset += @bytes[@next] }
-  @next += 1
+fn shift_in(bytes: [u8], edit next: Size, edit offset: Int) {
+  offset <<= 8
+  if next < bytes.size { offset += bytes[next] }
+  next += 1
 }
 
 // Whether more bits have been read than were ever written.
 pub fn Decoder.has_overrun(self) -> Bool { @bytes_used() > @bytes.size }
 
 pub fn Decoder.finish(self) fails Damaged {
+  claim succeeds == (@source()?.size == stream_size(@coded()))
+
   if @bytes_used() != @bytes.size { fail Damaged {} }
 }
+
+// Whether the bytes are a stream that starts with these bits.
+pub spec fn spells(bytes: [u8], bits: [Coded]) -> Bool {
+  opaque
+
+  interval(bits).holds(bytes)
+}
+
+// How many bytes a stream of just these bits takes.
+pub spec fn stream_size(bits: [Coded]) -> Int { interval(bits).shifts + 1 }

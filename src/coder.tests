@@ -38,9 +38,9 @@ test "a long series comes back, and takes what its chances say" (seed: u64) {
 }
 
 test "a carry passes through bytes that are full" {
-  var encoder = Encoder { bytes: [7, 0xff, 0xff], low: full_range + least_range }
-  encoder.shift_out()
-  expect encoder.bytes == [8, 0, 0, 1]
+  var bytes: List<u8> = [7, 0xff, 0xff], low = full_range + least_range
+  shift_out(edit bytes, edit low)
+  expect bytes == [8, 0, 0, 1]
 }
 
 test "a stream with a byte too many or too few is refused" {
@@ -49,3 +49,5 @@ test "a stream with a byte too many or too few is refused" {
   expect decode(bytes + [0], bits) fails Damaged {}
   expect decode(bytes[..bytes.size - 1], bits) fails Damaged {}
 }
+
+test "the round trip that's proved also returns" (bits: List<Coded>) { expect reads_back(bits) }

@@ -23,12 +23,18 @@ pub trait Coder {
   spec source(self) -> [u8]?
 
   bit(edit self, chance: Chance, bit: Bool) -> Bool
-    claim @coded() == (old self).coded() + [Coded { chance, bit: result }]
-    claim @source() == (old self).source()
+    claim @has_added(old self, [Coded { chance, bit: result }])
     claim if @source() is some(bytes) { spells(bytes, @coded()) } else { result == bit }
 
   // How long the stream would be if it ended here.
   bytes_used(self) -> Int
+}
+
+pub spec fn Coder.is_writing(self) -> Bool { @source() is none }
+
+// Whether this is the earlier coder, once it has coded these bits and no others.
+pub spec fn Coder.has_added(self, earlier: Self, bits: [Coded]) -> Bool {
+  @source() == earlier.source() and @coded() == earlier.coded() + bits
 }
 
 const full_range = 1 << 32

@@ -1,5 +1,5 @@
 // Models for flags and numbers, which learn what to expect from the ones that came before.
-import ./coder { Chance, Coder, Damaged, certain }
+import ./coder { Chance, Coded, Coder, Damaged, certain }
 
 pub const max_width = 60
 
@@ -12,24 +12,44 @@ pub type Length = Int where -(1 << 56) < it < 1 << 56
 // Once a flag has been seen this often, it starts to forget the oldest ones.
 const flag_memory = 1000
 
-pub type Flag { chance: Chance = certain / 2, seen: Int = 0 }
+pub type Flag { chance: Chance = certain / 2, seen: Int where 0 <= it <= flag_memory = 0 }
 
 pub fn Flag.new() -> Flag { Flag {} }
 
 pub fn Flag.code<C: Coder>(edit self, edit coder: C, value: Bool) -> Bool {
+  claim coder.has_added(old coder, [(old self).spelling(result)])
+  claim if coder.is_writing() { result == value }
+  claim self == (old self).after(result)
+
   bit = coder.bit(@chance, value)
-  target = if bit { certain - 1 } else { 1 }
-  @chance += (target - @chance) / (@seen + 2)
-  if @seen < flag_memory { @seen += 1 }
+  self = @after(bit)
   bit
+}
+
+pub spec fn Flag.spelling(self, bit: Bool) -> Coded { Coded { chance: @chance, bit } }
+
+// What a flag expects once it has seen one more bit.
+pub inline fn Flag.after(self, bit: Bool) -> Flag {
+  target = if bit { certain - 1 } else { 1 }
+  Flag { chance: @chance + (target - @chance) / (@seen + 2), seen: min(@seen + 1, flag_memory) }
 }
 
 // Codes a value from 0 to `flags.size` by halving that range, with a flag for each dividing point.
 pub fn code_choice<C: Coder>(edit coder: C, edit flags: [Flag], value: Int) -> Int {
   claim 0 <= result <= flags.size
+  claim coder.has_added(old coder, choice_spelling(old flags, result))
+  claim if coder.is_writing() and 0 <= value <= flags.size { result == value }
 
   var low = 0, high = flags.size
   while low < high {
+    invariant 0 <= low <= high <= flags.size and coder.source() == (old coder).source()
+    invariant every i in low..high { flags[i] == (old flags)[i] }
+    invariant if coder.is_writing() and 0 <= value <= flags.size { low <= value <= high }
+    invariant every choice in low..=high {
+      coder.coded() + halvings(old flags, low, high, choice)
+        == (old coder).coded() + choice_spelling(old flags, choice)
+    }
+
     middle = (low + high) / 2
     if flags[middle].code(edit coder, value > middle) { low = middle + 1 } else { high = middle }
   }
@@ -37,15 +57,54 @@ pub fn code_choice<C: Coder>(edit coder: C, edit flags: [Flag], value: Int) -> I
   low
 }
 
+pub spec fn choice_spelling(flags: [Flag], value: Int) -> [Coded] {
+  halvings(flags, 0, flags.size, value)
+}
+
+spec fn halvings(flags: [Flag], low: Int, high: Int, value: Int) -> [Coded] {
+  decreases max(high - low, 0)
+
+  if not (0 <= low < high <= flags.size) { return [] }
+  middle = (low + high) / 2
+  rest = if value > middle {
+    halvings(flags, middle + 1, high, value)
+  } else {
+    halvings(flags, low, middle, value)
+  }
+
+  [flags[middle].spelling(value > middle)] + rest
+}
+
 // Codes the low bits of a value, for one bit of output each.
 pub fn code_bits<C: Coder>(edit coder: C, count: Width, value: Int) -> Int {
+  claim 0 <= result < 1 << count
+  claim coder.has_added(old coder, bits_spelling(count, result))
+  claim if coder.is_writing() and value >= 0 { result == value % (1 << count) }
+
   var bits = 0
   for place in reverse 0..count {
+    invariant 0 <= bits < 1 << (count - place)
+    invariant coder.has_added(old coder, bits_spelling(count - place, bits))
+    invariant if coder.is_writing() and value >= 0 { bits == (value % (1 << count)) >> place }
+
     bits = bits * 2 + Int(coder.bit(certain / 2, (value >> place) & 1 == 1))
   }
 
   bits
 }
+
+pub spec fn bits_spelling(count: Int, value: Int) -> [Coded] {
+  claim result.size == max(count, 0) and every each in result { each.chance == certain / 2 }
+
+  if count <= 0 {
+    []
+  } else {
+    bits_spelling(count - 1, value / 2) + [even_bit(value % 2 == 1)]
+  }
+}
+
+// A bit that's as likely to be set as not, and so takes one bit of output.
+pub spec fn even_bit(bit: Bool) -> Coded { Coded { chance: certain / 2, bit } }
 
 // Learns the usual sign of its numbers, and how many bits they have.
 pub type Numbers { widths: [Flag; max_width] = [Flag {}; max_width], is_negative: Flag = Flag {} }

@@ -64,6 +64,8 @@ pub fn decompress(bytes: [u8]) -> Book fails Refusal {
 }
 
 fn write(take layout: Layout, take plan: Plan) -> List<u8> {
+  proved require plan.needs_every_rule(layout.lines)
+
   var encoder = Encoder()
   text_model.write(edit encoder, layout.text())
   _ = code_geometry(edit encoder, edit layout, edit plan) catch _ {
@@ -106,6 +108,8 @@ fn read_body(body: [u8]) -> Contents fails Damaged {
 // layout and the plan meaning what they did, and a decoder fills them in.
 fn code_geometry<C: Coder>(edit coder: C, edit layout: Layout, edit plan: Plan) -> List<Int>
     fails Damaged {
+  proved require if coder.is_writing() { plan.needs_every_rule(layout.lines) }
+
   var ends: List<Int> = [coder.bytes_used()]
   layout.places = Places.of(Numbers().code(edit coder, layout.places)) else fail Damaged {}
   code_metrics(edit coder, edit layout.metrics)

@@ -1,7 +1,10 @@
 // Decides which pair adjustments are stored as rules, and at what prices everything is stored.
+part proofs/kerning
+
 import ./layout { Line, Pair }
 import ./numbers { Length }
 import ./price { Demand, Price }
+import ./steps { Step, pairs_of, steps_of, steps_of_line }
 import ./tally { Tally }
 
 // A rough line is one that's full of corrections, such as a heading in other type. Those have a
@@ -51,6 +54,9 @@ pub fn plan(lines: [Line]) -> Plan {
   // A pair adjustment is a rule only when that's cheaper than correcting each occurrence.
   claim all_pay(result.rules, gather(lines, result.is_rough), result.prices)
 
+  // Put another way, the book would cost more without any one of them.
+  claim result.needs_every_rule(lines) and result.is_rough.size == lines.size
+
   var draft = Plan.blank(lines)
   for pair, occurrences in gather(lines, draft.is_rough) {
     adjustments = tally_of(occurrences)
@@ -65,11 +71,20 @@ pub fn plan(lines: [Line]) -> Plan {
 
 fn revise(draft: Plan, lines: [Line]) -> Plan {
   claim all_pay(result.rules, gather(lines, result.is_rough), result.prices)
+  claim result.needs_every_rule(lines) and result.is_rough.size == lines.size
 
   is_rough = lines.map(line => looks_rough(line, draft))
   pairs = gather(lines, is_rough)
   prices = fit_prices(pairs, draft)
-  Plan { is_rough, prices, rules: choose_rules(pairs, prices) }
+  rules = choose_rules(pairs, prices)
+  spec steps = steps_of(lines, is_rough)
+  prove every pair, _ in rules {
+    book_cost(steps, prices, rules, none) < book_cost(steps, prices, rules, pair)
+  } by {
+    cost_of_dropping(steps, prices, rules, pair)
+  }
+
+  Plan { is_rough, prices, rules }
 }
 
 fn choose_rules(pairs: Map<Pair, List<Occurrence>>, prices: Prices) -> Map<Pair, Length> {
@@ -118,9 +133,16 @@ fn tally_of(occurrences: [Occurrence]) -> Tally {
 }
 
 fn gather(lines: [Line], is_rough: [Bool]) -> Map<Pair, List<Occurrence>> {
+  claim is_gathered(result, steps_of(lines, is_rough))
+
   var pairs = Map<Pair, List<Occurrence>>()
   for number, line in lines {
+    invariant is_gathered(pairs, steps_of(lines[..number], is_rough))
+
+    spec steps = steps_of_line(line, is_rough.get(number) else false)
     for at in 0..line.step_count() {
+      invariant is_gathered(pairs, steps_of(lines[..number], is_rough) + steps[..at])
+
       occurrence = Occurrence { adjustment: line.glyphs[at].adjustment, is_rough: is_rough[number] }
       pairs.get_or_insert(line.pair(at), []).push(occurrence)
     }
@@ -150,4 +172,44 @@ fn fit_prices(pairs: Map<Pair, List<Occurrence>>, draft: Plan) -> Prices {
   }
 
   Prices { rule: rules.best_price(), plain: plain.best_price(), rough: rough.best_price() }
+}
+
+// The rest of this file is only for claims.
+
+// Whether the whole book would cost more without any one of the plan's rules.
+pub spec fn Plan.needs_every_rule(self, lines: [Line]) -> Bool {
+  steps = steps_of(lines, @is_rough)
+  every pair, _ in @rules {
+    book_cost(steps, @prices, @rules, none) < book_cost(steps, @prices, @rules, pair)
+  }
+}
+
+// What the file spends on a rule or a zero for each pair, and on a correction for each step.
+spec fn book_cost(steps: [Step], prices: Prices, rules: Map<Pair, Length>, dropped: Pair?) -> Int {
+  pairs_of(steps).sum(pair => prices.rule.cost(rule_unless(rules, pair, dropped))) + steps.sum(
+    step => prices.correction(step.is_rough)
+      .cost(step.adjustment - rule_unless(rules, step.pair, dropped))
+  )
+}
+
+spec fn rule_unless(rules: Map<Pair, Length>, pair: Pair, dropped: Pair?) -> Length {
+  if pair == dropped { 0 } else { rules.get(pair) else 0 }
+}
+
+spec fn occurrences_of(pair: Pair, steps: [Step]) -> [Occurrence] {
+  last = steps.last() else return []
+  earlier = occurrences_of(pair, steps[..steps.size - 1])
+  if last.pair == pair {
+    earlier + [Occurrence { adjustment: last.adjustment, is_rough: last.is_rough }]
+  } else {
+    earlier
+  }
+}
+
+// Whether `pairs` has just the pairs that occur, each with all of its occurrences and no others.
+spec fn is_gathered(pairs: Map<Pair, List<Occurrence>>, steps: [Step]) -> Bool {
+  every pair: Pair {
+    (pairs.get(pair) else []) == occurrences_of(pair, steps)
+      and pairs.has(pair) == steps.any(step => step.pair == pair)
+  }
 }

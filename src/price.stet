@@ -2,7 +2,8 @@
 // anything is written, and doesn't depend on its neighbors.
 import ./coder { Chance, Coded, Coder, Damaged, certain }
 import ./numbers {
-  Flag, Number, bits_spelling, choice_spelling, code_bits, code_choice, even_bit, max_width,
+  Flag, Number, Width, Width, bits_spelling, choice_spelling, code_bits, code_choice, even_bit,
+  max_width,
 }
 import ./tally { Tally }
 
@@ -92,10 +93,10 @@ spec fn Price.cost_of_bits(self, bits: [Coded]) -> Int? {
   (if flag.bit { nonzero_costs[@rarity] } else { zero_costs[@rarity] }) + (bits.size - 1) * one_bit
 }
 
-fn width_of(value: Number) -> Int { u64(value.abs()).bit_width() }
+fn width_of(value: Number) -> Width { u64(value.abs()).bit_width() }
 
 // The widths are ranked as the usual one, one less, one more, two less and so on.
-fn Price.rank(self, width: Int) -> Int {
+fn Price.rank(self, width: Width) -> Int {
   if width >= @usual_width { 2 * (width - @usual_width) } else { 2 * (@usual_width - width) - 1 }
 }
 

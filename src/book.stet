@@ -3,7 +3,7 @@
 // In a file, a line `page` begins each page, and each letter has a line such as `72.5 96 T`.
 
 const max_digits = 15
-const coordinate_limit = 1_000_000_000_000_000
+pub const coordinate_limit = 1_000_000_000_000_000
 
 // A whole number of the book's smallest unit. With two decimal places, 72.5 is 7250.
 pub type Coordinate = Int where -coordinate_limit < it < coordinate_limit

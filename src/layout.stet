@@ -1,7 +1,9 @@
 // A book as its typesetter would describe it, and the typesetting that turns that into coordinates.
+part proofs/layout
+
 import ./book { Book, Coordinate, Letter, Places, Symbol }
 import ./coder { Damaged }
-import ./numbers { Length }
+import ./numbers { Length, length_limit }
 import ./sharing { Sharing, Spread }
 
 pub data Layout {
@@ -71,8 +73,13 @@ pub fn Line.gap_count(self) -> Size { @glyphs.count(glyph => glyph.has_space_aft
 // that's made by hand is one correction, and doesn't disturb the prediction of the line's gaps or
 // its start.
 pub fn Line.natural_width(self, metrics: Metrics) -> Length fails Damaged {
+  claim if succeeds { result == @exact_width(metrics) }
+  claim if @is_within(metrics, length_limit) { succeeds }
+
   var width: Length = -@tracking  // There's none after the last letter.
-  for glyph in @glyphs {
+  for at, glyph in @glyphs {
+    invariant width == @advance(metrics, at) - @tracking
+
     width = Length.of(width + metrics.step(glyph) + @tracking) else fail Damaged {}
   }
 
@@ -95,16 +102,37 @@ fn Line.spread(self, natural_width: Length) -> Spread? {
 
 // Fails if a letter would be off the range of coordinates, as it never is in a book that was read.
 pub fn Layout.typeset(self) -> Book fails Damaged {
+  claim if every line in @lines { line.can_be_set(@metrics) } {
+    succeeds
+      and result.places == @places
+      and result.pages.size == @page_count
+      and every number, page in result.pages { page == letters_on(number, @lines, @metrics) }
+  }
+
   var pages = List.filled(@page_count, List<Letter>())
-  for line in @lines { line.typeset(@metrics, edit pages[line.page]) }
+  for done, line in @lines {
+    invariant pages.size == @page_count
+    invariant if every each in @lines { each.can_be_set(@metrics) } {
+      every number, page in pages { page == letters_on(number, @lines[..done], @metrics) }
+    }
+
+    line.typeset(@metrics, edit pages[line.page])
+  }
+
   Book { places: @places, pages }
 }
 
 fn Line.typeset(self, metrics: Metrics, edit page: List<Letter>) fails Damaged {
+  claim if @can_be_set(metrics) { succeeds and page == old page + @letters(metrics) }
+
   width = @natural_width(metrics)
   spread = @spread(width)
   var pen = @x - @align.offset(width), gaps_done = 0
-  for glyph in @glyphs {
+  for at, glyph in @glyphs {
+    invariant if spread is not none { gaps_done == @gaps_before(at) }
+    invariant pen == @pen(metrics, at)
+    invariant page == old page + @letters(metrics)[..at]
+
     x = Coordinate.of(pen) else fail Damaged {}
     y = Coordinate.of(@baseline + glyph.lift) else fail Damaged {}
     page.push(Letter { symbol: glyph.symbol, x, y })

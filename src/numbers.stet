@@ -7,7 +7,8 @@ pub type Width = Int where 0 <= it <= max_width
 pub type Number = Int where -(1 << max_width) < it < 1 << max_width
 
 // A distance or a position on the page. A Number has room for a sum of several.
-pub type Length = Int where -(1 << 56) < it < 1 << 56
+pub type Length = Int where -length_limit < it < length_limit
+pub const length_limit = 1 << 56
 
 // Once a flag has been seen this often, it starts to forget the oldest ones.
 const flag_memory = 1000

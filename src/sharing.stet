@@ -22,6 +22,7 @@ pub fn Spread.share(self, gap: Size) -> Int {
 
   // No gap is more than one unit wider than another.
   claim 0 <= result - @spare.floor_div(@gaps) <= 1
+  claim result == @sharing.given(@spare, @gaps, gap + 1) - @sharing.given(@spare, @gaps, gap)
 
   @given(gap + 1) - @given(gap)
 }
@@ -30,6 +31,7 @@ pub fn Spread.share(self, gap: Size) -> Int {
 fn Spread.given(self, count: Size) -> Int {
   require count <= @gaps
 
+  claim result == @sharing.given(@spare, @gaps, count)
   claim if count == 0 { result == 0 }
 
   // The line ends exactly at its margin, or short of it by less than a unit for each gap.
@@ -48,4 +50,27 @@ fn Spread.given(self, count: Size) -> Int {
   }
 
   @spare.floor_div(@gaps) * count + from_remainder
+}
+
+// The same in exact arithmetic, for claims about where a line's letters are.
+pub spec fn Sharing.given(self, spare: Int, gaps: Int, count: Int) -> Int {
+  opaque
+
+  claim if count == 0 { result == 0 }
+  claim if 0 < gaps == count {
+    result == spare - if self is :unused { spare.floor_mod(gaps) } else { 0 }
+  }
+
+  claim if 0 <= count <= gaps { result.abs() <= spare.abs() + 2 * gaps }
+
+  if gaps <= 0 { return 0 }
+  remainder = spare.floor_mod(gaps)
+  spare.floor_div(gaps) * count + match self {
+    :first_gaps => min(count, remainder)
+    :last_gaps => max(0, count - (gaps - remainder))
+    :rounded => (remainder * count + gaps / 2) / gaps
+    :rounded_down => remainder * count / gaps
+    :rounded_up => (remainder * count + gaps - 1) / gaps
+    :unused => 0
+  }
 }

@@ -1,0 +1,76 @@
+// Where a layout puts each letter, in exact arithmetic. Typesetting is proved to follow this, and
+// each inference to leave it as it was.
+part of layout
+
+// How far the pen has moved after a line's first glyphs, if it isn't justified.
+pub spec fn Line.advance(self, metrics: Metrics, count: Int) -> Int {
+  if not (0 < count <= @glyphs.size) { return 0 }
+  glyph = @glyphs[count - 1]
+  space = if glyph.has_space_after { metrics.space } else { 0 }
+  @advance(metrics, count - 1)
+    + (metrics.widths.get(glyph.symbol) else 0)
+    + glyph.adjustment
+    + space
+    + @tracking
+}
+
+pub spec fn Line.exact_width(self, metrics: Metrics) -> Int {
+  @advance(metrics, @glyphs.size) - @tracking
+}
+
+pub spec fn Line.gaps_before(self, at: Int) -> Int {
+  @glyphs[..at.clamp(0, @glyphs.size)].count(glyph => glyph.has_space_after)
+}
+
+// The x of the glyph at an index.
+pub spec fn Line.pen(self, metrics: Metrics, at: Int) -> Int {
+  width = @exact_width(metrics)
+  offset = match @align {
+    :left => 0
+    :center => width.ceil_div(2)
+    :right => width
+  }
+
+  stretch = if @justified is some(justified) {
+    justified.sharing.given(
+      justified.margin - @x - width,
+      @gaps_before(@glyphs.size),
+      @gaps_before(at),
+    )
+  } else {
+    0
+  }
+
+  @x - offset + @advance(metrics, at) + stretch
+}
+
+// Whether every start of the line is narrower than the limit.
+pub spec fn Line.is_within(self, metrics: Metrics, limit: Int) -> Bool {
+  every count in 0..=@glyphs.size { (@advance(metrics, count) - @tracking).abs() < limit }
+}
+
+// Whether the line's widths are all Lengths, and its letters' places are all Coordinates.
+pub spec fn Line.can_be_set(self, metrics: Metrics) -> Bool {
+  @is_within(metrics, length_limit) and every at, glyph in @glyphs {
+    is_coordinate(@pen(metrics, at)) and is_coordinate(@baseline + glyph.lift)
+  }
+}
+
+spec fn is_coordinate(value: Int) -> Bool { value.abs() < book.coordinate_limit }
+
+pub spec fn Line.letters(self, metrics: Metrics) -> [Letter] {
+  range_list(0, @glyphs.size).map(at => {
+    (x, y) = (@pen(metrics, at), @baseline + @glyphs[at].lift)
+    Letter {
+      symbol: @glyphs[at].symbol,
+      x: if is_coordinate(x) { x } else { 0 },
+      y: if is_coordinate(y) { y } else { 0 },
+    }
+  })
+}
+
+pub spec fn letters_on(page: Int, lines: [Line], metrics: Metrics) -> [Letter] {
+  last = lines.last() else return []
+  letters_on(page, lines[..lines.size - 1], metrics)
+    + if last.page == page { last.letters(metrics) } else { [] }
+}

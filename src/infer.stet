@@ -4,23 +4,39 @@
 // it leaves unexplained becomes an adjustment.
 import ./book { Book }
 import ./justify
-import ./layout { Glyph, Layout, Line, Metrics, Opening }
-import ./rows { Row }
+import ./layout { Glyph, Layout, Line, Metrics, Opening, letters_on }
+import ./rows { Distance, Row }
 import ./widths { Slack }
 
 pub fn layout_of(book: Book) -> Layout {
+  // Typesetting the layout gives every letter back, on its page and in its order.
+  claim every line in result.lines { line.can_be_set(result.metrics) }
+  claim if result.typeset() returns restored { restored == book }
+
   typical = rows.typical_step(book)
   found = rows.find(book, typical)
   metrics = Metrics { ..widths.infer(found, typical), line_spacing: rows.line_spacing(found) }
 
   var lines = List<Line>()
-  for row in found {
+  for done, row in found {
+    invariant lines.size == done and every at, line in lines {
+      line.is_as_measured(metrics)
+        and line.page == found[at].page
+        and line.letters(metrics) == found[at].letters
+    }
+
     opens = opening(lines, row, metrics.line_spacing)
     lines.push(describe(row, opens, metrics, typical))
   }
 
   justify.find_margins(edit lines, metrics)
   justify.find_alignments(edit lines, metrics)
+  prove every page in 0..book.pages.size {
+    letters_on(page, lines, metrics) == rows.letters_on(page, found)
+  } by {
+    same_letters(page, lines, found, metrics)
+  }
+
   Layout { places: book.places, page_count: book.pages.size, lines, metrics }
 }
 
@@ -32,10 +48,18 @@ fn opening(earlier: [Line], row: Row, line_spacing: Int) -> Opening {
   if line_spacing != 0 and 4 * drop >= 5 * line_spacing.abs() { :stanza } else { :line }
 }
 
-fn describe(row: Row, opens: Opening, metrics: Metrics, typical: Int) -> Line {
+fn describe(row: Row, opens: Opening, metrics: Metrics, typical: Distance) -> Line {
+  proved require widths.are_modest(metrics.widths)
+  claim result.is_as_measured(metrics)
+    and result.page == row.page
+    and result.letters(metrics) == row.letters
+
   Slack { tracking, extras } = widths.slack(row, metrics, typical)
   var glyphs = List<Glyph>()
   for at, letter in row.letters {
+    invariant glyphs.size == at
+      and every i, glyph in glyphs { describes(glyph, row, i, tracking, metrics) }
+
     extra = if at < extras.size { extras[at] } else { 0 }
     has_space_after = widths.is_word_gap(extra, typical)
     glyphs.push(Glyph {
@@ -46,5 +70,43 @@ fn describe(row: Row, opens: Opening, metrics: Metrics, typical: Int) -> Line {
     })
   }
 
-  Line { page: row.page, opens, glyphs, x: row.letters[0].x, baseline: row.baseline, tracking }
+  line = Line {
+    page: row.page,
+    opens,
+    glyphs,
+    x: row.letters[0].x,
+    baseline: row.baseline,
+    tracking,
+  }
+
+  prove every at, letter in row.letters { line.advance(metrics, at) == letter.x - line.x }
+  line
+}
+
+// The rest of this file is only for proofs.
+
+// Whether a glyph is the row's letter at an index, and steps to the next one if there is one.
+spec fn describes(glyph: Glyph, row: Row, at: Int, tracking: Int, metrics: Metrics) -> Bool {
+  letter = row.letters.get(at) else return false
+  beyond_width = glyph.adjustment + if glyph.has_space_after { metrics.space } else { 0 }
+  glyph.symbol == letter.symbol
+    and row.baseline + glyph.lift == letter.y
+    and if row.letters.get(at + 1) is some(next) {
+      letter.x + (metrics.widths.get(letter.symbol) else 0) + beyond_width + tracking == next.x
+    } else {
+      beyond_width == 0
+    }
+}
+
+proof fn same_letters(page: Int, lines: [Line], found: [Row], metrics: Metrics) {
+  require lines.size == found.size
+  require every at, line in lines {
+    line.page == found[at].page and line.letters(metrics) == found[at].letters
+  }
+
+  claim letters_on(page, lines, metrics) == rows.letters_on(page, found)
+
+  if lines.size > 0 {
+    same_letters(page, lines[..lines.size - 1], found[..found.size - 1], metrics)
+  }
 }

@@ -1,6 +1,6 @@
 // Finds which lines were justified, to what margin, and how their spare room was shared out. Of the
 // other lines, it finds which were centered or set flush right.
-import ./layout { Align, Justified, Line, Metrics }
+import ./layout { Align, Glyph, Justified, Line, Metrics }
 import ./numbers { Length }
 import ./sharing { Sharing, Spread }
 import ./tally { Tally }
@@ -13,6 +13,10 @@ data Fit { spread: Spread, misses: Int }
 
 // Replaces the adjustments at a line's gaps with a margin, wherever that leaves fewer to store.
 pub fn find_margins(edit lines: [Line], metrics: Metrics) {
+  proved require every line in lines { line.is_as_measured(metrics) }
+  claim every at, line in lines { line.stands_for((old lines)[at], metrics) }
+  claim every line in lines { line.align is :left }
+
   stretched = stretched_lines(lines, metrics)
   var ends = Tally()
   for line in stretched { ends.add(line.end) }
@@ -28,7 +32,15 @@ pub fn find_margins(edit lines: [Line], metrics: Metrics) {
   }
 
   preferred = Sharing.all.sorted_by(sharing => -votes.count(Int(sharing)))
-  for line in stretched {
+  for done, line in stretched {
+    invariant every at, each in lines {
+      each.stands_for((old lines)[at], metrics) and each.align is :left
+    }
+
+    invariant every later in done..stretched.size {
+      lines[stretched[later].number] == (old lines)[stretched[later].number]
+    }
+
     best = preferred.filter_map(sharing => fit(line, sharing, ends)).min_by(found => found.misses)
       else continue
 
@@ -36,14 +48,30 @@ pub fn find_margins(edit lines: [Line], metrics: Metrics) {
     margin = line.end + unused_room(best.spread)
     margin_cost = if ends.count(margin) > 1 { 0 } else { 1 }
     if best.misses + margin_cost < line.stretches.count(stretch => stretch != 0) {
-      apply(edit lines[line.number], best.spread, margin)
+      apply(edit lines[line.number], best.spread, margin, proof_only(metrics))
     }
   }
 }
 
 fn stretched_lines(lines: [Line], metrics: Metrics) -> List<Stretched> {
+  claim every each in result {
+    each.number < lines.size and each.describes(lines[each.number], metrics)
+  }
+
+  claim every i, each in result {
+    every j in 0..i { result[j].number < each.number }
+  }
+
   var found = List<Stretched>()
   for number, line in lines {
+    invariant every each in found {
+      each.number < number and each.describes(lines[each.number], metrics)
+    }
+
+    invariant every i, each in found {
+      every j in 0..i { found[j].number < each.number }
+    }
+
     stretches = line.glyphs.filter(glyph => glyph.has_space_after).map(glyph => glyph.adjustment)
     if stretches.all(stretch => stretch == 0) { continue }
     found.push(Stretched { number, stretches, end: line.x + width_of(line, metrics) })
@@ -52,11 +80,22 @@ fn stretched_lines(lines: [Line], metrics: Metrics) -> List<Stretched> {
   found
 }
 
+spec fn Stretched.describes(self, line: Line, metrics: Metrics) -> Bool {
+  0 < @stretches.size == line.gaps_before(line.glyphs.size)
+    and @end == line.x + line.exact_width(metrics)
+}
+
 fn width_of(line: Line, metrics: Metrics) -> Length {
+  claim result == line.exact_width(metrics)
+
   line.natural_width(metrics) catch _ { panic("a line ends a letter's width past a coordinate") }
 }
 
 fn fit(line: Stretched, sharing: Sharing, ends: Tally) -> Fit? {
+  claim if result is some(found) {
+    found.spread.gaps == line.stretches.size and is_moderate(found.spread)
+  }
+
   gaps = line.stretches.size
 
   // The lower median, since the gaps that stand out are mostly wider, as after a sentence.
@@ -74,9 +113,13 @@ fn fit(line: Stretched, sharing: Sharing, ends: Tally) -> Fit? {
   // more may be hidden among those that stand out.
   var best: Fit? = none
   for part in [usual, usual - 1] {
+    invariant if best is some(found) { found.spread.gaps == gaps and is_moderate(found.spread) }
+
     wider = line.stretches.count(stretch => stretch == part + 1)
     odd = gaps - wider - line.stretches.count(stretch => stretch == part)
-    for hidden in 0..=min(odd, 3) {
+    for hidden in 0..min(odd, 3) + 1 {
+      invariant if best is some(found) { found.spread.gaps == gaps and is_moderate(found.spread) }
+
       tried = score(line, Spread { sharing, spare: part * gaps + wider + hidden, gaps })
       if tried.misses == 0 { return tried }
       if best is not some(rival) or tried.misses < rival.misses { best = tried }
@@ -86,9 +129,13 @@ fn fit(line: Stretched, sharing: Sharing, ends: Tally) -> Fit? {
   best
 }
 
+spec fn is_moderate(spread: Spread) -> Bool { spread.spare.abs() + 2 * spread.gaps <= 1 << 55 }
+
 // Where remainders go unused, lines end up to a unit for each gap short of the margin. So the
 // margin is the furthest end within that reach that several lines have.
 fn room_to_margin(line: Stretched, ends: Tally) -> Int? {
+  claim if result is some(room) { 0 <= room < line.stretches.size }
+
   for room in reverse 0..line.stretches.size {
     if ends.count(line.end + room) > 1 { return room }
   }
@@ -97,6 +144,8 @@ fn room_to_margin(line: Stretched, ends: Tally) -> Int? {
 }
 
 fn score(line: Stretched, spread: Spread) -> Fit {
+  claim result.spread == spread
+
   var misses = 0
   for gap, stretch in line.stretches { misses += Int(stretch != spread.share(gap)) }
   Fit { spread, misses }
@@ -106,19 +155,53 @@ fn unused_room(spread: Spread) -> Int {
   if spread.sharing is :unused { spread.remainder() } else { 0 }
 }
 
-fn apply(edit line: Line, spread: Spread, margin: Length) {
+fn apply(edit line: Line, spread: Spread, margin: Length, metrics: ProofOnly<Metrics>) {
+  proved require line.is_as_measured(metrics) and is_moderate(spread)
+  proved require spread.gaps == line.gaps_before(line.glyphs.size)
+  proved require margin == line.x + line.exact_width(metrics) + unused_room(spread)
+  claim line.stands_for(old line, metrics) and line.align is :left
+
+  spec was = line
   var gap = 0
-  for edit glyph in line.glyphs {
+  for at, edit glyph in line.glyphs {
+    invariant gap == was.gaps_before(at)
+      and line == Line { ..was, glyphs: line.glyphs }
+      and line.glyphs.size == was.glyphs.size
+    invariant every i, each in line.glyphs {
+      if i < at { is_relieved(each, was, i, spread) } else { each == was.glyphs[i] }
+    }
+
     if not glyph.has_space_after { continue }
     glyph.adjustment -= spread.share(gap)
     gap += 1
   }
 
   line.justified = Justified { margin, sharing: spread.sharing }
+  prove every count in 0..line.glyphs.size + 1 {
+    line.gaps_before(count) == was.gaps_before(count)
+      and 0 <= was.gaps_before(count) <= spread.gaps
+      and line.advance(metrics, count)
+        == was.advance(metrics, count)
+          - spread.sharing.given(spread.spare, spread.gaps, was.gaps_before(count))
+  }
+
+  prove every at in 0..line.glyphs.size { line.pen(metrics, at) == was.pen(metrics, at) }
+}
+
+// Whether a glyph is the line's at an index, without its share of the spread.
+spec fn is_relieved(glyph: Glyph, line: Line, at: Int, spread: Spread) -> Bool {
+  was = line.glyphs.get(at) else return false
+  share = spread.sharing.given(spread.spare, spread.gaps, line.gaps_before(at + 1))
+    - spread.sharing.given(spread.spare, spread.gaps, line.gaps_before(at))
+  glyph == Glyph { ..was, adjustment: glyph.adjustment }
+    and glyph.adjustment == was.adjustment - share
 }
 
 // A line is placed by its center or its right end if far more lines share that than its left end.
 pub fn find_alignments(edit lines: [Line], metrics: Metrics) {
+  proved require every line in lines { line.can_be_set(metrics) and line.align is :left }
+  claim every at, line in lines { line.stands_for((old lines)[at], metrics) }
+
   var anchors = List.filled(Align.all.size, Tally())
   for line in lines {
     if line.justified is not none { continue }
@@ -126,14 +209,34 @@ pub fn find_alignments(edit lines: [Line], metrics: Metrics) {
     for align in Align.all { anchors[Int(align)].add(line.x + align.offset(width)) }
   }
 
-  for edit line in lines {
-    if line.justified is not none { continue }
-    (left, width) = (line.x, width_of(line, metrics))
-    var to_beat = 2 * anchors[Int(Align.left)].count(left)
-    for align in [Align.center, :right] {
-      x = left + align.offset(width)
-      count = anchors[Int(align)].count(x)
-      if count > to_beat { (line.align, line.x, to_beat) = (align, x, count) }
+  for done, edit line in lines {
+    invariant every at, each in lines {
+      if at < done { each.stands_for((old lines)[at], metrics) } else { each == (old lines)[at] }
     }
+
+    if line.justified is none { realign(edit line, anchors, metrics) }
   }
+}
+
+fn realign(edit line: Line, anchors: [Tally], metrics: Metrics) {
+  proved require line.can_be_set(metrics) and line.align is :left and line.justified is none
+  claim line.stands_for(old line, metrics)
+
+  spec was = line
+  (left, width) = (line.x, width_of(line, metrics))
+  var to_beat = 2 * anchors[Int(Align.left)].count(left)
+  for align in [Align.center, :right] {
+    invariant line == Line { ..was, align: line.align, x: line.x }
+      and line.x == left + line.align.offset(width)
+
+    x = left + align.offset(width)
+    count = anchors[Int(align)].count(x)
+    if count > to_beat { (line.align, line.x, to_beat) = (align, x, count) }
+  }
+
+  prove every count in 0..line.glyphs.size + 1 {
+    line.advance(metrics, count) == was.advance(metrics, count)
+  }
+
+  prove every at in 0..line.glyphs.size { line.pen(metrics, at) == was.pen(metrics, at) }
 }

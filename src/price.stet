@@ -2,8 +2,7 @@
 // anything is written, and doesn't depend on its neighbors.
 import ./coder { Chance, Coded, Coder, Damaged, certain }
 import ./numbers {
-  Flag, Number, Width, Width, bits_spelling, choice_spelling, code_bits, code_choice, even_bit,
-  max_width,
+  Flag, Number, Width, bits_spelling, choice_spelling, code_bits, code_choice, even_bit, max_width,
 }
 import ./tally { Tally }
 

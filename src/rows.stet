@@ -1,13 +1,16 @@
 // Finds the lines in a book's drawing order, and the spacing between them.
-import ./book { Book, Letter }
+import ./book { Book, Coordinate, Letter }
 import ./tally { Tally, median }
 
+// How far one coordinate can be from another.
+pub type Distance = Int where it.abs() < 1 << 51
+
 // The letters of one line, of which there's at least one. None is left of the one before it.
-pub data Row { page: Size, letters: [Letter], baseline: Int }
+pub data Row { page: Size, letters: [Letter], baseline: Coordinate } where letters.size > 0
 
 // Returns the usual distance from one letter to the next, which is about half an em. Whether a
 // distance is near or far is judged by this, so that a book can use any unit.
-pub fn typical_step(book: Book) -> Int {
+pub fn typical_step(book: Book) -> Distance {
   var steps = List<Int>()
   for page in book.pages {
     for i in 1..page.size {
@@ -19,11 +22,27 @@ pub fn typical_step(book: Book) -> Int {
   median(steps) else 0
 }
 
-pub fn find(book: Book, typical: Int) -> List<Row> {
+pub fn find(book: Book, typical: Distance) -> List<Row> {
+  // The rows have every letter once, on its page and in its order.
+  claim every page, letters in book.pages { letters_on(page, result) == letters }
+  claim every row in result { row.page < book.pages.size }
+
   var rows = List<Row>()
   for page, letters in book.pages {
+    invariant every row in rows { row.page < page }
+    invariant every other, theirs in book.pages {
+      letters_on(other, rows) == if other < page { theirs } else { [] }
+    }
+
     var start = 0
-    for end in 1..=letters.size {
+    for end in 1..letters.size + 1 {
+      invariant 0 <= start < end and (end <= letters.size or start == letters.size)
+      invariant every row in rows { row.page <= page }
+      invariant every other, theirs in book.pages {
+        letters_on(other, rows)
+          == if other < page { theirs } else if other == page { letters[..start] } else { [] }
+      }
+
       if end < letters.size and continues_line(letters[end - 1], letters[end], typical) { continue }
       baseline =
         median(letters[start..end].map(letter => Int(letter.y))) else panic("a row has a letter")
@@ -35,19 +54,24 @@ pub fn find(book: Book, typical: Int) -> List<Row> {
   rows
 }
 
+pub spec fn letters_on(page: Int, rows: [Row]) -> [Letter] {
+  last = rows.last() else return []
+  letters_on(page, rows[..rows.size - 1]) + if last.page == page { last.letters } else { [] }
+}
+
 // A letter that's raised or lowered a little still belongs to its line.
 fn continues_line(last: Letter, next: Letter, typical: Int) -> Bool {
   next.x >= last.x and (next.y - last.y).abs() <= typical
 }
 
 // The distance from the letter at an index to the next.
-pub fn Row.step(self, at: Int) -> Int { @letters[at + 1].x - @letters[at].x }
+pub fn Row.step(self, at: Int) -> Distance { @letters[at + 1].x - @letters[at].x }
 
 // The distance from the first letter to the last.
 pub fn Row.extent(self) -> Int { @letters[@letters.size - 1].x - @letters[0].x }
 
 // This is negative if y is measured from the foot of the page.
-pub fn line_spacing(rows: [Row]) -> Int {
+pub fn line_spacing(rows: [Row]) -> Distance {
   var drops = Tally()
   for i in 1..rows.size {
     drop = rows[i].baseline - rows[i - 1].baseline

@@ -4,12 +4,20 @@ pub type Tally { pub readonly counts: Map<Int, Int> = Map() }
 
 pub fn Tally.new() -> Tally { Tally {} }
 
-pub fn Tally.add(edit self, value: Int, times: Int = 1) { @counts.get_or_insert(value, 0) += times }
+pub fn Tally.add(edit self, value: Int, times: Int = 1) {
+  claim every other: Int {
+    @counts.has(other) == (other == value or (old @counts).has(other))
+  }
+
+  @counts.get_or_insert(value, 0) += times
+}
 
 pub fn Tally.count(self, value: Int) -> Int { @counts.get(value) else 0 }
 
 // Of values that are equally common, returns the nearest to zero.
 pub fn Tally.commonest(self) -> Int? {
+  claim if result is some(value) { @counts.has(value) }
+
   var best: Int? = none, best_rank = (0, 0)
   for value, count in @counts {
     rank = (count, -value.abs())
@@ -21,6 +29,8 @@ pub fn Tally.commonest(self) -> Int? {
 
 // Of two middle values, returns the higher.
 pub fn median(take values: List<Int>) -> Int? {
+  claim if result is some(value) { (old values).has(value) } else { (old values).is_empty() }
+
   values.sort_by_int(value => value)
   values.get(values.size / 2)
 }

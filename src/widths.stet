@@ -5,14 +5,16 @@
 import ./book { Symbol }
 import ./layout { Metrics }
 import ./numbers { Length }
-import ./rows { Row }
+import ./rows { Distance, Row }
 import ./tally { Tally, median }
 
 // A kern seldom adds an eighth of an em, and even a squeezed space adds more.
 pub fn is_word_gap(beyond_width: Int, typical: Int) -> Bool { beyond_width > typical / 4 }
 
 // A letter that never has another after it gets a width of zero.
-pub fn infer(rows: [Row], typical: Int) -> Metrics {
+pub fn infer(rows: [Row], typical: Distance) -> Metrics {
+  claim are_modest(result.widths)
+
   space = guess_space(rows, typical)
   var metrics = Metrics { widths: vote(rows, _ => Spacing { tracking: 0, space }), space }
 
@@ -26,15 +28,33 @@ pub fn infer(rows: [Row], typical: Int) -> Metrics {
   Metrics { widths, space: metrics.space }
 }
 
-data Spacing { tracking: Int, space: Int }
+// No width is more than a few times the largest distance, so a sum of several is still a Length.
+pub spec fn are_modest(widths: Map<Symbol, Length>) -> Bool {
+  every _, width in widths { width.abs() < 1 << 53 }
+}
+
+type Modest = Int where it.abs() < 1 << 53
+
+type Tracking = Int where it.abs() < 1 << 52
+
+data Spacing { tracking: Tracking, space: Int }
 
 // What a row's steps have beyond their letters' widths: a part that they share, and the rest of
 // each.
-pub data Slack { tracking: Int, extras: List<Int> }
+pub data Slack { tracking: Tracking, extras: List<Int> }
 
 // A row is letterspaced if most of its steps, and at least three, are out by the same amount. If
 // that's just a space, they're words of one letter.
-pub fn slack(row: Row, metrics: Metrics, typical: Int) -> Slack {
+pub fn slack(row: Row, metrics: Metrics, typical: Distance) -> Slack {
+  claim result.extras.size == row.letters.size - 1
+  claim every at, extra in result.extras {
+    row.letters[at].x
+        + (metrics.widths.get(row.letters[at].symbol) else 0)
+        + result.tracking
+        + extra
+      == row.letters[at + 1].x
+  }
+
   var extras = List<Int>()
   for at in 0..row.letters.size - 1 {
     extras.push(row.step(at) - metrics.width(row.letters[at].symbol))
@@ -53,7 +73,7 @@ fn Slack.word_gaps(self, typical: Int) -> List<Int> {
 }
 
 // A letter that's seen both inside a word and at the end of one has two steps, a space apart.
-fn guess_space(rows: [Row], typical: Int) -> Length {
+fn guess_space(rows: [Row], typical: Distance) -> Length {
   var steps = Map<Symbol, Tally>(), differences = Tally()
   for row in rows {
     for at in 0..row.letters.size - 1 {
@@ -75,7 +95,7 @@ fn guess_space(rows: [Row], typical: Int) -> Length {
 }
 
 // A line that stops well short of the one before it can't have been justified.
-fn natural_space(rows: [Row], metrics: Metrics, typical: Int) -> Length? {
+fn natural_space(rows: [Row], metrics: Metrics, typical: Distance) -> Length? {
   var spaces = Tally()
   for i in 1..rows.size {
     if rows[i].extent() + 8 * typical >= rows[i - 1].extent() { continue }
@@ -87,7 +107,7 @@ fn natural_space(rows: [Row], metrics: Metrics, typical: Int) -> Length? {
 }
 
 // One way to account for a step: as a width alone, or as a width and then a space.
-data Reading { symbol: Symbol, next: Symbol, width: Int, has_space: Bool }
+data Reading { symbol: Symbol, next: Symbol, width: Modest, has_space: Bool }
 
 // A pair supports a width by the square root of its votes. By the votes themselves, one common
 // kerned pair could beat all the rest. By pairs alone, so could a coincidence of two stretched
@@ -103,6 +123,8 @@ fn Reading.support(self, votes: Int) -> Int {
 // Every step votes for both of its readings. The true width collects the votes from inside words
 // and from their ends, where a wrong one collects just one kind.
 fn vote(rows: [Row], spacing_in: fn(Row) -> Spacing) -> Map<Symbol, Length> {
+  claim are_modest(result)
+
   var readings = Map<Reading, Int>(), widths = Map<Symbol, Length>()
   for row in rows {
     Spacing { tracking, space } = spacing_in(row)
@@ -117,7 +139,7 @@ fn vote(rows: [Row], spacing_in: fn(Row) -> Spacing) -> Map<Symbol, Length> {
     }
   }
 
-  var supports = Map<(Symbol, Int), Int>(), best = Map<Symbol, Int>()
+  var supports = Map<(Symbol, Modest), Int>(), best = Map<Symbol, Int>()
   for reading, votes in readings {
     supports.get_or_insert((reading.symbol, reading.width), 0) += reading.support(votes)
   }

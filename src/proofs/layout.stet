@@ -74,3 +74,17 @@ pub spec fn letters_on(page: Int, lines: [Line], metrics: Metrics) -> [Letter] {
   letters_on(page, lines[..lines.size - 1], metrics)
     + if last.page == page { last.letters(metrics) } else { [] }
 }
+
+// Whether the line can be typeset, and gives the same letters on the same page as the other.
+pub spec fn Line.stands_for(self, other: Line, metrics: Metrics) -> Bool {
+  @can_be_set(metrics) and @page == other.page and @letters(metrics) == other.letters(metrics)
+}
+
+// A line that's placed by its left end, with every step as it was measured. It leaves half of a
+// Length's range for justifying.
+pub spec fn Line.is_as_measured(self, metrics: Metrics) -> Bool {
+  @can_be_set(metrics)
+    and @align is :left
+    and @justified is none
+    and @is_within(metrics, length_limit / 4)
+}

@@ -59,11 +59,16 @@ fn gives_back(bytes: [u8], book: Book) -> Bool {
 }
 
 pub fn decompress(bytes: [u8]) -> Book fails Refusal {
+  // No file, however it was damaged or forged, can crash the decoder or keep it going forever.
+  claim never panics except [coder.count_byte]
+  claim terminates
+
   contents = read(bytes)
   contents.layout.typeset() catch _ { fail :damaged }
 }
 
 fn write(take layout: Layout, take plan: Plan) -> List<u8> {
+  proved require layout.is_sound() and plan.is_rough.size == layout.lines.size
   proved require plan.needs_every_rule(layout.lines)
 
   var encoder = Encoder()
@@ -90,11 +95,15 @@ fn unseal(bytes: [u8]) -> [u8] fails Refusal {
 }
 
 pub fn read(bytes: [u8]) -> Contents fails Refusal {
+  claim if succeeds { result.layout.is_sound() }
+
   body = unseal(bytes)
   read_body(body) catch _ { fail :damaged }
 }
 
 fn read_body(body: [u8]) -> Contents fails Damaged {
+  claim if succeeds { result.layout.is_sound() }
+
   var decoder = Decoder(body)
   text = text_model.read(edit decoder).into_text() else fail Damaged {}
   var layout = Layout.from_text(text)
@@ -108,7 +117,9 @@ fn read_body(body: [u8]) -> Contents fails Damaged {
 // layout and the plan meaning what they did, and a decoder fills them in.
 fn code_geometry<C: Coder>(edit coder: C, edit layout: Layout, edit plan: Plan) -> List<Int>
     fails Damaged {
+  proved require layout.is_sound() and plan.is_rough.size == layout.lines.size
   proved require if coder.is_writing() { plan.needs_every_rule(layout.lines) }
+  claim if succeeds { layout.is_sound() }
 
   var ends: List<Int> = [coder.bytes_used()]
   layout.places = Places.of(Numbers().code(edit coder, layout.places)) else fail Damaged {}
@@ -129,10 +140,15 @@ fn code_geometry<C: Coder>(edit coder: C, edit layout: Layout, edit plan: Plan) 
 }
 
 fn code_metrics<C: Coder>(edit coder: C, edit metrics: Metrics) fails Damaged {
+  claim every symbol, _ in old metrics.widths { metrics.widths.has(symbol) }
+
   var lengths = Numbers(), widths = Recent(1)
   metrics.space = lengths.code_length(edit coder, metrics.space)
   metrics.line_spacing = lengths.code_length(edit coder, metrics.line_spacing)
   for symbol in metrics.widths.keys().sorted() {
+    invariant every known, _ in old metrics.widths { metrics.widths.has(known) }
+
+    prove (old metrics.widths).has(symbol)
     metrics.widths[symbol] = widths.code(edit coder, 0, metrics.width(symbol))
   }
 }

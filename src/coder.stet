@@ -194,8 +194,11 @@ pub Decoder is Coder {
 fn shift_in(bytes: [u8], edit next: Size, edit offset: Int) {
   offset <<= 8
   if next < bytes.size { offset += bytes[next] }
-  next += 1
+  next = count_byte(next)
 }
+
+// Zeros are counted past the end too, so only a run of 2^56 bytes could make this overflow.
+pub fn count_byte(count: Size) -> Size { count + 1 }
 
 // Whether more bits have been read than were ever written.
 pub fn Decoder.has_overrun(self) -> Bool { @bytes_used() > @bytes.size }

@@ -1,7 +1,7 @@
 // Stores the rules for pairs, and then a correction to its pair's rule for each step of each line.
 import ./coder { Coded, Coder, Damaged }
 import ./kerning { Plan }
-import ./layout { Line, Pair }
+import ./layout { Line, Pair, read_alike }
 import ./numbers { Flag, Length }
 import ./steps { Step, pairs_of, steps_of, steps_of_line }
 
@@ -16,6 +16,8 @@ pub fn code_rules<C: Coder>(edit coder: C, edit plan: Plan, lines: [Line]) fails
       and identical(plan, old plan)
       and coder.has_added(old coder, rules_spelling(plan, lines))
   }
+
+  claim plan.is_rough == old plan.is_rough
 
   plan.prices.rule = plan.prices.rule.code_terms(edit coder)
 
@@ -47,6 +49,7 @@ pub fn code_rules<C: Coder>(edit coder: C, edit plan: Plan, lines: [Line]) fails
 
 pub fn code_steps<C: Coder>(edit coder: C, edit plan: Plan, edit lines: [Line]) fails Damaged {
   proved require if coder.is_writing() { plan.needs_every_rule(lines) }
+  proved require plan.is_rough.size == lines.size
 
   // Each step is stored as its difference from its pair's rule, at its line's price.
   claim if (old coder).is_writing() {
@@ -55,6 +58,8 @@ pub fn code_steps<C: Coder>(edit coder: C, edit plan: Plan, edit lines: [Line]) 
       and lines == old lines
       and coder.has_added(old coder, steps_spelling(plan, lines))
   }
+
+  claim read_alike(lines, old lines)
 
   plan.prices.plain = plan.prices.plain.code_terms(edit coder)
   plan.prices.rough = plan.prices.rough.code_terms(edit coder)
@@ -81,6 +86,8 @@ fn code_line<C: Coder>(edit coder: C, plan: Plan, is_rough: Bool, edit line: Lin
       and line == old line
       and coder.has_added(old coder, corrections_spelling(plan, steps_of_line(line, is_rough)))
   }
+
+  claim line.reads_like(old line)
 
   price = plan.prices.correction(is_rough)
   for at in 0..line.step_count() {

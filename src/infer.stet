@@ -10,8 +10,7 @@ import ./widths { Slack }
 
 pub fn layout_of(book: Book) -> Layout {
   // Typesetting the layout gives every letter back, on its page and in its order.
-  claim every line in result.lines { line.can_be_set(result.metrics) }
-  claim if result.typeset() returns restored { restored == book }
+  claim result.is_sound() and result.typeset() == book
 
   typical = rows.typical_step(book)
   found = rows.find(book, typical)
@@ -49,7 +48,7 @@ fn opening(earlier: [Line], row: Row, line_spacing: Int) -> Opening {
 }
 
 fn describe(row: Row, opens: Opening, metrics: Metrics, typical: Distance) -> Line {
-  proved require widths.are_modest(metrics.widths)
+  proved require widths.are_modest(metrics.widths) and widths.has_widths(row, metrics.widths)
   claim result.is_as_measured(metrics)
     and result.page == row.page
     and result.letters(metrics) == row.letters

@@ -54,6 +54,7 @@ pub fn find_margins(edit lines: [Line], metrics: Metrics) {
 }
 
 fn stretched_lines(lines: [Line], metrics: Metrics) -> List<Stretched> {
+  proved require every line in lines { line.is_as_measured(metrics) }
   claim every each in result {
     each.number < lines.size and each.describes(lines[each.number], metrics)
   }
@@ -86,6 +87,7 @@ spec fn Stretched.describes(self, line: Line, metrics: Metrics) -> Bool {
 }
 
 fn width_of(line: Line, metrics: Metrics) -> Length {
+  proved require line.can_be_set(metrics)
   claim result == line.exact_width(metrics)
 
   line.natural_width(metrics) catch _ { panic("a line ends a letter's width past a coordinate") }

@@ -59,11 +59,15 @@ pub fn Line.pair(self, at: Int) -> Pair {
 }
 
 pub fn Metrics.width(self, symbol: Symbol) -> Length {
+  proved require @widths.has(symbol)
+
   @widths.get(symbol) else panic("every symbol in the book has a width")
 }
 
 // How far the pen moves after drawing a glyph.
 fn Metrics.step(self, glyph: Glyph) -> Int {
+  proved require @widths.has(glyph.symbol)
+
   @width(glyph.symbol) + glyph.adjustment + if glyph.has_space_after { @space } else { 0 }
 }
 
@@ -73,6 +77,7 @@ pub fn Line.gap_count(self) -> Size { @glyphs.count(glyph => glyph.has_space_aft
 // that's made by hand is one correction, and doesn't disturb the prediction of the line's gaps or
 // its start.
 pub fn Line.natural_width(self, metrics: Metrics) -> Length fails Damaged {
+  proved require @is_sound(metrics)
   claim if succeeds { result == @exact_width(metrics) }
   claim if @is_within(metrics, length_limit) { succeeds }
 
@@ -102,6 +107,9 @@ fn Line.spread(self, natural_width: Length) -> Spread? {
 
 // Fails if a letter would be off the range of coordinates, as it never is in a book that was read.
 pub fn Layout.typeset(self) -> Book fails Damaged {
+  proved require @is_sound()
+  claim never panics
+  claim terminates
   claim if every line in @lines { line.can_be_set(@metrics) } {
     succeeds
       and result.places == @places
@@ -123,6 +131,7 @@ pub fn Layout.typeset(self) -> Book fails Damaged {
 }
 
 fn Line.typeset(self, metrics: Metrics, edit page: List<Letter>) fails Damaged {
+  proved require @is_sound(metrics)
   claim if @can_be_set(metrics) { succeeds and page == old page + @letters(metrics) }
 
   width = @natural_width(metrics)
@@ -168,8 +177,18 @@ pub fn Layout.text(self) -> Text {
 
 // Undoes `text`. Every length in the result is zero, including the width of each symbol.
 pub fn Layout.from_text(text: Str) -> Layout fails Damaged {
+  claim if succeeds { result.is_sound() }
+
   var layout = Layout {}, glyphs = List<Glyph>(), opens = Opening.page
   for char in text.chars {
+    invariant every glyph in glyphs { layout.metrics.widths.has(glyph.symbol) }
+    invariant every line in layout.lines {
+      line.is_sound(layout.metrics)
+        and (line.page < layout.page_count or line.page == layout.page_count and opens is not :page)
+    }
+
+    invariant layout.page_count + _rest.size <= text.size
+
     match char {
       _ if char == page_end and glyphs.is_empty() => {
         layout.page_count += 1

@@ -137,15 +137,25 @@ pub type Recent {
   is_at_rank: List<[Flag; recent_size]>,
   changes: Numbers = Numbers {},
 }
+  claim 0 < @values.size <= recent_size and 0 <= @history < histories
+
+pub spec fn Recent.tells_apart(self, situations: Int) -> Bool {
+  @is_at_rank.size >= situations * histories
+}
 
 // A caller tells its `situations` apart by number, and each learns ranks of its own.
 pub fn Recent.new(situations: Size) -> Recent {
+  claim result.tells_apart(situations)
+
   Recent { is_at_rank: List.filled(situations * histories, [Flag {}; recent_size]) }
 }
 
 pub fn Recent.latest(self) -> Length { @values[0] }
 
 pub fn Recent.code<C: Coder>(edit self, edit coder: C, situation: Size, value: Length) -> Length {
+  proved require @tells_apart(situation + 1)
+  claim @is_at_rank.size == old @is_at_rank.size
+
   if @code_rank(edit coder, situation, @values.find(value)) is some(rank) {
     @values.insert(0, @values.remove(rank))
   } else {
@@ -159,6 +169,9 @@ pub fn Recent.code<C: Coder>(edit self, edit coder: C, situation: Size, value: L
 
 // The first two ranks are asked about in turn, and then whether the value is further back at all.
 fn Recent.code_rank<C: Coder>(edit self, edit coder: C, situation: Size, rank: Int?) -> Int? {
+  claim if result is some(known) { 0 <= known < @values.size }
+  claim @is_at_rank.size == old @is_at_rank.size
+
   edit flags = @is_at_rank[situation * histories + @history]
   var found: Int? = none
   if flags[0].code(edit coder, rank == 0) {

@@ -1,14 +1,21 @@
 // Stores where each line is on its page, how it was justified or letterspaced, and how far its
 // letters are from its baseline.
 import ./coder { Coder, Damaged }
-import ./layout { Align, Justified, Line, Metrics, Opening }
+import ./layout { Align, Justified, Line, Metrics, Opening, read_alike }
 import ./numbers { Flag, Length, Recent, code_choice }
 import ./sharing { Sharing }
 
 pub fn code_lines<C: Coder>(edit coder: C, edit lines: [Line], metrics: Metrics) fails Damaged {
+  proved require every line in lines { line.is_sound(metrics) }
+  claim every at, line in lines { line.is_sound(metrics) and line.page == (old lines)[at].page }
+
   var baselines = Baselines {}, anchors = Anchors {}, margins = Margins {}
   var follows_justified = false
   for number in 0..lines.size {
+    invariant every at, each in lines {
+      each.is_sound(metrics) and each.page == (old lines)[at].page
+    }
+
     ends_stanza = number + 1 == lines.size or lines[number + 1].opens is :stanza
     edit line = lines[number]
     line.baseline = baselines.code(edit coder, line, metrics.line_spacing)
@@ -24,6 +31,7 @@ pub fn code_lines<C: Coder>(edit coder: C, edit lines: [Line], metrics: Metrics)
 const opening_count = Opening.all.size
 
 type Baselines { errors: List<Recent> = List.filled(opening_count, Recent(1)), latest: Length = 0 }
+  claim @errors.size == opening_count and every each in @errors { each.tells_apart(1) }
 
 fn Baselines.code<C: Coder>(edit self, edit coder: C, line: Line, line_spacing: Length) -> Length
     fails Damaged {
@@ -47,6 +55,8 @@ type Anchors {
   last_align: Align = :left,
   positions: List<Recent> = List.filled(align_count, Recent(2 * opening_count)),
 }
+  claim @aligns.size == opening_count * align_count and @positions.size == align_count
+  claim every each in @positions { each.tells_apart(2 * opening_count) }
 
 fn Anchors.code<C: Coder>(
   edit self,
@@ -77,6 +87,7 @@ type Margins {
   last_sharing: Sharing = :first_gaps,
   is_odd_line: Bool = false,
 }
+  claim @recent.tells_apart(4) and @sharings.size == 4 * sharing_count
 
 fn Margins.code<C: Coder>(
   edit self,
@@ -85,6 +96,8 @@ fn Margins.code<C: Coder>(
   ends_stanza: Bool,
   metrics: Metrics,
 ) -> Justified? fails Damaged {
+  proved require line.is_sound(metrics) and line.gap_count() > 0
+
   // The more spaces would fit before the latest margin, the less likely the line is to reach it.
   end = line.x + line.natural_width(metrics)
   room = (@recent.latest() - end).abs() / max(metrics.space, 1)
@@ -114,6 +127,8 @@ fn Margins.code_sharing<C: Coder>(edit self, edit coder: C, sharing: Sharing, is
 }
 
 pub fn code_lifts<C: Coder>(edit coder: C, edit lines: [Line]) fails Damaged {
+  claim read_alike(lines, old lines)
+
   var lifted_flags = [Flag(); 2], has_lifts = false, lifts = Recent(2)
   for edit line in lines {
     if line.glyphs.size == 1 { continue }  // A lone letter is its own baseline.
@@ -127,6 +142,8 @@ pub fn code_lifts<C: Coder>(edit coder: C, edit lines: [Line]) fails Damaged {
 }
 
 pub fn code_tracking<C: Coder>(edit coder: C, edit lines: [Line]) fails Damaged {
+  claim read_alike(lines, old lines)
+
   var amounts = Recent(opening_count)
   for edit line in lines {
     if line.step_count() == 0 { continue }

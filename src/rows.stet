@@ -3,7 +3,7 @@ import ./book { Book, Coordinate, Letter }
 import ./tally { Tally, median }
 
 // How far one coordinate can be from another.
-pub type Distance = Int where it.abs() < 1 << 51
+pub type Distance = Int where -(1 << 51) < it < 1 << 51
 
 // The letters of one line, of which there's at least one. None is left of the one before it.
 pub data Row { page: Size, letters: [Letter], baseline: Coordinate } where letters.size > 0

@@ -43,9 +43,9 @@ fn Spread.given(self, count: Size) -> Int {
   from_remainder = match @sharing {
     :first_gaps => min(count, remainder)
     :last_gaps => max(0, count - (@gaps - remainder))
-    :rounded => (remainder * count + @gaps / 2) / @gaps
-    :rounded_down => remainder * count / @gaps
-    :rounded_up => (remainder * count + @gaps - 1) / @gaps
+    :rounded => Int((i128(remainder) * count + @gaps / 2) / @gaps)
+    :rounded_down => Int(i128(remainder) * count / @gaps)
+    :rounded_up => Int((i128(remainder) * count + @gaps - 1) / @gaps)
     :unused => 0
   }
 

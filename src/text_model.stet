@@ -66,6 +66,11 @@ type Model {
   weights_by_depth: List<Row> = List.filled(2 * (context_count + 1), [F32(0.12); input_count]),
   weights_by_prefix: List<Row> = List.filled(256, [F32(0); input_count]),
 }
+  claim @buckets.size > 0 and @buckets.size % 2 == 0 and @latest_ends.size > 0
+  claim @outcomes.size == context_count * 1024 and @repeat_outcomes.size == 2 * (longest_repeat + 1)
+  claim @weights_by_depth.size == 2 * (context_count + 1) and @weights_by_prefix.size == 256
+  claim @column <= @text.size and every end in @latest_ends { end <= @text.size }
+  claim 0 <= @repeat_size <= longest_repeat and (@repeat_size == 0 or @repeat_at < @text.size)
 
 fn Model.new(text_size: Size) -> Model {
   size_bits = u64(text_size).bit_width()
@@ -108,6 +113,9 @@ simd fn Model.code_nibble<C: Coder>(
   start: Int,
   nibble: u8,
 ) -> Int {
+  proved require 0 < start < 32
+  claim 0 <= result < 16
+
   var keys = [u64(0); context_count], places = [0; context_count]
   for i in 0..context_count {
     keys[i] = hash(contexts[i], u64(start))
@@ -118,6 +126,8 @@ simd fn Model.code_nibble<C: Coder>(
 
   var node = 1, prefix = start
   for shift in reverse 0..4 {
+    invariant 16 >> shift <= node < 32 >> shift and 0 < prefix < 512 >> shift
+
     bit = @code_bit(edit coder, places, node, prefix, (nibble >> shift) & 1 == 1)
     node = node * 2 + Int(bit)
     prefix = prefix * 2 + Int(bit)
@@ -229,6 +239,9 @@ fn Model.advance(edit self, byte: u8) {
 }
 
 fn Model.follow_repeat(edit self, byte: u8) {
+  proved require every end in @latest_ends { end < @text.size }
+  proved require @repeat_size == 0 or @repeat_at + 1 < @text.size
+
   if @repeat_size > 0 and @text[@repeat_at] == byte {
     @repeat_at += 1
     @repeat_size = min(@repeat_size + 1, longest_repeat)

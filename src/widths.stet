@@ -13,19 +13,21 @@ pub fn is_word_gap(beyond_width: Int, typical: Int) -> Bool { beyond_width > typ
 
 // A letter that never has another after it gets a width of zero.
 pub fn infer(rows: [Row], typical: Distance) -> Metrics {
-  claim are_modest(result.widths)
+  claim are_modest(result.widths) and every row in rows { has_widths(row, result.widths) }
 
   space = guess_space(rows, typical)
-  var metrics = Metrics { widths: vote(rows, _ => Spacing { tracking: 0, space }), space }
+  var spacings = List.filled(rows.size, Spacing { tracking: 0, space })
+  var metrics = Metrics { widths: vote(rows, spacings), space }
 
   // Rough widths are enough to measure each line's own spacing, which may have been stretched.
   metrics.space = natural_space(rows, metrics, typical) else space
-  widths = vote(rows, row => {
+  for number, row in rows {
     found = slack(row, metrics, typical)
-    Spacing { tracking: found.tracking, space: median(found.word_gaps(typical)) else metrics.space }
-  })
+    own_space = median(found.word_gaps(typical)) else metrics.space
+    spacings[number] = Spacing { tracking: found.tracking, space: own_space }
+  }
 
-  Metrics { widths, space: metrics.space }
+  Metrics { widths: vote(rows, spacings), space: metrics.space }
 }
 
 // No width is more than a few times the largest distance, so a sum of several is still a Length.
@@ -33,9 +35,13 @@ pub spec fn are_modest(widths: Map<Symbol, Length>) -> Bool {
   every _, width in widths { width.abs() < 1 << 53 }
 }
 
-type Modest = Int where it.abs() < 1 << 53
+pub spec fn has_widths(row: Row, widths: Map<Symbol, Length>) -> Bool {
+  every letter in row.letters { widths.has(letter.symbol) }
+}
 
-type Tracking = Int where it.abs() < 1 << 52
+type Modest = Int where -(1 << 53) < it < 1 << 53
+
+type Tracking = Int where -(1 << 52) < it < 1 << 52
 
 data Spacing { tracking: Tracking, space: Int }
 
@@ -46,6 +52,7 @@ pub data Slack { tracking: Tracking, extras: List<Int> }
 // A row is letterspaced if most of its steps, and at least three, are out by the same amount. If
 // that's just a space, they're words of one letter.
 pub fn slack(row: Row, metrics: Metrics, typical: Distance) -> Slack {
+  proved require has_widths(row, metrics.widths)
   claim result.extras.size == row.letters.size - 1
   claim every at, extra in result.extras {
     row.letters[at].x
@@ -96,6 +103,8 @@ fn guess_space(rows: [Row], typical: Distance) -> Length {
 
 // A line that stops well short of the one before it can't have been justified.
 fn natural_space(rows: [Row], metrics: Metrics, typical: Distance) -> Length? {
+  proved require every row in rows { has_widths(row, metrics.widths) }
+
   var spaces = Tally()
   for i in 1..rows.size {
     if rows[i].extent() + 8 * typical >= rows[i - 1].extent() { continue }
@@ -122,12 +131,13 @@ fn Reading.support(self, votes: Int) -> Int {
 
 // Every step votes for both of its readings. The true width collects the votes from inside words
 // and from their ends, where a wrong one collects just one kind.
-fn vote(rows: [Row], spacing_in: fn(Row) -> Spacing) -> Map<Symbol, Length> {
-  claim are_modest(result)
+fn vote(rows: [Row], spacings: [Spacing]) -> Map<Symbol, Length> {
+  require spacings.size == rows.size
+  claim are_modest(result) and every row in rows { has_widths(row, result) }
 
   var readings = Map<Reading, Int>(), widths = Map<Symbol, Length>()
-  for row in rows {
-    Spacing { tracking, space } = spacing_in(row)
+  for number, row in rows {
+    Spacing { tracking, space } = spacings[number]
     for letter in row.letters { widths[letter.symbol] = 0 }
     for at in 0..row.letters.size - 1 {
       (symbol, next) = (row.letters[at].symbol, row.letters[at + 1].symbol)

@@ -2,6 +2,32 @@
 // each inference to leave it as it was.
 part of layout
 
+// What typesetting relies on, even in a layout that was read from a forged file.
+pub spec fn Layout.is_sound(self) -> Bool {
+  every line in @lines { line.page < @page_count and line.is_sound(@metrics) }
+}
+
+pub spec fn Line.is_sound(self, metrics: Metrics) -> Bool {
+  @glyphs.size > 0
+    and (every glyph in @glyphs { metrics.widths.has(glyph.symbol) })
+    and (@justified is none or @glyphs.any(glyph => glyph.has_space_after))
+}
+
+// Whether the lines have the same words and margins, whatever their other lengths.
+pub spec fn read_alike(lines: [Line], others: [Line]) -> Bool {
+  lines.size == others.size and every at, line in lines { line.reads_like(others[at]) }
+}
+
+pub spec fn Line.reads_like(self, other: Line) -> Bool {
+  @page == other.page
+    and @justified == other.justified
+    and @glyphs.size == other.glyphs.size
+    and every at, glyph in @glyphs {
+      glyph.symbol == other.glyphs[at].symbol
+        and glyph.has_space_after == other.glyphs[at].has_space_after
+    }
+}
+
 // How far the pen has moved after a line's first glyphs, if it isn't justified.
 pub spec fn Line.advance(self, metrics: Metrics, count: Int) -> Int {
   if not (0 < count <= @glyphs.size) { return 0 }
@@ -51,7 +77,7 @@ pub spec fn Line.is_within(self, metrics: Metrics, limit: Int) -> Bool {
 
 // Whether the line's widths are all Lengths, and its letters' places are all Coordinates.
 pub spec fn Line.can_be_set(self, metrics: Metrics) -> Bool {
-  @is_within(metrics, length_limit) and every at, glyph in @glyphs {
+  @is_sound(metrics) and @is_within(metrics, length_limit) and every at, glyph in @glyphs {
     is_coordinate(@pen(metrics, at)) and is_coordinate(@baseline + glyph.lift)
   }
 }

@@ -1,6 +1,7 @@
 // A book as the press keeps it: pages of letters with exact coordinates, in drawing order.
 //
 // In a file, a line `page` begins each page, and each letter has a line such as `72.5 96 T`.
+part proofs/book
 
 const max_digits = 15
 pub const coordinate_limit = 1_000_000_000_000_000
@@ -27,55 +28,110 @@ pub table Problem | message: Str {
 pub data BadLine { number: Int, problem: Problem }
 
 pub fn parse(input: [u8]) -> Book fails BadLine {
+  // The book has just the letters that are listed, each with exactly the value that was written.
+  claim if succeeds { lists(input, result) }
+  claim never panics
+
   var book = Book {}, number = 0
+  spec lines = lines_of(input)
   for line in (input.strip_prefix("\u{feff}") else input).split('\n') {
+    invariant 0 <= number <= lines.size and _rest.remaining() == lines[number..]
+    invariant entries_in(lines[..number]) is some(entries) and book.has_just(entries)
+
+    spec entries = entries_in(lines[..number]) else []
     number += 1
-    book.add_line(line) catch problem { fail BadLine { number, problem } }
+    book.add_line(line, proof_only(entries)) catch problem { fail BadLine { number, problem } }
   }
 
   book
 }
 
-fn Book.add_line(edit self, line: [u8]) fails Problem {
+fn Book.add_line(edit self, line: [u8], entries: ProofOnly<List<List<Entry>>>) fails Problem {
+  proved require @has_just(entries)
+  claim if succeeds { with_line(entries, line) is some(now) and @has_just(now) }
+
   text = line.utf8() else fail :not_utf8
   var fields = text.words()
   first = fields.next() else return
   match (fields.next(), fields.next(), fields.next()) {
     (none, _, _) if first == "page" => @pages.push([])
-    (some(second), some(third), none) => @add_letter(first, second, third)
+    (some(second), some(third), none) => @add_letter(first, second, third, entries)
     else => fail :bad_line
   }
 }
 
-fn Book.add_letter(edit self, x_field: Str, y_field: Str, letter_field: Str) fails Problem {
+fn Book.add_letter(
+  edit self,
+  x_field: Str,
+  y_field: Str,
+  letter_field: Str,
+  entries: ProofOnly<List<List<Entry>>>,
+) fails Problem {
+  proved require @has_just(entries)
+  claim if succeeds {
+    with_letter(entries, x_field, y_field, letter_field) is some(now) and @has_just(now)
+  }
+
   if @pages.is_empty() { fail :no_page }
   (x, x_places) = parse_decimal(x_field)
   (y, y_places) = parse_decimal(y_field)
-  (symbol, size) = letter_field.bytes.decode_char(0) else fail :bad_letter
-  if size != letter_field.size { fail :bad_letter }
+  symbol = parse_symbol(letter_field)
 
+  spec was = self
   @require_places(max(x_places, y_places))
+  proof scaling_keeps_values(was, self, entries)
   letter = Letter { symbol, x: scale(x, @places - x_places), y: scale(y, @places - y_places) }
   @pages[@pages.size - 1].push(letter)
 }
 
+fn parse_symbol(field: Str) -> Symbol fails Problem {
+  claim if succeeds { "{result}" == field }
+
+  var rest = field
+  char = rest.next_char() else fail :bad_letter
+  if not rest.is_empty() { fail :bad_letter }
+  Symbol.of(char) else fail :bad_letter
+}
+
 // Makes the book's unit small enough for a number with this many decimal places.
 fn Book.require_places(edit self, places: Places) fails Problem {
+  claim if succeeds {
+    @places == max(places, old @places) and @pages.size == old @pages.size
+  }
+
+  claim if succeeds {
+    every at, page in @pages { is_scaled(page, (old @pages)[at], @places - old @places) }
+  }
+
   if places <= @places { return }
   added = places - @places
-  for edit page in @pages {
-    for edit letter in page {
-      letter.x = scale(letter.x, added)
-      letter.y = scale(letter.y, added)
+  for done, edit page in @pages {
+    invariant every at, each in @pages {
+      if at < done { is_scaled(each, (old @pages)[at], added) } else { each == (old @pages)[at] }
     }
+
+    scale_page(edit page, added)
   }
 
   @places = places
 }
 
+fn scale_page(edit page: [Letter], added_places: Places) fails Problem {
+  claim if succeeds { is_scaled(page, old page, added_places) }
+
+  for edit letter in page {
+    letter.x = scale(letter.x, added_places)
+    letter.y = scale(letter.y, added_places)
+  }
+}
+
 fn scale(value: Coordinate, added_places: Places) -> Coordinate fails Problem {
+  claim if succeeds { result == shifted(value, added_places) }
+
   var scaled = value
-  for _ in 0..added_places {
+  for done in 0..added_places {
+    invariant scaled == shifted(value, done)
+
     scaled = Coordinate.of(scaled * 10) else fail :too_many_digits
   }
 
@@ -84,6 +140,10 @@ fn scale(value: Coordinate, added_places: Places) -> Coordinate fails Problem {
 
 // Returns the number without its point, and how many digits came after the point.
 fn parse_decimal(field: Str) -> (Coordinate, Places) fails Problem {
+  claim if succeeds {
+    number_in(field) == Written { digits: result.0, places: result.1 }
+  }
+
   (whole, fraction) = field.trim_prefix("-").cut('.')
   value = append_digits(0, whole)
   sign = if field.starts_with("-") { -1 } else { 1 }
@@ -92,9 +152,14 @@ fn parse_decimal(field: Str) -> (Coordinate, Places) fails Problem {
 }
 
 fn append_digits(start: Coordinate, digits: Str) -> Coordinate fails Problem {
+  claim if succeeds { are_digits(digits) and result == followed_by(start, digits) }
+
   if digits.is_empty() { fail :bad_number }
   var value = start
-  for byte in digits.bytes {
+  for done, byte in digits.bytes {
+    invariant value == followed_by(start, digits.bytes[..done])
+    invariant every earlier in digits.bytes[..done] { '0' <= earlier <= '9' }
+
     digit = byte.to_digit(10) else fail :bad_number
     value = Coordinate.of(value * 10 + digit) else fail :too_many_digits
   }

@@ -1,0 +1,103 @@
+// What a list of letters means, in exact arithmetic. Reading a list and writing one are both proved
+// against this, so a list that's read and then written has the same letters at the same values.
+part of book
+
+// Whether the text is a list of just the book's letters, on their pages and in their order.
+pub spec fn lists(text: [u8], book: Book) -> Bool {
+  entries_in(lines_of(text)) is some(entries) and book.has_just(entries)
+}
+
+// A number as it's written. For -3.25, the digits are -325 and there are two places.
+spec data Written { digits: Int, places: Int }
+
+spec data Entry { x: Written, y: Written, letter: List<u8> }
+
+spec fn lines_of(text: [u8]) -> List<List<u8>> {
+  (if text.starts_with("\u{feff}") { text[3..] } else { text }).parts('\n')
+}
+
+// The entries on each page, or none if the lines aren't a list of letters.
+spec fn entries_in(lines: [List<u8>]) -> List<List<Entry>>? {
+  last = lines.last() else return []
+  with_line(try entries_in(lines[..lines.size - 1]), last)
+}
+
+spec fn with_line(pages: List<List<Entry>>, line: [u8]) -> List<List<Entry>>? {
+  words = line.word_list()
+  if words.size == 0 { return pages }
+  if words.size == 1 and words[0] == "page" { return pages + [[]] }
+  if words.size == 3 { with_letter(pages, words[0], words[1], words[2]) } else { none }
+}
+
+spec fn with_letter(
+  pages: List<List<Entry>>,
+  x: [u8],
+  y: [u8],
+  letter: [u8],
+) -> List<List<Entry>>? {
+  page = try pages.last()
+  pages[..pages.size - 1] + [page + [Entry { x: try number_in(x), y: try number_in(y), letter }]]
+}
+
+spec fn number_in(field: [u8]) -> Written? {
+  (sign, unsigned) = if field.starts_with("-") { (-1, field[1..]) } else { (1, field) }
+  (whole, fraction) = unsigned.cut('.')
+  if not are_digits(whole) { return none }
+  digits = fraction else return Written { digits: sign * followed_by(0, whole), places: 0 }
+  if not are_digits(digits) { return none }
+  Written { digits: sign * followed_by(followed_by(0, whole), digits), places: digits.size }
+}
+
+spec fn are_digits(text: [u8]) -> Bool {
+  text.size > 0 and every byte in text { '0' <= byte <= '9' }
+}
+
+// The number that's made by writing more digits after another.
+spec fn followed_by(start: Int, digits: [u8]) -> Int {
+  last = digits.last() else return start
+  followed_by(start, digits[..digits.size - 1]) * 10 + (Int(last) - 48)
+}
+
+// The number that's made by writing zeros after another.
+spec fn shifted(value: Int, zeros: Int) -> Int {
+  if zeros <= 0 { value } else { shifted(value, zeros - 1) * 10 }
+}
+
+spec fn Book.has_just(self, pages: List<List<Entry>>) -> Bool {
+  @pages.size == pages.size and every at, page in @pages { page_has_just(page, pages[at], @places) }
+}
+
+spec fn page_has_just(page: [Letter], entries: [Entry], places: Int) -> Bool {
+  page.size == entries.size and every at, letter in page {
+    entries[at].letter == "{letter.symbol}"
+      and entries[at].x.equals_units(letter.x, places)
+      and entries[at].y.equals_units(letter.y, places)
+  }
+}
+
+// Whether the number is exactly this many units, in a book with this many decimal places.
+spec fn Written.equals_units(self, units: Int, places: Int) -> Bool {
+  @places <= places and units == shifted(@digits, places - @places)
+}
+
+spec fn is_scaled(page: [Letter], was: [Letter], zeros: Int) -> Bool {
+  page.size == was.size and every at, letter in page {
+    letter.symbol == was[at].symbol
+      and letter.x == shifted(was[at].x, zeros)
+      and letter.y == shifted(was[at].y, zeros)
+  }
+}
+
+proof fn shifts_add_up(value: Int, first: Int, second: Int) {
+  about shifted(shifted(value, first), second)
+
+  require first >= 0, second >= 0
+
+  claim shifted(shifted(value, first), second) == shifted(value, first + second)
+}
+
+proof fn scaling_keeps_values(was: Book, now: Book, entries: List<List<Entry>>) {
+  require was.has_just(entries), now.places >= was.places, now.pages.size == was.pages.size
+  require every at, page in now.pages { is_scaled(page, was.pages[at], now.places - was.places) }
+  claim now.has_just(entries)
+}

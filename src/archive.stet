@@ -53,7 +53,7 @@ pub fn compress(book: Book) -> List<u8> {
   bytes
 }
 
-fn gives_back(bytes: [u8], book: Book) -> Bool {
+pub fn gives_back(bytes: [u8], book: Book) -> Bool {
   restored = decompress(bytes) catch _ { return false }
   restored == book
 }
@@ -62,6 +62,7 @@ pub fn decompress(bytes: [u8]) -> Book fails Refusal {
   // No file, however it was damaged or forged, can crash the decoder or keep it going forever.
   claim never panics except [coder.count_byte]
   claim terminates
+  claim if succeeds { is_sealed(bytes) }
 
   contents = read(bytes)
   contents.layout.typeset() catch _ { fail :damaged }
@@ -81,12 +82,23 @@ fn write(take layout: Layout, take plan: Plan) -> List<u8> {
 }
 
 fn seal(body: [u8]) -> List<u8> {
+  claim is_sealed(result) and result[header_size..result.size - checksum_size] == body
+
   var bytes = concat([magic, [version], body])
   bytes.put_le32(crc.crc32(0, bytes))
   bytes
 }
 
+// Whether a file has version 1's header, and ends with the CRC-32 of all the rest.
+pub spec fn is_sealed(bytes: [u8]) -> Bool {
+  bytes.size >= 8
+    and bytes[..4] == [0x50, 0x47, 0x50, 1]
+    and little_endian(bytes[bytes.size - 4..]) == crc.crc32(0, bytes[..bytes.size - 4])
+}
+
 fn unseal(bytes: [u8]) -> [u8] fails Refusal {
+  claim succeeds == is_sealed(bytes)
+
   if not bytes.starts_with(magic) { fail :not_an_archive }
   end = bytes.size - checksum_size
   if end < header_size or bytes.le32(end) != crc.crc32(0, bytes[..end]) { fail :damaged }
@@ -95,7 +107,7 @@ fn unseal(bytes: [u8]) -> [u8] fails Refusal {
 }
 
 pub fn read(bytes: [u8]) -> Contents fails Refusal {
-  claim if succeeds { result.layout.is_sound() }
+  claim if succeeds { is_sealed(bytes) and result.layout.is_sound() }
 
   body = unseal(bytes)
   read_body(body) catch _ { fail :damaged }

@@ -1,7 +1,9 @@
 // A book as the press keeps it: pages of letters with exact coordinates, in drawing order.
 //
 // In a file, a line `page` begins each page, and each letter has a line such as `72.5 96 T`.
-part proofs/book
+part proofs/book, proofs/book_writing
+
+import ./numbers { Length }
 
 const max_digits = 15
 pub const coordinate_limit = 1_000_000_000_000_000
@@ -169,27 +171,46 @@ fn append_digits(start: Coordinate, digits: Str) -> Coordinate fails Problem {
 
 // Returns the book's file, in which every coordinate has all of the book's decimal places.
 pub fn Book.to_text(self) -> Text {
+  // The list has just the book's letters, each with exactly its value.
+  claim lists(result, self)
+  claim never panics
+
   var text = ""
-  for page in @pages {
+  for done, page in @pages {
+    invariant is_list_of(text, @pages[..done].map(each => entries_for(each, @places)))
+
+    spec earlier = @pages[..done].map(each => entries_for(each, @places))
+    proof adds_page(text, earlier)
     text.add("page\n")
-    for letter in page {
-      add_decimal(edit text, letter.x, @places)
-      text.push(' ')
-      add_decimal(edit text, letter.y, @places)
-      text.add(" {letter.symbol}\n")
+    for at, letter in page {
+      invariant is_list_of(text, earlier + [entries_for(page[..at], @places)])
+
+      proof adds_letter(text, earlier, entries_for(page[..at], @places), letter, @places)
+      add_letter_line(edit text, letter, @places)
     }
   }
 
   text
 }
 
-pub fn decimal(value: Int, places: Places) -> Text {
+fn add_letter_line(edit text: Text, letter: Letter, places: Places) {
+  claim text == old text + line_for(letter, places) + "\n"
+
+  add_decimal(edit text, letter.x, places)
+  text.push(' ')
+  add_decimal(edit text, letter.y, places)
+  text.add(" {letter.symbol}\n")
+}
+
+pub fn decimal(value: Length, places: Places) -> Text {
   var text = ""
   add_decimal(edit text, value, places)
   text
 }
 
-fn add_decimal(edit text: Text, value: Int, places: Places) {
+fn add_decimal(edit text: Text, value: Length, places: Places) {
+  claim text == old text + decimal_for(value, places)
+
   if places == 0 { return text.add_int(value) }
   unit = Int(10).pow(places)
   if value < 0 { text.push('-') }

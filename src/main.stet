@@ -7,6 +7,7 @@ import io
 import system
 import ./archive
 import ./book
+import ./coder
 import ./report
 
 // Compresses pages of positioned letters. A file can be -, for standard input or output.
@@ -47,6 +48,13 @@ fn run(command: Command) fails Failure {
 }
 
 fn compress(input: [u8]) -> List<u8> fails Failure {
+  // The book that's checked is the one that the input lists.
+  claim if succeeds {
+    book.parse(input) returns listed
+      and book.lists(input, listed)
+      and archive.gives_back(result, listed)
+  }
+
   pages = book.parse(input) catch bad {
     fail Failure { exit_code: 1, message: "line {bad.number}: {bad.problem.message}" }
   }
@@ -55,6 +63,12 @@ fn compress(input: [u8]) -> List<u8> fails Failure {
 }
 
 fn decompress(input: [u8]) -> List<u8> fails Failure {
+  claim if succeeds {
+    archive.decompress(input) returns restored and book.lists(result, restored)
+  }
+
+  claim never panics except [coder.count_byte]
+
   pages = archive.decompress(input) catch refusal { fail refused(refusal) }
   pages.to_text().into_bytes()
 }

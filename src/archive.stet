@@ -10,10 +10,13 @@ import ./coder { Coder, Damaged, Decoder, Encoder }
 import ./corrections
 import ./infer
 import ./kerning { Plan }
-import ./layout { Layout, Metrics }
+import ./layout { Layout, Metrics, can_be_stored }
 import ./numbers { Numbers, Recent }
 import ./placement
+import ./price
+import ./tally
 import ./text_model
+import ./widths
 
 const magic = "PGP"
 const version: u8 = 1
@@ -46,6 +49,16 @@ pub fn compress(book: Book) -> List<u8> {
   // The press may delete its original, so the result is decompressed and compared on every call.
   claim gives_back(result, book)
 
+  // Only that check can stop it, or a total that's too large for 64 bits.
+  claim never panics except [
+    compress,
+    coder.count_byte,
+    tally.Tally.add,
+    widths.add_votes,
+    kerning.cost,
+    price.Demand.total,
+  ]
+
   layout = infer.layout_of(book)
   plan = kerning.plan(layout.lines)
   bytes = write(layout, plan)
@@ -71,6 +84,7 @@ pub fn decompress(bytes: [u8]) -> Book fails Refusal {
 fn write(take layout: Layout, take plan: Plan) -> List<u8> {
   proved require layout.is_sound() and plan.is_rough.size == layout.lines.size
   proved require plan.needs_every_rule(layout.lines)
+  proved require can_be_stored(layout.lines, layout.metrics)
 
   var encoder = Encoder()
   text_model.write(edit encoder, layout.text())
@@ -132,6 +146,9 @@ fn code_geometry<C: Coder>(edit coder: C, edit layout: Layout, edit plan: Plan) 
   proved require layout.is_sound() and plan.is_rough.size == layout.lines.size
   proved require if coder.is_writing() { plan.needs_every_rule(layout.lines) }
   claim if succeeds { layout.is_sound() }
+  claim if (old coder).is_writing() and can_be_stored(old layout.lines, old layout.metrics) {
+    succeeds
+  }
 
   var ends: List<Int> = [coder.bytes_used()]
   layout.places = Places.of(Numbers().code(edit coder, layout.places)) else fail Damaged {}
@@ -153,6 +170,7 @@ fn code_geometry<C: Coder>(edit coder: C, edit layout: Layout, edit plan: Plan) 
 
 fn code_metrics<C: Coder>(edit coder: C, edit metrics: Metrics) fails Damaged {
   claim every symbol, _ in old metrics.widths { metrics.widths.has(symbol) }
+  claim if (old coder).is_writing() { succeeds and identical(metrics, old metrics) }
 
   var lengths = Numbers(), widths = Recent(1)
   metrics.space = lengths.code_length(edit coder, metrics.space)
@@ -161,6 +179,7 @@ fn code_metrics<C: Coder>(edit coder: C, edit metrics: Metrics) fails Damaged {
     invariant every known, _ in old metrics.widths { metrics.widths.has(known) }
 
     prove (old metrics.widths).has(symbol)
-    metrics.widths[symbol] = widths.code(edit coder, 0, metrics.width(symbol))
+    width = widths.code(edit coder, 0, metrics.width(symbol))
+    if width != metrics.width(symbol) { metrics.widths[symbol] = width }
   }
 }

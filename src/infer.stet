@@ -4,13 +4,15 @@
 // it leaves unexplained becomes an adjustment.
 import ./book { Book }
 import ./justify
-import ./layout { Glyph, Layout, Line, Metrics, Opening, letters_on }
-import ./rows { Distance, Row }
+import ./layout { Glyph, Layout, Line, Metrics, Opening, can_be_stored, letters_on }
+import ./rows { Row, Typical }
 import ./widths { Slack }
+import ./numbers
 
 pub fn layout_of(book: Book) -> Layout {
   // Typesetting the layout gives every letter back, on its page and in its order.
   claim result.is_sound() and result.typeset() == book
+  claim can_be_stored(result.lines, result.metrics)
 
   typical = rows.typical_step(book)
   found = rows.find(book, typical)
@@ -21,6 +23,7 @@ pub fn layout_of(book: Book) -> Layout {
     invariant lines.size == done and every at, line in lines {
       line.is_as_measured(metrics)
         and line.page == found[at].page
+        and line.baseline == found[at].baseline
         and line.letters(metrics) == found[at].letters
     }
 
@@ -40,17 +43,19 @@ pub fn layout_of(book: Book) -> Layout {
 }
 
 // A drop of a quarter more than usual sets a stanza apart.
-fn opening(earlier: [Line], row: Row, line_spacing: Int) -> Opening {
+fn opening(earlier: [Line], row: Row, line_spacing: numbers.Length) -> Opening {
   above = earlier.last() else return :page
   if above.page != row.page { return :page }
   drop = (row.baseline - above.baseline) * line_spacing.sign()
   if line_spacing != 0 and 4 * drop >= 5 * line_spacing.abs() { :stanza } else { :line }
 }
 
-fn describe(row: Row, opens: Opening, metrics: Metrics, typical: Distance) -> Line {
+fn describe(row: Row, opens: Opening, metrics: Metrics, typical: Typical) -> Line {
+  proved require metrics.space.abs() < 1 << 53
   proved require widths.are_modest(metrics.widths) and widths.has_widths(row, metrics.widths)
   claim result.is_as_measured(metrics)
     and result.page == row.page
+    and result.baseline == row.baseline
     and result.letters(metrics) == row.letters
 
   Slack { tracking, extras } = widths.slack(row, metrics, typical)
@@ -89,6 +94,7 @@ spec fn describes(glyph: Glyph, row: Row, at: Int, tracking: Int, metrics: Metri
   letter = row.letters.get(at) else return false
   beyond_width = glyph.adjustment + if glyph.has_space_after { metrics.space } else { 0 }
   glyph.symbol == letter.symbol
+    and glyph.adjustment.abs() < 1 << 55
     and row.baseline + glyph.lift == letter.y
     and if row.letters.get(at + 1) is some(next) {
       letter.x + (metrics.widths.get(letter.symbol) else 0) + beyond_width + tracking == next.x

@@ -9,13 +9,13 @@ import ./tally { Tally }
 data Stretched { number: Size, stretches: List<Length>, end: Length }
 
 // One account of a line's stretches, and the number of gaps that it gets wrong.
-data Fit { spread: Spread, misses: Int }
+data Fit { spread: Spread, misses: Size }
 
 // Replaces the adjustments at a line's gaps with a margin, wherever that leaves fewer to store.
 pub fn find_margins(edit lines: [Line], metrics: Metrics) {
   proved require every line in lines { line.is_as_measured(metrics) }
   claim every at, line in lines { line.stands_for((old lines)[at], metrics) }
-  claim every line in lines { line.align is :left }
+  claim every line in lines { line.justified is not none or line.is_as_measured(metrics) }
 
   stretched = stretched_lines(lines, metrics)
   var ends = Tally()
@@ -34,15 +34,17 @@ pub fn find_margins(edit lines: [Line], metrics: Metrics) {
   preferred = Sharing.all.sorted_by(sharing => -votes.count(Int(sharing)))
   for done, line in stretched {
     invariant every at, each in lines {
-      each.stands_for((old lines)[at], metrics) and each.align is :left
+      each.stands_for((old lines)[at], metrics)
+        and (each.justified is not none or each.is_as_measured(metrics))
     }
 
     invariant every later in done..stretched.size {
       lines[stretched[later].number] == (old lines)[stretched[later].number]
     }
 
-    best = preferred.filter_map(sharing => fit(line, sharing, ends)).min_by(found => found.misses)
-      else continue
+    prove lines[line.number] == (old lines)[line.number]
+      and line.describes(lines[line.number], metrics)
+    best = best_fit(line, preferred, ends) else continue
 
     // A margin that no other line has costs about as much as a correction.
     margin = line.end + unused_room(best.spread)
@@ -83,6 +85,7 @@ fn stretched_lines(lines: [Line], metrics: Metrics) -> List<Stretched> {
 
 spec fn Stretched.describes(self, line: Line, metrics: Metrics) -> Bool {
   0 < @stretches.size == line.gaps_before(line.glyphs.size)
+    and @end.abs() < 1 << 55
     and @end == line.x + line.exact_width(metrics)
 }
 
@@ -93,7 +96,18 @@ fn width_of(line: Line, metrics: Metrics) -> Length {
   line.natural_width(metrics) catch _ { panic("a line ends a letter's width past a coordinate") }
 }
 
+// Of sharings that fit equally well, returns the first.
+fn best_fit(line: Stretched, sharings: [Sharing], ends: Tally) -> Fit? {
+  proved require line.stretches.size > 0
+  claim if result is some(found) {
+    found.spread.gaps == line.stretches.size and is_moderate(found.spread)
+  }
+
+  sharings.filter_map(sharing => fit(line, sharing, ends)).min_by(found => found.misses)
+}
+
 fn fit(line: Stretched, sharing: Sharing, ends: Tally) -> Fit? {
+  proved require line.stretches.size > 0
   claim if result is some(found) {
     found.spread.gaps == line.stretches.size and is_moderate(found.spread)
   }
@@ -146,6 +160,7 @@ fn room_to_margin(line: Stretched, ends: Tally) -> Int? {
 }
 
 fn score(line: Stretched, spread: Spread) -> Fit {
+  proved require spread.gaps == line.stretches.size
   claim result.spread == spread
 
   var misses = 0
@@ -161,7 +176,7 @@ fn apply(edit line: Line, spread: Spread, margin: Length, metrics: ProofOnly<Met
   proved require line.is_as_measured(metrics) and is_moderate(spread)
   proved require spread.gaps == line.gaps_before(line.glyphs.size)
   proved require margin == line.x + line.exact_width(metrics) + unused_room(spread)
-  claim line.stands_for(old line, metrics) and line.align is :left
+  claim line.stands_for(old line, metrics) and line.justified is not none
 
   spec was = line
   var gap = 0
@@ -201,7 +216,10 @@ spec fn is_relieved(glyph: Glyph, line: Line, at: Int, spread: Spread) -> Bool {
 
 // A line is placed by its center or its right end if far more lines share that than its left end.
 pub fn find_alignments(edit lines: [Line], metrics: Metrics) {
-  proved require every line in lines { line.can_be_set(metrics) and line.align is :left }
+  proved require every line in lines {
+    line.can_be_set(metrics) and (line.justified is not none or line.is_as_measured(metrics))
+  }
+
   claim every at, line in lines { line.stands_for((old lines)[at], metrics) }
 
   var anchors = List.filled(Align.all.size, Tally())
@@ -221,7 +239,7 @@ pub fn find_alignments(edit lines: [Line], metrics: Metrics) {
 }
 
 fn realign(edit line: Line, anchors: [Tally], metrics: Metrics) {
-  proved require line.can_be_set(metrics) and line.align is :left and line.justified is none
+  proved require line.is_as_measured(metrics)
   claim line.stands_for(old line, metrics)
 
   spec was = line

@@ -113,6 +113,9 @@ pub type Numbers { widths: [Flag; max_width] = [Flag {}; max_width], is_negative
 pub fn Numbers.new() -> Numbers { Numbers {} }
 
 pub fn Numbers.code<C: Coder>(edit self, edit coder: C, value: Number) -> Number {
+  claim coder.source() == (old coder).source()
+  claim if coder.is_writing() { result == value }
+
   width = code_choice(edit coder, edit @widths, u64(value.abs()).bit_width())
   if width == 0 { return 0 }
   magnitude = (1 << (width - 1)) + code_bits(edit coder, width - 1, value.abs())
@@ -155,6 +158,7 @@ pub fn Recent.latest(self) -> Length { @values[0] }
 pub fn Recent.code<C: Coder>(edit self, edit coder: C, situation: Size, value: Length) -> Length {
   proved require @tells_apart(situation + 1)
   claim @is_at_rank.size == old @is_at_rank.size
+  claim if (old coder).is_writing() { succeeds and result == value and coder.is_writing() }
 
   if @code_rank(edit coder, situation, @values.find(value)) is some(rank) {
     @values.insert(0, @values.remove(rank))
@@ -171,6 +175,10 @@ pub fn Recent.code<C: Coder>(edit self, edit coder: C, situation: Size, value: L
 fn Recent.code_rank<C: Coder>(edit self, edit coder: C, situation: Size, rank: Int?) -> Int? {
   claim if result is some(known) { 0 <= known < @values.size }
   claim @is_at_rank.size == old @is_at_rank.size
+  claim coder.source() == (old coder).source()
+  claim if coder.is_writing() and (rank is not some(wanted) or 0 <= wanted < @values.size) {
+    result == rank
+  }
 
   edit flags = @is_at_rank[situation * histories + @history]
   var found: Int? = none

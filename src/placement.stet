@@ -1,19 +1,25 @@
 // Stores where each line is on its page, how it was justified or letterspaced, and how far its
 // letters are from its baseline.
 import ./coder { Coder, Damaged }
-import ./layout { Align, Justified, Line, Metrics, Opening, read_alike }
+import ./layout { Align, Justified, Line, Metrics, Opening, can_be_stored, read_alike }
 import ./numbers { Flag, Length, Recent, code_choice }
 import ./sharing { Sharing }
 
 pub fn code_lines<C: Coder>(edit coder: C, edit lines: [Line], metrics: Metrics) fails Damaged {
   proved require every line in lines { line.is_sound(metrics) }
   claim every at, line in lines { line.is_sound(metrics) and line.page == (old lines)[at].page }
+  claim if (old coder).is_writing() and can_be_stored(old lines, metrics) { succeeds }
 
   var baselines = Baselines {}, anchors = Anchors {}, margins = Margins {}
   var follows_justified = false
   for number in 0..lines.size {
     invariant every at, each in lines {
       each.is_sound(metrics) and each.page == (old lines)[at].page
+    }
+
+    invariant every at in number..lines.size { lines[at] == (old lines)[at] }
+    invariant if coder.is_writing() and can_be_stored(old lines, metrics) {
+      baselines.latest.abs() < 1 << 51
     }
 
     ends_stanza = number + 1 == lines.size or lines[number + 1].opens is :stanza
@@ -128,6 +134,7 @@ fn Margins.code_sharing<C: Coder>(edit self, edit coder: C, sharing: Sharing, is
 
 pub fn code_lifts<C: Coder>(edit coder: C, edit lines: [Line]) fails Damaged {
   claim read_alike(lines, old lines)
+  claim if (old coder).is_writing() { succeeds and lines == old lines }
 
   var lifted_flags = [Flag(); 2], has_lifts = false, lifts = Recent(2)
   for edit line in lines {
@@ -143,6 +150,7 @@ pub fn code_lifts<C: Coder>(edit coder: C, edit lines: [Line]) fails Damaged {
 
 pub fn code_tracking<C: Coder>(edit coder: C, edit lines: [Line]) fails Damaged {
   claim read_alike(lines, old lines)
+  claim if (old coder).is_writing() { succeeds and lines == old lines }
 
   var amounts = Recent(opening_count)
   for edit line in lines {

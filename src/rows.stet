@@ -5,15 +5,21 @@ import ./tally { Tally, median }
 // How far one coordinate can be from another.
 pub type Distance = Int where -(1 << 51) < it < 1 << 51
 
+pub type Typical = Distance where it >= 0
+
 // The letters of one line, of which there's at least one. None is left of the one before it.
 pub data Row { page: Size, letters: [Letter], baseline: Coordinate } where letters.size > 0
 
 // Returns the usual distance from one letter to the next, which is about half an em. Whether a
 // distance is near or far is judged by this, so that a book can use any unit.
-pub fn typical_step(book: Book) -> Distance {
+pub fn typical_step(book: Book) -> Typical {
   var steps = List<Int>()
   for page in book.pages {
+    invariant every known in steps { 0 < known < 1 << 51 }
+
     for i in 1..page.size {
+      invariant every known in steps { 0 < known < 1 << 51 }
+
       step = page[i].x - page[i - 1].x
       if (page[i].y - page[i - 1].y).abs() < step { steps.push(step) }
     }
@@ -22,7 +28,7 @@ pub fn typical_step(book: Book) -> Distance {
   median(steps) else 0
 }
 
-pub fn find(book: Book, typical: Distance) -> List<Row> {
+pub fn find(book: Book, typical: Typical) -> List<Row> {
   // The rows have every letter once, on its page and in its order.
   claim every page, letters in book.pages { letters_on(page, result) == letters }
   claim every row in result { row.page < book.pages.size }
@@ -74,6 +80,8 @@ pub fn Row.extent(self) -> Int { @letters[@letters.size - 1].x - @letters[0].x }
 pub fn line_spacing(rows: [Row]) -> Distance {
   var drops = Tally()
   for i in 1..rows.size {
+    invariant every known, _ in drops.counts { known.abs() < 1 << 51 }
+
     drop = rows[i].baseline - rows[i - 1].baseline
     if rows[i].page == rows[i - 1].page and drop != 0 { drops.add(drop) }
   }

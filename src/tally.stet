@@ -1,24 +1,25 @@
 // Counts how often each length has been seen.
+import ./numbers { Length }
 
-pub type Tally { pub readonly counts: Map<Int, Int> = Map() }
+pub type Tally { pub readonly counts: Map<Length, Size> = Map() }
 
 pub fn Tally.new() -> Tally { Tally {} }
 
-pub fn Tally.add(edit self, value: Int, times: Int = 1) {
-  claim every other: Int {
+pub fn Tally.add(edit self, value: Length, times: Size = 1) {
+  claim every other: Length {
     @counts.has(other) == (other == value or (old @counts).has(other))
   }
 
   @counts.get_or_insert(value, 0) += times
 }
 
-pub fn Tally.count(self, value: Int) -> Int { @counts.get(value) else 0 }
+pub fn Tally.count(self, value: Int) -> Size { @counts.get(Length.of(value) else return 0) else 0 }
 
 // Of values that are equally common, returns the nearest to zero.
-pub fn Tally.commonest(self) -> Int? {
+pub fn Tally.commonest(self) -> Length? {
   claim if result is some(value) { @counts.has(value) }
 
-  var best: Int? = none, best_rank = (0, 0)
+  var best: Length? = none, best_rank = (0, 0)
   for value, count in @counts {
     rank = (count, -value.abs())
     if best is none or rank > best_rank { (best, best_rank) = (value, rank) }

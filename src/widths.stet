@@ -5,14 +5,15 @@
 import ./book { Symbol }
 import ./layout { Metrics }
 import ./numbers { Length }
-import ./rows { Distance, Row }
+import ./rows { Row, Typical }
 import ./tally { Tally, median }
 
 // A kern seldom adds an eighth of an em, and even a squeezed space adds more.
 pub fn is_word_gap(beyond_width: Int, typical: Int) -> Bool { beyond_width > typical / 4 }
 
 // A letter that never has another after it gets a width of zero.
-pub fn infer(rows: [Row], typical: Distance) -> Metrics {
+pub fn infer(rows: [Row], typical: Typical) -> Metrics {
+  claim result.space.abs() < 1 << 53
   claim are_modest(result.widths) and every row in rows { has_widths(row, result.widths) }
 
   space = guess_space(rows, typical)
@@ -43,7 +44,7 @@ type Modest = Int where -(1 << 53) < it < 1 << 53
 
 type Tracking = Int where -(1 << 52) < it < 1 << 52
 
-data Spacing { tracking: Tracking, space: Int }
+data Spacing { tracking: Tracking, space: Size }
 
 // What a row's steps have beyond their letters' widths: a part that they share, and the rest of
 // each.
@@ -51,8 +52,9 @@ pub data Slack { tracking: Tracking, extras: List<Int> }
 
 // A row is letterspaced if most of its steps, and at least three, are out by the same amount. If
 // that's just a space, they're words of one letter.
-pub fn slack(row: Row, metrics: Metrics, typical: Distance) -> Slack {
-  proved require has_widths(row, metrics.widths)
+pub fn slack(row: Row, metrics: Metrics, typical: Typical) -> Slack {
+  proved require are_modest(metrics.widths) and has_widths(row, metrics.widths)
+  claim every extra in result.extras { extra.abs() < 1 << 54 }
   claim result.extras.size == row.letters.size - 1
   claim every at, extra in result.extras {
     row.letters[at].x
@@ -80,7 +82,9 @@ fn Slack.word_gaps(self, typical: Int) -> List<Int> {
 }
 
 // A letter that's seen both inside a word and at the end of one has two steps, a space apart.
-fn guess_space(rows: [Row], typical: Distance) -> Length {
+fn guess_space(rows: [Row], typical: Typical) -> Length {
+  claim 0 <= result <= 2 * typical
+
   var steps = Map<Symbol, Tally>(), differences = Tally()
   for row in rows {
     for at in 0..row.letters.size - 1 {
@@ -102,11 +106,15 @@ fn guess_space(rows: [Row], typical: Distance) -> Length {
 }
 
 // A line that stops well short of the one before it can't have been justified.
-fn natural_space(rows: [Row], metrics: Metrics, typical: Distance) -> Length? {
-  proved require every row in rows { has_widths(row, metrics.widths) }
+fn natural_space(rows: [Row], metrics: Metrics, typical: Typical) -> Length? {
+  proved require are_modest(metrics.widths)
+    and every row in rows { has_widths(row, metrics.widths) }
+  claim if result is some(found) { 0 <= found <= 2 * typical }
 
   var spaces = Tally()
   for i in 1..rows.size {
+    invariant every known, _ in spaces.counts { known >= 0 }
+
     if rows[i].extent() + 8 * typical >= rows[i - 1].extent() { continue }
     for gap in slack(rows[i], metrics, typical).word_gaps(typical) { spaces.add(gap) }
   }
@@ -124,7 +132,7 @@ data Reading { symbol: Symbol, next: Symbol, width: Modest, has_space: Bool }
 //
 // A letter that's never last in a word has as many votes for a width that's a space too small. The
 // likelier reading gets a little more weight, so that a tie, or one stray step, can't decide that.
-fn Reading.support(self, votes: Int) -> Int {
+fn Reading.support(self, votes: Votes) -> Votes {
   weight = if @has_space == usually_ends_word(@symbol) { 17 } else { 16 }
   (weight * weight * votes).isqrt()
 }
@@ -135,23 +143,23 @@ fn vote(rows: [Row], spacings: [Spacing]) -> Map<Symbol, Length> {
   require spacings.size == rows.size
   claim are_modest(result) and every row in rows { has_widths(row, result) }
 
-  var readings = Map<Reading, Int>(), widths = Map<Symbol, Length>()
+  var readings = Map<Reading, Votes>(), widths = Map<Symbol, Length>()
   for number, row in rows {
     Spacing { tracking, space } = spacings[number]
     for letter in row.letters { widths[letter.symbol] = 0 }
     for at in 0..row.letters.size - 1 {
       (symbol, next) = (row.letters[at].symbol, row.letters[at + 1].symbol)
       step = row.step(at) - tracking
-      readings.increment(Reading { symbol, next, width: step, has_space: false })
+      add_votes(edit readings, Reading { symbol, next, width: step, has_space: false }, 1)
       if step > space {
-        readings.increment(Reading { symbol, next, width: step - space, has_space: true })
+        add_votes(edit readings, Reading { symbol, next, width: step - space, has_space: true }, 1)
       }
     }
   }
 
-  var supports = Map<(Symbol, Modest), Int>(), best = Map<Symbol, Int>()
+  var supports = Map<(Symbol, Modest), Votes>(), best = Map<Symbol, Int>()
   for reading, votes in readings {
-    supports.get_or_insert((reading.symbol, reading.width), 0) += reading.support(votes)
+    add_votes(edit supports, (reading.symbol, reading.width), reading.support(votes))
   }
 
   for (symbol, width), support in supports {
@@ -161,6 +169,13 @@ fn vote(rows: [Row], spacings: [Spacing]) -> Map<Symbol, Length> {
   }
 
   widths
+}
+
+// A book has far fewer letters than this, since it's held in memory.
+type Votes = Int where 0 <= it < 1 << 48
+
+fn add_votes<K: Key + Copy>(edit totals: Map<K, Votes>, take key: K, votes: Votes) {
+  totals.get_or_insert(key, 0) += votes
 }
 
 fn usually_ends_word(symbol: Symbol) -> Bool {

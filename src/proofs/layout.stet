@@ -103,7 +103,10 @@ pub spec fn letters_on(page: Int, lines: [Line], metrics: Metrics) -> [Letter] {
 
 // Whether the line can be typeset, and gives the same letters on the same page as the other.
 pub spec fn Line.stands_for(self, other: Line, metrics: Metrics) -> Bool {
-  @can_be_set(metrics) and @page == other.page and @letters(metrics) == other.letters(metrics)
+  @can_be_set(metrics)
+    and @page == other.page
+    and @baseline == other.baseline
+    and @letters(metrics) == other.letters(metrics)
 }
 
 // A line that's placed by its left end, with every step as it was measured. It leaves half of a
@@ -113,4 +116,12 @@ pub spec fn Line.is_as_measured(self, metrics: Metrics) -> Bool {
     and @align is :left
     and @justified is none
     and @is_within(metrics, length_limit / 4)
+    and is_coordinate(@x)
+    and every glyph in @glyphs { glyph.adjustment.abs() < length_limit / 2 }
+}
+
+// Whether the differences between the lines' baselines are Lengths, as their widths are.
+pub spec fn can_be_stored(lines: [Line], metrics: Metrics) -> Bool {
+  metrics.line_spacing.abs() < 1 << 51
+    and every line in lines { line.can_be_set(metrics) and is_coordinate(line.baseline) }
 }

@@ -33,6 +33,21 @@ test "a letter with few pairs isn't misjudged by a coincidence between stretched
   expect not layout.text().contains("T ")
 }
 
+test "a letter that's kerned against the space keeps its width, and the space after it" {
+  text = press.prose(1500)
+  var layout = layout_of(press.set(text, press.Style { is_kerned: false }))
+  (symbol, kern) = (each('r', 't', 's'), each(-55, -18, 20))
+  for edit line in layout.lines {
+    for edit glyph in line.glyphs {
+      if glyph.symbol == symbol and glyph.has_space_after { glyph.adjustment = kern }
+    }
+  }
+
+  found = layout_of(layout.typeset())
+  expect found.text().words().list() == text.words().list()
+  expect found.metrics.width(symbol) == press.width(symbol)
+}
+
 test "y may be measured from the foot of the page" {
   var book = press.set(press.poem())
   for edit letter in book.pages[0] { letter.y = 80_000 - letter.y }

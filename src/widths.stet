@@ -18,7 +18,7 @@ pub fn infer(rows: [Row], typical: Typical) -> Metrics {
 
   space = guess_space(rows, typical)
   var spacings = List.filled(rows.size, Spacing { tracking: 0, space })
-  var metrics = Metrics { widths: vote(rows, spacings), space }
+  var metrics = Metrics { widths: vote(rows, spacings, space), space }
 
   // Rough widths are enough to measure each line's own spacing, which may have been stretched.
   metrics.space = natural_space(rows, metrics, typical) else space
@@ -28,7 +28,7 @@ pub fn infer(rows: [Row], typical: Typical) -> Metrics {
     spacings[number] = Spacing { tracking: found.tracking, space: own_space }
   }
 
-  Metrics { widths: vote(rows, spacings), space: metrics.space }
+  Metrics { widths: vote(rows, spacings, metrics.space), space: metrics.space }
 }
 
 // No width is more than a few times the largest distance, so a sum of several is still a Length.
@@ -139,7 +139,7 @@ fn Reading.support(self, votes: Votes) -> Votes {
 
 // Every step votes for both of its readings. The true width collects the votes from inside words
 // and from their ends, where a wrong one collects just one kind.
-fn vote(rows: [Row], spacings: [Spacing]) -> Map<Symbol, Length> {
+fn vote(rows: [Row], spacings: [Spacing], usual_space: Length) -> Map<Symbol, Length> {
   require spacings.size == rows.size
   claim are_modest(result) and every row in rows { has_widths(row, result) }
 
@@ -157,14 +157,50 @@ fn vote(rows: [Row], spacings: [Spacing]) -> Map<Symbol, Length> {
     }
   }
 
-  var supports = Map<(Symbol, Modest), Votes>(), best = Map<Symbol, Int>()
+  var supports = Map<(Symbol, Modest), Votes>(), best = Map<Symbol, Votes>()
   for reading, votes in readings {
     add_votes(edit supports, (reading.symbol, reading.width), reading.support(votes))
   }
 
   for (symbol, width), support in supports {
+    invariant are_modest(widths) and every row in rows { has_widths(row, widths) }
+
     if best.get(symbol) is some(rival) and rival >= support { continue }
     best[symbol] = support
+    widths[symbol] = width
+  }
+
+  for symbol, width in widths_inside_words(readings, widths, best, usual_space) {
+    invariant are_modest(widths) and every row in rows { has_widths(row, widths) }
+
+    widths[symbol] = width
+  }
+
+  widths
+}
+
+// If a letter is kerned against the space, its votes from the ends of words and from inside them
+// don't meet, and the winner may have the space in it. A well supported step that's about a space
+// shorter than the winner shows that, since no pair is kerned by so much.
+fn widths_inside_words(
+  readings: Map<Reading, Votes>,
+  winners: Map<Symbol, Length>,
+  winning_supports: Map<Symbol, Votes>,
+  space: Length,
+) -> Map<Symbol, Modest> {
+  var supports = Map<(Symbol, Modest), Votes>()
+  for reading, votes in readings {
+    winner = winners.get(reading.symbol) else continue
+    if not reading.has_space and 4 * (winner - space - reading.width).abs() < space {
+      add_votes(edit supports, (reading.symbol, reading.width), reading.support(votes))
+    }
+  }
+
+  var widths = Map<Symbol, Modest>(), to_beat = copy winning_supports
+  for _, edit support in to_beat { support /= 4 }
+  for (symbol, width), support in supports {
+    if to_beat.get(symbol) is some(rival) and rival >= support { continue }
+    to_beat[symbol] = support
     widths[symbol] = width
   }
 

@@ -1,6 +1,8 @@
 import tasks
-import ./layout { Align, Justified, Opening }
+import ./book { Symbol }
+import ./layout { Align, Glyph, Justified, Line, Opening }
 import ./press
+import ./report
 import ./sharing { Sharing }
 
 fn round_trip(book: Book) -> Int {
@@ -40,6 +42,17 @@ test "a plainly set poem costs little more than its text" {
 
 test "a plainly set book costs little more than its text, however it's justified" {
   book = press.set(press.prose(3000), press.Style { justified: each(press.Leftover.all) })
+  expect round_trip(book) < size_of_text(infer.layout_of(book).text()) * 106 / 100
+}
+
+test "so does a ragged one, and one whose margins take turns" {
+  style =
+    each(press.Style {}, press.Style { halves_before: 1 }, press.Style { justified: :dropped })
+  var book = press.set(press.prose(3000), style)
+  for number, edit page in book.pages {
+    for edit letter in page { letter.x += number % 2 * 3000 }
+  }
+
   expect round_trip(book) < size_of_text(infer.layout_of(book).text()) * 106 / 100
 }
 
@@ -92,6 +105,82 @@ test "a line's justification is stored" (sharing: Sharing, margin: i16) {
   var layout = infer.layout_of(press.set(press.poem()))
   for edit line in layout.lines[..6] { line.justified = Justified { margin, sharing } }
   expect decompress(write(layout, kerning.plan(layout.lines))) == layout.typeset()
+}
+
+// Any line that the format has room for, whether or not it would be inferred.
+data Sketch {
+  follows: Break,
+  glyphs: List<GlyphSketch> where it.size > 0,
+  align: Align,
+  x: i8,
+  baseline: i8,
+  tracking: i8,
+  justified: (i8, Sharing)?,
+}
+
+type Break = line | stanza | page | blank_page
+data GlyphSketch { kind: Int where 0 <= it < 3, has_space: Bool, adjustment: i8, lift: i8 }
+
+fn layout_from(sketches: [Sketch], widths: [i8; 3], space: i8, line_spacing: i8) -> Layout {
+  var layout = Layout { metrics: Metrics { space, line_spacing } }
+  for sketch in sketches {
+    var glyphs = List<Glyph>()
+    for at, glyph in sketch.glyphs {
+      symbol: Symbol = ['a', '-', '字'][glyph.kind]
+      layout.metrics.widths[symbol] = widths[glyph.kind]
+      is_last = at + 1 == sketch.glyphs.size
+      glyphs.push(Glyph {
+        symbol,
+        has_space_after: glyph.has_space and not is_last,
+        adjustment: if is_last { 0 } else { glyph.adjustment },
+        lift: if sketch.glyphs.size == 1 { 0 } else { glyph.lift },
+      })
+    }
+
+    (new_pages, opens) = match sketch.follows {
+      :blank_page => (2, Opening.page)
+      :line if layout.page_count > 0 => (0, :line)
+      :stanza if layout.page_count > 0 => (0, :stanza)
+      else => (1, :page)
+    }
+
+    layout.page_count += new_pages
+    var line = Line {
+      page: layout.page_count - 1,
+      opens,
+      glyphs,
+      align: sketch.align,
+      x: sketch.x,
+      baseline: sketch.baseline,
+      tracking: if sketch.glyphs.size == 1 { 0 } else { sketch.tracking },
+    }
+
+    if sketch.justified is some((margin, sharing))
+        and line.align is :left
+        and line.gap_count() > 0 {
+      line.justified = Justified { margin, sharing }
+    }
+
+    layout.lines.push(line)
+  }
+
+  layout
+}
+
+// Generated books are seldom regular enough to be inferred as justified, centered or kerned.
+test "any layout is read back, with the plan that it was written by" (
+  sketches: List<Sketch>,
+  widths: [i8; 3],
+  space: i8,
+  line_spacing: i8,
+) {
+  // The repeats make rules pay, and let the models recall positions.
+  layout = layout_from(sketches + sketches + sketches.reversed(), widths, space, line_spacing)
+  plan = kerning.plan(layout.lines)
+  contents = read(write(layout, plan))
+  expect contents.layout.typeset() == layout.typeset()
+  expect contents.layout.text() == layout.text() and contents.layout.metrics == layout.metrics
+  expect contents.plan == plan
 }
 
 // Each page is set another way, so that one book has every part of the format.
@@ -178,4 +267,18 @@ test "a forged file doesn't crash or hang the decoder" (position: u16, garbage: 
   body = unseal(bytes)
   forged = seal(concat([body[..Int(position) % body.size], garbage]))
   _ = tasks.isolated(limits: tasks.Limits { cpu: :total(20s) }, () => refusal(forged))
+}
+
+// Decompressing is proved not to crash, but the report isn't.
+test "a forged file doesn't crash the report" (from_end: u8, garbage: List<u8>) {
+  body = unseal(example_packed)
+  var forged = copy body
+  for at, byte in garbage { forged[body.size - 1 - (Int(from_end) + at) % 120] ^= byte }
+  bytes = seal(forged)
+  contents = read(bytes) catch refusal {
+    expect refusal == :damaged
+    return
+  }
+
+  expect report.of(contents, bytes.size).starts_with("pages: ")
 }

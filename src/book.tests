@@ -55,3 +55,36 @@ test "any book can be written and read back" (book: Book) {
   expect read_back.pages == book.pages
   if book.pages.any(page => not page.is_empty()) { expect read_back.places == book.places }
 }
+
+// A number as someone might write it, with zeros that it doesn't need.
+data Spelled {
+  is_negative: Bool,
+  zeros: Int where 0 <= it < 20,
+  whole: u16,
+  decimals: List<Digit> where it.size <= 9,
+}
+
+type Digit = Int where 0 <= it <= 9
+
+fn Spelled.text(self) -> Text {
+  sign = if @is_negative { "-" } else { "" }
+  point = if @decimals.is_empty() { "" } else { "." }
+  "{sign}{"0".repeat(@zeros)}{@whole}{point}{@decimals.map(digit => "{digit}").join("")}"
+}
+
+fn Spelled.units(self, places: Int) -> Int {
+  var units = Int(@whole)
+  for place in 0..places { units = units * 10 + (@decimals.get(place) else 0) }
+  if @is_negative { -units } else { units }
+}
+
+// What's proved of `parse` would also hold if it refused everything.
+test "any list is accepted, however it's spaced and its numbers are written" (
+  letters: List<(Spelled, Spelled, Symbol)>,
+) {
+  (gap, ending) = each((" ", "\n"), (" \t ", " \r\n\n"))
+  lines = letters.map(((x, y, symbol)) => "{x.text()}{gap}{y.text()}{gap}{symbol}")
+  places = letters.map(((x, y, _)) => max(x.decimals.size, y.decimals.size)).max() else 0
+  page = letters.map(((x, y, symbol)) => Letter { symbol, x: x.units(places), y: y.units(places) })
+  expect parse("page{ending}{lines.join(ending)}") == Book { places, pages: [page] }
+}

@@ -158,6 +158,8 @@ const page_end = '\u{c}'
 // Returns the text as it would be typed, with a blank line before a stanza and a form feed after
 // each page.
 pub fn Layout.text(self) -> Text {
+  claim never panics
+
   var text = "", pages_ended = 0
   for line in @lines {
     for _ in pages_ended..line.page { text.push(page_end) }

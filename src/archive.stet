@@ -178,7 +178,6 @@ fn code_metrics<C: Coder>(edit coder: C, edit metrics: Metrics) fails Damaged {
   for symbol in metrics.widths.keys().sorted() {
     invariant every known, _ in old metrics.widths { metrics.widths.has(known) }
 
-    prove (old metrics.widths).has(symbol)
     width = widths.code(edit coder, 0, metrics.width(symbol))
     if width != metrics.width(symbol) { metrics.widths[symbol] = width }
   }

@@ -107,13 +107,7 @@ fn Book.require_places(edit self, places: Places) fails Problem {
 
   if places <= @places { return }
   added = places - @places
-  for done, edit page in @pages {
-    invariant every at, each in @pages {
-      if at < done { is_scaled(each, (old @pages)[at], added) } else { each == (old @pages)[at] }
-    }
-
-    scale_page(edit page, added)
-  }
+  for edit page in @pages { scale_page(edit page, added) }
 
   @places = places
 }
@@ -158,10 +152,7 @@ fn append_digits(start: Coordinate, digits: Str) -> Coordinate fails Problem {
 
   if digits.is_empty() { fail :bad_number }
   var value = start
-  for done, byte in digits.bytes {
-    invariant value == followed_by(start, digits.bytes[..done])
-    invariant every earlier in digits.bytes[..done] { '0' <= earlier <= '9' }
-
+  for byte in digits.bytes {
     digit = byte.to_digit(10) else fail :bad_number
     value = Coordinate.of(value * 10 + digit) else fail :too_many_digits
   }

@@ -80,7 +80,6 @@ pub Encoder is Coder {
     var range = if bit { set_part } else { @range - set_part }
     if not bit { @low += set_part }
     while range < least_range {
-      invariant 0 < range <= full_range and has_room(@bytes, @low, range)
       invariant goal
         == Interval { low: low_end(@bytes, @low), range, shifts: @bytes.size }.widened()
 
@@ -117,8 +116,9 @@ fn carry(edit bytes: [u8]) {
   claim big_endian(bytes) == big_endian(old bytes) + 1
 
   for at in reverse 0..bytes.size {
-    invariant bytes[..at] == (old bytes)[..at]
+    // The carry has passed through bytes that were full, and hasn't reached the others.
     invariant every i in at..bytes.size { (old bytes)[i] == 255 and bytes[i] == 0 }
+    invariant bytes[..at] == (old bytes)[..at]
 
     bytes[at] = bytes[at] +% 1
     if bytes[at] != 0 {
@@ -137,9 +137,6 @@ pub fn Encoder.finish(take self) -> List<u8> {
   var low = @low.round_up(least_range), bytes = take @bytes
   shift_out(edit bytes, edit low)
   proof leading_is_big_endian(bytes, bytes.size)
-  prove leading(bytes, bytes.size + 3) == big_endian(bytes) * least_range by {
-    unfold leading(bytes, bytes.size + 3) 4
-  }
 
   bytes
 }

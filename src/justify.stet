@@ -33,6 +33,7 @@ pub fn find_margins(edit lines: [Line], metrics: Metrics) {
 
   preferred = Sharing.all.sorted_by(sharing => -votes.count(Int(sharing)))
   for done, line in stretched {
+    // No letter has moved, and the lines that are still to come are as they were measured.
     invariant every at, each in lines {
       each.stands_for((old lines)[at], metrics)
         and (each.justified is not none or each.is_as_measured(metrics))
@@ -129,8 +130,6 @@ fn fit(line: Stretched, sharing: Sharing, ends: Tally) -> Fit? {
   // more may be hidden among those that stand out.
   var best: Fit? = none
   for part in [usual, usual - 1] {
-    invariant if best is some(found) { found.spread.gaps == gaps and is_moderate(found.spread) }
-
     wider = line.stretches.count(stretch => stretch == part + 1)
     odd = gaps - wider - line.stretches.count(stretch => stretch == part)
     for hidden in 0..min(odd, 3) + 1 {
@@ -254,6 +253,7 @@ fn realign(edit line: Line, anchors: [Tally], metrics: Metrics) {
     if count > to_beat { (line.align, line.x, to_beat) = (align, x, count) }
   }
 
+  // The point that places the line moved by just the offset that typesetting takes off again.
   prove every count in 0..line.glyphs.size + 1 {
     line.advance(metrics, count) == was.advance(metrics, count)
   }

@@ -119,7 +119,6 @@ pub fn Layout.typeset(self) -> Book fails Damaged {
 
   var pages = List.filled(@page_count, List<Letter>())
   for done, line in @lines {
-    invariant pages.size == @page_count
     invariant if every each in @lines { each.can_be_set(@metrics) } {
       every number, page in pages { page == letters_on(number, @lines[..done], @metrics) }
     }
@@ -188,8 +187,6 @@ pub fn Layout.from_text(text: Str) -> Layout fails Damaged {
       line.is_sound(layout.metrics)
         and (line.page < layout.page_count or line.page == layout.page_count and opens is not :page)
     }
-
-    invariant layout.page_count + _rest.size <= text.size
 
     match char {
       _ if char == page_end and glyphs.is_empty() => {

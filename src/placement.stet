@@ -17,7 +17,6 @@ pub fn code_lines<C: Coder>(edit coder: C, edit lines: [Line], metrics: Metrics)
       each.is_sound(metrics) and each.page == (old lines)[at].page
     }
 
-    invariant every at in number..lines.size { lines[at] == (old lines)[at] }
     invariant if coder.is_writing() and can_be_stored(old lines, metrics) {
       baselines.latest.abs() < 1 << 51
     }

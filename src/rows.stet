@@ -18,8 +18,6 @@ pub fn typical_step(book: Book) -> Typical {
     invariant every known in steps { 0 < known < 1 << 51 }
 
     for i in 1..page.size {
-      invariant every known in steps { 0 < known < 1 << 51 }
-
       step = page[i].x - page[i - 1].x
       if (page[i].y - page[i - 1].y).abs() < step { steps.push(step) }
     }
@@ -35,15 +33,9 @@ pub fn find(book: Book, typical: Typical) -> List<Row> {
 
   var rows = List<Row>()
   for page, letters in book.pages {
-    invariant every row in rows { row.page < page }
-    invariant every other, theirs in book.pages {
-      letters_on(other, rows) == if other < page { theirs } else { [] }
-    }
-
     var start = 0
     for end in 1..letters.size + 1 {
       invariant 0 <= start < end and (end <= letters.size or start == letters.size)
-      invariant every row in rows { row.page <= page }
       invariant every other, theirs in book.pages {
         letters_on(other, rows)
           == if other < page { theirs } else if other == page { letters[..start] } else { [] }

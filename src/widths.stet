@@ -66,6 +66,9 @@ pub fn slack(row: Row, metrics: Metrics, typical: Typical) -> Slack {
 
   var extras = List<Int>()
   for at in 0..row.letters.size - 1 {
+    // Each is a distance less a width.
+    invariant every extra in extras { extra.abs() < (1 << 51) + (1 << 53) }
+
     extras.push(row.step(at) - metrics.width(row.letters[at].symbol))
   }
 
@@ -163,6 +166,7 @@ fn vote(rows: [Row], spacings: [Spacing], usual_space: Length) -> Map<Symbol, Le
   }
 
   for (symbol, width), support in supports {
+    // Only a width changes here, and no symbol loses its entry.
     invariant are_modest(widths) and every row in rows { has_widths(row, widths) }
 
     if best.get(symbol) is some(rival) and rival >= support { continue }
@@ -171,6 +175,7 @@ fn vote(rows: [Row], spacings: [Spacing], usual_space: Length) -> Map<Symbol, Le
   }
 
   for symbol, width in widths_inside_words(readings, widths, best, usual_space) {
+    // Only a width changes here, and no symbol loses its entry.
     invariant are_modest(widths) and every row in rows { has_widths(row, widths) }
 
     widths[symbol] = width

@@ -38,7 +38,6 @@ proof fn adds_line(text: [u8], pages: List<List<Entry>>, line: [u8]) {
   require is_list_of(text, pages), not line.has('\n')
   claim entries_in((text + line + "\n").parts('\n')) == with_line(pages, line)
 
-  parts_join(text + line, '\n', [])
   if text.size > 0 {
     parts_join(text[..text.size - 1], '\n', [])
     parts_join(text[..text.size - 1], '\n', line)
@@ -55,7 +54,6 @@ proof fn adds_page(text: [u8], pages: List<List<Entry>>) {
   claim is_list_of(text + "page\n", pages + [[]])
 
   adds_line(text, pages, "page")
-  splits_first_word("page", "")
 }
 
 proof fn adds_letter(
@@ -86,9 +84,6 @@ proof fn splits_first_word(word: [u8], rest: [u8]) {
   require is_word(word), rest.size == 0 or rest[0] == ' '
   claim (word + rest).word_list() == [word] + rest.word_list()
   claim (" " + word + rest).word_list() == [word] + rest.word_list()
-
-  prove (word + rest).word_start(0) == 0 and (word + rest).word_end(1) == word.size
-  prove (" " + word + rest).word_start(0) == 1 and (" " + word + rest).word_end(2) == word.size + 1
 }
 
 proof fn splits_three_words(first: [u8], second: [u8], third: [u8]) {
@@ -113,7 +108,6 @@ proof fn decimal_reads_back(value: Coordinate, places: Places) {
     unsigned = signed_decimal(whole) + "." + zero_padded(fraction, places)
     prove unsigned.cut('.').0 == signed_decimal(whole)
       and unsigned.cut('.').1 == zero_padded(fraction, places)
-    prove followed_by(whole, zero_padded(fraction, places)) == value.abs()
   }
 }
 

@@ -126,6 +126,8 @@ proof fn spells_start(bytes: [u8], bits: [Coded], count: Int) {
 
   if count < bits.size {
     start = bits[..bits.size - 1]
+
+    // The last bit's interval is a part of the one before it.
     widening_keeps_streams(interval(start).part(bits[bits.size - 1]), bytes)
     spells_start(bytes, start, count)
   }

@@ -49,7 +49,7 @@ pub fn compress(book: Book) -> List<u8> {
   // The press may delete its original, so the result is decompressed and compared on every call.
   claim gives_back(result, book)
 
-  // Only that check can stop it, or a total that's too large for 64 bits.
+  // Only that check can stop it, or a count that overflows, with hundreds of billions of letters.
   claim never panics except [
     compress,
     coder.count_byte,
@@ -148,6 +148,11 @@ fn code_geometry<C: Coder>(edit coder: C, edit layout: Layout, edit plan: Plan) 
   claim if succeeds { layout.is_sound() }
   claim if (old coder).is_writing() and can_be_stored(old layout.lines, old layout.metrics) {
     succeeds
+  }
+
+  // The file has one set of rules, and one of corrections to them.
+  claim if succeeds {
+    corrections.code_rules.calls.size == 1 and corrections.code_steps.calls.size == 1
   }
 
   var ends: List<Int> = [coder.bytes_used()]

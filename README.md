@@ -29,21 +29,47 @@ The first two are English prose that groff justified, kerned and hyphenated. The
 | 146 pages | 5,791,727 | 916,824 | 75,792 | 74,119 | 1.1 s | 0.5 s |
 | One sonnet | 7,158 | 1,696 | 421 | 330 | under 0.01 s | under 0.01 s |
 
-A letter that's scattered at random costs a little more than the bits of its coordinates. If a book's coordinates were rounded after it was set, the rounding has to be stored too, which added 40% to the first book. The whole book is held in memory: ten million letters took 30 s and 1.1 GB.
+A letter that's scattered at random costs a little more than the bits of its coordinates. If a book's coordinates were rounded after it was set, the rounding has to be stored too, which added 40% to the first book. A justified book whose coordinates all had a needless last zero grew by 30%. The whole book is held in memory: ten million letters took 30 s and 1.1 GB.
 
 ## What's proved, checked and tested
+The proofs don't cover running out of memory. A forged archive, like a very repetitive book, can stand for thousands of times its own size.
+
+### Every letter comes back
 **Proved:**
-- A pair adjustment becomes a rule only if the rule, with the corrections that remain, costs less than correcting each occurrence, at the prices that the file uses. Finding a pair's occurrences, and that a price matches the bits that are written, are only tested.
-- Each way of sharing out a justified line's spare room keeps the gaps' shares within one unit of each other. The shares add up to exactly the spare room, or to all but the remainder in the one way that leaves that unused.
-- The arithmetic coder always has room for either bit, however badly it was predicted.
+- A list that's accepted is read as just its letters, on their pages and in their order, with exactly the values that were written. The list that `decompress` writes has just the book's letters, with exactly their values.
+- Typesetting the inferred layout gives the book back exactly, whatever the book is and whatever was guessed about it.
+- Any bits that the arithmetic coder writes are read back, if the reader gives each the chance that the writer did.
+- Once a list has been read, nothing can stop `compress` from making its archive but the check below, or a count that overflows, which would take hundreds of billions of letters.
 
-**Checked on every run:** `compress` decompresses its result and compares every letter with the book that it read, before it writes anything. That this check passes for every book isn't proved. The other commands check a CRC-32 first.
+**Checked on every run:** `compress` decompresses its result and compares every letter with the book that it read. It's proved to write nothing until that has passed.
 
-**Only tested:**
-- Reading and writing the list of letters, and the round trip of generated, scattered, extreme and large books.
-- The inferences, against a typesetter in the tests and against groff, and that a plainly set book costs little more than its text.
-- That a file with a flipped bit or a missing end is refused, and that a forged one doesn't crash the decoder.
-- That a failed or interrupted run leaves the output file whole.
+**Only tested:** that this check passes for every book. What the proofs leave out is turning a layout's words into text and back, and that the models for text and numbers read back what they wrote. Generated books and layouts test those, as do scattered, extreme and large books. Also only tested are that every well-formed list is accepted, and that the commands pass on the very bytes that they read and made.
+
+### A rule is stored only if it's cheaper
+**Proved:**
+- The rules and corrections for the whole book would cost more without any one of the rules, at the prices that the file uses. That counts every occurrence of every pair.
+- What's given to the coder is just those rules, and a correction to them for each step from one letter to the next.
+- A length's cost is that of its flag for zero, and one bit for each other bit that's written for it.
+
+**Only tested:** the table of what those flags cost, that the coder's output is as long as the chances say, and that real files are no smaller without one of their rules, to within a byte.
+
+### A plainly set book costs little more than its text
+This is **only tested,** along with the inferences, against a typesetter in the tests and against groff. It's **proved** that each way of sharing out a justified line's spare room keeps the gaps' shares within one unit of each other. The shares add up to exactly the spare room, or to all but the remainder in the one way that leaves that unused.
+
+### A damaged file is refused
+**Proved:**
+- A file is only decoded if it has version 1's header and its CRC-32 matches.
+- No file, even a forged one, can crash the decoder or keep it going forever, short of counting 2^56 bytes. Nor can writing out its list or its text crash.
+
+**Only tested:** that a flipped bit or a missing end is refused, and that a forged file doesn't crash `inspect`'s report. A CRC-32 misses about one in four billion files that are damaged at random, and is no defense against a forgery.
+
+### A run that fails leaves the files alone
+**Proved:** the program writes only by one call of the library's `io.save_or_print`. A run that exits with 1 or 2 hasn't made that call, and no run makes it before testing that the output isn't the input.
+
+**Only tested:** that this test sees through links and redirections, and that after a kill, a power cut or a failing disk, an output file is whole, and is the old one or the new one.
+
+### Archives of version 1 stay readable
+This is **only tested,** on the archives in examples/version1/, which use every kind of line and both limits of the text model's tables.
 
 ## The code
 | In src/ | Job |
@@ -55,3 +81,4 @@ A letter that's scattered at random costs a little more than the bits of its coo
 | archive, corrections, placement | The compressed format |
 | text_model, numbers, coder | The models and the arithmetic coder |
 | main, report | The commands |
+| steps, proofs/ | Definitions and lemmas for the proofs, which the commands don't run |

@@ -48,7 +48,7 @@ The proofs don't cover running out of memory. A forged archive, like a very repe
 ### A rule is stored only if it's cheaper
 **Proved:**
 - The rules and corrections for the whole book would cost more without any one of the rules, at the prices that the file uses. That counts every occurrence of every pair.
-- What's given to the coder is just those rules, and a correction to them for each step from one letter to the next.
+- The file's rules are just those, and each step from one letter to the next is stored as its difference from its pair's rule, at its line's price.
 - A length's cost is that of its flag for zero, and one bit for each other bit that's written for it.
 
 **Only tested:** the table of what those flags cost, that the coder's output is as long as the chances say, and that real files are no smaller without one of their rules, to within a byte.

@@ -56,6 +56,13 @@ test "so does a ragged one, and one whose margins take turns" {
   expect round_trip(book) < size_of_text(infer.layout_of(book).text()) * 106 / 100
 }
 
+test "so does one whose coordinates have a last digit that at most one letter needs" {
+  var book =
+    press.in_finer_unit(press.set(press.prose(3000), press.Style { justified: :to_first }), 10)
+  book.pages[0][20].x += each(0, 5)
+  expect round_trip(book) < size_of_text(infer.layout_of(book).text()) * 106 / 100
+}
+
 test "a hand adjustment costs a few bytes" {
   plain = press.set(press.poem(), press.Style { is_kerned: false })
   var nudged = copy plain

@@ -136,6 +136,15 @@ fn set_word(edit page: List<Letter>, word: Str, start: Int, y: Int, style: Style
   x
 }
 
+// The same book, listed in a unit that's this many times finer than the one it was set in.
+pub fn in_finer_unit(take book: Book, times: Int) -> Book {
+  for edit page in book.pages {
+    for edit letter in page { (letter.x, letter.y) = (letter.x * times, letter.y * times) }
+  }
+
+  book
+}
+
 // A poem whose letters are thrown anywhere on one page, in no order.
 pub fn scattered(seed: u64) -> Book {
   var rng = random.new(seed), letters = List<Letter>()

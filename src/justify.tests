@@ -25,6 +25,35 @@ test "the margin and the way of sharing are found, and leave nothing to correct"
   }
 }
 
+fn adjustment_count(lines: [Line]) -> Int {
+  lines.sum(line => line.glyphs.count(glyph => glyph.adjustment != 0))
+}
+
+type Times = Int where 1 <= it <= 1_000_000
+
+test "the unit that a book is listed in doesn't change what's found" (
+  seed: u64,
+  leftover: Leftover,
+  times: Times,
+  origin: i16,
+  nudge: (u16, u16)?,
+) {
+  as_set = press.set(press.prose(600, seed), Style { is_kerned: false, justified: leftover })
+  var book = press.in_finer_unit(as_set, times)
+  for edit page in book.pages {
+    for edit letter in page { letter.x += origin }
+  }
+
+  // Moving one letter, by less than the typesetter's unit, changes the steps to it and from it.
+  if nudge is some((at, amount)) { book.pages[0][at % 500].x += amount % times }
+  nudges = Int(nudge is not none)
+
+  (expected, found) = (infer.layout_of(as_set).lines, infer.layout_of(book).lines)
+  expect adjustment_count(found) <= adjustment_count(expected) + 2 * nudges
+  expect found.count(line => line.justified?.margin == press.right_margin * times + origin)
+    >= expected.count(line => line.justified?.margin == press.right_margin) - nudges
+}
+
 test "a gap that was changed by hand leaves the rest of its line explained" {
   var book = press.set(press.prose(300), Style { is_kerned: false, justified: :to_first })
   first_word = infer.layout_of(book).lines[0].glyphs.find_where(glyph => glyph.has_space_after)

@@ -4,7 +4,6 @@
 - **What do the press's files look like?** The spec doesn't say, so a book is a text file with a line `X Y LETTER` for each letter and a line `page` before each page. If the press has another format, only src/book.stet has to change.
 - **Does a letter have a font or a size?** The spec names neither, so a letter is one Unicode character and a book has one set of widths. A heading in other type comes back exactly, but is paid for as corrections.
 - **Are the press's coordinates exact, or rounded from something finer?** The spec says exact, so widths are whole numbers of the book's smallest unit. Rounded coordinates still come back exactly, but cost about a bit more for each letter.
-- **Do the press's files have more decimal places than its typesetter works in?** I took it that they don't. If every coordinate ends in a needless 0, a justified line's remainder is shared out in tens, and is paid for as corrections. That strains rule 3, and storing the typesetter's unit would need a new version of the format.
 
 ## Rules that must always hold
 1. Every letter comes back at its exact coordinates, on its page, in its original drawing order, however it was scattered.
@@ -21,4 +20,4 @@
 - A letter and the space after it count as a pair, so they can have a rule.
 - `inspect` and `text` show inferences, which can differ from the font's own values where the book doesn't settle them. A letter that never has another after it has a width of 0. One that's mostly kerned has the kern in its width, and one that's only ever last in a word may have the space in it.
 - `text` prints a blank line for a gap of a line and a quarter or more, and a form feed after each page.
-- The models are part of the format. A change to one needs a new version number, and archives of version 1 must stay readable.
+- The models are part of the format. A change to one needs a new version number, and archives of versions 1 and 2 must stay readable. Version 2 is only written for a justified book whose list is more exact than its typesetter was, so an earlier pagepress can read every other book.

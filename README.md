@@ -29,7 +29,7 @@ The first two are English prose that groff justified, kerned and hyphenated. The
 | 146 pages | 5,791,727 | 916,824 | 75,792 | 74,119 | 1.1 s | 0.5 s |
 | One sonnet | 7,158 | 1,696 | 421 | 330 | under 0.01 s | under 0.01 s |
 
-A letter that's scattered at random costs a little more than the bits of its coordinates. If a book's coordinates were rounded after it was set, the rounding has to be stored too, which added 40% to the first book. A justified book whose coordinates all had a needless last zero grew by 30%. The whole book is held in memory: ten million letters took 30 s and 1.1 GB.
+A letter that's scattered at random costs a little more than the bits of its coordinates. If a book's coordinates were rounded after it was set, the rounding has to be stored too, which added 40% to the first book. The whole book is held in memory: ten million letters took 30 s and 1.1 GB.
 
 ## What's proved, checked and tested
 The proofs don't cover running out of memory. A forged archive, like a very repetitive book, can stand for thousands of times its own size.
@@ -54,11 +54,11 @@ The proofs don't cover running out of memory. A forged archive, like a very repe
 **Only tested:** the table of what those flags cost, that the coder's output is as long as the chances say, and that real files are no smaller without one of their rules, to within a byte.
 
 ### A plainly set book costs little more than its text
-This is **only tested,** along with the inferences, against a typesetter in the tests and against groff. It's **proved** that each way of sharing out a justified line's spare room keeps the gaps' shares within one unit of each other. The shares add up to exactly the spare room, or to all but the remainder in the one way that leaves that unused.
+This is **only tested,** along with the inferences, against a typesetter in the tests and against groff. It's **proved** that each way of sharing out a justified line's spare room keeps the gaps' shares within one grain of each other. A grain is the least that the typesetter adds to a gap. The shares use every whole grain of the spare room, or all but the remainder in the one way that leaves that unused.
 
 ### A damaged file is refused
 **Proved:**
-- A file is only decoded if it has version 1's header and its CRC-32 matches.
+- A file is only decoded if it has the header of version 1 or 2 and its CRC-32 matches.
 - No file, even a forged one, can crash the decoder or keep it going forever, short of counting 2^56 bytes. Nor can writing out its list or its text crash.
 
 **Only tested:** that a flipped bit or a missing end is refused, and that a forged file doesn't crash `inspect`'s report. A CRC-32 misses about one in four billion files that are damaged at random, and is no defense against a forgery.
@@ -68,8 +68,8 @@ This is **only tested,** along with the inferences, against a typesetter in the 
 
 **Only tested:** that this test sees through links and redirections, and that after a kill, a power cut or a failing disk, an output file is whole, and is the old one or the new one.
 
-### Archives of version 1 stay readable
-This is **only tested,** on the archives in examples/version1/, which use every kind of line and both limits of the text model's tables.
+### Earlier archives stay readable
+This is **only tested,** on the archives in examples/version1/ and version2/, which use every kind of line and both limits of the text model's tables.
 
 ## The code
 | In src/ | Job |

@@ -1,7 +1,7 @@
 // The compressed file:
 //
 //   3 bytes   "PGP"
-//   1 byte    the format's version
+//   1 byte    the format's version, which is 1, or 2 if justified lines have their grains
 //   the body  one arithmetic-coded stream: the text, and then what `code_geometry` describes
 //   4 bytes   the CRC-32 of all that's before it, lowest byte first
 import crc
@@ -19,9 +19,10 @@ import ./text_model
 import ./widths
 
 const magic = "PGP"
-const version: u8 = 1
 const header_size = 4
 const checksum_size = 4
+
+type Version = u8 where 1 <= it <= 2
 
 pub table Refusal | message: Str {
   not_an_archive  | "this isn't a compressed book"
@@ -86,16 +87,18 @@ fn write(take layout: Layout, take plan: Plan) -> List<u8> {
   proved require plan.needs_every_rule(layout.lines)
   proved require can_be_stored(layout.lines, layout.metrics)
 
+  has_grains = layout.lines.any(line => line.justified is some(justified) and justified.grain > 1)
+  version: Version = if has_grains { 2 } else { 1 }
   var encoder = Encoder()
   text_model.write(edit encoder, layout.text())
-  _ = code_geometry(edit encoder, edit layout, edit plan) catch _ {
+  _ = code_geometry(edit encoder, version, edit layout, edit plan) catch _ {
     panic("a length in a book's layout is out of range")
   }
 
-  seal(encoder.finish())
+  seal(version, encoder.finish())
 }
 
-fn seal(body: [u8]) -> List<u8> {
+fn seal(version: Version, body: [u8]) -> List<u8> {
   claim is_sealed(result) and result[header_size..result.size - checksum_size] == body
 
   var bytes = concat([magic, [version], body])
@@ -103,46 +106,51 @@ fn seal(body: [u8]) -> List<u8> {
   bytes
 }
 
-// Whether a file has version 1's header, and ends with the CRC-32 of all the rest.
+// Whether a file has a known version's header, and ends with the CRC-32 of all the rest.
 pub spec fn is_sealed(bytes: [u8]) -> Bool {
   bytes.size >= 8
-    and bytes[..4] == [0x50, 0x47, 0x50, 1]
+    and bytes[..3] == [0x50, 0x47, 0x50]
+    and bytes[3] is 1 | 2
     and little_endian(bytes[bytes.size - 4..]) == crc.crc32(0, bytes[..bytes.size - 4])
 }
 
-fn unseal(bytes: [u8]) -> [u8] fails Refusal {
+fn unseal(bytes: [u8]) -> (Version, [u8]) fails Refusal {
   claim succeeds == is_sealed(bytes)
 
   if not bytes.starts_with(magic) { fail :not_an_archive }
   end = bytes.size - checksum_size
   if end < header_size or bytes.le32(end) != crc.crc32(0, bytes[..end]) { fail :damaged }
-  if bytes[magic.size] != version { fail :unknown_version }
-  bytes[header_size..end]
+  version = Version.of(bytes[magic.size]) else fail :unknown_version
+  (version, bytes[header_size..end])
 }
 
 pub fn read(bytes: [u8]) -> Contents fails Refusal {
   claim if succeeds { is_sealed(bytes) and result.layout.is_sound() }
 
-  body = unseal(bytes)
-  read_body(body) catch _ { fail :damaged }
+  (version, body) = unseal(bytes)
+  read_body(version, body) catch _ { fail :damaged }
 }
 
-fn read_body(body: [u8]) -> Contents fails Damaged {
+fn read_body(version: Version, body: [u8]) -> Contents fails Damaged {
   claim if succeeds { result.layout.is_sound() }
 
   var decoder = Decoder(body)
   text = text_model.read(edit decoder).into_text() else fail Damaged {}
   var layout = Layout.from_text(text)
   var plan = Plan.blank(layout.lines)
-  part_ends = code_geometry(edit decoder, edit layout, edit plan)
+  part_ends = code_geometry(edit decoder, version, edit layout, edit plan)
   decoder.finish()
   Contents { layout, plan, part_ends }
 }
 
 // Codes all that comes after the text, and returns where each Part ended. An encoder leaves the
 // layout and the plan meaning what they did, and a decoder fills them in.
-fn code_geometry<C: Coder>(edit coder: C, edit layout: Layout, edit plan: Plan) -> List<Int>
-    fails Damaged {
+fn code_geometry<C: Coder>(
+  edit coder: C,
+  version: Version,
+  edit layout: Layout,
+  edit plan: Plan,
+) -> List<Int> fails Damaged {
   proved require layout.is_sound() and plan.is_rough.size == layout.lines.size
   proved require if coder.is_writing() { plan.needs_every_rule(layout.lines) }
   claim if succeeds { layout.is_sound() }
@@ -168,7 +176,7 @@ fn code_geometry<C: Coder>(edit coder: C, edit layout: Layout, edit plan: Plan) 
   ends.push(coder.bytes_used())
 
   placement.code_tracking(edit coder, edit layout.lines)
-  placement.code_lines(edit coder, edit layout.lines, layout.metrics)
+  placement.code_lines(edit coder, edit layout.lines, layout.metrics, has_grains: version >= 2)
   ends.push(coder.bytes_used())
   ends
 }

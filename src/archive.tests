@@ -110,7 +110,8 @@ test "rules make a kerned book hardly larger than an unkerned one" {
 
 test "a line's justification is stored" (sharing: Sharing, margin: i16) {
   var layout = infer.layout_of(press.set(press.poem()))
-  for edit line in layout.lines[..6] { line.justified = Justified { margin, sharing } }
+  grain = each(1, 10)
+  for edit line in layout.lines[..6] { line.justified = Justified { margin, sharing, grain } }
   expect decompress(write(layout, kerning.plan(layout.lines))) == layout.typeset()
 }
 
@@ -122,10 +123,11 @@ data Sketch {
   x: i8,
   baseline: i8,
   tracking: i8,
-  justified: (i8, Sharing)?,
+  justified: (i8, Sharing, SmallGrain)?,
 }
 
 type Break = line | stanza | page | blank_page
+type SmallGrain = Int where 1 <= it <= 12
 data GlyphSketch { kind: Int where 0 <= it < 3, has_space: Bool, adjustment: i8, lift: i8 }
 
 fn layout_from(sketches: [Sketch], widths: [i8; 3], space: i8, line_spacing: i8) -> Layout {
@@ -162,10 +164,10 @@ fn layout_from(sketches: [Sketch], widths: [i8; 3], space: i8, line_spacing: i8)
       tracking: if sketch.glyphs.size == 1 { 0 } else { sketch.tracking },
     }
 
-    if sketch.justified is some((margin, sharing))
+    if sketch.justified is some((margin, sharing, grain))
         and line.align is :left
         and line.gap_count() > 0 {
-      line.justified = Justified { margin, sharing }
+      line.justified = Justified { margin, sharing, grain }
     }
 
     layout.lines.push(line)
@@ -216,7 +218,7 @@ test "a book that was compressed by the first version still comes back" {
 const layouts_packed: [u8] = embed "../examples/version1/layouts.packed"
 const remainders_packed: [u8] = embed "../examples/version1/remainders.packed"
 
-// test/version1.sh can only notice a change to a part of the format that its archives use.
+// test/versions.sh can only notice a change to a part of the format that its archives use.
 test "the first version's archives have every kind of line" {
   contents = read(layouts_packed)
   lines = contents.layout.lines + read(remainders_packed).layout.lines
@@ -234,6 +236,19 @@ test "the first version's archives have every kind of line" {
     width = line.natural_width(contents.layout.metrics) catch _ { return false }
     line.justified is some(justified) and justified.margin < line.x + width
   })
+}
+
+const grains_packed: [u8] = embed "../examples/version2/grains.packed"
+
+test "the second version's archive has lines of two grains" {
+  lines = read(grains_packed).layout.lines
+  for grain in [1, 10] { expect lines.any(line => line.justified?.grain == grain) }
+}
+
+test "the second version is only written for a book that needs it" {
+  book = press.set(press.prose(300), press.Style { justified: :to_first })
+  expect compress(book)[magic.size] == 1
+  expect compress(press.in_finer_unit(book, 10))[magic.size] == 2
 }
 
 fn small_archive() -> List<u8> {
@@ -263,7 +278,7 @@ fn refusal(bytes: [u8]) -> Refusal? {
 }
 
 test "a later version's file is refused as such" {
-  var bytes = concat([magic, [version + 1, 0]])
+  var bytes = concat([magic, [each(u8(0), 3), 0]])
   bytes.put_le32(crc.crc32(0, bytes))
   expect refusal(bytes) == :unknown_version
 }
@@ -271,17 +286,17 @@ test "a later version's file is refused as such" {
 // The checksum would keep these from the decoder, so it's made to match.
 test "a forged file doesn't crash or hang the decoder" (position: u16, garbage: List<u8>) {
   bytes = small_archive()
-  body = unseal(bytes)
-  forged = seal(concat([body[..Int(position) % body.size], garbage]))
+  (_, body) = unseal(bytes)
+  forged = seal(each(1, 2), concat([body[..Int(position) % body.size], garbage]))
   _ = tasks.isolated(limits: tasks.Limits { cpu: :total(20s) }, () => refusal(forged))
 }
 
 // Decompressing is proved not to crash, but the report isn't.
 test "a forged file doesn't crash the report" (from_end: u8, garbage: List<u8>) {
-  body = unseal(example_packed)
+  (_, body) = unseal(example_packed)
   var forged = copy body
   for at, byte in garbage { forged[body.size - 1 - (Int(from_end) + at) % 120] ^= byte }
-  bytes = seal(forged)
+  bytes = seal(each(1, 2), forged)
   contents = read(bytes) catch refusal {
     expect refusal == :damaged
     return

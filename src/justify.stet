@@ -2,7 +2,7 @@
 // other lines, it finds which were centered or set flush right.
 import ./layout { Align, Glyph, Justified, Line, Metrics }
 import ./numbers { Length }
-import ./sharing { Sharing, Spread }
+import ./sharing { Grain, Sharing, Spread }
 import ./tally { Tally }
 
 // A line with at least one gap, and with each gap's stretch still among its adjustments.
@@ -20,13 +20,14 @@ pub fn find_margins(edit lines: [Line], metrics: Metrics) {
   stretched = stretched_lines(lines, metrics)
   var ends = Tally()
   for line in stretched { ends.add(line.end) }
+  grain = usual_grain(stretched)
 
   // Several sharings often fit a line, and sticking to the book's usual one is cheapest. A line
   // with no remainder says nothing about which that is.
   var votes = Tally()
   for line in stretched {
     for sharing in Sharing.all {
-      found = fit(line, sharing, ends) else continue
+      found = fit(line, sharing, grain, ends) else continue
       if found.misses == 0 and found.spread.remainder() != 0 { votes.add(Int(sharing)) }
     }
   }
@@ -45,10 +46,10 @@ pub fn find_margins(edit lines: [Line], metrics: Metrics) {
 
     prove lines[line.number] == (old lines)[line.number]
       and line.describes(lines[line.number], metrics)
-    best = best_fit(line, preferred, ends) else continue
+    best = best_fit(line, preferred, grain, ends) else continue
 
     // A margin that no other line has costs about as much as a correction.
-    margin = line.end + unused_room(best.spread)
+    margin = line.end + best.spread.unused_room()
     margin_cost = if ends.count(margin) > 1 { 0 } else { 1 }
     if best.misses + margin_cost < line.stretches.count(stretch => stretch != 0) {
       apply(edit lines[line.number], best.spread, margin, proof_only(metrics))
@@ -97,45 +98,79 @@ fn width_of(line: Line, metrics: Metrics) -> Length {
   line.natural_width(metrics) catch _ { panic("a line ends a letter's width past a coordinate") }
 }
 
-// Of sharings that fit equally well, returns the first.
-fn best_fit(line: Stretched, sharings: [Sharing], ends: Tally) -> Fit? {
+// The lower median, since the gaps that stand out are mostly wider, as after a sentence.
+fn Stretched.usual(self) -> Length {
+  proved require @stretches.size > 0
+
+  @stretches.sorted()[(@stretches.size - 1) / 2]
+}
+
+// Returns a length that nine in ten stretches are multiples of. The rest may have been set by hand.
+fn usual_grain(lines: [Stretched]) -> Grain {
+  proved require every line in lines { line.stretches.size > 0 }
+
+  stretches = lines.filter(line => line.usual() != 0).flat_map(line => copy line.stretches)
+  var grain: Length = 0
+  while grain != 1 {
+    var finer = Tally(), misfits = 0
+    for stretch in stretches {
+      divisor = grain.gcd(stretch)
+      if divisor == grain { continue }
+      finer.add(divisor)
+      misfits += 1
+    }
+
+    if misfits <= stretches.size / 10 { break }
+    grain = finer.commonest() else break
+  }
+
+  max(grain, 1)
+}
+
+// Of sharings that fit equally well, returns the first. A line may not have the usual grain.
+fn best_fit(line: Stretched, sharings: [Sharing], grain: Grain, ends: Tally) -> Fit? {
   proved require line.stretches.size > 0
   claim if result is some(found) {
     found.spread.gaps == line.stretches.size and is_moderate(found.spread)
   }
 
-  sharings.filter_map(sharing => fit(line, sharing, ends)).min_by(found => found.misses)
+  var fits = sharings.filter_map(sharing => fit(line, sharing, grain, ends))
+  if grain > 1 {
+    fits.append(sharings.filter_map(sharing => fit(line, sharing, 1, ends)))
+  }
+
+  fits.min_by(found => found.misses)
 }
 
-fn fit(line: Stretched, sharing: Sharing, ends: Tally) -> Fit? {
+fn fit(line: Stretched, sharing: Sharing, grain: Grain, ends: Tally) -> Fit? {
   proved require line.stretches.size > 0
   claim if result is some(found) {
     found.spread.gaps == line.stretches.size and is_moderate(found.spread)
   }
 
   gaps = line.stretches.size
-
-  // The lower median, since the gaps that stand out are mostly wider, as after a sentence.
-  usual = line.stretches.sorted()[(gaps - 1) / 2]
+  usual = line.usual() - line.usual().floor_mod(grain)
 
   // No real line is stretched by this much, and the limit keeps every position a Length.
-  if usual.abs() > (1 << 54) / gaps { return none }
+  if usual.abs() + 8 * grain > (1 << 54) / gaps { return none }
 
   if sharing is :unused {
-    remainder = try room_to_margin(line, ends)
-    return score(line, Spread { sharing, spare: usual * gaps + remainder, gaps })
+    remainder = try room_to_margin(line, grain, ends)
+    return score(line, Spread { sharing, spare: usual * gaps + remainder, gaps, grain })
   }
 
-  // The usual stretch is either an equal part or one more. A few of the gaps that were given one
+  // The usual stretch is either an equal part or a grain more. A few of the gaps that were given
   // more may be hidden among those that stand out.
   var best: Fit? = none
-  for part in [usual, usual - 1] {
-    wider = line.stretches.count(stretch => stretch == part + 1)
+  for part in [usual, usual - grain] {
+    wider = line.stretches.count(stretch => stretch == part + grain)
     odd = gaps - wider - line.stretches.count(stretch => stretch == part)
     for hidden in 0..min(odd, 3) + 1 {
       invariant if best is some(found) { found.spread.gaps == gaps and is_moderate(found.spread) }
 
-      tried = score(line, Spread { sharing, spare: part * gaps + wider + hidden, gaps })
+      proof is_in_reach(usual, part, wider + hidden, gaps, grain)
+      spare = part * gaps + (wider + hidden) * grain
+      tried = score(line, Spread { sharing, spare, gaps, grain })
       if tried.misses == 0 { return tried }
       if best is not some(rival) or tried.misses < rival.misses { best = tried }
     }
@@ -144,15 +179,29 @@ fn fit(line: Stretched, sharing: Sharing, ends: Tally) -> Fit? {
   best
 }
 
-spec fn is_moderate(spread: Spread) -> Bool { spread.spare.abs() + 2 * spread.gaps <= 1 << 55 }
+spec fn is_moderate(spread: Spread) -> Bool {
+  spread.spare.abs() + 3 * spread.gaps * spread.grain <= 1 << 55
+}
 
-// Where remainders go unused, lines end up to a unit for each gap short of the margin. So the
+proof fn is_in_reach(usual: Int, part: Int, extra: Int, gaps: Int, grain: Grain) {
+  require gaps > 0, usual.abs() + 8 * grain <= (1 << 54) / gaps
+  require usual - grain <= part <= usual, 0 <= extra <= gaps + 3
+  claim (part * gaps).abs() <= 1 << 54 and 0 <= extra * grain <= 1 << 54
+  claim (part * gaps + extra * grain).abs() + 3 * gaps * grain <= 1 << 55
+
+  prove (usual.abs() + 8 * grain) * gaps <= 1 << 54
+  prove (part * gaps).abs() <= (usual.abs() + grain) * gaps
+  prove extra * grain <= 4 * gaps * grain
+}
+
+// Where remainders go unused, lines end up to a grain for each gap short of the margin. So the
 // margin is the furthest end within that reach that several lines have.
-fn room_to_margin(line: Stretched, ends: Tally) -> Int? {
-  claim if result is some(room) { 0 <= room < line.stretches.size }
+fn room_to_margin(line: Stretched, grain: Grain, ends: Tally) -> Int? {
+  proved require line.stretches.size * grain <= 1 << 54
+  claim if result is some(room) { 0 <= room < line.stretches.size * grain }
 
-  for room in reverse 0..line.stretches.size {
-    if ends.count(line.end + room) > 1 { return room }
+  for grains in reverse 0..line.stretches.size {
+    if ends.count(line.end + grains * grain) > 1 { return grains * grain }
   }
 
   none
@@ -167,14 +216,10 @@ fn score(line: Stretched, spread: Spread) -> Fit {
   Fit { spread, misses }
 }
 
-fn unused_room(spread: Spread) -> Int {
-  if spread.sharing is :unused { spread.remainder() } else { 0 }
-}
-
 fn apply(edit line: Line, spread: Spread, margin: Length, metrics: ProofOnly<Metrics>) {
   proved require line.is_as_measured(metrics) and is_moderate(spread)
   proved require spread.gaps == line.gaps_before(line.glyphs.size)
-  proved require margin == line.x + line.exact_width(metrics) + unused_room(spread)
+  proved require margin == line.x + line.exact_width(metrics) + spread.unused_room()
   claim line.stands_for(old line, metrics) and line.justified is not none
 
   spec was = line
@@ -192,13 +237,13 @@ fn apply(edit line: Line, spread: Spread, margin: Length, metrics: ProofOnly<Met
     gap += 1
   }
 
-  line.justified = Justified { margin, sharing: spread.sharing }
+  line.justified = Justified { margin, sharing: spread.sharing, grain: spread.grain }
   prove every count in 0..line.glyphs.size + 1 {
     line.gaps_before(count) == was.gaps_before(count)
       and 0 <= was.gaps_before(count) <= spread.gaps
       and line.advance(metrics, count)
         == was.advance(metrics, count)
-          - spread.sharing.given(spread.spare, spread.gaps, was.gaps_before(count))
+          - spread.sharing.given(spread.spare, spread.gaps, spread.grain, was.gaps_before(count))
   }
 
   prove every at in 0..line.glyphs.size { line.pen(metrics, at) == was.pen(metrics, at) }
@@ -207,8 +252,8 @@ fn apply(edit line: Line, spread: Spread, margin: Length, metrics: ProofOnly<Met
 // Whether a glyph is the line's at an index, without its share of the spread.
 spec fn is_relieved(glyph: Glyph, line: Line, at: Int, spread: Spread) -> Bool {
   was = line.glyphs.get(at) else return false
-  share = spread.sharing.given(spread.spare, spread.gaps, line.gaps_before(at + 1))
-    - spread.sharing.given(spread.spare, spread.gaps, line.gaps_before(at))
+  share = spread.sharing.given(spread.spare, spread.gaps, spread.grain, line.gaps_before(at + 1))
+    - spread.sharing.given(spread.spare, spread.gaps, spread.grain, line.gaps_before(at))
   glyph == Glyph { ..was, adjustment: glyph.adjustment }
     and glyph.adjustment == was.adjustment - share
 }

@@ -4,7 +4,7 @@ part proofs/layout
 import ./book { Book, Coordinate, Letter, Places, Symbol }
 import ./coder { Damaged }
 import ./numbers { Length, length_limit }
-import ./sharing { Sharing, Spread }
+import ./sharing { Grain, Sharing, Spread }
 
 pub data Layout {
   places: Places = 0,
@@ -36,7 +36,7 @@ pub data Line {
 }
 
 // The room that's left between the line's natural end and the margin is spread across its gaps.
-pub data Justified { margin: Length, sharing: Sharing }
+pub data Justified { margin: Length, sharing: Sharing, grain: Grain = 1 }
 
 pub data Glyph {
   symbol: Symbol,
@@ -101,8 +101,8 @@ pub fn Align.offset(self, width: Length) -> Length {
 }
 
 fn Line.spread(self, natural_width: Length) -> Spread? {
-  Justified { margin, sharing } = try @justified
-  Spread { sharing, spare: margin - @x - natural_width, gaps: @gap_count() }
+  Justified { margin, sharing, grain } = try @justified
+  Spread { sharing, spare: margin - @x - natural_width, gaps: @gap_count(), grain }
 }
 
 // Fails if a letter would be off the range of coordinates, as it never is in a book that was read.

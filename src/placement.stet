@@ -3,14 +3,16 @@
 import ./coder { Coder, Damaged }
 import ./layout { Align, Justified, Line, Metrics, Opening, can_be_stored, read_alike }
 import ./numbers { Flag, Length, Recent, code_choice }
-import ./sharing { Sharing }
+import ./sharing { Grain, Sharing }
 
-pub fn code_lines<C: Coder>(edit coder: C, edit lines: [Line], metrics: Metrics) fails Damaged {
+// Without `has_grains`, every justified line has a grain of one unit.
+pub fn code_lines<C: Coder>(edit coder: C, edit lines: [Line], metrics: Metrics, has_grains: Bool)
+    fails Damaged {
   proved require every line in lines { line.is_sound(metrics) }
   claim every at, line in lines { line.is_sound(metrics) and line.page == (old lines)[at].page }
   claim if (old coder).is_writing() and can_be_stored(old lines, metrics) { succeeds }
 
-  var baselines = Baselines {}, anchors = Anchors {}, margins = Margins {}
+  var baselines = Baselines {}, anchors = Anchors {}, margins = Margins { has_grains }
   var follows_justified = false
   for number in 0..lines.size {
     invariant every at, each in lines {
@@ -84,6 +86,8 @@ type Margins {
   recent: Recent = Recent(4),
   is_justified: [Flag; 4 * room_classes] = [Flag(); 4 * room_classes],
   was_justified: Bool = false,
+  has_grains: Bool,
+  grains: Recent = Recent(1),
 
   // Some typesetters take turns between two sharings. So each is predicted from the last that made
   // a difference, and from whether an odd number of lines have been justified since.
@@ -92,7 +96,7 @@ type Margins {
   last_sharing: Sharing = :first_gaps,
   is_odd_line: Bool = false,
 }
-  claim @recent.tells_apart(4) and @sharings.size == 4 * sharing_count
+  claim @recent.tells_apart(4) and @grains.tells_apart(1) and @sharings.size == 4 * sharing_count
 
 fn Margins.code<C: Coder>(
   edit self,
@@ -116,13 +120,18 @@ fn Margins.code<C: Coder>(
   wanted = line.justified else Justified { margin: 0, sharing: :first_gaps }
   situation = 2 * Int(line.opens is :page) + Int(has_no_width)
   margin = @recent.code(edit coder, situation, wanted.margin)
+  grain = if @has_grains {
+    Grain.of(@grains.code(edit coder, 0, wanted.grain)) else fail Damaged {}
+  } else {
+    1
+  }
 
   @is_odd_line = not @is_odd_line
-  if (margin - end) % line.gap_count() != 0 {
+  if (margin - end).floor_div(grain) % line.gap_count() != 0 {
     @code_sharing(edit coder, wanted.sharing, margin < end)
   }
 
-  Justified { margin, sharing: @last_sharing }
+  Justified { margin, sharing: @last_sharing, grain }
 }
 
 fn Margins.code_sharing<C: Coder>(edit self, edit coder: C, sharing: Sharing, is_squeezed: Bool) {

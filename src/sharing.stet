@@ -1,7 +1,7 @@
 // The ways that typesetters spread a justified line's spare room across its gaps.
-import ./numbers { Number }
+import ./numbers { Length, Number }
 
-// Each gap gets an equal part. They differ in where the units go that don't divide evenly.
+// Each gap gets an equal part. They differ in where the grains go that don't divide evenly.
 pub table Sharing | description: Str {
   first_gaps      | "the first gaps get the remainder"
   last_gaps       | "the last gaps get the remainder"
@@ -11,32 +11,54 @@ pub table Sharing | description: Str {
   unused          | "the remainder is left at the margin"
 }
 
-// `spare` is negative in a line that was squeezed.
-pub data Spread { sharing: Sharing, spare: Number, gaps: Size } where gaps > 0
+// The least that a typesetter adds to a gap. It's more than one of the book's units if the list is
+// more exact than the typesetter was.
+pub type Grain = Length where it > 0
 
-pub fn Spread.remainder(self) -> Int { @spare.floor_mod(@gaps) }
+// `spare` is negative in a line that was squeezed. Only its whole grains are shared out.
+pub data Spread { sharing: Sharing, spare: Number, gaps: Size, grain: Grain = 1 } where gaps > 0
+
+fn Spread.grains(self) -> Number { @spare.floor_div(@grain) }
+
+// The grains that are left once each gap has had an equal part.
+pub fn Spread.remainder(self) -> Int { @grains().floor_mod(@gaps) }
+
+// How far short of its margin the line ends.
+pub fn Spread.unused_room(self) -> Int {
+  proved require @gaps * @grain <= 1 << 55
+  claim result == @spare - @sharing.given(@spare, @gaps, @grain, @gaps)
+  claim 0 <= result < if @sharing is :unused { @gaps * @grain } else { @grain }
+
+  @spare.floor_mod(@grain) + if @sharing is :unused { @remainder() * @grain } else { 0 }
+}
 
 // What's added to one gap, counting from zero.
 pub fn Spread.share(self, gap: Size) -> Int {
   require gap < @gaps
 
-  // No gap is more than one unit wider than another.
-  claim 0 <= result - @spare.floor_div(@gaps) <= 1
-  claim result == @sharing.given(@spare, @gaps, gap + 1) - @sharing.given(@spare, @gaps, gap)
+  // No gap is more than one grain wider than another.
+  claim 0 <= result - @grains().floor_div(@gaps) * @grain <= @grain
+  claim result
+    == @sharing.given(@spare, @gaps, @grain, gap + 1) - @sharing.given(@spare, @gaps, @grain, gap)
+  claim result.abs() <= @spare.abs() + 2 * @grain
 
-  @given(gap + 1) - @given(gap)
+  grains = @grains_given(gap + 1) - @grains_given(gap)
+  prove grains.abs() <= @grains().abs() + 1
+  prove (@grains() * @grain).abs() <= @spare.abs() + @grain
+  prove (grains * @grain).abs() <= @spare.abs() + 2 * @grain
+  grains * @grain
 }
 
-// What's added to the first `count` gaps together.
-fn Spread.given(self, count: Size) -> Int {
+// The grains that are added to the first `count` gaps together.
+fn Spread.grains_given(self, count: Size) -> Int {
   require count <= @gaps
 
-  claim result == @sharing.given(@spare, @gaps, count)
+  claim result == @sharing.grains_given(@grains(), @gaps, count)
   claim if count == 0 { result == 0 }
 
-  // The line ends exactly at its margin, or short of it by less than a unit for each gap.
+  // Every grain is used, or all but less than one for each gap.
   claim if count == @gaps {
-    result == @spare - if @sharing is :unused { @remainder() } else { 0 }
+    result == @grains() - if @sharing is :unused { @remainder() } else { 0 }
   }
 
   remainder = @remainder()
@@ -49,11 +71,21 @@ fn Spread.given(self, count: Size) -> Int {
     :unused => 0
   }
 
-  @spare.floor_div(@gaps) * count + from_remainder
+  @grains().floor_div(@gaps) * count + from_remainder
 }
 
-// The same in exact arithmetic, for claims about where a line's letters are.
-pub spec fn Sharing.given(self, spare: Int, gaps: Int, count: Int) -> Int {
+// What's added to the first `count` gaps, in exact arithmetic, for claims about where a line's
+// letters are.
+pub spec fn Sharing.given(self, spare: Int, gaps: Int, grain: Grain, count: Int) -> Int {
+  opaque
+
+  claim if count == 0 { result == 0 }
+  claim if 0 < gaps and 0 <= count <= gaps { result.abs() <= spare.abs() + 3 * gaps * grain }
+
+  @grains_given(spare.floor_div(grain), gaps, count) * grain
+}
+
+spec fn Sharing.grains_given(self, spare: Int, gaps: Int, count: Int) -> Int {
   opaque
 
   claim if count == 0 { result == 0 }

@@ -1,7 +1,7 @@
 # Archives of version 1
 The first release of pagepress wrote these, and they stand for the press's own. **Never write them again.** If one stops coming back, the format has changed, and the change needs a new version number.
 
-SHA256SUMS has the checksum of the list that each was made from, and test/version1.sh compares them.
+SHA256SUMS has the checksum of the list that each was made from, and test/versions.sh compares them.
 
 | Archive | What it pins |
 |-|-|

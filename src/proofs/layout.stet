@@ -61,6 +61,7 @@ pub spec fn Line.pen(self, metrics: Metrics, at: Int) -> Int {
     justified.sharing.given(
       justified.margin - @x - width,
       @gaps_before(@glyphs.size),
+      justified.grain,
       @gaps_before(at),
     )
   } else {

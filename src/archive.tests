@@ -63,6 +63,22 @@ test "so does one whose coordinates have a last digit that at most one letter ne
   expect round_trip(book) < size_of_text(infer.layout_of(book).text()) * 106 / 100
 }
 
+test "so does a narrow column in a font that kerns letters against the space" {
+  more_kerns = Map.of_pairs([(('r', ' '), -18), (('e', ' '), -15), (('d', ' '), 20)])
+  book =
+    press.set(press.prose(3000), press.Style { justified: :to_first, margin: 17_200, more_kerns })
+  expect round_trip(book) < size_of_text(infer.layout_of(book).text()) * 106 / 100
+}
+
+test "so does a ragged one in which a kerned gap is taken for the space" {
+  book = press.set(press.prose(2000), press.Style {
+    margin: 19_200,
+    more_kerns: Map.of_pairs([(('e', ' '), -1)]),
+  })
+
+  expect round_trip(book) < size_of_text(infer.layout_of(book).text()) * 106 / 100
+}
+
 test "a hand adjustment costs a few bytes" {
   plain = press.set(press.poem(), press.Style { is_kerned: false })
   var nudged = copy plain

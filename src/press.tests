@@ -51,6 +51,10 @@ pub type Leftover = to_first | to_last | by_turns | by_rounding | dropped
 pub data Style {
   is_kerned: Bool = true,
   justified: Leftover? = none,
+  margin: Int = right_margin,
+
+  // Kerns besides the usual ones. The second of a pair may be a space.
+  more_kerns: Map<(Char, Char), Int> = Map(),
 
   // How many halves of a line's spare room go on its left: 1 centers it, and 2 sets it flush right.
   halves_before: Int = 0,
@@ -64,12 +68,12 @@ pub fn set(text: Str, style: Style = Style {}) -> Book {
   for number, line in break_lines(text, style) {
     if number % lines_per_page == 0 { book.pages.push([]) }
     y = 9000 + number % lines_per_page * line_spacing
-    spare = right_margin - left_margin - natural_width(line.words, style)
+    spare = style.margin - left_margin - natural_width(line.words, style)
     gaps = line.words.size - 1
     var x = left_margin + spare * style.halves_before / 2
     for gap, word in line.words {
-      x = set_word(edit book.pages[book.pages.size - 1], word, x, y, style) + space
-      if line.is_full and style.justified is some(leftover) {
+      x = set_word(edit book.pages[book.pages.size - 1], word, x, y, style) + gap_after(word, style)
+      if line.is_full and gaps > 0 and style.justified is some(leftover) {
         x += stretch(leftover, spare, gaps, gap, full_lines)
       }
     }
@@ -99,13 +103,13 @@ fn break_lines(text: Str, style: Style) -> List<TypeLine> {
   for paragraph in text.lines() {
     var words = List<Text>(), x = left_margin
     for word in paragraph.words() {
-      if x + word_width(word, style) > right_margin {
+      if x + word_width(word, style) > style.margin {
         lines.push(TypeLine { words: replace(edit words, []), is_full: true })
         x = left_margin
       }
 
       words.push(word)
-      x += word_width(word, style) + space
+      x += word_width(word, style) + gap_after(word, style)
     }
 
     lines.push(TypeLine { words })
@@ -115,7 +119,13 @@ fn break_lines(text: Str, style: Style) -> List<TypeLine> {
 }
 
 fn natural_width(words: [Text], style: Style) -> Int {
-  words.sum(word => word_width(word, style)) + space * (words.size - 1)
+  last = words.last() else return 0
+  words.sum(word => word_width(word, style) + gap_after(word, style)) - gap_after(last, style)
+}
+
+fn gap_after(word: Str, style: Style) -> Int {
+  last = word.char_list().last() else panic("a word has a letter")
+  space + (style.more_kerns.get((last, ' ')) else 0)
 }
 
 fn word_width(word: Str, style: Style) -> Int {
@@ -128,6 +138,7 @@ fn set_word(edit page: List<Letter>, word: Str, start: Int, y: Int, style: Style
   var x = start, last = ' '
   for char in word.chars {
     if style.is_kerned { x += kern(last, char) }
+    x += style.more_kerns.get((last, char)) else 0
     page.push(Letter { symbol: char, x, y })
     x += width(char)
     last = char

@@ -79,6 +79,25 @@ test "so does a ragged one in which a kerned gap is taken for the space" {
   expect round_trip(book) < size_of_text(infer.layout_of(book).text()) * 106 / 100
 }
 
+type Margin = Int where 19_200 <= it <= press.right_margin
+data SpaceKern { letter: Int where 0 <= it < 9, amount: Int where -55 <= it <= 55 }
+
+test "a font's kerns against the space add little, whatever they are and however lines are set" (
+  seed: u64,
+  justified: press.Leftover,
+  margin: Margin,
+  kerns: [SpaceKern; 3],
+) {
+  text = press.prose(2000, seed)
+  plain = press.Style { justified, margin }
+  more_kerns = Map.of(kerns, kern => ((Char("defnrsty."[kern.letter]), ' '), Int(kern.amount)))
+
+  // A letter that's mostly last in its word gets the kern in its width. Then its pairs need rules,
+  // and the lines that it ends have a margin of their own, which is most of this allowance.
+  expect round_trip(press.set(text, press.Style { ..plain, more_kerns }))
+    < round_trip(press.set(text, plain)) * 110 / 100
+}
+
 test "a hand adjustment costs a few bytes" {
   plain = press.set(press.poem(), press.Style { is_kerned: false })
   var nudged = copy plain

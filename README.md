@@ -76,7 +76,7 @@ This is **only tested,** on the archives in examples/version1/ and version2/, wh
 |-|-|
 | book | The list of letters |
 | layout, sharing | A book as its typesetter would describe it, and typesetting that |
-| infer, rows, widths, justify | From coordinates to a layout |
+| infer, rows, widths, justify, space_kerns | From coordinates to a layout |
 | kerning, price | Which pair adjustments are worth a rule |
 | archive, corrections, placement | The compressed format |
 | text_model, numbers, coder | The models and the arithmetic coder |

@@ -3,9 +3,11 @@
 import ./layout { Align, Glyph, Justified, Line, Metrics }
 import ./numbers { Length }
 import ./sharing { Grain, Sharing, Spread }
+import ./space_kerns
 import ./tally { Tally }
 
-// A line with at least one gap, and with each gap's stretch still among its adjustments.
+// A line with at least one gap, and with each gap's stretch still among its adjustments. A
+// stretch is what a gap has beyond the space and its letter's kern against the space.
 data Stretched { number: Size, stretches: List<Length>, end: Length }
 
 // One account of a line's stretches, and the number of gaps that it gets wrong.
@@ -67,6 +69,7 @@ fn stretched_lines(lines: [Line], metrics: Metrics) -> List<Stretched> {
     every j in 0..i { result[j].number < each.number }
   }
 
+  kerns = space_kerns.find(lines)
   var found = List<Stretched>()
   for number, line in lines {
     invariant every each in found {
@@ -77,7 +80,9 @@ fn stretched_lines(lines: [Line], metrics: Metrics) -> List<Stretched> {
       every j in 0..i { found[j].number < each.number }
     }
 
-    stretches = line.glyphs.filter(glyph => glyph.has_space_after).map(glyph => glyph.adjustment)
+    stretches: List<Length> = line.glyphs
+      .filter(glyph => glyph.has_space_after)
+      .map(glyph => glyph.adjustment - kerns.after(glyph.symbol))
     if stretches.all(stretch => stretch == 0) { continue }
     found.push(Stretched { number, stretches, end: line.x + width_of(line, metrics) })
   }

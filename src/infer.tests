@@ -48,6 +48,24 @@ test "a letter that's kerned against the space keeps its width, and the space af
   expect found.metrics.width(symbol) == press.width(symbol)
 }
 
+test "a letter whose pairs are all kerned keeps the space after it" {
+  text = press.prose(1500)
+  more_kerns = Map.of_pairs([
+    (('y', 'o'), -20),
+    (('y', 'p'), -10),
+    (('y', 's'), -30),
+    (('y', ' '), each(0, -30)),
+  ])
+  found = layout_of(press.set(text, press.Style { more_kerns }))
+  expect found.text().words().list() == text.words().list()
+}
+
+test "so does a full stop, or the word I, in lines whose other gaps are kerned" {
+  text = press.prose(1500, each(u64(10869154461367542481), 5087028601425196133))
+  found = layout_of(press.set(text, press.Style { more_kerns: Map.of_pairs([(('e', ' '), 1)]) }))
+  expect found.text().words().list() == text.words().list()
+}
+
 test "y may be measured from the foot of the page" {
   var book = press.set(press.poem())
   for edit letter in book.pages[0] { letter.y = 80_000 - letter.y }

@@ -84,7 +84,7 @@ data SpaceKern { letter: Int where 0 <= it < 9, amount: Int where -55 <= it <= 5
 
 test "a font's kerns against the space add little, whatever they are and however lines are set" (
   seed: u64,
-  justified: press.Leftover,
+  justified: press.Leftover?,
   margin: Margin,
   kerns: [SpaceKern; 3],
 ) {

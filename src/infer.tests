@@ -66,6 +66,31 @@ test "so does a full stop, or the word I, in lines whose other gaps are kerned" 
   expect found.text().words().list() == text.words().list()
 }
 
+type LetterIndex = Int where 0 <= it < 8
+type PairKern = Int where -80 <= it <= 0
+
+// With a gap that's a quarter of a space tighter, the letter's other pairs are only three quarters
+// of a space shorter. Fonts do kern pairs by that much, so nothing could tell the two apart.
+type SpaceKern = Int where -55 <= it <= 55
+
+test "however a letter is kerned, the text has the words that were set" (
+  seed: u64,
+  justified: press.Leftover?,
+  letter: LetterIndex,
+  kerns: [PairKern; 5],
+  space_kern: SpaceKern,
+) {
+  text = press.prose(1500, seed)
+  first = Char("dehnrsty"[letter])
+  var more_kerns = Map.of_pairs([((first, ' '), Int(space_kern))])
+  for second in ",.abcdefghijklmnopqrstuvwxyz".chars {
+    more_kerns[(first, second)] = kerns[Int(second) % 5] - press.kern(first, second)
+  }
+
+  found = layout_of(press.set(text, press.Style { justified, more_kerns }))
+  expect found.text().words().list() == text.words().list()
+}
+
 test "y may be measured from the foot of the page" {
   var book = press.set(press.poem())
   for edit letter in book.pages[0] { letter.y = 80_000 - letter.y }

@@ -18,6 +18,6 @@
 - Empty pages are kept, and an empty file is a book with no pages.
 - An output file that exists is replaced, unless it's the input. That's refused under any name, and through a redirection such as `< book` or `>> book`. It can't be seen behind a pipe, as in `cat book |`, and the shell's `> book` empties the file before the program starts.
 - A letter and the space after it count as a pair, so they can have a rule.
-- `inspect` and `text` show inferences, which can differ from the font's own values where the book doesn't settle them. A letter that never has another after it has a width of 0. One that's mostly kerned has the kern in its width, and one that's only ever last in a word may have the space in it.
+- `inspect` and `text` show inferences, which can differ from the font's own values where the book doesn't settle them. A letter that never has another after it has a width of 0. One that's mostly kerned has the kern in its width, and one that's nearly always last in a word, or is kerned into the space by a quarter of it, may have the space in it. Then `text` runs those words together.
 - `text` prints a blank line for a gap of a line and a quarter or more, and a form feed after each page.
 - The models are part of the format. A change to one needs a new version number, and archives of versions 1 and 2 must stay readable. Version 2 is only written for a justified book whose list is more exact than its typesetter was, so an earlier pagepress can read every other book.

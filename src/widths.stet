@@ -24,7 +24,12 @@ pub fn infer(rows: [Row], typical: Typical) -> Metrics {
   metrics.space = natural_space(rows, metrics, typical) else space
   for number, row in rows {
     found = slack(row, metrics, typical)
-    own_space = median(found.word_gaps(typical)) else metrics.space
+    gaps = found.word_gaps(typical)
+    usual = median(gaps) else metrics.space
+
+    // A line that has a natural space wasn't stretched, even if most of its gaps are kerned.
+    is_natural = gaps.has(metrics.space) and 4 * (usual - metrics.space).abs() < metrics.space
+    own_space = if is_natural { metrics.space } else { usual }
     spacings[number] = Spacing { tracking: found.tracking, space: own_space }
   }
 
@@ -129,6 +134,9 @@ fn natural_space(rows: [Row], metrics: Metrics, typical: Typical) -> Length? {
 // One way to account for a step: as a width alone, or as a width and then a space.
 data Reading { symbol: Symbol, next: Symbol, width: Modest, has_space: Bool }
 
+// The support that a single step gives.
+const one_step = 16
+
 // A pair supports a width by the square root of its votes. By the votes themselves, one common
 // kerned pair could beat all the rest. By pairs alone, so could a coincidence of two stretched
 // lines.
@@ -136,7 +144,7 @@ data Reading { symbol: Symbol, next: Symbol, width: Modest, has_space: Bool }
 // A letter that's never last in a word has as many votes for a width that's a space too small. The
 // likelier reading gets a little more weight, so that a tie, or one stray step, can't decide that.
 fn Reading.support(self, votes: Votes) -> Votes {
-  weight = if @has_space == usually_ends_word(@symbol) { 17 } else { 16 }
+  weight = if @has_space == usually_ends_word(@symbol) { one_step + 1 } else { one_step }
   (weight * weight * votes).isqrt()
 }
 
@@ -184,32 +192,63 @@ fn vote(rows: [Row], spacings: [Spacing], usual_space: Length) -> Map<Symbol, Le
   widths
 }
 
-// If a letter is kerned against the space, its votes from the ends of words and from inside them
-// don't meet, and the winner may have the space in it. A well supported step that's about a space
-// shorter than the winner shows that, since no pair is kerned by so much.
+// If a letter is kerned, its votes from the ends of words and from inside them don't meet, and the
+// winner may have the space in it. Steps that are about a space shorter than the winner show that,
+// since no pair is kerned by so much. They count together, as each may have a kern of its own.
 fn widths_inside_words(
   readings: Map<Reading, Votes>,
   winners: Map<Symbol, Length>,
   winning_supports: Map<Symbol, Votes>,
   space: Length,
 ) -> Map<Symbol, Modest> {
+  var shorter = Map<Symbol, Votes>(), confirming = Map<Symbol, Votes>()
   var supports = Map<(Symbol, Modest), Votes>()
   for reading, votes in readings {
     winner = winners.get(reading.symbol) else continue
-    if not reading.has_space and 4 * (winner - space - reading.width).abs() < space {
-      add_votes(edit supports, (reading.symbol, reading.width), reading.support(votes))
+    support = reading.support(votes)
+    if reading.has_space {
+      if reading.width == winner { add_votes(edit confirming, reading.symbol, support) }
+      continue
+    }
+
+    // A step of less than half the letter is to an accent that's drawn over it.
+    kern = reading.width - (winner - space)
+    if 4 * kern >= space or reading.width + kern <= 0 { continue }
+    add_votes(edit shorter, reading.symbol, support)
+    if -4 * kern < space {
+      add_votes(edit supports, (reading.symbol, reading.width), support)
     }
   }
 
-  var widths = Map<Symbol, Modest>(), to_beat = copy winning_supports
-  for _, edit support in to_beat { support /= 4 }
+  var widths = Map<Symbol, Modest>(), best = Map<Symbol, Votes>()
+  for symbol, winner in winners {
+    width = Modest.of(winner - space) else continue
+    evidence = Evidence {
+      winning: winning_supports.get(symbol) else 0,
+      confirming: confirming.get(symbol) else 0,
+      shorter: shorter.get(symbol) else 0,
+    }
+
+    if width > 0 and evidence.shows_space_in_width() { widths[symbol] = width }
+  }
+
+  // A step that's hardly kerned, if there is one, is a better measure of the width.
   for (symbol, width), support in supports {
-    if to_beat.get(symbol) is some(rival) and rival >= support { continue }
-    to_beat[symbol] = support
+    if not widths.has(symbol) or support <= (best.get(symbol) else 0) { continue }
+    best[symbol] = support
     widths[symbol] = width
   }
 
   widths
+}
+
+// The support for a letter's winning width, the part of that which is from steps a space longer,
+// and the support for steps about a space shorter.
+data Evidence { winning: Votes, confirming: Votes, shorter: Votes }
+
+fn Evidence.shows_space_in_width(self) -> Bool {
+  // Less is needed if few steps confirm the winner, but more than two that were shortened by hand.
+  @shorter > min(@winning / 4, @winning / 16 + @confirming + 2 * one_step)
 }
 
 // A book has far fewer letters than this, since it's held in memory.

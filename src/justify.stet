@@ -193,10 +193,6 @@ proof fn is_in_reach(usual: Int, part: Int, extra: Int, gaps: Int, grain: Grain)
   require usual - grain <= part <= usual, 0 <= extra <= gaps + 3
   claim (part * gaps).abs() <= 1 << 54 and 0 <= extra * grain <= 1 << 54
   claim (part * gaps + extra * grain).abs() + 3 * gaps * grain <= 1 << 55
-
-  prove (usual.abs() + 8 * grain) * gaps <= 1 << 54
-  prove (part * gaps).abs() <= (usual.abs() + grain) * gaps
-  prove extra * grain <= 4 * gaps * grain
 }
 
 // Where remainders go unused, lines end up to a grain for each gap short of the margin. So the

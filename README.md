@@ -18,7 +18,7 @@ A book is UTF-8 text. A line `page` begins each page, and each letter has a line
     154.480 72.000 L
     161.590 72.000 o
 
-X is where the letter starts, and Y is its baseline, measured from either end of the page in any unit. A letter is one Unicode character. Spaces aren't listed.
+X is where the letter starts, measured from the left. Y is its baseline, measured from the head or the foot of the page. Any unit will do. A letter is one Unicode character. Spaces aren't listed.
 
 ## What to expect
 The first two are English prose that groff justified, kerned and hyphenated. The times are for a slow shared machine.
@@ -29,10 +29,10 @@ The first two are English prose that groff justified, kerned and hyphenated. The
 | 146 pages | 5,791,727 | 916,824 | 75,792 | 74,119 | 1.1 s | 0.5 s |
 | One sonnet | 7,158 | 1,696 | 421 | 330 | under 0.01 s | under 0.01 s |
 
-A letter that's scattered at random costs a little more than the bits of its coordinates. If a book's coordinates were rounded after it was set, the rounding has to be stored too, which added 40% to the first book. The whole book is held in memory: ten million letters took 30 s and 1.1 GB.
+A letter that's scattered at random costs a little more than the bits of its coordinates. If a book's coordinates were rounded after it was set, the rounding has to be stored too, which added 40% to the first book. Several fonts, lines that aren't drawn from left to right, and justifying between letters cost more too, as NOTES.md says. The whole book is held in memory: ten million letters took 30 s and 1.1 GB.
 
 ## What's proved, checked and tested
-The proofs don't cover running out of memory. A forged archive, like a very repetitive book, can stand for thousands of times its own size.
+The proofs don't cover running out of memory. A forged archive, like a very repetitive book, can take a million times its own size in memory: one of 260 bytes took 250 MB.
 
 ### Every letter comes back
 **Proved:**

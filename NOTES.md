@@ -4,7 +4,7 @@
 - **What do the press's files look like?** The spec doesn't say, so a book is a text file with a line `X Y LETTER` for each letter and a line `page` before each page. If the press has another format, only src/book.stet has to change.
 - **Does a letter have a font or a size?** The spec names neither, so a letter is one Unicode character and a book has one set of widths. Other type comes back exactly, but is paid for as corrections, and `text` may split or join its words. A book with a tenth of its paragraphs in italic cost 14% more than its text, and one that's half italic 60%. The alternative is several sets of widths, in a new version of the format.
 - **Are the press's coordinates exact, or rounded from something finer?** The spec says exact, so widths are whole numbers of the book's smallest unit. Rounded coordinates still come back exactly, but cost about a bit more for each letter.
-- **Is every line drawn from left to right?** I took it so. In a book that's drawn from right to left, as Hebrew may be, or downward, nearly every letter is a line of its own. It comes back exactly, but costs 2.5 to 5 times its text, and `text` prints a letter to a line. The alternative is to store a direction for each line.
+- **Is every line drawn from left to right?** I took it so. In a book that's drawn from right to left, as Hebrew may be, or downward, nearly every letter is a line of its own. It comes back exactly, but costs three to six times its text, and `text` prints a letter to a line. The alternative is to store a direction for each line.
 - **Does the press justify only between words?** I took it so. If a line's spare room is also spread unevenly between its letters, the book costs twice its text. The alternative is another way of sharing.
 - **Does the press's font kern a letter against the space before it?** A pair is a letter and what follows it, so a kern between a space and a T can't be a rule. Such kerns added 3% to a book in Times, and `inspect` counts them as hand adjustments. The alternative is a second kind of rule.
 - **Will the press open archives from strangers?** I took it that it won't. Nothing limits the memory that an archive can ask for, and `text` prints any control characters in a book as they are. The alternatives are a limit on a book's size, which the spec doesn't give, and escaping them as `inspect` does.

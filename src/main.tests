@@ -37,6 +37,55 @@ test "inspect and text show what was recovered" with scenarios {
   })
 }
 
+const cloud_pages: [u8] = embed "../examples/short/cloud.pages"
+const imprint_pages: [u8] = embed "../examples/short/imprint.pages"
+const stream_pages: [u8] = embed "../examples/short/stream.pages"
+const dark_pages: [u8] = embed "../examples/short/dark.pages"
+
+// Each is in another type, and has letters that are only ever last in a word, or never are.
+test "text prints the words of a few lines as they were set" with scenarios {
+  (listed, text) = each(
+    (
+      cloud_pages,
+      """
+        I wandered lonely as a cloud
+        That floats on high o'er vales and hills,
+        When all at once I saw a crowd,
+        A host, of golden daffodils;
+        """,
+    ),
+    (
+      imprint_pages,
+      """
+        This edition was set in 1987 and
+        printed in 1988 on a hand press
+        as the last of 10 small books
+        """,
+    ),
+    (
+      stream_pages,
+      """
+        In a field by the river my love did stand,
+        And on my leaning shoulder she laid her hand.
+        """,
+    ),
+    (
+      dark_pages,
+      """
+        The woods are lovely, dark and deep,
+        But I have promises to keep,
+        And miles to go before I sleep,
+        """,
+    ),
+  )
+
+  with_tool(() => {
+    expect run_command("compress - packed", input: listed.utf8_lossy()) == CommandResult {}
+    expect run_command("text packed") == CommandResult { stdout: "{text}\n\u{c}" }
+    expect run_command("decompress packed -") == CommandResult { stdout: listed.utf8_lossy() }
+  })
+}
+
 test "a run that fails says why, and leaves the files as they were" with scenarios {
   with_tool(() => {
     expect run_command("compress bad old") == failure(1, "line 2: expected `page` or `X Y LETTER`")

@@ -36,6 +36,29 @@ pub fn width(char: Char) -> Int {
   }
 }
 
+// The letters and digits of Times, whose proportions the program takes to be usual.
+pub fn times_widths() -> Map<Char, Int> {
+  var widths = Map<Char, Int>()
+  for (thousandths, letters) in [
+    (278, "ijlt"),
+    (333, "frI"),
+    (389, "sJ"),
+    (444, "acez"),
+    (500, "bdghknopquvxy0123456789"),
+    (556, "FPS"),
+    (611, "ELTZ"),
+    (667, "BCR"),
+    (722, "wADGHKNOQUVXY"),
+    (778, "m"),
+    (889, "M"),
+    (944, "W"),
+  ] {
+    for char in letters.chars { widths[char] = thousandths }
+  }
+
+  widths
+}
+
 pub table kern(first: Char, second: Char) -> Int {
   'T' | 'o' => -80
   'a' | 'v' => -20
@@ -52,6 +75,9 @@ pub data Style {
   is_kerned: Bool = true,
   justified: Leftover? = none,
   margin: Int = right_margin,
+
+  // Widths in place of the font's own.
+  widths: Map<Char, Int> = Map(),
 
   // Kerns besides the usual ones. The second of a pair may be a space.
   more_kerns: Map<(Char, Char), Int> = Map(),
@@ -140,7 +166,7 @@ fn set_word(edit page: List<Letter>, word: Str, start: Int, y: Int, style: Style
     if style.is_kerned { x += kern(last, char) }
     x += style.more_kerns.get((last, char)) else 0
     page.push(Letter { symbol: char, x, y })
-    x += width(char)
+    x += style.widths.get(char) else width(char)
     last = char
   }
 

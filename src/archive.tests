@@ -79,6 +79,14 @@ test "so does a ragged one in which a kerned gap is taken for the space" {
   expect round_trip(book) < size_of_text(infer.layout_of(book).text()) * 106 / 100
 }
 
+test "so does one with letters that are only ever last in a word" {
+  text = press.prose(3000).replace("It ", "I ").replace("apron ", "1987 ") + "in 10 books"
+  style = press.Style { widths: press.times_widths(), justified: each(none, :to_first) }
+  book = press.set(text, style)
+  expect infer.layout_of(book).text().words().list() == text.words().list()
+  expect round_trip(book) < size_of_text(infer.layout_of(book).text()) * 106 / 100
+}
+
 type Margin = Int where 19_200 <= it <= press.right_margin
 data SpaceKern { letter: Int where 0 <= it < 9, amount: Int where -55 <= it <= 55 }
 

@@ -5,8 +5,9 @@
 import ./book { Book }
 import ./justify
 import ./layout { Glyph, Layout, Line, Metrics, Opening, can_be_stored, letters_on }
+import ./proportions
 import ./rows { Row, Typical }
-import ./widths { Slack }
+import ./widths { Tracking }
 import ./numbers
 
 pub fn layout_of(book: Book) -> Layout {
@@ -16,7 +17,12 @@ pub fn layout_of(book: Book) -> Layout {
 
   typical = rows.typical_step(book)
   found = rows.find(book, typical)
-  metrics = Metrics { ..widths.infer(found, typical), line_spacing: rows.line_spacing(found) }
+  measured = widths.infer(found, typical)
+  metrics = Metrics {
+    widths: proportions.narrow(measured, found, typical),
+    space: measured.space,
+    line_spacing: rows.line_spacing(found),
+  }
 
   var lines = List<Line>()
   for done, row in found {
@@ -28,7 +34,11 @@ pub fn layout_of(book: Book) -> Layout {
     }
 
     opens = opening(lines, row, metrics.line_spacing)
-    lines.push(describe(row, opens, metrics, typical))
+
+    // A narrowed letter's gap could hide that a short line is letterspaced, and split all its
+    // words.
+    tracking = widths.slack(row, measured, typical).tracking
+    lines.push(describe(row, opens, tracking, metrics, typical))
   }
 
   justify.find_margins(edit lines, metrics)
@@ -50,7 +60,13 @@ fn opening(earlier: [Line], row: Row, line_spacing: numbers.Length) -> Opening {
   if line_spacing != 0 and 4 * drop >= 5 * line_spacing.abs() { :stanza } else { :line }
 }
 
-fn describe(row: Row, opens: Opening, metrics: Metrics, typical: Typical) -> Line {
+fn describe(
+  row: Row,
+  opens: Opening,
+  tracking: Tracking,
+  metrics: Metrics,
+  typical: Typical,
+) -> Line {
   proved require metrics.space.abs() < 1 << 53
   proved require widths.are_modest(metrics.widths) and widths.has_widths(row, metrics.widths)
   claim result.is_as_measured(metrics)
@@ -58,13 +74,13 @@ fn describe(row: Row, opens: Opening, metrics: Metrics, typical: Typical) -> Lin
     and result.baseline == row.baseline
     and result.letters(metrics) == row.letters
 
-  Slack { tracking, extras } = widths.slack(row, metrics, typical)
   var glyphs = List<Glyph>()
   for at, letter in row.letters {
     invariant glyphs.size == at
       and every i, glyph in glyphs { describes(glyph, row, i, tracking, metrics) }
 
-    extra = if at < extras.size { extras[at] } else { 0 }
+    is_last = at + 1 == row.letters.size
+    extra = if is_last { 0 } else { row.step(at) - metrics.width(letter.symbol) - tracking }
     has_space_after = widths.is_word_gap(extra, typical)
     glyphs.push(Glyph {
       symbol: letter.symbol,

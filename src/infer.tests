@@ -186,3 +186,13 @@ test "a letterspaced line keeps its words, and needs one number" {
   expect layout.lines[0].tracking == tracking
   expect layout.lines[1..].all(line => line.tracking == 0)
 }
+
+test "so does a short one that has a narrowed letter" {
+  text = "I saw\nthe sea was as wide as I saw it\nand I was away as the waves were\n"
+  var book = press.set(text, press.Style { widths: press.times_widths(), is_kerned: false })
+  for at, edit letter in book.pages[0][..4] { letter.x += at * 200 }
+
+  layout = layout_of(book)
+  expect layout.text() == text + "\u{c}"
+  expect layout.lines[0].tracking == 200
+}

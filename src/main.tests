@@ -86,6 +86,24 @@ test "text prints the words of a few lines as they were set" with scenarios {
   })
 }
 
+test "inspect shows a letter's width without the space" with scenarios {
+  with_tool(() => {
+    _ = run_command("compress - packed", input: cloud_pages.utf8_lossy())
+    expect run_command("inspect packed").stdout.lines().has(each("  A 7.220", "  I 3.330"))
+  })
+}
+
+// An earlier pagepress wrote this, so never write it again.
+const cloud_packed: [u8] = embed "../examples/short/cloud.packed"
+
+test "an archive that's already written keeps the text that it has" with scenarios {
+  with_tool(() => {
+    scenarios.write_file("packed", cloud_packed)
+    expect run_command("text packed").stdout.starts_with("Iwandered lonelyas a cloud\n")
+    expect run_command("decompress packed -") == CommandResult { stdout: cloud_pages.utf8_lossy() }
+  })
+}
+
 test "a run that fails says why, and leaves the files as they were" with scenarios {
   with_tool(() => {
     expect run_command("compress bad old") == failure(1, "line 2: expected `page` or `X Y LETTER`")

@@ -13,7 +13,7 @@ pub fn is_word_gap(beyond_width: Int, typical: Int) -> Bool { beyond_width > typ
 
 // A letter that never has another after it gets a width of zero.
 pub fn infer(rows: [Row], typical: Typical) -> Metrics {
-  claim result.space.abs() < 1 << 53
+  claim 0 <= result.space < 1 << 53
   claim are_modest(result.widths) and every row in rows { has_widths(row, result.widths) }
 
   space = guess_space(rows, typical)
@@ -47,7 +47,7 @@ pub spec fn has_widths(row: Row, widths: Map<Symbol, Length>) -> Bool {
 
 type Modest = Int where -(1 << 53) < it < 1 << 53
 
-type Tracking = Int where -(1 << 52) < it < 1 << 52
+pub type Tracking = Int where -(1 << 52) < it < 1 << 52
 
 data Spacing { tracking: Tracking, space: Size }
 

@@ -1,0 +1,77 @@
+import ./book { Letter }
+import ./press
+
+const typical = 400
+
+// Each letter is in a line of its own, with a gap after it if it's among the spaced ones.
+fn narrowed(found: [(Symbol, Length)], space: Length, spaced: Str = "") -> Map<Symbol, Length> {
+  lines: List<List<Letter>> = found.map(((symbol, width)) => {
+    gap = if spaced.contains("{symbol}") { typical } else { 0 }
+    [Letter { symbol, x: -width, y: 0 }, Letter { symbol, x: gap, y: 0 }]
+  })
+
+  var set_rows = List<Row>()
+  for letters in lines { set_rows.push(Row { page: 0, letters, baseline: 0 }) }
+  narrow(Metrics { widths: Map.of_pairs(copy found), space }, set_rows, typical)
+}
+
+test "the usual widths are those of Times, and no other character has one" {
+  times = press.times_widths()
+  for code in 33..0x500 {
+    symbol = Symbol.of(Char.of(u32(code)) else continue) else continue
+    expect usual_width(symbol) == times.get(symbol)
+  }
+}
+
+test "a letter is narrowed from two thirds of a space over its usual width" {
+  (found, expected) = each((1199, 1199), (1200, 900), (2000, 1700))
+  expect narrowed([('a', 888), ('b', 1000), ('y', found)], 300).get('y') == expected
+}
+
+test "neither the scale nor two thirds of the space is rounded" {
+  // The scale is 100 / 333, so y's usual width is 150.15, and its limit is 216.82.
+  expect narrowed([('f', 100), ('y', 216)], 100).get('y') == 216
+  expect narrowed([('f', 100), ('y', 217)], 100).get('y') == 117
+
+  // Here the limit is 217.48.
+  expect narrowed([('f', 100), ('y', 217)], 101).get('y') == 217
+}
+
+test "the scale is the lower middle value, among listed letters that have a width" {
+  expect narrowed([('b', 500), ('y', 750), ('.', 900), ('é', 900)], 250).get('y') == 500
+  expect narrowed([('b', 0), ('d', 0), ('g', -5), ('y', 750)], 250).get('y') == 750
+}
+
+test "a wide letter is left alone if it has a space, isn't listed or would have no width" {
+  expect narrowed([('b', 500), ('y', 750)], 250, spaced: "y").get('y') == 750
+  expect narrowed([('b', 500), ('é', 750)], 250).get('é') == 750
+  expect narrowed([('b', 100), ('y', 600)], 600).get('y') == 600
+  expect narrowed([('b', 100), ('y', 601)], 600).get('y') == 1
+}
+
+data Sample { letter: Int where 0 <= it < 64, width: Int where -1 <= it <= 30, is_spaced: Bool }
+type SmallSpace = Int where 0 <= it <= 12
+
+test "the widths are those that the owner's rule gives, in any unit" (
+  samples: List<Sample>,
+  small_space: SmallSpace,
+) {
+  unit = each(1, 30_000_000_000_000)
+  (usual, space) = (press.times_widths(), small_space * unit)
+  symbols = usual.keys() + ['.', 'é']
+  small = Map.of(samples, sample => (Symbol(symbols[sample.letter]), Int(sample.width)))
+  spaced = samples.filter(sample => sample.is_spaced).map(sample => "{symbols[sample.letter]}")
+  result = narrowed(small.map((symbol, width) => (symbol, width * unit)), space, spaced.join(""))
+
+  // The lower median is the least ratio that at least half of them are no greater than.
+  ratios = small.filter_map((symbol, width) => (width, try usual.get(symbol))).filter(r => r.0 > 0)
+  upper = ratios.filter(r => 2 * ratios.count(s => s.0 * r.1 <= r.0 * s.1) >= ratios.size)
+  scale = upper.first_where(r => upper.all(s => r.0 * s.1 <= s.0 * r.1))
+  for symbol, width in small {
+    has_space_in_it = usual.get(symbol) is some(own)
+      and scale is some((above, below))
+      and 3 * width * below >= 3 * own * above + 2 * small_space * below
+    is_narrowed = has_space_in_it and not spaced.has("{symbol}") and width - small_space > 0
+    expect result.get(symbol) == width * unit - if is_narrowed { space } else { 0 }
+  }
+}

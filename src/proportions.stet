@@ -59,6 +59,22 @@ pub fn narrow(found: Metrics, rows: [Row], typical: Typical) -> Map<Symbol, Leng
   proved require are_modest(found.widths) and every row in rows { has_widths(row, found.widths) }
   claim are_modest(result) and every row in rows { has_widths(row, result) }
 
+  // A letter that has a space after it anywhere in the book keeps its width.
+  claim every row in rows {
+    every at, extra in slack(row, found, typical).extras {
+      symbol = row.letters[at].symbol
+      if is_word_gap(extra, typical) { result.get(symbol) == found.widths.get(symbol) }
+    }
+  }
+
+  // Only a listed letter changes, and then by just one space, and never to zero or less.
+  claim every symbol, width in found.widths {
+    result.get(symbol) == width
+      or usual_width(symbol) is not none
+        and width > found.space
+        and result.get(symbol) == width - found.space
+  }
+
   var narrowed = copy found.widths
   scale = scale_of(found) else return narrowed
   for symbol, width in found.widths {

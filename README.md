@@ -31,6 +31,8 @@ The first two are English prose that groff justified, kerned and hyphenated. The
 
 A letter that's scattered at random costs a little more than the bits of its coordinates. If a book's coordinates were rounded after it was set, the rounding has to be stored too, which added 40% to the first book. Several fonts, lines that aren't drawn from left to right, and justifying between letters cost more too, as NOTES.md says. The whole book is held in memory: ten million letters took 30 s and 1.1 GB.
 
+Where a letter is only ever last in its word, like the I of "I wandered", the coordinates can't settle its width. So each of a to z, A to Z and 0 to 9 is compared with its usual width, by a rule that NOTES.md gives, and one that's far too wide is taken to have the space in it. Words may still be joined or split in other scripts, in type of unusual proportions, and in a book of several types. That can also happen after a mark such as a dash, and at a rare letter in justified lines. An archive keeps the text that it was written with, so decompress an older one and compress it again to mend its words.
+
 ## What's proved, checked and tested
 The proofs don't cover running out of memory. A forged archive, like a very repetitive book, can take a million times its own size in memory: one of 260 bytes took 250 MB.
 
@@ -56,6 +58,11 @@ The proofs don't cover running out of memory. A forged archive, like a very repe
 ### A plainly set book costs little more than its text
 This is **only tested,** along with the inferences, against a typesetter in the tests and against groff. It's **proved** that each way of sharing out a justified line's spare room keeps the gaps' shares within one grain of each other. A grain is the least that the typesetter adds to a gap. The shares use every whole grain of the spare room, or all but the remainder in the one way that leaves that unused.
 
+### The text has the words that were set
+**Proved:** the rule of usual widths never changes the width of a letter that has a gap after it anywhere in the book, as measured with the widths that were found. It only changes a letter that has a usual width, by just one word space, and never to zero or less.
+
+**Only tested:** the table of usual widths, the book's scale and which letters are too wide, against a plain model of the rule. So is that `text` then has the right words, on generated books in Times and on the four in examples/short/.
+
 ### A damaged file is refused
 **Proved:**
 - A file is only decoded if it has the header of version 1 or 2 and its CRC-32 matches.
@@ -69,14 +76,14 @@ This is **only tested,** along with the inferences, against a typesetter in the 
 **Only tested:** that this test sees through links and redirections, and that after a kill, a power cut or a failing disk, an output file is whole, and is the old one or the new one.
 
 ### Earlier archives stay readable
-This is **only tested,** on the archives in examples/version1/ and version2/, which use every kind of line and both limits of the text model's tables.
+This is **only tested,** on the archives in examples/version1/ and version2/, which use every kind of line and both limits of the text model's tables. One in examples/short/ shows that an archive keeps its text.
 
 ## The code
 | In src/ | Job |
 |-|-|
 | book | The list of letters |
 | layout, sharing | A book as its typesetter would describe it, and typesetting that |
-| infer, rows, widths, justify, space_kerns | From coordinates to a layout |
+| infer, rows, widths, proportions, justify, space_kerns | From coordinates to a layout |
 | kerning, price | Which pair adjustments are worth a rule |
 | archive, corrections, placement | The compressed format |
 | text_model, numbers, coder | The models and the arithmetic coder |

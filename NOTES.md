@@ -1,19 +1,25 @@
 # Notes
 
 ## Open questions about the spec
-- **Should the usual widths give way where they make a book dearer?** I took it that they don't, since the owner asked for one simple rule. In type of unusual proportions, a wide letter that's never last in a word gets a space after it, and those false gaps have to be paid for. With Times's v made two fifths wider, a justified book cost 10% more than its text, and not 2%. In groff's 33 text fonts, the same book cost at most 2.4% more than its text. The alternative is to compress a book both ways, and keep the rule only where it costs little.
+None.
 
 ## Rules that must always hold
-1. Every letter comes back at its exact coordinates, on its page, in its original drawing order, however it was scattered.
+1. Every letter comes back in the type that it was listed in, at its exact coordinates, on its page, in its original drawing order, however it was scattered.
 2. A pair adjustment is stored as a rule only when that's cheaper than correcting each occurrence.
-3. A plainly set book costs little more than its text.
+3. A plainly set book costs little more than its text, in one type or in several named ones.
 4. A damaged file is refused. It never gives me a different book, and never crashes the program.
 5. A run that fails leaves my files as they were.
-6. The usual widths never change the width of a letter that already has a space after it somewhere in the book.
+6. The usual widths never change the width of a letter that already has a space after it, in that type, somewhere in the book.
+7. A book whose letters are all `plain` gives the same archive and the same report as it did before a list could name types.
 
 ## Other rules
 - The list of letters is the press's format, and its coordinates are exact. Rounded ones still come back exactly, but may cost about a bit more for each letter.
-- A letter has no font or size in the list, and for now a book has one set of widths. Other type comes back exactly, but is paid for as corrections: 14% more than the text with a tenth of the paragraphs in italic, and 60% with half.
+- A line `type NAME` gives the type of the letters after it, across pages, and may stand anywhere. Letters before any are in `plain`. A name is 1 to 40 ASCII letters, digits, hyphens, dots or underscores, and begins with a letter. Case matters, a name says nothing about widths, and a book may have any number of types. Any other line that begins with the word `type` is refused.
+- `decompress` writes a `type` line directly before each letter whose type differs from the previous letter's, or from `plain` for the first, and nowhere else. So a type that no letter uses isn't kept. `text --types` prints `{NAME}` directly before the same letters, and a `{` of the book's own as `{{`.
+- Each type has its own widths, word space and pair rules, which are inferred from its own letters. Whether a gap is a space is judged by the size of the type before it. A change of type isn't itself a space or a new line, and its line can still be justified, centered or letterspaced.
+- A pair rule holds only in its own type, and not between letters of two types.
+- With its five types named, a collection like the press's takes at most a fifth more than it does in one type. Other type that the list doesn't name comes back exactly, but is paid for as corrections: 14% more than the text with a tenth of the paragraphs in italic, and 60% with half.
+- If any letter isn't `plain`, `inspect` gives `types: N`, and then each type in order of first use, with its name, number of letters, word space, widths and pair rules. Its parts of the bytes then have a line for the names and the changes of type.
 - Lines run from left to right, and are justified between words only. Other books must come back exactly, and may cost more. One that's drawn from right to left or downward costs three to six times its text, and `text` prints a letter to a line. One that's also justified between letters costs twice its text.
 - The press opens only its own archives. So there's no limit on memory, and `text` prints a book's characters as they are, even control characters.
 - A coordinate is a plain decimal number. Written with as many places as the book's most exact one, it can have at most 15 digits, and a book with a longer one is refused.
@@ -22,7 +28,8 @@
 - An output file that exists is replaced, unless it's the input. That's refused under any name, and through a redirection such as `< book` or `>> book`. It can't be seen behind a pipe, so `cat book | pagepress compress - book` replaces the book with an archive that restores it. The shell's `> book` empties the file before the program starts.
 - A letter and the space after it count as a pair, so they can have a rule. A kern between a space and the next letter needs no rule, and `inspect` counts it as a hand adjustment.
 - `inspect` and `text` show inferences, which can differ from the font's own values where the book doesn't settle them. A letter that never has another after it has a width of 0. One that's mostly kerned has the kern in its width. One that's nearly always last in a word, or is kerned into the space by a quarter of it, may have the space in it, and unless the next rule takes that out, `text` runs those words together.
-- The letters a to z, A to Z and 0 to 9 have usual widths, which are listed in src/proportions.stet. A book's scale is the median of found width ÷ usual width, over those whose found width is above zero, and of two middle values it's the lower. If one of them never has a space after it, and its found width exceeds its scaled usual width by two thirds of the word space or more, its width is one word space less, provided that this leaves it above zero. Its gaps are found from that width. Nothing is rounded, and the end of a line isn't a space.
+- The letters a to z, A to Z and 0 to 9 have usual widths, which are listed in src/proportions.stet. This rule applies within each type. A type's scale is the median of found width ÷ usual width, over those whose found width is above zero, and of two middle values it's the lower. If one of them never has a space after it, and its found width exceeds its scaled usual width by two thirds of the word space or more, its width is one word space less, provided that this leaves it above zero. Its gaps are found from that width. Nothing is rounded, and the end of a line isn't a space.
+- The usual widths don't give way where they make a book dearer. With Times's v made two fifths wider, a justified book cost 10% more than its text, and not 2%.
 - That rule changes how no other character is read, nor any line's letterspacing. An archive that's already written keeps the text that it has.
 - `text` prints a blank line for a gap of a line and a quarter or more, and a form feed after each page.
-- The models are part of the format. A change to one needs a new version number, and archives of versions 1 and 2 must stay readable. Version 2 is only written for a justified book whose list is more exact than its typesetter was, so an earlier pagepress can read every other book.
+- The models are part of the format. A change to one needs a new version number, and archives of versions 1 to 3 must stay readable. Versions 1 and 2 open as all `plain`. Version 3 is only written for a book with a letter that isn't `plain`, and version 2 for a justified book whose list is more exact than its typesetter was, so an earlier pagepress can read every other book.

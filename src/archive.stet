@@ -1,8 +1,10 @@
 // The compressed file:
 //
 //   3 bytes   "PGP"
-//   1 byte    the format's version, which is 1, or 2 if justified lines have their grains
-//   the body  one arithmetic-coded stream: the text, and then what `code_geometry` describes
+//   1 byte    the format's version, which is 1, or 2 if justified lines have their grains, or 3 if
+//             they do and the letters have types
+//   the body  one arithmetic-coded stream: the text, any types' names and the changes between them,
+//             and then what `code_geometry` describes
 //   4 bytes   the CRC-32 of all that's before it, lowest byte first
 import crc
 import ./book { Book, Places }
@@ -16,13 +18,14 @@ import ./placement
 import ./price
 import ./tally
 import ./text_model
+import ./type_changes
 import ./widths
 
 const magic = "PGP"
 const header_size = 4
 const checksum_size = 4
 
-type Version = u8 where 1 <= it <= 2
+type Version = u8 where 1 <= it <= 3
 
 pub table Refusal | message: Str {
   not_an_archive  | "this isn't a compressed book"
@@ -32,6 +35,7 @@ pub table Refusal | message: Str {
 
 pub table Part | description: Str {
   text         | "text"
+  types        | "names and changes of type"
   metrics      | "widths and spacing"
   rules        | "pair rules"
   corrections  | "corrections"
@@ -47,6 +51,8 @@ pub fn Contents.size_of(self, part: Part) -> Int {
 }
 
 pub fn compress(book: Book) -> List<u8> {
+  proved require book.is_sound()
+
   // The press may delete its original, so the result is decompressed and compared on every call.
   claim gives_back(result, book)
 
@@ -87,15 +93,28 @@ fn write(take layout: Layout, take plan: Plan) -> List<u8> {
   proved require plan.needs_every_rule(layout.lines)
   proved require can_be_stored(layout.lines, layout.metrics)
 
-  has_grains = layout.lines.any(line => line.justified is some(justified) and justified.grain > 1)
-  version: Version = if has_grains { 2 } else { 1 }
+  version = version_for(layout)
   var encoder = Encoder()
   text_model.write(edit encoder, layout.text())
+  if version >= 3 {
+    type_changes.write_names(edit encoder, layout.type_names)
+    type_changes.code(edit encoder, edit layout.lines, layout.type_names) catch _ {
+      panic("a letter's type has no name")
+    }
+  }
+
   _ = code_geometry(edit encoder, version, edit layout, edit plan) catch _ {
     panic("a length in a book's layout is out of range")
   }
 
   seal(version, encoder.finish())
+}
+
+// The earliest version that can hold the layout, so that as many programs as possible can read it.
+fn version_for(layout: Layout) -> Version {
+  if not layout.type_names.are_just_plain() { return 3 }
+  has_grains = layout.lines.any(line => line.justified is some(justified) and justified.grain > 1)
+  if has_grains { 2 } else { 1 }
 }
 
 fn seal(version: Version, body: [u8]) -> List<u8> {
@@ -110,7 +129,7 @@ fn seal(version: Version, body: [u8]) -> List<u8> {
 pub spec fn is_sealed(bytes: [u8]) -> Bool {
   bytes.size >= 8
     and bytes[..3] == [0x50, 0x47, 0x50]
-    and bytes[3] is 1 | 2
+    and bytes[3] is 1 | 2 | 3
     and little_endian(bytes[bytes.size - 4..]) == crc.crc32(0, bytes[..bytes.size - 4])
 }
 
@@ -137,14 +156,20 @@ fn read_body(version: Version, body: [u8]) -> Contents fails Damaged {
   var decoder = Decoder(body)
   text = text_model.read(edit decoder).into_text() else fail Damaged {}
   var layout = Layout.from_text(text)
+  text_end = decoder.bytes_used()
+  if version >= 3 {
+    layout.type_names = type_changes.read_names(edit decoder)
+    type_changes.code(edit decoder, edit layout.lines, layout.type_names)
+  }
+
   var plan = Plan.blank(layout.lines)
-  part_ends = code_geometry(edit decoder, version, edit layout, edit plan)
+  later_ends = code_geometry(edit decoder, version, edit layout, edit plan)
   decoder.finish()
-  Contents { layout, plan, part_ends }
+  Contents { layout, plan, part_ends: [text_end] + later_ends }
 }
 
-// Codes all that comes after the text, and returns where each Part ended. An encoder leaves the
-// layout and the plan meaning what they did, and a decoder fills them in.
+// Codes all that comes after the types, and returns where they and each later Part ended. An
+// encoder leaves the layout and the plan meaning what they did, and a decoder fills them in.
 fn code_geometry<C: Coder>(
   edit coder: C,
   version: Version,

@@ -4,6 +4,7 @@ import ./layout { Align, Glyph, Justified, Line, Opening }
 import ./press
 import ./report
 import ./sharing { Sharing }
+import ./types { Names }
 
 fn round_trip(book: Book) -> Int {
   bytes = compress(book)
@@ -17,10 +18,24 @@ fn size_of_text(text: Str) -> Int {
   encoder.finish().size
 }
 
-test "any book comes back exactly" (book: Book) { _ = round_trip(book) }
+test "any book comes back exactly" (book: Book) {
+  _ = round_trip(press.with_named_types(book))
+  _ = round_trip(press.with_named_types(Book { ..book, type_names: Names {} }))
+}
 
 test "any doodle comes back exactly" (strokes: List<press.Stroke>) {
   _ = round_trip(press.doodle(strokes))
+}
+
+test "so does one in several types" (strokes: List<press.TypedStroke>) {
+  _ = round_trip(press.typed_doodle(strokes))
+}
+
+test "so does a poem in which every letter has a type of its own" {
+  var book = press.set(press.poem())
+  book.type_names = press.type_names(book.pages[0].size)
+  for at, edit letter in book.pages[0] { letter.type_id = at }
+  _ = round_trip(book)
 }
 
 test "letters at the corners of the range come back exactly" (corners: List<(u8, u8)>) {
@@ -294,14 +309,24 @@ test "the second version is only written for a book that needs it" {
   expect compress(press.in_finer_unit(book, 10))[magic.size] == 2
 }
 
-fn small_archive() -> List<u8> {
+test "the third version is only written for a book that has types" {
+  expect small_archive(has_types: false)[magic.size] == 1
+  expect small_archive(has_types: true)[magic.size] == 3
+}
+
+fn small_archive(has_types: Bool) -> List<u8> {
   var book = press.set("To the wall,\n\nto the tide")
   book.pages[0][3].y += 5
+  if has_types {
+    book.type_names = press.type_names(2)
+    for edit letter in book.pages[0][5..12] { letter.type_id = 1 }
+  }
+
   compress(book)
 }
 
 test "a file with any bit flipped, or cut short anywhere, is refused" {
-  bytes = small_archive()
+  bytes = small_archive(has_types: each(false, true))
   for at in 0..bytes.size {
     expected: Refusal = if at < magic.size { :not_an_archive } else { :damaged }
     expect refusal(bytes[..at]) == expected
@@ -321,16 +346,16 @@ fn refusal(bytes: [u8]) -> Refusal? {
 }
 
 test "a later version's file is refused as such" {
-  var bytes = concat([magic, [each(u8(0), 3), 0]])
+  var bytes = concat([magic, [each(u8(0), 4), 0]])
   bytes.put_le32(crc.crc32(0, bytes))
   expect refusal(bytes) == :unknown_version
 }
 
 // The checksum would keep these from the decoder, so it's made to match.
 test "a forged file doesn't crash or hang the decoder" (position: u16, garbage: List<u8>) {
-  bytes = small_archive()
+  bytes = small_archive(has_types: each(false, true))
   (_, body) = unseal(bytes)
-  forged = seal(each(1, 2), concat([body[..Int(position) % body.size], garbage]))
+  forged = seal(each(1, 2, 3), concat([body[..Int(position) % body.size], garbage]))
   _ = tasks.isolated(limits: tasks.Limits { cpu: :total(20s) }, () => refusal(forged))
 }
 
@@ -339,7 +364,7 @@ test "a forged file doesn't crash the report" (from_end: u8, garbage: List<u8>) 
   (_, body) = unseal(example_packed)
   var forged = copy body
   for at, byte in garbage { forged[body.size - 1 - (Int(from_end) + at) % 120] ^= byte }
-  bytes = seal(each(1, 2), forged)
+  bytes = seal(each(1, 2, 3), forged)
   contents = read(bytes) catch refusal {
     expect refusal == :damaged
     return

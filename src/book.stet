@@ -4,6 +4,7 @@
 part proofs/book, proofs/book_writing
 
 import ./numbers { Length }
+import ./types { Names, TypeId }
 
 const max_digits = 15
 pub const coordinate_limit = 1_000_000_000_000_000
@@ -15,8 +16,15 @@ pub type Places = Int where 0 <= it < max_digits
 // White space isn't drawn, so the recovered text is free to use it between words and lines.
 pub type Symbol = Char where it is not ' ' | '\t' | '\n' | '\r' | '\u{c}'
 
-pub data Letter { symbol: Symbol, x: Coordinate, y: Coordinate }
-pub data Book { places: Places = 0, pages: List<List<Letter>> = [] }
+pub data Letter { symbol: Symbol, x: Coordinate, y: Coordinate, type_id: TypeId = types.plain }
+pub data Book { places: Places = 0, pages: List<List<Letter>> = [], type_names: Names = Names {} }
+
+// Whether every letter's type has a name.
+pub spec fn Book.is_sound(self) -> Bool {
+  every page in @pages {
+    every letter in page { letter.type_id < @type_names.count() }
+  }
+}
 
 pub table Problem | message: Str {
   not_utf8        | "the line isn't UTF-8"

@@ -1,3 +1,5 @@
+import ./press
+
 test "a file is read as pages of letters, in order" {
   letters: List<Letter> = [Letter { symbol: 'é', x: 9, y: -2 }, Letter { symbol: '7', x: 0, y: 4 }]
   expect parse("page\n9 -2 é\n0 4 7\npage\n") == Book { pages: [letters, []] }
@@ -50,7 +52,8 @@ test "a problem comes with its line's number" {
   }
 }
 
-test "any book can be written and read back" (book: Book) {
+test "any book can be written and read back" (generated: Book) {
+  book = press.with_named_types(Book { ..generated, type_names: Names {} })
   read_back = parse(book.to_text())
   expect read_back.pages == book.pages
   if book.pages.any(page => not page.is_empty()) { expect read_back.places == book.places }

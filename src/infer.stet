@@ -11,7 +11,9 @@ import ./widths { Tracking }
 import ./numbers
 
 pub fn layout_of(book: Book) -> Layout {
-  // Typesetting the layout gives every letter back, on its page and in its order.
+  proved require book.is_sound()
+
+  // Typesetting the layout gives every letter back, in its type, on its page and in its order.
   claim result.is_sound() and result.typeset() == book
   claim can_be_stored(result.lines, result.metrics)
 
@@ -49,7 +51,13 @@ pub fn layout_of(book: Book) -> Layout {
     same_letters(page, lines, found, metrics)
   }
 
-  Layout { places: book.places, page_count: book.pages.size, lines, metrics }
+  Layout {
+    places: book.places,
+    page_count: book.pages.size,
+    lines,
+    type_names: book.type_names,
+    metrics,
+  }
 }
 
 // A drop of a quarter more than usual sets a stanza apart.
@@ -84,6 +92,7 @@ fn describe(
     has_space_after = widths.is_word_gap(extra, typical)
     glyphs.push(Glyph {
       symbol: letter.symbol,
+      type_id: letter.type_id,
       has_space_after,
       adjustment: if has_space_after { extra - metrics.space } else { extra },
       lift: letter.y - row.baseline,
@@ -110,6 +119,7 @@ spec fn describes(glyph: Glyph, row: Row, at: Int, tracking: Int, metrics: Metri
   letter = row.letters.get(at) else return false
   beyond_width = glyph.adjustment + if glyph.has_space_after { metrics.space } else { 0 }
   glyph.symbol == letter.symbol
+    and glyph.type_id == letter.type_id
     and glyph.adjustment.abs() < 1 << 55
     and row.baseline + glyph.lift == letter.y
     and if row.letters.get(at + 1) is some(next) {

@@ -1,7 +1,8 @@
 import random
 import ./press
 
-test "any book's layout gives its exact coordinates" (book: Book) {
+test "any book's layout gives its exact coordinates" (generated: Book) {
+  book = press.with_named_types(generated)
   expect layout_of(book).typeset() == book
 }
 

@@ -5,11 +5,13 @@ import ./book { Book, Coordinate, Letter, Places, Symbol }
 import ./coder { Damaged }
 import ./numbers { Length, length_limit }
 import ./sharing { Grain, Sharing, Spread }
+import ./types { Names, TypeId }
 
 pub data Layout {
   places: Places = 0,
   page_count: Size = 0,
   lines: List<Line> = [],  // In drawing order.
+  type_names: Names = Names {},
   metrics: Metrics = Metrics {},
 }
 
@@ -40,6 +42,7 @@ pub data Justified { margin: Length, sharing: Sharing, grain: Grain = 1 }
 
 pub data Glyph {
   symbol: Symbol,
+  type_id: TypeId = types.plain,
   has_space_after: Bool,
 
   // What's added to the step to the next letter, whether by a rule for the pair or by hand.
@@ -113,6 +116,7 @@ pub fn Layout.typeset(self) -> Book fails Damaged {
   claim if every line in @lines { line.can_be_set(@metrics) } {
     succeeds
       and result.places == @places
+      and result.type_names == @type_names
       and result.pages.size == @page_count
       and every number, page in result.pages { page == letters_on(number, @lines, @metrics) }
   }
@@ -126,7 +130,7 @@ pub fn Layout.typeset(self) -> Book fails Damaged {
     line.typeset(@metrics, edit pages[line.page])
   }
 
-  Book { places: @places, pages }
+  Book { places: @places, pages, type_names: @type_names }
 }
 
 fn Line.typeset(self, metrics: Metrics, edit page: List<Letter>) fails Damaged {
@@ -143,7 +147,7 @@ fn Line.typeset(self, metrics: Metrics, edit page: List<Letter>) fails Damaged {
 
     x = Coordinate.of(pen) else fail Damaged {}
     y = Coordinate.of(@baseline + glyph.lift) else fail Damaged {}
-    page.push(Letter { symbol: glyph.symbol, x, y })
+    page.push(Letter { symbol: glyph.symbol, x, y, type_id: glyph.type_id })
     pen = x + metrics.step(glyph) + @tracking
     if glyph.has_space_after and spread is some(spare) {
       pen += spare.share(gaps_done)

@@ -1,6 +1,7 @@
 // A small typesetter that makes books for the tests. It shares nothing with the program's own.
 import random
 import ./book { Book, Letter }
+import ./types { Name, Names }
 
 const poem_bytes: [u8] = embed "../examples/harbour.txt"
 
@@ -182,6 +183,20 @@ pub fn in_finer_unit(take book: Book, times: Int) -> Book {
   book
 }
 
+// A generated book's letters have any numbers for their types, which no list could give them.
+pub fn with_named_types(take book: Book) -> Book {
+  for edit page in book.pages {
+    for edit letter in page { letter.type_id %= book.type_names.count() }
+  }
+
+  book
+}
+
+// Names for this many types, of which the first is plain.
+pub fn type_names(count: Int) -> Names {
+  Names { after_plain: List.filled_by(count - 1, at => Name("type-{at + 1}")) }
+}
+
 // A poem whose letters are thrown anywhere on one page, in no order.
 pub fn scattered(seed: u64) -> Book {
   var rng = random.new(seed), letters = List<Letter>()
@@ -205,4 +220,13 @@ pub fn doodle(strokes: [Stroke]) -> Book {
   }
 
   Book { pages: [letters] }
+}
+
+pub data TypedStroke { stroke: Stroke, type_id: Int where 0 <= it < 3 }
+
+pub fn typed_doodle(strokes: [TypedStroke]) -> Book {
+  var book = doodle(strokes.map(typed => typed.stroke))
+  book.type_names = type_names(3)
+  for at, edit letter in book.pages[0] { letter.type_id = strokes[at].type_id }
+  book
 }

@@ -18,6 +18,7 @@ pub fn of(contents: Contents, file_size: Int) -> Text {
 
   report.add("bytes: {file_size}\n")
   for part in Part.all {
+    if part is :types and layout.type_names.are_just_plain() { continue }
     report.add("  {part.description}: {contents.size_of(part)}\n")
   }
 

@@ -24,6 +24,7 @@ pub spec fn Line.reads_like(self, other: Line) -> Bool {
     and @glyphs.size == other.glyphs.size
     and every at, glyph in @glyphs {
       glyph.symbol == other.glyphs[at].symbol
+        and glyph.type_id == other.glyphs[at].type_id
         and glyph.has_space_after == other.glyphs[at].has_space_after
     }
 }
@@ -92,6 +93,7 @@ pub spec fn Line.letters(self, metrics: Metrics) -> [Letter] {
       symbol: @glyphs[at].symbol,
       x: if is_coordinate(x) { x } else { 0 },
       y: if is_coordinate(y) { y } else { 0 },
+      type_id: @glyphs[at].type_id,
     }
   })
 }

@@ -1,10 +1,11 @@
 // A book as the press keeps it: pages of letters with exact coordinates, in drawing order.
 //
-// In a file, a line `page` begins each page, and each letter has a line such as `72.5 96 T`.
+// In a file, a line `page` begins each page, and each letter has a line such as `72.5 96 T`. A
+// line such as `type italic` gives the type of the letters after it.
 part proofs/book, proofs/book_writing
 
 import ./numbers { Length }
-import ./types { Names, TypeId }
+import ./types { Name, Names, Selection, TypeId }
 
 const max_digits = 15
 pub const coordinate_limit = 1_000_000_000_000_000
@@ -28,44 +29,53 @@ pub spec fn Book.is_sound(self) -> Bool {
 
 pub table Problem | message: Str {
   not_utf8        | "the line isn't UTF-8"
-  bad_line        | "expected `page` or `X Y LETTER`"
+  bad_line        | "expected `page`, `type NAME` or `X Y LETTER`"
   no_page         | "expected `page` before the first letter"
   bad_number      | "a coordinate has to be a decimal number, such as 72 or -3.25"
   too_many_digits | "a coordinate needs more than 15 digits, with the book's decimal places"
   bad_letter      | "a letter has to be one character"
+  bad_type        | "expected one name: an ASCII letter, and up to 39 more, digits, `-`, `.` or `_`"
 }
 
 pub data BadLine { number: Int, problem: Problem }
 
 pub fn parse(input: [u8]) -> Book fails BadLine {
-  // The book has just the letters that are listed, each with exactly the value that was written.
-  claim if succeeds { lists(input, result) }
+  // The book has just the letters that are listed, each in its type and with exactly the value that
+  // was written.
+  claim if succeeds { lists(input, result) and result.is_sound() }
   claim never panics
 
-  var book = Book {}, number = 0
+  var book = Book {}, selection = Selection(), number = 0
   spec lines = lines_of(input)
   for line in (input.strip_prefix("\u{feff}") else input).split('\n') {
     invariant 0 <= number <= lines.size and _rest.remaining() == lines[number..]
-    invariant entries_in(lines[..number]) is some(entries) and book.has_just(entries)
+    invariant entries_in(lines[..number]) is some(listing) and book.has_read(listing, selection)
 
-    spec entries = entries_in(lines[..number]) else []
+    spec listing = entries_in(lines[..number]) else Listing { pages: [], type_name: "plain" }
     number += 1
-    book.add_line(line, proof_only(entries)) catch problem { fail BadLine { number, problem } }
+    book.add_line(line, edit selection, proof_only(listing)) catch problem {
+      fail BadLine { number, problem }
+    }
   }
 
   book
 }
 
-fn Book.add_line(edit self, line: [u8], entries: ProofOnly<List<List<Entry>>>) fails Problem {
-  proved require @has_just(entries)
-  claim if succeeds { with_line(entries, line) is some(now) and @has_just(now) }
+fn Book.add_line(edit self, line: [u8], edit selection: Selection, listing: ProofOnly<Listing>)
+    fails Problem {
+  proved require @has_read(listing, selection)
+  claim if succeeds {
+    with_line(listing, line) is some(now) and @has_read(now, selection)
+  }
 
   text = line.utf8() else fail :not_utf8
   var fields = text.words()
   first = fields.next() else return
   match (fields.next(), fields.next(), fields.next()) {
+    (some(name), none, _) if first == "type" => selection.select(Name.of(name) else fail :bad_type)
+    _ if first == "type" => fail :bad_type
     (none, _, _) if first == "page" => @pages.push([])
-    (some(second), some(third), none) => @add_letter(first, second, third, entries)
+    (some(second), some(third), none) => @add_letter(first, second, third, edit selection, listing)
     else => fail :bad_line
   }
 }
@@ -75,22 +85,30 @@ fn Book.add_letter(
   x_field: Str,
   y_field: Str,
   letter_field: Str,
-  entries: ProofOnly<List<List<Entry>>>,
+  edit selection: Selection,
+  listing: ProofOnly<Listing>,
 ) fails Problem {
-  proved require @has_just(entries)
+  proved require @has_read(listing, selection)
   claim if succeeds {
-    with_letter(entries, x_field, y_field, letter_field) is some(now) and @has_just(now)
+    with_letter(listing, x_field, y_field, letter_field) is some(now) and @has_read(now, selection)
   }
 
   if @pages.is_empty() { fail :no_page }
   (x, x_places) = parse_decimal(x_field)
   (y, y_places) = parse_decimal(y_field)
   symbol = parse_symbol(letter_field)
+  type_id = selection.use(edit @type_names)
 
   spec was = self
   @require_places(max(x_places, y_places))
-  proof scaling_keeps_values(was, self, entries)
-  letter = Letter { symbol, x: scale(x, @places - x_places), y: scale(y, @places - y_places) }
+  proof scaling_keeps_values(was, self, listing.pages)
+  letter = Letter {
+    symbol,
+    x: scale(x, @places - x_places),
+    y: scale(y, @places - y_places),
+    type_id,
+  }
+
   @pages[@pages.size - 1].push(letter)
 }
 
@@ -168,23 +186,46 @@ fn append_digits(start: Coordinate, digits: Str) -> Coordinate fails Problem {
   value
 }
 
-// Returns the book's file, in which every coordinate has all of the book's decimal places.
+// Returns the book's file, in which every coordinate has all of the book's decimal places, and a
+// type is only named just before a letter that changes to it.
 pub fn Book.to_text(self) -> Text {
-  // The list has just the book's letters, each with exactly its value.
+  proved require @is_sound()
+
+  // The list has just the book's letters, each in its type and with exactly its value.
   claim lists(result, self)
   claim never panics
 
-  var text = ""
+  var text = "", current = types.plain
   for done, page in @pages {
-    invariant is_list_of(text, @pages[..done].map(each => entries_for(each, @places)))
+    invariant is_list_of(
+      text,
+      @pages[..done].map(each => @entries_for(each)),
+      @type_names.spelling(current),
+    )
 
-    spec earlier = @pages[..done].map(each => entries_for(each, @places))
-    proof adds_page(text, earlier)
+    spec earlier = @pages[..done].map(each => @entries_for(each))
+    proof adds_page(text, earlier, @type_names.spelling(current))
     text.add("page\n")
     for at, letter in page {
-      invariant is_list_of(text, earlier + [entries_for(page[..at], @places)])
+      invariant is_list_of(
+        text,
+        earlier + [@entries_for(page[..at])],
+        @type_names.spelling(current),
+      )
 
-      proof adds_letter(text, earlier, entries_for(page[..at], @places), letter, @places)
+      if letter.type_id != current {
+        current = letter.type_id
+        text.add("type {@type_names.of(current)}\n")
+      }
+
+      proof adds_letter(
+        text,
+        earlier,
+        @entries_for(page[..at]),
+        letter,
+        @places,
+        @type_names.spelling(current),
+      )
       add_letter_line(edit text, letter, @places)
     }
   }

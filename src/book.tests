@@ -33,6 +33,13 @@ test problem_in {
   "1 2"                   => :bad_line
   "1 2 a b"               => :bad_line
   "page 2"                => :bad_line
+  "type"                  => :bad_type
+  "type Times Italic"     => :bad_type
+  "type 1 a"              => :bad_type
+  "type 10pt"             => :bad_type
+  "Type a"                => :bad_line
+  "type type"             => none
+  "type page"             => none
   "1 2 ab"                => :bad_letter
   "1e3 2 a"               => :bad_number
   "1. 2 a"                => :bad_number
@@ -52,10 +59,23 @@ test "a problem comes with its line's number" {
   }
 }
 
+fn named_letters(book: Book) -> List<List<(Symbol, Int, Int, Text)>> {
+  book.pages.map(
+    page => page.map(
+      letter => (
+        letter.symbol,
+        Int(letter.x),
+        Int(letter.y),
+        "{book.type_names.of(letter.type_id)}",
+      )
+    )
+  )
+}
+
 test "any book can be written and read back" (generated: Book) {
-  book = press.with_named_types(Book { ..generated, type_names: Names {} })
+  book = press.with_named_types(generated)
   read_back = parse(book.to_text())
-  expect read_back.pages == book.pages
+  expect named_letters(read_back) == named_letters(book)
   if book.pages.any(page => not page.is_empty()) { expect read_back.places == book.places }
 }
 
@@ -90,4 +110,35 @@ test "any list is accepted, however it's spaced and its numbers are written" (
   places = letters.map(((x, y, _)) => max(x.decimals.size, y.decimals.size)).max() else 0
   page = letters.map(((x, y, symbol)) => Letter { symbol, x: x.units(places), y: y.units(places) })
   expect parse("page{ending}{lines.join(ending)}") == Book { places, pages: [page] }
+}
+
+test "a book whose letters are all plain has no trace of its type lines" {
+  expect parse("type a\npage\ntype plain\n1 2 x\ntype b\npage\n") == parse("page\n1 2 x\npage\n")
+}
+
+type ListLine = page | letter | naming(NameIndex)
+type NameIndex = Int where 0 <= it < 4
+
+test "a type is named just before each letter that changes to it" (lines: List<ListLine>) {
+  var listed = "", expected = "", named = "plain", last = "plain", used = Set<Text>()
+  for line in lines {
+    if line is :naming(which) {
+      named = ["plain", "Plain", "italic", "Times-10.5_b"][which]
+      listed.add("type {named}\n")
+      continue
+    }
+
+    is_letter = line is :letter and not expected.is_empty()
+    if is_letter and named != last {
+      expected.add("type {named}\n")
+      last = named
+      if named != "plain" { used.add(named) }
+    }
+
+    listed.add(if is_letter { "1 2 a\n" } else { "page\n" })
+    expected.add(if is_letter { "1 2 a\n" } else { "page\n" })
+  }
+
+  book = parse(listed)
+  expect book.to_text() == expected and book.type_names.after_plain.size == used.size
 }

@@ -104,9 +104,51 @@ test "an archive that's already written keeps the text that it has" with scenari
   })
 }
 
+const loose_pages: [u8] = embed "../examples/types/loose.pages"
+
+test "type lines come back only where a letter changes type" with scenarios {
+  with_tool(() => {
+    expect run_command("compress - packed", input: loose_pages.utf8_lossy()) == CommandResult {}
+    stdout = """
+      page
+      type title
+      10 10 A
+      10 22 B
+      type plain
+      10 34 \{
+      page
+      page
+      type Italic_10.5-pt
+      10 10 C
+      type italic_10.5-pt
+      10 22 D
+      page
+      10 10 }
+      type No123456789o123456789o123456789abcdefghi
+      10 22 E
+
+      """
+    expect run_command("decompress packed -") == CommandResult { stdout }
+  })
+}
+
+test "a bad type line is refused with its number" with scenarios {
+  name = "No123456789o123456789o123456789abcdefghi"
+  (input, number) = each(
+    ("type title\npage\n10 10 A\ntype Times Italic\n10 22 B\n", 4),
+    ("page\ntype {name}\n10 10 A\n10 22 B\ntype {name}j\n", 5),
+  )
+
+  with_tool(() => {
+    expect run_command("compress - -", input)
+      == failure(1, "line {number}: {book.Problem.bad_type.message}")
+  })
+}
+
 test "a run that fails says why, and leaves the files as they were" with scenarios {
   with_tool(() => {
-    expect run_command("compress bad old") == failure(1, "line 2: expected `page` or `X Y LETTER`")
+    expect run_command("compress bad old")
+      == failure(1, "line 2: expected `page`, `type NAME` or `X Y LETTER`")
     expect run_command("decompress book old") == failure(1, "this isn't a compressed book")
     expect run_command("compress nothing old") == failure(2, "\"nothing\": no such file or folder")
     expect run_command("compress book ./book") == failure(2, "the output would replace the input")

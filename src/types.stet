@@ -26,6 +26,42 @@ pub fn Names.of(self, id: TypeId) -> Str {
   if id == plain { "plain" } else { @after_plain[id - 1] }
 }
 
+// The type that a list's next letter is in. It only gets a place among the book's names once a
+// letter uses it.
+pub type Selection {
+  ids: Map<Text, TypeId> = Map.of_pairs([("plain", plain)]),
+  latest: TypeId = plain,
+  pending: Name? = none,
+}
+
+pub fn Selection.new() -> Selection { Selection {} }
+
+pub fn Selection.select(edit self, take name: Name) { @pending = name }
+
+// Returns the type for a letter, and adds its name if it's new.
+pub fn Selection.use(edit self, edit names: Names) -> TypeId {
+  if @pending.take() is some(name) {
+    @latest = @ids.get_or_insert(name, names.count())
+    if @latest == names.count() { names.after_plain.push(name) }
+  }
+
+  @latest
+}
+
+pub spec fn Selection.name(self, names: Names) -> [u8] {
+  if @pending is some(name) { name } else { names.spelling(@latest) }
+}
+
+// Whether these are the names that it has given out.
+pub spec fn Selection.is_among(self, names: Names) -> Bool {
+  @latest < names.count()
+    and every name, id in @ids { id < names.count() and names.spelling(id) == name }
+}
+
+pub spec fn Names.spelling(self, id: Int) -> [u8] {
+  if @after_plain.get(id - 1) is some(name) { name } else { "plain" }
+}
+
 test is_name {
   "a"                                        => true
   "Italic_10.5-pt"                           => true

@@ -2,41 +2,45 @@
 // against this, so a list that's read and then written has the same letters at the same values.
 part of book
 
-// Whether the text is a list of just the book's letters, on their pages and in their order.
+// Whether the text is a list of just the book's letters, in their types, on their pages and in
+// their order.
 pub spec fn lists(text: [u8], book: Book) -> Bool {
-  entries_in(lines_of(text)) is some(entries) and book.has_just(entries)
+  entries_in(lines_of(text)) is some(listing) and book.has_just(listing.pages)
 }
 
 // A number as it's written. For -3.25, the digits are -325 and there are two places.
 spec data Written { digits: Int, places: Int }
 
-spec data Entry { x: Written, y: Written, letter: List<u8> }
+spec data Entry { x: Written, y: Written, letter: List<u8>, type_name: List<u8> }
+
+// The entries on each page, and the type that the next would have.
+spec data Listing { pages: List<List<Entry>>, type_name: List<u8> }
 
 spec fn lines_of(text: [u8]) -> List<List<u8>> {
   (if text.starts_with("\u{feff}") { text[3..] } else { text }).parts('\n')
 }
 
-// The entries on each page, or none if the lines aren't a list of letters.
-spec fn entries_in(lines: [List<u8>]) -> List<List<Entry>>? {
-  last = lines.last() else return []
+// Returns none if the lines aren't a list of letters.
+spec fn entries_in(lines: [List<u8>]) -> Listing? {
+  last = lines.last() else return Listing { pages: [], type_name: "plain" }
   with_line(try entries_in(lines[..lines.size - 1]), last)
 }
 
-spec fn with_line(pages: List<List<Entry>>, line: [u8]) -> List<List<Entry>>? {
+spec fn with_line(listing: Listing, line: [u8]) -> Listing? {
   words = line.word_list()
-  if words.size == 0 { return pages }
-  if words.size == 1 and words[0] == "page" { return pages + [[]] }
-  if words.size == 3 { with_letter(pages, words[0], words[1], words[2]) } else { none }
+  if words.size == 0 { return listing }
+  if words.size == 1 and words[0] == "page" {
+    return Listing { ..listing, pages: listing.pages + [[]] }
+  }
+
+  if words.size == 2 and words[0] == "type" { return Listing { ..listing, type_name: words[1] } }
+  if words.size == 3 { with_letter(listing, words[0], words[1], words[2]) } else { none }
 }
 
-spec fn with_letter(
-  pages: List<List<Entry>>,
-  x: [u8],
-  y: [u8],
-  letter: [u8],
-) -> List<List<Entry>>? {
-  page = try pages.last()
-  pages[..pages.size - 1] + [page + [Entry { x: try number_in(x), y: try number_in(y), letter }]]
+spec fn with_letter(listing: Listing, x: [u8], y: [u8], letter: [u8]) -> Listing? {
+  page = try listing.pages.last()
+  entry = Entry { x: try number_in(x), y: try number_in(y), letter, type_name: listing.type_name }
+  Listing { ..listing, pages: listing.pages[..listing.pages.size - 1] + [page + [entry]] }
 }
 
 spec fn number_in(field: [u8]) -> Written? {
@@ -63,13 +67,22 @@ spec fn shifted(value: Int, zeros: Int) -> Int {
   if zeros <= 0 { value } else { shifted(value, zeros - 1) * 10 }
 }
 
-spec fn Book.has_just(self, pages: List<List<Entry>>) -> Bool {
-  @pages.size == pages.size and every at, page in @pages { page_has_just(page, pages[at], @places) }
+spec fn Book.has_read(self, listing: Listing, selection: Selection) -> Bool {
+  @has_just(listing.pages)
+    and selection.is_among(@type_names)
+    and selection.name(@type_names) == listing.type_name
 }
 
-spec fn page_has_just(page: [Letter], entries: [Entry], places: Int) -> Bool {
+spec fn Book.has_just(self, pages: List<List<Entry>>) -> Bool {
+  @pages.size == pages.size
+    and every at, page in @pages { page_has_just(page, pages[at], @places, @type_names) }
+}
+
+spec fn page_has_just(page: [Letter], entries: [Entry], places: Int, names: Names) -> Bool {
   page.size == entries.size and every at, letter in page {
     entries[at].letter == "{letter.symbol}"
+      and letter.type_id < names.count()
+      and entries[at].type_name == names.spelling(letter.type_id)
       and entries[at].x.equals_units(letter.x, places)
       and entries[at].y.equals_units(letter.y, places)
   }
@@ -83,6 +96,7 @@ spec fn Written.equals_units(self, units: Int, places: Int) -> Bool {
 spec fn is_scaled(page: [Letter], was: [Letter], zeros: Int) -> Bool {
   page.size == was.size and every at, letter in page {
     letter.symbol == was[at].symbol
+      and letter.type_id == was[at].type_id
       and letter.x == shifted(was[at].x, zeros)
       and letter.y == shifted(was[at].y, zeros)
   }
@@ -98,6 +112,7 @@ proof fn shifts_add_up(value: Int, first: Int, second: Int) {
 
 proof fn scaling_keeps_values(was: Book, now: Book, entries: List<List<Entry>>) {
   require was.has_just(entries), now.places >= was.places, now.pages.size == was.pages.size
+  require now.type_names == was.type_names
   require every at, page in now.pages { is_scaled(page, was.pages[at], now.places - was.places) }
   claim now.has_just(entries)
 }

@@ -12,31 +12,33 @@ spec fn line_for(letter: Letter, places: Places) -> [u8] {
   decimal_for(letter.x, places) + " " + decimal_for(letter.y, places) + " " + "{letter.symbol}"
 }
 
-spec fn entry_for(letter: Letter, places: Places) -> Entry {
+spec fn entry_for(letter: Letter, places: Places, type_name: [u8]) -> Entry {
   Entry {
     x: Written { digits: letter.x, places },
     y: Written { digits: letter.y, places },
     letter: "{letter.symbol}",
+    type_name,
   }
 }
 
-spec fn entries_for(page: [Letter], places: Places) -> List<Entry> {
-  page.map(letter => entry_for(letter, places))
+spec fn Book.entries_for(self, page: [Letter]) -> List<Entry> {
+  page.map(letter => entry_for(letter, @places, @type_names.spelling(letter.type_id)))
 }
 
-// Whether the text is whole lines, which have these entries.
-spec fn is_list_of(text: [u8], pages: List<List<Entry>>) -> Bool {
+// Whether the text is whole lines, which have these entries and end in this type.
+spec fn is_list_of(text: [u8], pages: List<List<Entry>>, type_name: [u8]) -> Bool {
   (text.size == 0 or text[0] == 'p' and text[text.size - 1] == '\n')
-    and entries_in(text.parts('\n')) == pages
+    and entries_in(text.parts('\n')) == Listing { pages, type_name }
 }
 
 spec fn is_word(text: [u8]) -> Bool {
   text.size > 0 and every byte in text { not byte.is_space() }
 }
 
-proof fn adds_line(text: [u8], pages: List<List<Entry>>, line: [u8]) {
-  require is_list_of(text, pages), not line.has('\n')
-  claim entries_in((text + line + "\n").parts('\n')) == with_line(pages, line)
+proof fn adds_line(text: [u8], pages: List<List<Entry>>, type_name: [u8], line: [u8]) {
+  require is_list_of(text, pages, type_name), not line.has('\n')
+  claim entries_in((text + line + "\n").parts('\n'))
+    == with_line(Listing { pages, type_name }, line)
 
   if text.size > 0 {
     parts_join(text[..text.size - 1], '\n', [])
@@ -46,14 +48,14 @@ proof fn adds_line(text: [u8], pages: List<List<Entry>>, line: [u8]) {
     parts_one(line, '\n')
   }
 
-  prove entries_in((text + line).parts('\n')) == with_line(pages, line)
+  prove entries_in((text + line).parts('\n')) == with_line(Listing { pages, type_name }, line)
 }
 
-proof fn adds_page(text: [u8], pages: List<List<Entry>>) {
-  require is_list_of(text, pages)
-  claim is_list_of(text + "page\n", pages + [[]])
+proof fn adds_page(text: [u8], pages: List<List<Entry>>, type_name: [u8]) {
+  require is_list_of(text, pages, type_name)
+  claim is_list_of(text + "page\n", pages + [[]], type_name)
 
-  adds_line(text, pages, "page")
+  adds_line(text, pages, type_name, "page")
 }
 
 proof fn adds_letter(
@@ -62,11 +64,13 @@ proof fn adds_letter(
   page: List<Entry>,
   letter: Letter,
   places: Places,
+  type_name: [u8],
 ) {
-  require is_list_of(text, earlier + [page])
+  require is_list_of(text, earlier + [page], type_name)
   claim is_list_of(
     text + line_for(letter, places) + "\n",
-    earlier + [page + [entry_for(letter, places)]],
+    earlier + [page + [entry_for(letter, places, type_name)]],
+    type_name,
   )
 
   decimal_reads_back(letter.x, places)
@@ -77,7 +81,7 @@ proof fn adds_letter(
     decimal_for(letter.y, places),
     "{letter.symbol}",
   )
-  adds_line(text, earlier + [page], line_for(letter, places))
+  adds_line(text, earlier + [page], type_name, line_for(letter, places))
 }
 
 proof fn splits_first_word(word: [u8], rest: [u8]) {

@@ -159,16 +159,24 @@ fn Line.typeset(self, metrics: Metrics, edit page: List<Letter>) fails Damaged {
 const page_end = '\u{c}'
 
 // Returns the text as it would be typed, with a blank line before a stanza and a form feed after
-// each page.
-pub fn Layout.text(self) -> Text {
+// each page. If it shows types, `{NAME}` comes before each change, and the book's own `{` is
+// doubled.
+pub fn Layout.text(self, shows_types: Bool = false) -> Text {
+  proved require @is_sound()
   claim never panics
 
-  var text = "", pages_ended = 0
+  var text = "", pages_ended = 0, current = types.plain
   for line in @lines {
     for _ in pages_ended..line.page { text.push(page_end) }
     pages_ended = line.page
     if line.opens is :stanza { text.push('\n') }
     for glyph in line.glyphs {
+      if shows_types {
+        if glyph.type_id != current { text.add("\{{@type_names.of(glyph.type_id)}}") }
+        if glyph.symbol == '{' { text.push('{') }
+        current = glyph.type_id
+      }
+
       text.push_char(glyph.symbol)
       if glyph.has_space_after { text.push(' ') }
     }

@@ -15,7 +15,11 @@ type Command =
   | compress(book: cli.FileOrDash, output: cli.FileOrDash)  // compress a list of letters
   | decompress(archive: cli.FileOrDash, output: cli.FileOrDash)  // get the list of letters back
   | inspect(archive: cli.FileOrDash)  // show the rules that were found, and what each part costs
-  | text(archive: cli.FileOrDash)  // print the recovered text
+  | text(archive: cli.FileOrDash, TextOptions)  // print the recovered text
+
+data TextOptions {
+  types: Bool,  // print {NAME} where the type changes, and {{ for the book's own {
+}
 
 Command is cli.Cli
 
@@ -43,7 +47,11 @@ fn run(command: Command) fails Failure {
     :decompress(input, output) => convert(input, output.path(), bytes => decompress(bytes))
     :inspect(input) =>
       convert(input, none, bytes => report.of(open(bytes), bytes.size).into_bytes())
-    :text(input) => convert(input, none, bytes => open(bytes).layout.text().into_bytes())
+    :text(input, options) => convert(
+      input,
+      none,
+      bytes => open(bytes).layout.text(shows_types: options.types).into_bytes(),
+    )
   }
 }
 

@@ -132,6 +132,24 @@ test "type lines come back only where a letter changes type" with scenarios {
   })
 }
 
+test "text marks those changes if it's asked to" with scenarios {
+  with_tool(() => {
+    _ = run_command("compress - packed", input: loose_pages.utf8_lossy())
+    stdout =
+      "\{title}A\nB\n\{plain}\{\{\n\u{c}\u{c}\{Italic_10.5-pt}C\n\{italic_10.5-pt}D\n\u{c}}\n"
+        + "\{No123456789o123456789o123456789abcdefghi}E\n\u{c}"
+    expect run_command("text --types packed") == CommandResult { stdout }
+    expect run_command("text packed").stdout == "A\nB\n\{\n\u{c}\u{c}C\nD\n\u{c}}\nE\n\u{c}"
+  })
+}
+
+test "a plain book has no marks, but its braces are still doubled" with scenarios {
+  with_tool(() => {
+    _ = run_command("compress - packed", input: "page\n1 2 \{\n")
+    expect run_command("text --types packed") == CommandResult { stdout: "\{\{\n\u{c}" }
+  })
+}
+
 test "a bad type line is refused with its number" with scenarios {
   name = "No123456789o123456789o123456789abcdefghi"
   (input, number) = each(

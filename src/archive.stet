@@ -12,7 +12,7 @@ import ./coder { Coder, Damaged, Decoder, Encoder }
 import ./corrections
 import ./infer
 import ./kerning { Plan }
-import ./layout { Layout, Metrics, can_be_stored }
+import ./layout { Layout, Metrics, TypeMetrics, can_be_stored }
 import ./numbers { Numbers, Recent }
 import ./placement
 import ./price
@@ -160,6 +160,7 @@ fn read_body(version: Version, body: [u8]) -> Contents fails Damaged {
   if version >= 3 {
     layout.type_names = type_changes.read_names(edit decoder)
     type_changes.code(edit decoder, edit layout.lines, layout.type_names)
+    layout.metrics = Metrics.blank(layout.lines, layout.type_names.count())
   }
 
   var plan = Plan.blank(layout.lines)
@@ -207,16 +208,28 @@ fn code_geometry<C: Coder>(
 }
 
 fn code_metrics<C: Coder>(edit coder: C, edit metrics: Metrics) fails Damaged {
-  claim every symbol, _ in old metrics.widths { metrics.widths.has(symbol) }
+  claim metrics.types.size == old metrics.types.size
+  claim every id, own in old metrics.types {
+    every symbol, _ in own.widths { metrics.has(id, symbol) }
+  }
+
   claim if (old coder).is_writing() { succeeds and identical(metrics, old metrics) }
 
   var lengths = Numbers(), widths = Recent(1)
-  metrics.space = lengths.code_length(edit coder, metrics.space)
+  for edit own in metrics.types { own.space = lengths.code_length(edit coder, own.space) }
   metrics.line_spacing = lengths.code_length(edit coder, metrics.line_spacing)
-  for symbol in metrics.widths.keys().sorted() {
-    invariant every known, _ in old metrics.widths { metrics.widths.has(known) }
+  for edit own in metrics.types { code_widths(edit coder, edit widths, edit own) }
+}
 
-    width = widths.code(edit coder, 0, metrics.width(symbol))
-    if width != metrics.width(symbol) { metrics.widths[symbol] = width }
+fn code_widths<C: Coder>(edit coder: C, edit model: Recent, edit own: TypeMetrics) fails Damaged {
+  proved require model.tells_apart(1)
+  claim model.tells_apart(1) and every symbol, _ in old own.widths { own.widths.has(symbol) }
+  claim if (old coder).is_writing() { succeeds and coder.is_writing() and identical(own, old own) }
+
+  for symbol in own.widths.keys().sorted() {
+    invariant every known, _ in old own.widths { own.widths.has(known) }
+
+    width = model.code(edit coder, 0, own.width(symbol))
+    if width != own.width(symbol) { own.widths[symbol] = width }
   }
 }

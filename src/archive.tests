@@ -186,18 +186,33 @@ data Sketch {
 
 type Break = line | stanza | page | blank_page
 type SmallGrain = Int where 1 <= it <= 12
-data GlyphSketch { kind: Int where 0 <= it < 3, has_space: Bool, adjustment: i8, lift: i8 }
 
-fn layout_from(sketches: [Sketch], widths: [i8; 3], space: i8, line_spacing: i8) -> Layout {
-  var layout = Layout { metrics: Metrics { space, line_spacing } }
+data GlyphSketch {
+  kind: Int where 0 <= it < 3,
+  type_id: Int where 0 <= it < 3,
+  has_space: Bool,
+  adjustment: i8,
+  lift: i8,
+}
+
+data TypeSketch { widths: [i8; 3], space: i8 }
+
+fn layout_from(sketches: [Sketch], types: [TypeSketch], line_spacing: i8) -> Layout {
+  var layout = Layout {
+    type_names: press.type_names(types.size),
+    metrics: Metrics { types: types.map(own => TypeMetrics { space: own.space }), line_spacing },
+  }
+
   for sketch in sketches {
     var glyphs = List<Glyph>()
     for at, glyph in sketch.glyphs {
       symbol: Symbol = ['a', '-', '字'][glyph.kind]
-      layout.metrics.widths[symbol] = widths[glyph.kind]
+      type_id = glyph.type_id % types.size
+      layout.metrics.types[type_id].widths[symbol] = types[type_id].widths[glyph.kind]
       is_last = at + 1 == sketch.glyphs.size
       glyphs.push(Glyph {
         symbol,
+        type_id,
         has_space_after: glyph.has_space and not is_last,
         adjustment: if is_last { 0 } else { glyph.adjustment },
         lift: if sketch.glyphs.size == 1 { 0 } else { glyph.lift },
@@ -237,12 +252,11 @@ fn layout_from(sketches: [Sketch], widths: [i8; 3], space: i8, line_spacing: i8)
 // Generated books are seldom regular enough to be inferred as justified, centered or kerned.
 test "any layout is read back, with the plan that it was written by" (
   sketches: List<Sketch>,
-  widths: [i8; 3],
-  space: i8,
+  types: [TypeSketch; 3],
   line_spacing: i8,
 ) {
   // The repeats make rules pay, and let the models recall positions.
-  layout = layout_from(sketches + sketches + sketches.reversed(), widths, space, line_spacing)
+  layout = layout_from(sketches + sketches + sketches.reversed(), types[..each(1, 3)], line_spacing)
   plan = kerning.plan(layout.lines)
   contents = read(write(layout, plan))
   expect contents.layout.typeset() == layout.typeset()

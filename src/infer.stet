@@ -17,12 +17,11 @@ pub fn layout_of(book: Book) -> Layout {
   claim result.is_sound() and result.typeset() == book
   claim can_be_stored(result.lines, result.metrics)
 
-  typical = rows.typical_step(book)
-  found = rows.find(book, typical)
-  measured = widths.infer(found, typical)
+  typicals = rows.typical_steps(book)
+  found = rows.find(book, typicals)
+  measured = widths.infer(found, typicals)
   metrics = Metrics {
-    widths: proportions.narrow(measured, found, typical),
-    space: measured.space,
+    ..proportions.narrow(measured, found, typicals),
     line_spacing: rows.line_spacing(found),
   }
 
@@ -39,8 +38,8 @@ pub fn layout_of(book: Book) -> Layout {
 
     // A narrowed letter's gap could hide that a short line is letterspaced, and split all its
     // words.
-    tracking = widths.slack(row, measured, typical).tracking
-    lines.push(describe(row, opens, tracking, metrics, typical))
+    tracking = widths.slack(row, measured, typicals).tracking
+    lines.push(describe(row, opens, tracking, metrics, typicals))
   }
 
   justify.find_margins(edit lines, metrics)
@@ -73,10 +72,9 @@ fn describe(
   opens: Opening,
   tracking: Tracking,
   metrics: Metrics,
-  typical: Typical,
+  typicals: [Typical],
 ) -> Line {
-  proved require metrics.space.abs() < 1 << 53
-  proved require widths.are_modest(metrics.widths) and widths.has_widths(row, metrics.widths)
+  proved require widths.fits(metrics, typicals) and widths.has_widths(row, metrics)
   claim result.is_as_measured(metrics)
     and result.page == row.page
     and result.baseline == row.baseline
@@ -88,13 +86,14 @@ fn describe(
       and every i, glyph in glyphs { describes(glyph, row, i, tracking, metrics) }
 
     is_last = at + 1 == row.letters.size
-    extra = if is_last { 0 } else { row.step(at) - metrics.width(letter.symbol) - tracking }
-    has_space_after = widths.is_word_gap(extra, typical)
+    width = metrics.width(letter.type_id, letter.symbol)
+    extra = if is_last { 0 } else { row.step(at) - width - tracking }
+    has_space_after = widths.is_word_gap(extra, typicals[letter.type_id])
     glyphs.push(Glyph {
       symbol: letter.symbol,
       type_id: letter.type_id,
       has_space_after,
-      adjustment: if has_space_after { extra - metrics.space } else { extra },
+      adjustment: if has_space_after { extra - metrics.types[letter.type_id].space } else { extra },
       lift: letter.y - row.baseline,
     })
   }
@@ -117,13 +116,14 @@ fn describe(
 // Whether a glyph is the row's letter at an index, and steps to the next one if there is one.
 spec fn describes(glyph: Glyph, row: Row, at: Int, tracking: Int, metrics: Metrics) -> Bool {
   letter = row.letters.get(at) else return false
-  beyond_width = glyph.adjustment + if glyph.has_space_after { metrics.space } else { 0 }
+  beyond_width = glyph.adjustment
+    + if glyph.has_space_after { metrics.space_of(letter.type_id) } else { 0 }
   glyph.symbol == letter.symbol
     and glyph.type_id == letter.type_id
     and glyph.adjustment.abs() < 1 << 55
     and row.baseline + glyph.lift == letter.y
     and if row.letters.get(at + 1) is some(next) {
-      letter.x + (metrics.widths.get(letter.symbol) else 0) + beyond_width + tracking == next.x
+      letter.x + metrics.width_of(letter.type_id, letter.symbol) + beyond_width + tracking == next.x
     } else {
       beyond_width == 0
     }

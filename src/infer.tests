@@ -19,14 +19,14 @@ test "so does a scattered poem's" (seed: u64) {
 test "one poem is enough to recover its text, its space and its line spacing" {
   layout = layout_of(press.set(press.poem()))
   expect layout.text() == press.poem() + "\u{c}"
-  expect layout.metrics.space == press.space
+  expect layout.metrics.types[0].space == press.space
   expect layout.metrics.line_spacing == press.line_spacing
 }
 
 test "each letter's width is found, in spite of the kerns" {
   // The poem has T only in "Th" and "To", and nothing could tell which of those two is kerned.
   layout = layout_of(press.set(press.prose(600) + "The Tide Turns"))
-  for symbol, width in layout.metrics.widths { expect width == press.width(symbol) }
+  for symbol, width in layout.metrics.types[0].widths { expect width == press.width(symbol) }
 }
 
 test "a letter with few pairs isn't misjudged by a coincidence between stretched lines" {
@@ -47,7 +47,7 @@ test "a letter that's kerned against the space keeps its width, and the space af
 
   found = layout_of(layout.typeset())
   expect found.text().words().list() == text.words().list()
-  expect found.metrics.width(symbol) == press.width(symbol)
+  expect found.metrics.types[0].width(symbol) == press.width(symbol)
 }
 
 test "a letter whose pairs are all kerned keeps the space after it" {
@@ -149,7 +149,7 @@ test "in type of the usual proportions, a word comes back whole whatever letters
 
   // Stretched lines can hide the word space. If a letter is in several, they can also put its width
   // out by more than a space. The rule doesn't make up for either.
-  has_true_space = layout.metrics.space == press.space * unit
+  has_true_space = layout.metrics.types[0].space == press.space * unit
   for at, (letter, is_last) in word_ends(text) {
     if justified is none or has_true_space and text.count("{letter}") == 1 {
       expect found[at] == (letter, is_last)
@@ -196,4 +196,68 @@ test "so does a short one that has a narrowed letter" {
   layout = layout_of(book)
   expect layout.text() == text + "\u{c}"
   expect layout.lines[0].tracking == 200
+}
+
+test "a doodle in several types has its exact coordinates too" (strokes: List<press.TypedStroke>) {
+  book = press.typed_doodle(strokes)
+  expect layout_of(book).typeset() == book
+}
+
+type TypeSize = Int where 40 <= it <= 300
+
+test "each type has its own widths and space, and its words, whatever its size" (
+  seed: u64,
+  sizes: [TypeSize; 2],
+) {
+  source = press.prose(500, seed) + press.poem()
+  text =
+    [0, 1, 2].map(id => source.lines().map(line => press.in_type(id, line)).join("\n")).join("\n")
+  style = press.Style { is_kerned: false, sizes: [100, sizes[0], sizes[1]] }
+  layout = layout_of(press.set(text, style))
+  expect layout.text().words().list() == press.unmarked(text).words().list()
+  for id, own in layout.metrics.types {
+    expect own.space == style.scaled(id, press.space)
+    for symbol in "adehlnorst".chars { expect own.width(symbol) == style.width(id, symbol) }
+  }
+}
+
+test "a line that changes type, even inside a word, can be centered or letterspaced" {
+  mixed = "The {press.mark(1)}har{press.mark(0)}bour wall {press.in_type(1, "is the")} sea"
+  other = press.poem().lines().map(line => press.in_type(1, line)).join("\n")
+  text = "{mixed}\n{press.poem()}{other}\n"
+  var book = press.set(text, press.Style { is_kerned: false, halves_before: 1, sizes: [100, 120] })
+  tracking = each(0, 200)
+  for at, edit letter in book.pages[0][..22] { letter.x += at * tracking - 21 * tracking / 2 }
+
+  layout = layout_of(book)
+  expect layout.text().lines()[0] == "The harbour wall is the sea"
+  first = layout.lines[0]
+  expect first.align is :center and first.tracking == tracking
+  expect first.glyphs.all(glyph => glyph.adjustment == 0)
+}
+
+test "a small raised mark stays in its line, and a large numeral stays out of the next" {
+  var book = press.set(
+    "{press.mark(2)}I\nThe{press.mark(1)}12{press.mark(0)}, {press.poem()}",
+    press.Style { sizes: [100, 50, 240] },
+  )
+  book.pages[0][0].x -= 5000
+  for edit letter in book.pages[0][4..6] { letter.y -= 350 }
+  expect layout_of(book).text() == "I\nThe12, {press.poem()}\u{c}"
+}
+
+test "the usual widths apply within each type, at its own scale" {
+  text = "I saw the sea was as wide as I saw it\nand I was away as the waves were\n"
+  other = text.lines().map(line => press.in_type(1, line)).join("\n")
+  style = press.Style {
+    widths: press.times_widths(),
+    is_kerned: false,
+    margin: 60_000,
+    sizes: [100, each(60, 200)],
+  }
+
+  // In plain, I is also inside a word, which mustn't settle its width in the other type.
+  layout = layout_of(press.set("It is\n{text}{other}", style))
+  expect layout.text() == "It is\n{text}{text}\u{c}"
+  expect layout.metrics.width(1, 'I') == style.width(1, 'I')
 }

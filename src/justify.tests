@@ -14,7 +14,7 @@ test "the margin and the way of sharing are found, and leave nothing to correct"
   book = press.set(press.prose(1200), Style { is_kerned: false, justified: leftover })
   layout = infer.layout_of(book)
   expect layout.typeset() == book
-  expect layout.metrics.space == press.space
+  expect layout.metrics.types[0].space == press.space
   expect layout.lines.all(line => line.glyphs.all(glyph => glyph.adjustment == 0))
 
   justified = layout.lines.filter_map(line => line.justified)

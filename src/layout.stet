@@ -16,9 +16,13 @@ pub data Layout {
 }
 
 pub data Metrics {
-  widths: Map<Symbol, Length> = Map(),  // This has every symbol in the book.
-  space: Length = 0,
+  types: List<TypeMetrics> = [TypeMetrics {}],  // For each of the book's names.
   line_spacing: Length = 0,
+}
+
+pub data TypeMetrics {
+  widths: Map<Symbol, Length> = Map(),  // This has every symbol that's used in the type.
+  space: Length = 0,                    // A gap has the space of the letter before it.
 }
 
 pub type Opening = page | stanza | line
@@ -61,17 +65,34 @@ pub fn Line.pair(self, at: Int) -> Pair {
   (@glyphs[at].symbol, if @glyphs[at].has_space_after { ' ' } else { @glyphs[at + 1].symbol })
 }
 
-pub fn Metrics.width(self, symbol: Symbol) -> Length {
+pub fn Metrics.width(self, type_id: TypeId, symbol: Symbol) -> Length {
+  proved require @has(type_id, symbol)
+
+  @types[type_id].width(symbol)
+}
+
+pub fn TypeMetrics.width(self, symbol: Symbol) -> Length {
   proved require @widths.has(symbol)
 
   @widths.get(symbol) else panic("every symbol in the book has a width")
 }
 
+// Has a width of zero for each symbol that the lines have in each type.
+pub fn Metrics.blank(lines: [Line], type_count: Size) -> Metrics {
+  var metrics = Metrics { types: List.filled(type_count, TypeMetrics {}) }
+  for line in lines {
+    for glyph in line.glyphs { metrics.types[glyph.type_id].widths[glyph.symbol] = 0 }
+  }
+
+  metrics
+}
+
 // How far the pen moves after drawing a glyph.
 fn Metrics.step(self, glyph: Glyph) -> Int {
-  proved require @widths.has(glyph.symbol)
+  proved require @has(glyph.type_id, glyph.symbol)
 
-  @width(glyph.symbol) + glyph.adjustment + if glyph.has_space_after { @space } else { 0 }
+  space = if glyph.has_space_after { @types[glyph.type_id].space } else { 0 }
+  @width(glyph.type_id, glyph.symbol) + glyph.adjustment + space
 }
 
 pub fn Line.gap_count(self) -> Size { @glyphs.count(glyph => glyph.has_space_after) }
@@ -188,13 +209,13 @@ pub fn Layout.text(self, shows_types: Bool = false) -> Text {
   text
 }
 
-// Undoes `text`. Every length in the result is zero, including the width of each symbol.
+// Undoes `text`. Every letter is plain and every length is zero, including each symbol's width.
 pub fn Layout.from_text(text: Str) -> Layout fails Damaged {
   claim if succeeds { result.is_sound() }
 
   var layout = Layout {}, glyphs = List<Glyph>(), opens = Opening.page
   for char in text.chars {
-    invariant every glyph in glyphs { layout.metrics.widths.has(glyph.symbol) }
+    invariant every glyph in glyphs { layout.metrics.has(glyph.type_id, glyph.symbol) }
     invariant every line in layout.lines {
       line.is_sound(layout.metrics)
         and (line.page < layout.page_count or line.page == layout.page_count and opens is not :page)
@@ -213,7 +234,7 @@ pub fn Layout.from_text(text: Str) -> Layout fails Damaged {
       ' ' if not glyphs.is_empty() => glyphs[glyphs.size - 1].has_space_after = true
       else => {
         symbol = Symbol.of(char) else fail Damaged {}
-        layout.metrics.widths[symbol] = 0
+        layout.metrics.types[types.plain].widths[symbol] = 0
         glyphs.push(Glyph { symbol, has_space_after: false })
       }
     }

@@ -2,7 +2,7 @@ import ./book
 
 fn sample() -> Layout {
   var layout = Layout.from_text("ab a\n\nb\n\u{c}\u{c}")
-  layout.metrics = Metrics { widths: Map.of_pairs([('a', 10), ('b', 20)]), space: 5 }
+  layout.metrics.types[0] = TypeMetrics { widths: Map.of_pairs([('a', 10), ('b', 20)]), space: 5 }
   layout
 }
 

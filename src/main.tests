@@ -104,6 +104,46 @@ test "an archive that's already written keeps the text that it has" with scenari
   })
 }
 
+const shepherd_pages: [u8] = embed "../examples/types/shepherd.pages"
+
+test "a large title, a small epigraph and justified lines with italics all have their words"
+    with scenarios {
+  marked = """
+    \{title}The Shepherd and the Sheep
+
+    \{epigraph}for he hears the lambs, and he hears the ewes reply
+
+    \{plain}How sweet is the shepherd's sweet lot!
+    From the morn to the evening he strays;
+    He shall follow his sheep \{italic}all the day\{plain},
+    And his tongue shall be filled with praise.
+
+    \{italic}For he hears the lambs and their innocent call,
+    And he hears the ewes and their tender reply;
+    \{plain}He is watchful while they are in peace,
+    For they know when their shepherd is nigh.
+    \u{c}\{title}Notes on the Shepherd
+
+    \{plain}The shepherd is never \{italic}un\{plain}watchful in this song,
+    and he follows where the sheep lead him. He
+    is \{italic}the shepherd at rest \{plain}in the evening, and his
+    praise is for the flock that he hears all the day.
+    \u{c}
+    """
+
+  var unmarked = copy marked
+  for name in ["title", "epigraph", "plain", "italic"] {
+    unmarked = unmarked.replace("\{{name}}", "")
+  }
+
+  with_tool(() => {
+    expect run_command("compress - packed", input: shepherd_pages.utf8_lossy()) == CommandResult {}
+    expect run_command("text packed") == CommandResult { stdout: unmarked }
+    expect run_command("text --types packed") == CommandResult { stdout: marked }
+    expect run_command("decompress packed -").stdout == shepherd_pages.utf8_lossy()
+  })
+}
+
 const loose_pages: [u8] = embed "../examples/types/loose.pages"
 
 test "type lines come back only where a letter changes type" with scenarios {

@@ -109,14 +109,15 @@ fn Margins.code<C: Coder>(
 
   // The more spaces would fit before the latest margin, the less likely the line is to reach it.
   end = line.x + line.natural_width(metrics)
-  room = (@recent.latest() - end).abs() / max(metrics.space, 1)
+  last = line.glyphs[line.step_count()]
+  room = (@recent.latest() - end).abs() / max(metrics.types[last.type_id].space, 1)
   room_class = min(u64(room).bit_width(), room_classes - 1)
   edit flag = @is_justified[4 * room_class + 2 * Int(ends_stanza) + Int(@was_justified)]
   @was_justified = flag.code(edit coder, line.justified is not none)
   if not @was_justified { return none }
 
   // A letter that's only ever last, such as a hyphen, has no width, and so a margin of its own.
-  has_no_width = metrics.width(line.glyphs[line.step_count()].symbol) == 0
+  has_no_width = metrics.width(last.type_id, last.symbol) == 0
   wanted = line.justified else Justified { margin: 0, sharing: :first_gaps }
   situation = 2 * Int(line.opens is :page) + Int(has_no_width)
   margin = @recent.code(edit coder, situation, wanted.margin)

@@ -85,13 +85,47 @@ pub data Style {
 
   // How many halves of a line's spare room go on its left: 1 centers it, and 2 sets it flush right.
   halves_before: Int = 0,
+
+  // The size of each type, in hundredths of the font's own.
+  sizes: List<Int> = [100],
+}
+
+const first_mark = 0xe000
+
+// Put in a word, this sets the rest of that word in a type. Every word begins in plain.
+pub fn mark(type_id: Int) -> Char {
+  Char.of(u32(first_mark + type_id)) else panic("no such type")
+}
+
+fn type_marked_by(char: Char) -> Int? {
+  if Int(char) >= first_mark { Int(char) - first_mark } else { none }
+}
+
+pub fn in_type(type_id: Int, line: Str) -> Text {
+  line.words().map(word => "{mark(type_id)}{word}").join(" ")
+}
+
+pub fn unmarked(text: Str) -> Text {
+  text.char_list().filter(char => type_marked_by(char) is none).map(char => "{char}").join("")
+}
+
+pub fn Style.scaled(self, type_id: Int, length: Int) -> Int { length * @sizes[type_id] / 100 }
+
+// No two types are in quite the same proportions.
+pub fn Style.width(self, type_id: Int, char: Char) -> Int {
+  @scaled(type_id, (@widths.get(char) else width(char)) + Int(char) * type_id % 23)
+}
+
+fn Style.kern(self, type_id: Int, first: Char, second: Char) -> Int {
+  usual = if @is_kerned { kern(first, second) } else { 0 }
+  @scaled(type_id, usual + (@more_kerns.get((first, second)) else 0))
 }
 
 data TypeLine { words: List<Text> = [], is_full: Bool = false }
 
 // Sets each line of the text as a line of type, or as a paragraph if it's too long.
 pub fn set(text: Str, style: Style = Style {}) -> Book {
-  var book = Book {}, full_lines = 0
+  var book = Book { type_names: type_names(style.sizes.size) }, full_lines = 0
   for number, line in break_lines(text, style) {
     if number % lines_per_page == 0 { book.pages.push([]) }
     y = 9000 + number % lines_per_page * line_spacing
@@ -152,7 +186,8 @@ fn natural_width(words: [Text], style: Style) -> Int {
 
 fn gap_after(word: Str, style: Style) -> Int {
   last = word.char_list().last() else panic("a word has a letter")
-  space + (style.more_kerns.get((last, ' ')) else 0)
+  type_id = word.char_list().filter_map(char => type_marked_by(char)).last() else 0
+  style.scaled(type_id, space) + style.kern(type_id, last, ' ')
 }
 
 fn word_width(word: Str, style: Style) -> Int {
@@ -162,12 +197,16 @@ fn word_width(word: Str, style: Style) -> Int {
 
 // Returns where the word ends.
 fn set_word(edit page: List<Letter>, word: Str, start: Int, y: Int, style: Style) -> Int {
-  var x = start, last = ' '
+  var x = start, last = ' ', type_id = 0
   for char in word.chars {
-    if style.is_kerned { x += kern(last, char) }
-    x += style.more_kerns.get((last, char)) else 0
-    page.push(Letter { symbol: char, x, y })
-    x += style.widths.get(char) else width(char)
+    if type_marked_by(char) is some(next) {
+      (type_id, last) = (next, ' ')  // Letters of two types aren't kerned.
+      continue
+    }
+
+    x += style.kern(type_id, last, char)
+    page.push(Letter { symbol: char, x, y, type_id })
+    x += style.width(type_id, char)
     last = char
   }
 

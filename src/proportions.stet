@@ -1,12 +1,12 @@
 // Takes the space out of the width of a letter that's only ever last in its word.
 //
 // Every step from such a letter has a space in it, so the coordinates can't settle its width. What
-// gives it away is that it's far wider, beside the book's other letters, than it usually is.
-import ./book { Symbol }
-import ./layout { Metrics }
+// gives it away is that it's far wider, beside the other letters of its type, than it usually is.
+import ./book { Letter, Symbol }
+import ./layout { Metrics, TypeMetrics }
 import ./numbers { Length }
 import ./rows { Row, Typical }
-import ./widths { are_modest, has_widths, is_word_gap, slack }
+import ./widths { fits, has_widths, is_modest, is_word_gap, slack }
 
 type Thousandths = Int where 0 < it < 1000
 
@@ -41,7 +41,7 @@ fn Ratio.is_below(self, other: Ratio) -> Bool {
 }
 
 // The median ratio. Of two middle values, it's the lower.
-fn scale_of(found: Metrics) -> Ratio? {
+fn scale_of(found: TypeMetrics) -> Ratio? {
   var ratios = found.widths.filter_map((symbol, width) => Ratio.of(symbol, width))
   ratios.sort_with((a, b) => a.is_below(b))
   ratios.get((ratios.size - 1) / 2)
@@ -53,49 +53,76 @@ fn Ratio.has_space_in_it(self, scale: Ratio, space: Length) -> Bool {
   3 * excess >= 2 * i128(space) * scale.usual
 }
 
-// Returns the widths that were found, with a space taken off each that has one in it.
-pub fn narrow(found: Metrics, rows: [Row], typical: Typical) -> Map<Symbol, Length> {
-  proved require 0 <= found.space < 1 << 53
-  proved require are_modest(found.widths) and every row in rows { has_widths(row, found.widths) }
-  claim are_modest(result) and every row in rows { has_widths(row, result) }
+// Returns the metrics that were found, with a space taken off each width that has one in it.
+pub fn narrow(found: Metrics, rows: [Row], typicals: [Typical]) -> Metrics {
+  proved require fits(found, typicals) and every row in rows { has_widths(row, found) }
+  claim fits(result, typicals) and every row in rows { has_widths(row, result) }
 
-  // A letter that has a space after it anywhere in the book keeps its width.
+  // A letter that has a space after it anywhere in its type keeps its width.
   claim every row in rows {
-    every at, extra in slack(row, found, typical).extras {
-      symbol = row.letters[at].symbol
-      if is_word_gap(extra, typical) { result.get(symbol) == found.widths.get(symbol) }
+    every at, extra in slack(row, found, typicals).extras {
+      Letter { symbol, type_id, .. } = row.letters[at]
+      if is_word_gap(extra, typicals[type_id]) {
+        result.types[type_id].widths.get(symbol) == found.types[type_id].widths.get(symbol)
+      }
     }
   }
 
-  // Only a listed letter changes, and then by just one space, and never to zero or less.
-  claim every symbol, width in found.widths {
-    result.get(symbol) == width
+  claim every id, own in found.types { is_narrowing(result.types[id], own) }
+
+  spaced = spaced_symbols(found, rows, typicals)
+  Metrics {
+    types: List.filled_by(found.types.size, id => narrow_type(found.types[id], spaced[id])),
+  }
+}
+
+// Only a listed letter changes, and then by just one space, and never to zero or less.
+spec fn is_narrowing(narrowed: TypeMetrics, found: TypeMetrics) -> Bool {
+  narrowed.space == found.space and every symbol, width in found.widths {
+    narrowed.widths.get(symbol) == width
       or usual_width(symbol) is not none
         and width > found.space
-        and result.get(symbol) == width - found.space
+        and narrowed.widths.get(symbol) == width - found.space
   }
+}
 
-  var narrowed = copy found.widths
+fn narrow_type(found: TypeMetrics, spaced: Set<Symbol>) -> TypeMetrics {
+  proved require is_modest(found)
+  claim is_modest(result) and is_narrowing(result, found)
+  claim every symbol in spaced { result.widths.get(symbol) == found.widths.get(symbol) }
+
+  var narrowed = copy found
   scale = scale_of(found) else return narrowed
   for symbol, width in found.widths {
     ratio = Ratio.of(symbol, width) else continue
     if ratio.has_space_in_it(scale, found.space)
         and width > found.space
-        and not rows.any(row => has_space_after(symbol, row, found, typical)) {
-      narrowed[symbol] = width - found.space
+        and not spaced.has(symbol) {
+      narrowed.widths[symbol] = width - found.space
     }
   }
 
   narrowed
 }
 
-fn has_space_after(symbol: Symbol, row: Row, metrics: Metrics, typical: Typical) -> Bool {
-  proved require are_modest(metrics.widths) and has_widths(row, metrics.widths)
-
-  if not row.letters.any(letter => letter.symbol == symbol) { return false }
-  for at, extra in slack(row, metrics, typical).extras {
-    if row.letters[at].symbol == symbol and is_word_gap(extra, typical) { return true }
+// Returns, for each type, the symbols that have a space after them somewhere.
+fn spaced_symbols(metrics: Metrics, rows: [Row], typicals: [Typical]) -> List<Set<Symbol>> {
+  proved require fits(metrics, typicals) and every row in rows { has_widths(row, metrics) }
+  claim result.size == typicals.size
+  claim every row in rows {
+    every at, extra in slack(row, metrics, typicals).extras {
+      Letter { symbol, type_id, .. } = row.letters[at]
+      if is_word_gap(extra, typicals[type_id]) { result[type_id].has(symbol) }
+    }
   }
 
-  false
+  var spaced = List.filled(typicals.size, Set<Symbol>())
+  for row in rows {
+    for at, extra in slack(row, metrics, typicals).extras {
+      Letter { symbol, type_id, .. } = row.letters[at]
+      if is_word_gap(extra, typicals[type_id]) { spaced[type_id].add(symbol) }
+    }
+  }
+
+  spaced
 }

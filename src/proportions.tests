@@ -12,7 +12,8 @@ fn narrowed(found: [(Symbol, Length)], space: Length, spaced: Str = "") -> Map<S
 
   var set_rows = List<Row>()
   for letters in lines { set_rows.push(Row { page: 0, letters, baseline: 0 }) }
-  narrow(Metrics { widths: Map.of_pairs(copy found), space }, set_rows, typical)
+  metrics = Metrics { types: [TypeMetrics { widths: Map.of_pairs(copy found), space }] }
+  narrow(metrics, set_rows, [typical]).types[0].widths
 }
 
 test "the usual widths are those of Times, and no other character has one" {

@@ -3,15 +3,17 @@ import ./archive { Contents, Part }
 import ./book { decimal }
 import ./layout { Layout }
 import ./sharing { Sharing }
+import ./types
 
 pub fn of(contents: Contents, file_size: Int) -> Text {
   layout = contents.layout
+  plain = layout.metrics.types[types.plain]
   var report = ""
   report.add("pages: {layout.page_count}\n")
   report.add("lines: {layout.lines.size}\n")
   report.add("letters: {layout.lines.sum(line => line.glyphs.size)}\n")
   report.add("line spacing: {decimal(layout.metrics.line_spacing, layout.places)}\n")
-  report.add("word space: {decimal(layout.metrics.space, layout.places)}\n")
+  report.add("word space: {decimal(plain.space, layout.places)}\n")
   add_alignments(edit report, layout)
   report.add("letterspaced lines: {layout.lines.count(line => line.tracking != 0)}\n")
   report.add("hand adjustments: {correction_count(contents)}\n")
@@ -25,9 +27,9 @@ pub fn of(contents: Contents, file_size: Int) -> Text {
   framing = file_size - Part.all.sum(part => contents.size_of(part))
   report.add("  header and checksum: {framing}\n")
 
-  report.add("widths: {layout.metrics.widths.size}\n")
-  for symbol in layout.metrics.widths.keys().sorted() {
-    report.add("  {shown(symbol)} {decimal(layout.metrics.width(symbol), layout.places)}\n")
+  report.add("widths: {plain.widths.size}\n")
+  for symbol in plain.widths.keys().sorted() {
+    report.add("  {shown(symbol)} {decimal(plain.width(symbol), layout.places)}\n")
   }
 
   report.add("pair rules: {contents.plan.rules.size}\n")

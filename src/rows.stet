@@ -10,23 +10,38 @@ pub type Typical = Distance where it >= 0
 // The letters of one line, of which there's at least one. None is left of the one before it.
 pub data Row { page: Size, letters: [Letter], baseline: Coordinate } where letters.size > 0
 
-// Returns the usual distance from one letter to the next, which is about half an em. Whether a
-// distance is near or far is judged by this, so that a book can use any unit.
-pub fn typical_step(book: Book) -> Typical {
-  var steps = List<Int>()
+// Returns, for each type, the usual distance from one of its letters to the next, which is about
+// half an em. Whether a distance is near or far is judged by this, so that a book can use any unit.
+pub fn typical_steps(book: Book) -> List<Typical> {
+  proved require book.is_sound()
+  claim result.size == book.type_names.count()
+
+  var steps = List.filled(book.type_names.count(), List<Int>())
   for page in book.pages {
-    invariant every known in steps { 0 < known < 1 << 51 }
+    invariant every own in steps {
+      every known in own { 0 < known < 1 << 51 }
+    }
 
     for i in 1..page.size {
-      step = page[i].x - page[i - 1].x
-      if (page[i].y - page[i - 1].y).abs() < step { steps.push(step) }
+      (last, next) = (page[i - 1], page[i])
+      (step, drop) = (next.x - last.x, (next.y - last.y).abs())
+
+      // The step from a title of one letter to the line below says nothing about its size.
+      if drop < step and (drop == 0 or next.type_id == last.type_id) {
+        steps[last.type_id].push(step)
+      }
     }
   }
 
-  median(steps) else 0
+  // A type with no steps of its own, such as that of a note's raised mark, goes by the commonest.
+  sizes = steps.map(own => (own.size, median(own)))
+  usual = sizes.max_by(((count, _)) => count)?.1 else 0
+  sizes.map(((_, own)) => Typical(own else usual))
 }
 
-pub fn find(book: Book, typical: Typical) -> List<Row> {
+pub fn find(book: Book, typicals: [Typical]) -> List<Row> {
+  proved require book.is_sound() and typicals.size == book.type_names.count()
+
   // The rows have every letter once, on its page and in its order.
   claim every page, letters in book.pages { letters_on(page, result) == letters }
   claim every row in result { row.page < book.pages.size }
@@ -41,7 +56,10 @@ pub fn find(book: Book, typical: Typical) -> List<Row> {
           == if other < page { theirs } else if other == page { letters[..start] } else { [] }
       }
 
-      if end < letters.size and continues_line(letters[end - 1], letters[end], typical) { continue }
+      if end < letters.size and continues_line(letters[end - 1], letters[end], typicals) {
+        continue
+      }
+
       baseline =
         median(letters[start..end].map(letter => Int(letter.y))) else panic("a row has a letter")
       rows.push(Row { page, letters: letters[start..end], baseline })
@@ -57,9 +75,13 @@ pub spec fn letters_on(page: Int, rows: [Row]) -> [Letter] {
   letters_on(page, rows[..rows.size - 1]) + if last.page == page { last.letters } else { [] }
 }
 
-// A letter that's raised or lowered a little still belongs to its line.
-fn continues_line(last: Letter, next: Letter, typical: Int) -> Bool {
-  next.x >= last.x and (next.y - last.y).abs() <= typical
+// A letter that's raised or lowered a little still belongs to its line. Between two types, such as
+// a word and its note's mark, that's judged by the larger.
+fn continues_line(last: Letter, next: Letter, typicals: [Typical]) -> Bool {
+  proved require last.type_id < typicals.size and next.type_id < typicals.size
+
+  next.x >= last.x
+    and (next.y - last.y).abs() <= max(typicals[last.type_id], typicals[next.type_id])
 }
 
 // The distance from the letter at an index to the next.

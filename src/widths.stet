@@ -1,55 +1,57 @@
-// Infers the width of each letter, and of the space between words.
+// Infers the width of each letter, and of the space between words, in each type.
 //
 // All that can be seen is the step from one letter to the next. That's the first one's width, plus
-// any adjustment for the pair, plus a space if a word ends there.
-import ./book { Symbol }
-import ./layout { Metrics }
+// any adjustment for the pair, plus a space if a word ends there. So a step counts toward the type
+// of its first letter.
+import ./book { Letter, Symbol }
+import ./layout { Metrics, TypeMetrics }
 import ./numbers { Length }
 import ./rows { Row, Typical }
 import ./tally { Tally, median }
+import ./types { TypeId }
 
 // A kern seldom adds an eighth of an em, and even a squeezed space adds more.
 pub fn is_word_gap(beyond_width: Int, typical: Int) -> Bool { beyond_width > typical / 4 }
 
 // A letter that never has another after it gets a width of zero.
-pub fn infer(rows: [Row], typical: Typical) -> Metrics {
-  claim 0 <= result.space < 1 << 53
-  claim are_modest(result.widths) and every row in rows { has_widths(row, result.widths) }
+pub fn infer(rows: [Row], typicals: [Typical]) -> Metrics {
+  proved require every row in rows { has_types(row, typicals.size) }
+  claim fits(result, typicals) and every row in rows { has_widths(row, result) }
 
-  space = guess_space(rows, typical)
-  var spacings = List.filled(rows.size, Spacing { tracking: 0, space })
-  var metrics = Metrics { widths: vote(rows, spacings, space), space }
+  var spacings = List.filled(rows.size, Spacing { tracking: 0, stretch: 0 })
+  var metrics = vote(rows, spacings, guess_spaces(rows, typicals))
 
   // Rough widths are enough to measure each line's own spacing, which may have been stretched.
-  metrics.space = natural_space(rows, metrics, typical) else space
-  for number, row in rows {
-    found = slack(row, metrics, typical)
-    gaps = found.word_gaps(typical)
-    usual = median(gaps) else metrics.space
-
-    // A line that has a natural space wasn't stretched, even if most of its gaps are kerned.
-    is_natural = gaps.has(metrics.space) and 4 * (usual - metrics.space).abs() < metrics.space
-    own_space = if is_natural { metrics.space } else { usual }
-    spacings[number] = Spacing { tracking: found.tracking, space: own_space }
-  }
-
-  Metrics { widths: vote(rows, spacings, metrics.space), space: metrics.space }
+  adopt_spaces(edit metrics, natural_gaps(rows, metrics, typicals), typicals)
+  for number, row in rows { spacings[number] = spacing_of(row, metrics, typicals) }
+  vote(rows, spacings, metrics.types.map(own => Space(own.space)))
 }
 
 // No width is more than a few times the largest distance, so a sum of several is still a Length.
-pub spec fn are_modest(widths: Map<Symbol, Length>) -> Bool {
-  every _, width in widths { width.abs() < 1 << 53 }
+pub spec fn is_modest(own: TypeMetrics) -> Bool {
+  0 <= own.space < 1 << 53 and every _, width in own.widths { width.abs() < 1 << 53 }
 }
 
-pub spec fn has_widths(row: Row, widths: Map<Symbol, Length>) -> Bool {
-  every letter in row.letters { widths.has(letter.symbol) }
+// Whether the metrics are modest ones for just these types.
+pub spec fn fits(metrics: Metrics, typicals: [Typical]) -> Bool {
+  metrics.types.size == typicals.size and every own in metrics.types { is_modest(own) }
 }
 
+pub spec fn has_types(row: Row, type_count: Int) -> Bool {
+  every letter in row.letters { letter.type_id < type_count }
+}
+
+pub spec fn has_widths(row: Row, metrics: Metrics) -> Bool {
+  every letter in row.letters { metrics.has(letter.type_id, letter.symbol) }
+}
+
+type Space = Modest where it >= 0
 type Modest = Int where -(1 << 53) < it < 1 << 53
 
 pub type Tracking = Int where -(1 << 52) < it < 1 << 52
 
-data Spacing { tracking: Tracking, space: Size }
+// What a row adds to each of its steps, and to each of its gaps.
+data Spacing { tracking: Tracking, stretch: Length }
 
 // What a row's steps have beyond their letters' widths: a part that they share, and the rest of
 // each.
@@ -57,13 +59,13 @@ pub data Slack { tracking: Tracking, extras: List<Int> }
 
 // A row is letterspaced if most of its steps, and at least three, are out by the same amount. If
 // that's just a space, they're words of one letter.
-pub fn slack(row: Row, metrics: Metrics, typical: Typical) -> Slack {
-  proved require are_modest(metrics.widths) and has_widths(row, metrics.widths)
+pub fn slack(row: Row, metrics: Metrics, typicals: [Typical]) -> Slack {
+  proved require fits(metrics, typicals) and has_widths(row, metrics)
   claim every extra in result.extras { extra.abs() < 1 << 54 }
   claim result.extras.size == row.letters.size - 1
   claim every at, extra in result.extras {
     row.letters[at].x
-        + (metrics.widths.get(row.letters[at].symbol) else 0)
+        + metrics.width_of(row.letters[at].type_id, row.letters[at].symbol)
         + result.tracking
         + extra
       == row.letters[at + 1].x
@@ -74,32 +76,66 @@ pub fn slack(row: Row, metrics: Metrics, typical: Typical) -> Slack {
     // Each is a distance less a width.
     invariant every extra in extras { extra.abs() < (1 << 51) + (1 << 53) }
 
-    extras.push(row.step(at) - metrics.width(row.letters[at].symbol))
+    extras.push(row.step(at) - metrics.width(row.letters[at].type_id, row.letters[at].symbol))
   }
 
   usual = median(extras) else 0
   count = extras.count(extra => extra == usual)
-  is_plausible = usual != metrics.space and usual.abs() <= 2 * typical
+  type_id = row.letters[extras.find(usual) else 0].type_id
+  is_plausible = usual != metrics.types[type_id].space and usual.abs() <= 2 * typicals[type_id]
   tracking = if is_plausible and count >= 3 and 2 * count > extras.size { usual } else { 0 }
   for edit extra in extras { extra -= tracking }
   Slack { tracking, extras }
 }
 
-fn Slack.word_gaps(self, typical: Int) -> List<Int> {
-  @extras.filter(extra => is_word_gap(extra, typical))
+// The room between two words, and the type before it.
+data Gap { type_id: TypeId, width: Int where 0 < it < 1 << 54 }
+
+fn Slack.word_gaps(self, row: Row, typicals: [Typical]) -> List<Gap> {
+  proved require has_types(row, typicals.size) and @extras.size < row.letters.size
+  proved require every extra in @extras { extra.abs() < 1 << 54 }
+  claim every gap in result { gap.type_id < typicals.size }
+
+  var gaps = List<Gap>()
+  for at, width in @extras {
+    type_id = row.letters[at].type_id
+    if is_word_gap(width, typicals[type_id]) { gaps.push(Gap { type_id, width }) }
+  }
+
+  gaps
 }
 
-// A letter that's seen both inside a word and at the end of one has two steps, a space apart.
-fn guess_space(rows: [Row], typical: Typical) -> Length {
-  claim 0 <= result <= 2 * typical
+fn spacing_of(row: Row, metrics: Metrics, typicals: [Typical]) -> Spacing {
+  proved require fits(metrics, typicals) and has_widths(row, metrics)
 
-  var steps = Map<Symbol, Tally>(), differences = Tally()
+  found = slack(row, metrics, typicals)
+  gaps = found.word_gaps(row, typicals)
+  usual = median(gaps.map(gap => gap.width - metrics.types[gap.type_id].space)) else 0
+
+  // A line that has a natural space wasn't stretched, even if most of its gaps are kerned.
+  is_natural =
+    gaps.any(gap => gap.width == metrics.types[gap.type_id].space and 4 * usual.abs() < gap.width)
+  Spacing { tracking: found.tracking, stretch: if is_natural { 0 } else { usual } }
+}
+
+fn guess_spaces(rows: [Row], typicals: [Typical]) -> List<Space> {
+  proved require every row in rows { has_types(row, typicals.size) }
+  claim result.size == typicals.size
+
+  var steps = List.filled(typicals.size, Map<Symbol, Tally>())
   for row in rows {
     for at in 0..row.letters.size - 1 {
-      steps.get_or_insert(row.letters[at].symbol, Tally()).add(row.step(at))
+      letter = row.letters[at]
+      steps[letter.type_id].get_or_insert(letter.symbol, Tally()).add(row.step(at))
     }
   }
 
+  List.filled_by(typicals.size, id => guess_space(steps[id], typicals[id]))
+}
+
+// A letter that's seen both inside a word and at the end of one has two steps, a space apart.
+fn guess_space(steps: Map<Symbol, Tally>, typical: Typical) -> Space {
+  var differences = Tally()
   for _, tally in steps {
     usual = tally.commonest() else continue
     for step, count in tally.counts {
@@ -113,22 +149,32 @@ fn guess_space(rows: [Row], typical: Typical) -> Length {
   differences.commonest() else typical / 2
 }
 
-// A line that stops well short of the one before it can't have been justified.
-fn natural_space(rows: [Row], metrics: Metrics, typical: Typical) -> Length? {
-  proved require are_modest(metrics.widths)
-    and every row in rows { has_widths(row, metrics.widths) }
-  claim if result is some(found) { 0 <= found <= 2 * typical }
+// Counts each type's gaps in the lines that stop well short of the one before, and so can't have
+// been justified.
+fn natural_gaps(rows: [Row], metrics: Metrics, typicals: [Typical]) -> List<Tally> {
+  proved require fits(metrics, typicals) and every row in rows { has_widths(row, metrics) }
+  claim result.size == typicals.size
 
-  var spaces = Tally()
+  var gaps = List.filled(typicals.size, Tally())
   for i in 1..rows.size {
-    invariant every known, _ in spaces.counts { known >= 0 }
-
+    typical = typicals[rows[i].letters[0].type_id]
     if rows[i].extent() + 8 * typical >= rows[i - 1].extent() { continue }
-    for gap in slack(rows[i], metrics, typical).word_gaps(typical) { spaces.add(gap) }
+    for gap in slack(rows[i], metrics, typicals).word_gaps(rows[i], typicals) {
+      gaps[gap.type_id].add(gap.width)
+    }
   }
 
-  space = try spaces.commonest()
-  if spaces.count(space) >= 3 and space <= 2 * typical { space } else { none }
+  gaps
+}
+
+// Takes a type's commonest gap for its space, if there are enough of those.
+fn adopt_spaces(edit metrics: Metrics, gaps: [Tally], typicals: [Typical]) {
+  proved require fits(metrics, typicals) and gaps.size == typicals.size
+
+  for id, edit own in metrics.types {
+    space = gaps[id].commonest() else continue
+    if gaps[id].count(space) >= 3 and 0 <= space <= 2 * typicals[id] { own.space = space }
+  }
 }
 
 // One way to account for a step: as a width alone, or as a width and then a space.
@@ -150,23 +196,38 @@ fn Reading.support(self, votes: Votes) -> Votes {
 
 // Every step votes for both of its readings. The true width collects the votes from inside words
 // and from their ends, where a wrong one collects just one kind.
-fn vote(rows: [Row], spacings: [Spacing], usual_space: Length) -> Map<Symbol, Length> {
+fn vote(rows: [Row], spacings: [Spacing], spaces: [Space]) -> Metrics {
   require spacings.size == rows.size
-  claim are_modest(result) and every row in rows { has_widths(row, result) }
+  proved require every row in rows { has_types(row, spaces.size) }
+  claim result.types.size == spaces.size and every own in result.types { is_modest(own) }
+  claim every row in rows { has_widths(row, result) }
 
-  var readings = Map<Reading, Votes>(), widths = Map<Symbol, Length>()
+  var readings = List.filled(spaces.size, Map<Reading, Votes>())
+  var metrics = Metrics { types: spaces.map(space => TypeMetrics { space }) }
   for number, row in rows {
-    Spacing { tracking, space } = spacings[number]
-    for letter in row.letters { widths[letter.symbol] = 0 }
+    Spacing { tracking, stretch } = spacings[number]
+    for letter in row.letters { metrics.types[letter.type_id].widths[letter.symbol] = 0 }
     for at in 0..row.letters.size - 1 {
-      (symbol, next) = (row.letters[at].symbol, row.letters[at + 1].symbol)
-      step = row.step(at) - tracking
-      add_votes(edit readings, Reading { symbol, next, width: step, has_space: false }, 1)
-      if step > space {
-        add_votes(edit readings, Reading { symbol, next, width: step - space, has_space: true }, 1)
+      Letter { symbol, type_id, .. } = row.letters[at]
+      next = row.letters[at + 1].symbol
+      (step, gap) = (row.step(at) - tracking, spaces[type_id] + stretch)
+      edit own = readings[type_id]
+      add_votes(edit own, Reading { symbol, next, width: step, has_space: false }, 1)
+      if 0 <= gap < step {
+        add_votes(edit own, Reading { symbol, next, width: step - gap, has_space: true }, 1)
       }
     }
   }
+
+  for id, edit own in metrics.types { elect(edit own, readings[id]) }
+  metrics
+}
+
+fn elect(edit own: TypeMetrics, readings: Map<Reading, Votes>) {
+  proved require is_modest(own)
+
+  // Only a width changes here, and no symbol loses its entry.
+  claim is_modest(own) and every symbol, _ in old own.widths { own.widths.has(symbol) }
 
   var supports = Map<(Symbol, Modest), Votes>(), best = Map<Symbol, Votes>()
   for reading, votes in readings {
@@ -174,22 +235,14 @@ fn vote(rows: [Row], spacings: [Spacing], usual_space: Length) -> Map<Symbol, Le
   }
 
   for (symbol, width), support in supports {
-    // Only a width changes here, and no symbol loses its entry.
-    invariant are_modest(widths) and every row in rows { has_widths(row, widths) }
-
     if best.get(symbol) is some(rival) and rival >= support { continue }
     best[symbol] = support
-    widths[symbol] = width
+    own.widths[symbol] = width
   }
 
-  for symbol, width in widths_inside_words(readings, widths, best, usual_space) {
-    // Only a width changes here, and no symbol loses its entry.
-    invariant are_modest(widths) and every row in rows { has_widths(row, widths) }
-
-    widths[symbol] = width
+  for symbol, width in widths_inside_words(readings, own.widths, best, own.space) {
+    own.widths[symbol] = width
   }
-
-  widths
 }
 
 // If a letter is kerned, its votes from the ends of words and from inside them don't meet, and the

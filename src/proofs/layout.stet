@@ -4,12 +4,24 @@ part of layout
 
 // What typesetting relies on, even in a layout that was read from a forged file.
 pub spec fn Layout.is_sound(self) -> Bool {
-  every line in @lines { line.page < @page_count and line.is_sound(@metrics) }
+  @metrics.types.size == @type_names.count()
+    and every line in @lines { line.page < @page_count and line.is_sound(@metrics) }
 }
+
+pub spec fn Metrics.has(self, type_id: Int, symbol: Symbol) -> Bool {
+  @types.get(type_id) is some(own) and own.widths.has(symbol)
+}
+
+pub spec fn Metrics.width_of(self, type_id: Int, symbol: Symbol) -> Int {
+  own = @types.get(type_id) else return 0
+  own.widths.get(symbol) else 0
+}
+
+pub spec fn Metrics.space_of(self, type_id: Int) -> Int { @types.get(type_id)?.space else 0 }
 
 pub spec fn Line.is_sound(self, metrics: Metrics) -> Bool {
   @glyphs.size > 0
-    and (every glyph in @glyphs { metrics.widths.has(glyph.symbol) })
+    and (every glyph in @glyphs { metrics.has(glyph.type_id, glyph.symbol) })
     and (@justified is none or @glyphs.any(glyph => glyph.has_space_after))
 }
 
@@ -33,9 +45,9 @@ pub spec fn Line.reads_like(self, other: Line) -> Bool {
 pub spec fn Line.advance(self, metrics: Metrics, count: Int) -> Int {
   if not (0 < count <= @glyphs.size) { return 0 }
   glyph = @glyphs[count - 1]
-  space = if glyph.has_space_after { metrics.space } else { 0 }
+  space = if glyph.has_space_after { metrics.space_of(glyph.type_id) } else { 0 }
   @advance(metrics, count - 1)
-    + (metrics.widths.get(glyph.symbol) else 0)
+    + metrics.width_of(glyph.type_id, glyph.symbol)
     + glyph.adjustment
     + space
     + @tracking

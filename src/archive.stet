@@ -198,6 +198,7 @@ fn code_geometry<C: Coder>(
   ends.push(coder.bytes_used())
 
   corrections.code_steps(edit coder, edit plan, edit layout.lines)
+  placement.code_steps_between_types(edit coder, edit layout.lines)
   placement.code_lifts(edit coder, edit layout.lines)
   ends.push(coder.bytes_used())
 

@@ -135,10 +135,13 @@ test "no file would be smaller without one of its rules" (
   kerns: List<(u8, i8)>,
   nudges: List<(u8, i8)>,
 ) {
-  var layout = infer.layout_of(press.set("To a wall, to a wave\nand away to the water we wade"))
+  second_line = press.in_type(each(0, 1), "and away to the") + " water we wade"
+  style = press.Style { sizes: [100, 100] }
+  book = press.set("To a wall, to a wave\n{second_line}", style)
+  var layout = infer.layout_of(book)
   for edit line in layout.lines {
     for at in 0..line.step_count() {
-      (first, second) = line.pair(at)
+      (_, first, second) = line.pair(at) else continue
       for (which, kern) in kerns {
         if (Int(first) * 7 + Int(second)) % 16 == which % 16 { line.glyphs[at].adjustment = kern }
       }
@@ -303,7 +306,7 @@ test "the first version's archives have every kind of line" {
 
   expect lines.any(line => line.tracking > 0) and lines.any(line => line.tracking < 0)
   expect lines.any(line => line.glyphs.any(glyph => glyph.lift != 0))
-  expect contents.plan.is_rough.has(true) and contents.plan.rules.any((pair, _) => pair.1 == ' ')
+  expect contents.plan.is_rough.has(true) and contents.plan.rules.any((pair, _) => pair.2 == ' ')
   expect contents.layout.lines.any(line => {
     width = line.natural_width(contents.layout.metrics) catch _ { return false }
     line.justified is some(justified) and justified.margin < line.x + width

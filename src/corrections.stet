@@ -1,9 +1,10 @@
-// Stores the rules for pairs, and then a correction to its pair's rule for each step of each line.
+// Stores the rules for pairs, and then a correction to its pair's rule for each step that has a
+// pair. A step from one type to another has none, and is stored by `placement`.
 import ./coder { Coded, Coder, Damaged }
 import ./kerning { Plan }
 import ./layout { Line, Pair, read_alike }
 import ./numbers { Flag, Length }
-import ./steps { Step, pairs_of, steps_of, steps_of_line }
+import ./steps { Step, pairs_of, steps_of, steps_of_line, steps_up_to }
 
 // The text is already known, so there's no need to name a pair. Each that occurs has its turn.
 pub fn code_rules<C: Coder>(edit coder: C, edit plan: Plan, lines: [Line]) fails Damaged {
@@ -29,15 +30,15 @@ pub fn code_rules<C: Coder>(edit coder: C, edit plan: Plan, lines: [Line]) fails
     invariant if coder.is_writing() { identical(plan, old plan) }
 
     spec earlier = done
-    spec own = steps_of_line(line, (old plan).is_rough.get(number) else false)
+    spec is_rough = (old plan).is_rough.get(number) else false
     for at in 0..line.step_count() {
-      invariant done == earlier + own[..at]
+      invariant done == earlier + steps_up_to(line, at, is_rough)
       invariant if coder.is_writing() { has_written_rules(coder, old coder, old plan, seen, done) }
       invariant if coder.is_writing() { identical(plan, old plan) }
 
       spec known = pairs_of(done)
-      spec done = done + [own[at]]
-      pair = line.pair(at)
+      pair = line.pair(at) else continue
+      spec done = done + [Step { pair, adjustment: line.glyphs[at].adjustment, is_rough }]
       prove pairs_of(done) == if known.has(pair) { known } else { known + [pair] }
       if seen.has(pair) { continue }
       seen.add(pair)
@@ -93,13 +94,10 @@ fn code_line<C: Coder>(edit coder: C, plan: Plan, is_rough: Bool, edit line: Lin
   for at in 0..line.step_count() {
     invariant if (old coder).is_writing() {
       line == old line
-        and coder.has_added(
-          old coder,
-          corrections_spelling(plan, steps_of_line(line, is_rough)[..at]),
-        )
+        and coder.has_added(old coder, corrections_spelling(plan, steps_up_to(line, at, is_rough)))
     }
 
-    rule = plan.rule(line.pair(at))
+    rule = plan.rule(line.pair(at) else continue)
     correction = price.code(edit coder, line.glyphs[at].adjustment - rule)
     line.glyphs[at].adjustment = Length.of(rule + correction) else fail Damaged {}
   }

@@ -69,7 +69,7 @@ fn stretched_lines(lines: [Line], metrics: Metrics) -> List<Stretched> {
     every j in 0..i { result[j].number < each.number }
   }
 
-  kerns = space_kerns.find(lines)
+  kerns = space_kerns.find(lines, metrics.types.size)
   var found = List<Stretched>()
   for number, line in lines {
     invariant every each in found {
@@ -82,7 +82,7 @@ fn stretched_lines(lines: [Line], metrics: Metrics) -> List<Stretched> {
 
     stretches: List<Length> = line.glyphs
       .filter(glyph => glyph.has_space_after)
-      .map(glyph => glyph.adjustment - kerns.after(glyph.symbol))
+      .map(glyph => glyph.adjustment - kerns[glyph.type_id].after(glyph.symbol))
     if stretches.all(stretch => stretch == 0) { continue }
     found.push(Stretched { number, stretches, end: line.x + width_of(line, metrics) })
   }

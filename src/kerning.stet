@@ -4,7 +4,7 @@ part proofs/kerning
 import ./layout { Line, Pair }
 import ./numbers { Length }
 import ./price { Demand, Price }
-import ./steps { Step, pairs_of, steps_of, steps_of_line }
+import ./steps { Step, pairs_of, steps_of, steps_up_to }
 import ./tally { Tally }
 
 // A rough line is one that's full of corrections, such as a heading in other type. Those have a
@@ -139,12 +139,16 @@ fn gather(lines: [Line], is_rough: [Bool]) -> Map<Pair, List<Occurrence>> {
   for number, line in lines {
     invariant is_gathered(pairs, steps_of(lines[..number], is_rough))
 
-    spec steps = steps_of_line(line, is_rough.get(number) else false)
+    spec is_own_rough = is_rough.get(number) else false
     for at in 0..line.step_count() {
-      invariant is_gathered(pairs, steps_of(lines[..number], is_rough) + steps[..at])
+      invariant is_gathered(
+        pairs,
+        steps_of(lines[..number], is_rough) + steps_up_to(line, at, is_own_rough),
+      )
 
+      pair = line.pair(at) else continue
       occurrence = Occurrence { adjustment: line.glyphs[at].adjustment, is_rough: is_rough[number] }
-      pairs.get_or_insert(line.pair(at), []).push(occurrence)
+      pairs.get_or_insert(pair, []).push(occurrence)
     }
   }
 
@@ -154,7 +158,8 @@ fn gather(lines: [Line], is_rough: [Bool]) -> Map<Pair, List<Occurrence>> {
 fn looks_rough(line: Line, draft: Plan) -> Bool {
   var corrections = 0
   for at in 0..line.step_count() {
-    corrections += Int(line.glyphs[at].adjustment != draft.rule(line.pair(at)))
+    pair = line.pair(at) else continue
+    corrections += Int(line.glyphs[at].adjustment != draft.rule(pair))
   }
 
   3 * corrections > line.step_count()

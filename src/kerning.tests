@@ -36,7 +36,7 @@ test "the font's kerns become rules, and a hand adjustment doesn't" {
 
   rules = plan(infer.layout_of(book).lines).rules
   expect rules.size == 5
-  for (first, second), rule in rules { expect rule == press.kern(first, second) }
+  for (_, first, second), rule in rules { expect rule == press.kern(first, second) }
 }
 
 test "a kern against the space is a rule too" {
@@ -47,5 +47,30 @@ test "a kern against the space is a rule too" {
     glyph.adjustment = if glyph.symbol == 'r' and glyph.has_space_after { -40 } else { 0 }
   }
 
-  expect plan(lines).rules == Map.of_pairs([(('r', ' '), -40)])
+  expect plan(lines).rules == Map.of_pairs([((0, 'r', ' '), -40)])
+}
+
+test "each type has its own rules" {
+  text = press.prose(600) + "The Tide Turns"
+  larger = text.lines().map(line => press.in_type(1, line)).join("\n")
+  book = press.set("{text}\n{larger}", press.Style { sizes: [100, 200] })
+  rules = plan(infer.layout_of(book).lines).rules
+  expect rules.size == 10
+  for (type_id, first, second), rule in rules {
+    expect rule == press.kern(first, second) * (1 + type_id)
+  }
+}
+
+test "letters of two types have no rule, however often they're adjusted alike" {
+  between = each("", " ")
+  word = "ba{between}{press.mark(1)}na{between}{press.mark(0)}na "
+  var lines = infer.layout_of(press.set(word.repeat(40), press.Style { sizes: [100, 100] })).lines
+  for edit line in lines {
+    for at in 0..line.step_count() {
+      is_change = line.glyphs[at].type_id != line.glyphs[at + 1].type_id
+      line.glyphs[at].adjustment = if is_change { -40 } else { 0 }
+    }
+  }
+
+  expect plan(lines).rules.is_empty()
 }

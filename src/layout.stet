@@ -56,13 +56,16 @@ pub data Glyph {
   lift: Length = 0,
 }
 
-// A letter and what follows it, which is another letter or a space.
-pub type Pair = (Char, Char)
+// A letter and what follows it, which is another letter or a space, in one type.
+pub type Pair = (TypeId, Char, Char)
 
 pub fn Line.step_count(self) -> Int { @glyphs.size - 1 }
 
-pub fn Line.pair(self, at: Int) -> Pair {
-  (@glyphs[at].symbol, if @glyphs[at].has_space_after { ' ' } else { @glyphs[at + 1].symbol })
+// Returns none for a step to a letter of another type, even across a space.
+pub fn Line.pair(self, at: Int) -> Pair? {
+  (glyph, next) = (@glyphs[at], @glyphs[at + 1])
+  if next.type_id != glyph.type_id { return none }
+  (glyph.type_id, glyph.symbol, if glyph.has_space_after { ' ' } else { next.symbol })
 }
 
 pub fn Metrics.width(self, type_id: TypeId, symbol: Symbol) -> Length {

@@ -1,5 +1,5 @@
-// Stores where each line is on its page, how it was justified or letterspaced, and how far its
-// letters are from its baseline.
+// Stores where each line is on its page, how it was justified or letterspaced, how far its
+// letters are from its baseline, and how they're adjusted where it changes type.
 import ./coder { Coder, Damaged }
 import ./layout { Align, Justified, Line, Metrics, Opening, can_be_stored, read_alike }
 import ./numbers { Flag, Length, Recent, code_choice }
@@ -139,6 +139,22 @@ fn Margins.code_sharing<C: Coder>(edit self, edit coder: C, sharing: Sharing, is
   edit flags = @sharings[4 * Int(@last_sharing) + 2 * Int(@is_odd_line) + Int(is_squeezed)]
   @last_sharing = Sharing.all[code_choice(edit coder, edit flags, Int(sharing))]
   @is_odd_line = false
+}
+
+// No rule covers these steps, but the same few adjustments tend to come back, as when a gap has the
+// space of the type after it.
+pub fn code_steps_between_types<C: Coder>(edit coder: C, edit lines: [Line]) fails Damaged {
+  claim read_alike(lines, old lines)
+  claim if (old coder).is_writing() { succeeds and lines == old lines }
+
+  var amounts = Recent(2)
+  for edit line in lines {
+    for at in 0..line.step_count() {
+      if line.pair(at) is not none { continue }
+      edit glyph = line.glyphs[at]
+      glyph.adjustment = amounts.code(edit coder, Int(glyph.has_space_after), glyph.adjustment)
+    }
+  }
 }
 
 pub fn code_lifts<C: Coder>(edit coder: C, edit lines: [Line]) fails Damaged {

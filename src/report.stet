@@ -35,7 +35,7 @@ pub fn of(contents: Contents, file_size: Int) -> Text {
   report.add("pair rules: {contents.plan.rules.size}\n")
   for pair in contents.plan.rules.keys().sorted() {
     amount = decimal(contents.plan.rule(pair), layout.places)
-    report.add("  {shown(pair.0)} {shown(pair.1)} {amount}\n")
+    report.add("  {shown(pair.1)} {shown(pair.2)} {amount}\n")
   }
 
   report
@@ -59,7 +59,8 @@ fn correction_count(contents: Contents) -> Int {
   for line in contents.layout.lines {
     count += line.glyphs.count(glyph => glyph.lift != 0)
     for at in 0..line.step_count() {
-      count += Int(line.glyphs[at].adjustment != contents.plan.rule(line.pair(at)))
+      rule = if line.pair(at) is some(pair) { contents.plan.rule(pair) } else { 0 }
+      count += Int(line.glyphs[at].adjustment != rule)
     }
   }
 

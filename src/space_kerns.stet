@@ -1,7 +1,7 @@
 // Finds how each letter is kerned against the space, in lines whose gaps may have been stretched.
 //
 // Gaps that are side by side were stretched alike, to within a grain. So the rest of the difference
-// between them is that between their letters' kerns.
+// between them is that between their letters' kerns. Each type has its own.
 import ./book { Symbol }
 import ./layout { Glyph, Line }
 import ./tally { Tally, median }
@@ -16,8 +16,28 @@ pub fn SpaceKerns.after(self, symbol: Symbol) -> Kern { @by_letter.get(symbol) e
 // How much wider a gap is than one beside it in its line, which follows another letter.
 data Comparison { other: Symbol, excess: Int where -(1 << 57) < it < 1 << 57 }
 
-pub fn find(lines: [Line]) -> SpaceKerns {
-  comparisons = compare_gaps(lines)
+// The letters of a line that have a gap after them, for as long as those are in one type.
+type Run = List<Glyph>
+
+// Returns the kerns of each type.
+pub fn find(lines: [Line], type_count: Size) -> List<SpaceKerns> {
+  proved require every line in lines {
+    every glyph in line.glyphs { glyph.type_id < type_count }
+  }
+
+  claim result.size == type_count
+
+  var runs = List.filled(type_count, List<Run>())
+  for line in lines {
+    ends = line.glyphs.filter(glyph => glyph.has_space_after)
+    for run in ends.chunks_by(glyph => glyph.type_id) { runs[run[0].type_id].push(copy run) }
+  }
+
+  runs.map(own => find_in_type(own))
+}
+
+fn find_in_type(runs: [Run]) -> SpaceKerns {
+  comparisons = compare_gaps(runs)
 
   // Each kern is judged by the others, so the first round's are only rough.
   var kerns = SpaceKerns {}
@@ -27,17 +47,14 @@ pub fn find(lines: [Line]) -> SpaceKerns {
   }
 
   // Most lines aren't stretched alike unless they're ragged, and the space was misjudged.
-  kerns.add_to_all(kerns.stretch_of_most(lines) else 0)
+  kerns.add_to_all(kerns.stretch_of_most(runs) else 0)
   kerns
 }
 
-fn word_ends(line: Line) -> List<Glyph> { line.glyphs.filter(glyph => glyph.has_space_after) }
-
 // Has an entry for every letter that has a gap after it.
-fn compare_gaps(lines: [Line]) -> Map<Symbol, List<Comparison>> {
+fn compare_gaps(runs: [Run]) -> Map<Symbol, List<Comparison>> {
   var comparisons = Map<Symbol, List<Comparison>>()
-  for line in lines {
-    ends = word_ends(line)
+  for ends in runs {
     for at, own in ends {
       edit list = comparisons.get_or_insert(own.symbol, [])
       for beside in [at - 1, at + 1] {
@@ -66,11 +83,11 @@ fn SpaceKerns.commonest(self, comparisons: Map<Symbol, List<Comparison>>) -> Ker
   Kern.of(try votes.commonest())
 }
 
-// Returns a stretch that every gap has in most of the lines that have several.
-fn SpaceKerns.stretch_of_most(self, lines: [Line]) -> Kern? {
+// Returns a stretch that every gap has in most of the runs that have several.
+fn SpaceKerns.stretch_of_most(self, runs: [Run]) -> Kern? {
   var votes = Tally(), voters = 0
-  for line in lines {
-    stretches = word_ends(line).map(glyph => glyph.adjustment - @after(glyph.symbol))
+  for run in runs {
+    stretches = run.map(glyph => glyph.adjustment - @after(glyph.symbol))
     if stretches.size < 2 { continue }
     voters += 1
     if stretches.all(each => each == stretches[0]) and Kern.of(stretches[0]) is some(stretch) {

@@ -3,15 +3,22 @@
 import ./layout { Line, Pair }
 import ./numbers { Length }
 
-// The move from one letter of a line to the next.
+// The move from one letter of a line to the next, in the same type.
 pub data Step { pair: Pair, adjustment: Length, is_rough: Bool }
 
 pub spec fn steps_of_line(line: Line, is_rough: Bool) -> [Step] {
-  range_list(1, line.glyphs.size).map(next => {
-    glyph = line.glyphs[next - 1]
-    second = if glyph.has_space_after { ' ' } else { line.glyphs[next].symbol }
-    Step { pair: (glyph.symbol, second), adjustment: glyph.adjustment, is_rough }
-  })
+  steps_up_to(line, line.glyphs.size - 1, is_rough)
+}
+
+// The steps between a line's first letter and the one at an index.
+pub spec fn steps_up_to(line: Line, end: Int, is_rough: Bool) -> [Step] {
+  if not (0 < end < line.glyphs.size) { return [] }
+  (glyph, next) = (line.glyphs[end - 1], line.glyphs[end])
+  earlier = steps_up_to(line, end - 1, is_rough)
+  if glyph.type_id != next.type_id { return earlier }
+  second = if glyph.has_space_after { ' ' } else { next.symbol }
+  earlier
+    + [Step { pair: (glyph.type_id, glyph.symbol, second), adjustment: glyph.adjustment, is_rough }]
 }
 
 // Every step of a book, in drawing order.

@@ -102,6 +102,18 @@ test "so does one with letters that are only ever last in a word" {
   expect round_trip(book) < size_of_text(infer.layout_of(book).text()) * 106 / 100
 }
 
+test "so does one with phrases in another type, whichever type's space comes after them" {
+  text = press.with_phrases(press.prose(6000), ends_before_gap: each(false, true))
+  book = press.set(text, press.Style {
+    justified: each(none, :to_first, :by_rounding),
+    sizes: [100, 80],
+  })
+
+  // The changes are paid for, as they would be in a text that marked them.
+  layout = infer.layout_of(book)
+  expect round_trip(book) < size_of_text(layout.text(shows_types: true)) * 106 / 100
+}
+
 type Margin = Int where 19_200 <= it <= press.right_margin
 data SpaceKern { letter: Int where 0 <= it < 9, amount: Int where -55 <= it <= 55 }
 

@@ -221,6 +221,25 @@ test "each type has its own widths and space, and its words, whatever its size" 
   }
 }
 
+test "a type that's only used inside justified lines has its own space, and its words" {
+  text = press.with_phrases(press.prose(1500), ends_before_gap: each(false, true))
+  style = press.Style { justified: each(press.Leftover.all), sizes: [100, each(70, 140)] }
+  layout = layout_of(press.set(text, style))
+  expect layout.text().words().list() == press.unmarked(text).words().list()
+  expect layout.metrics.types[1].space == style.scaled(1, press.space)
+}
+
+test "so does one that no short line has" {
+  // Only the first line of each paragraph has any of it, and that's a full one.
+  words = press.prose(1500).words().map(word => "{word}")
+  text = words.chunks(24).map(paragraph => paragraph.join(" ")).join("\n")
+  marked = press.with_phrases(text, ends_before_gap: each(false, true))
+  style = press.Style { justified: each(press.Leftover.all), sizes: [100, 70] }
+  layout = layout_of(press.set(marked, style))
+  expect layout.text().words().list() == text.words().list()
+  expect layout.metrics.types[1].space == style.scaled(1, press.space)
+}
+
 test "a line that changes type, even inside a word, can be centered or letterspaced" {
   mixed = "The {press.mark(1)}har{press.mark(0)}bour wall {press.in_type(1, "is the")} sea"
   other = press.poem().lines().map(line => press.in_type(1, line)).join("\n")

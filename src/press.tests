@@ -105,6 +105,25 @@ pub fn in_type(type_id: Int, line: Str) -> Text {
   line.words().map(word => "{mark(type_id)}{word}").join(" ")
 }
 
+// Sets three words in every twenty in type 1. The gap after them has its space, or else plain's.
+pub fn with_phrases(text: Str, ends_before_gap: Bool) -> Text {
+  ending = if ends_before_gap { "{mark(0)}" } else { "" }
+  var marked = ""
+  for line in text.lines() {
+    for at, word in line.words().list() {
+      marked.add(match at % 20 {
+        5 | 6 => "{mark(1)}{word} "
+        7 => "{mark(1)}{word}{ending} "
+        else => "{word} "
+      })
+    }
+
+    marked.add("\n")
+  }
+
+  marked
+}
+
 pub fn unmarked(text: Str) -> Text {
   text.char_list().filter(char => type_marked_by(char) is none).map(char => "{char}").join("")
 }

@@ -22,7 +22,13 @@ pub fn infer(rows: [Row], typicals: [Typical]) -> Metrics {
   var metrics = vote(rows, spacings, guess_spaces(rows, typicals))
 
   // Rough widths are enough to measure each line's own spacing, which may have been stretched.
-  adopt_spaces(edit metrics, natural_gaps(rows, metrics, typicals), typicals)
+  var spaces = natural_gaps(rows, metrics, typicals)
+  adopt_spaces(edit metrics, spaces, typicals)
+
+  // Italics may only occur in justified lines, where the other words show what the stretch is.
+  for row in rows { add_gaps_beside_others(edit spaces, row, metrics, typicals) }
+  adopt_spaces(edit metrics, spaces, typicals)
+
   for number, row in rows { spacings[number] = spacing_of(row, metrics, typicals) }
   vote(rows, spacings, metrics.types.map(own => Space(own.space)))
 }
@@ -50,8 +56,10 @@ type Modest = Int where -(1 << 53) < it < 1 << 53
 
 pub type Tracking = Int where -(1 << 52) < it < 1 << 52
 
+type Stretch = Int where -(1 << 54) < it < 1 << 54
+
 // What a row adds to each of its steps, and to each of its gaps.
-data Spacing { tracking: Tracking, stretch: Length }
+data Spacing { tracking: Tracking, stretch: Stretch }
 
 // What a row's steps have beyond their letters' widths: a part that they share, and the rest of
 // each.
@@ -89,7 +97,7 @@ pub fn slack(row: Row, metrics: Metrics, typicals: [Typical]) -> Slack {
 }
 
 // The room between two words, and the type before it.
-data Gap { type_id: TypeId, width: Int where 0 < it < 1 << 54 }
+data Gap { type_id: TypeId, width: Int where 0 < it < 1 << 54, changes_type: Bool }
 
 fn Slack.word_gaps(self, row: Row, typicals: [Typical]) -> List<Gap> {
   proved require has_types(row, typicals.size) and @extras.size < row.letters.size
@@ -99,7 +107,9 @@ fn Slack.word_gaps(self, row: Row, typicals: [Typical]) -> List<Gap> {
   var gaps = List<Gap>()
   for at, width in @extras {
     type_id = row.letters[at].type_id
-    if is_word_gap(width, typicals[type_id]) { gaps.push(Gap { type_id, width }) }
+    if is_word_gap(width, typicals[type_id]) {
+      gaps.push(Gap { type_id, width, changes_type: row.letters[at + 1].type_id != type_id })
+    }
   }
 
   gaps
@@ -110,7 +120,7 @@ fn spacing_of(row: Row, metrics: Metrics, typicals: [Typical]) -> Spacing {
 
   found = slack(row, metrics, typicals)
   gaps = found.word_gaps(row, typicals)
-  usual = median(gaps.map(gap => gap.width - metrics.types[gap.type_id].space)) else 0
+  usual = usual_stretch(gaps, metrics) else 0
 
   // A line that has a natural space wasn't stretched, even if most of its gaps are kerned.
   is_natural =
@@ -149,32 +159,86 @@ fn guess_space(steps: Map<Symbol, Tally>, typical: Typical) -> Space {
   differences.commonest() else typical / 2
 }
 
+// How wide a type's gaps are without any stretch. One at a change may have the next type's space.
+data NaturalGaps { within: Tally = Tally(), at_changes: Tally = Tally() }
+
+fn NaturalGaps.add(edit self, gap: Gap, stretch: Stretch) {
+  edit tally = if gap.changes_type { @at_changes } else { @within }
+  tally.add(gap.width - stretch)
+}
+
 // Counts each type's gaps in the lines that stop well short of the one before, and so can't have
 // been justified.
-fn natural_gaps(rows: [Row], metrics: Metrics, typicals: [Typical]) -> List<Tally> {
+fn natural_gaps(rows: [Row], metrics: Metrics, typicals: [Typical]) -> List<NaturalGaps> {
   proved require fits(metrics, typicals) and every row in rows { has_widths(row, metrics) }
   claim result.size == typicals.size
 
-  var gaps = List.filled(typicals.size, Tally())
+  var spaces = List.filled(typicals.size, NaturalGaps {})
   for i in 1..rows.size {
-    typical = typicals[rows[i].letters[0].type_id]
-    if rows[i].extent() + 8 * typical >= rows[i - 1].extent() { continue }
-    for gap in slack(rows[i], metrics, typicals).word_gaps(rows[i], typicals) {
-      gaps[gap.type_id].add(gap.width)
+    if is_short(rows[i], rows[i - 1], typicals) {
+      for gap in slack(rows[i], metrics, typicals).word_gaps(rows[i], typicals) {
+        spaces[gap.type_id].add(gap, 0)
+      }
     }
   }
 
-  gaps
+  spaces
 }
 
-// Takes a type's commonest gap for its space, if there are enough of those.
-fn adopt_spaces(edit metrics: Metrics, gaps: [Tally], typicals: [Typical]) {
-  proved require fits(metrics, typicals) and gaps.size == typicals.size
+fn is_short(row: Row, above: Row, typicals: [Typical]) -> Bool {
+  proved require has_types(row, typicals.size)
+
+  row.extent() + 8 * typicals[row.letters[0].type_id] < above.extent()
+}
+
+// A row's gaps are all stretched alike. So the type that has the most of them shows the stretch,
+// and the rest of each other gap is its own type's space.
+fn add_gaps_beside_others(
+  edit spaces: [NaturalGaps],
+  row: Row,
+  metrics: Metrics,
+  typicals: [Typical],
+) {
+  proved require fits(metrics, typicals)
+    and has_widths(row, metrics)
+    and spaces.size == typicals.size
+
+  if row.letters.all(letter => letter.type_id == row.letters[0].type_id) { return }
+  gaps = slack(row, metrics, typicals).word_gaps(row, typicals)
+  var counts = Tally()
+  for gap in gaps { counts.add(gap.type_id) }
+  main_type = counts.commonest() else return
+  stretch = usual_stretch(
+    gaps.filter(gap => gap.type_id == main_type and not gap.changes_type),
+    metrics,
+  ) else return
+  for gap in gaps {
+    if gap.type_id != main_type { spaces[gap.type_id].add(gap, stretch) }
+  }
+}
+
+fn usual_stretch(gaps: [Gap], metrics: Metrics) -> Stretch? {
+  proved require every gap in gaps {
+    gap.type_id < metrics.types.size and is_modest(metrics.types[gap.type_id])
+  }
+
+  Stretch(try median(gaps.map(gap => gap.width - metrics.types[gap.type_id].space)))
+}
+
+fn adopt_spaces(edit metrics: Metrics, spaces: [NaturalGaps], typicals: [Typical]) {
+  proved require fits(metrics, typicals) and spaces.size == typicals.size
 
   for id, edit own in metrics.types {
-    space = gaps[id].commonest() else continue
-    if gaps[id].count(space) >= 3 and 0 <= space <= 2 * typicals[id] { own.space = space }
+    own.space = space_in(spaces[id].within, typicals[id])
+      else space_in(spaces[id].at_changes, typicals[id])
+      else own.space
   }
+}
+
+// The commonest gap is taken for the space, if there are enough of those.
+fn space_in(gaps: Tally, typical: Typical) -> Space? {
+  space = try gaps.commonest()
+  if gaps.count(space) >= 3 and 0 < space <= 2 * typical { space } else { none }
 }
 
 // One way to account for a step: as a width alone, or as a width and then a space.

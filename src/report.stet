@@ -1,44 +1,78 @@
 // Describes a compressed book for a person: the rules that were found, and where the bytes went.
 import ./archive { Contents, Part }
-import ./book { decimal }
-import ./layout { Layout }
+import ./book { Places, decimal }
+import ./kerning { Plan }
+import ./layout { Layout, Pair, TypeMetrics }
 import ./sharing { Sharing }
-import ./types
+import ./types { TypeId }
 
 pub fn of(contents: Contents, file_size: Int) -> Text {
   layout = contents.layout
-  plain = layout.metrics.types[types.plain]
+  (is_plain, plain) = (layout.type_names.are_just_plain(), layout.metrics.types[types.plain])
   var report = ""
   report.add("pages: {layout.page_count}\n")
   report.add("lines: {layout.lines.size}\n")
   report.add("letters: {layout.lines.sum(line => line.glyphs.size)}\n")
   report.add("line spacing: {decimal(layout.metrics.line_spacing, layout.places)}\n")
-  report.add("word space: {decimal(plain.space, layout.places)}\n")
+  if is_plain {
+    report.add("word space: {decimal(plain.space, layout.places)}\n")
+  }
+
   add_alignments(edit report, layout)
   report.add("letterspaced lines: {layout.lines.count(line => line.tracking != 0)}\n")
   report.add("hand adjustments: {correction_count(contents)}\n")
 
   report.add("bytes: {file_size}\n")
   for part in Part.all {
-    if part is :types and layout.type_names.are_just_plain() { continue }
+    if part is :types and is_plain { continue }
     report.add("  {part.description}: {contents.size_of(part)}\n")
   }
 
   framing = file_size - Part.all.sum(part => contents.size_of(part))
   report.add("  header and checksum: {framing}\n")
 
-  report.add("widths: {plain.widths.size}\n")
-  for symbol in plain.widths.keys().sorted() {
-    report.add("  {shown(symbol)} {decimal(plain.width(symbol), layout.places)}\n")
-  }
-
-  report.add("pair rules: {contents.plan.rules.size}\n")
-  for pair in contents.plan.rules.keys().sorted() {
-    amount = decimal(contents.plan.rule(pair), layout.places)
-    report.add("  {shown(pair.1)} {shown(pair.2)} {amount}\n")
+  if is_plain {
+    report.add(widths_and_rules(plain, contents.plan.rules.keys(), contents.plan, layout.places))
+  } else {
+    add_types(edit report, layout, contents.plan)
   }
 
   report
+}
+
+fn add_types(edit report: Text, layout: Layout, plan: Plan) {
+  var letter_counts = Map<TypeId, Int>()  // In order of first use.
+  for line in layout.lines {
+    for glyph in line.glyphs { letter_counts.increment(glyph.type_id) }
+  }
+
+  var pairs = List.filled(layout.type_names.count(), List<Pair>())
+  for pair, _ in plan.rules { pairs[pair.0].push(pair) }
+
+  report.add("types: {letter_counts.size}\n")
+  for id, letter_count in letter_counts {
+    own = layout.metrics.types[id]
+    report.add("type {layout.type_names.of(id)}\n")
+    report.add("  letters: {letter_count}\n")
+    report.add("  word space: {decimal(own.space, layout.places)}\n")
+    for line in widths_and_rules(own, pairs[id], plan, layout.places).lines() {
+      report.add("  {line}\n")
+    }
+  }
+}
+
+fn widths_and_rules(own: TypeMetrics, pairs: [Pair], plan: Plan, places: Places) -> Text {
+  var text = "widths: {own.widths.size}\n"
+  for symbol in own.widths.keys().sorted() {
+    text.add("  {shown(symbol)} {decimal(own.width(symbol), places)}\n")
+  }
+
+  text.add("pair rules: {pairs.size}\n")
+  for pair in pairs.sorted() {
+    text.add("  {shown(pair.1)} {shown(pair.2)} {decimal(plan.rule(pair), places)}\n")
+  }
+
+  text
 }
 
 fn add_alignments(edit report: Text, layout: Layout) {

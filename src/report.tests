@@ -21,4 +21,52 @@ test "the report has the rules that the book was set by, and counts its hand adj
   expect report.lines().has(expected)
 }
 
+fn report_of(listed: Str) -> Text {
+  bytes = archive.compress(book.parse(listed))
+  of(archive.read(bytes), bytes.size)
+}
+
+test "each type is described in order of first use, and plain only if it's used" {
+  title = "type Title\npage\n0 0 a\n9 0 b\ntype unused\n"
+  report = report_of("{title}type plain\n0 20 a\n4 20 a\n8 20 c\ntype Title\n0 40 b")
+  expect report.cut_text("\ntypes: ").1 == """
+    2
+    type Title
+      letters: 3
+      word space: 4
+      widths: 2
+        a 9
+        b 0
+      pair rules: 0
+    type plain
+      letters: 3
+      word space: 2
+      widths: 2
+        a 4
+        c 0
+      pair rules: 0
+
+    """
+
+  expect report_of(title).contains("\ntypes: 1\ntype Title\n")
+}
+
+test "a type's rules are under its name, and the parts add up to the file" {
+  text = press.prose(600) + "The Tide Turns"
+  larger = text.lines().map(line => press.in_type(1, line)).join("\n")
+  bytes = archive.compress(press.set("{text}\n{larger}", press.Style { sizes: [100, 200] }))
+  report = of(archive.read(bytes), bytes.size)
+
+  (first, some(second)) = report.cut_text("type type-1\n") else panic("the type isn't described")
+  expect first.contains("  pair rules: 5\n    T o -80\n")
+  expect second.contains("  pair rules: 5\n    T o -160\n")
+
+  lines = report.lines()
+  start = 1 + (lines.find("bytes: {bytes.size}") else panic("the size isn't given"))
+  parts = lines[start..lines.find("types: 2") else panic("the types aren't counted")]
+  expect parts[1].starts_with("  names and changes of type: ")
+    and parts.last() == "  header and checksum: 8"
+  expect parts.sum(part => part.cut(':').1?.trim().to_int() else panic("no size")) == bytes.size
+}
+
 expect shown(' ') == "space" and shown('\u{1b}') == "U+001B" and shown('é') == "é"

@@ -265,6 +265,13 @@ test "a small raised mark stays in its line, and a large numeral stays out of th
   expect layout_of(book).text() == "I\nThe12, {press.poem()}\u{c}"
 }
 
+test "an indented line that's close under a large title is a line of its own" {
+  text = "{press.mark(1)}shore\n{press.poem()}"
+  var book = press.set(text, press.Style { sizes: [100, 300] })
+  for edit letter in book.pages[0][5..] { letter.x += 12_000 }
+  expect layout_of(book).text() == "shore\n{press.poem()}\u{c}"
+}
+
 test "the usual widths apply within each type, at its own scale" {
   text = "I saw the sea was as wide as I saw it\nand I was away as the waves were\n"
   other = text.lines().map(line => press.in_type(1, line)).join("\n")

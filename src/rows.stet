@@ -75,13 +75,15 @@ pub spec fn letters_on(page: Int, rows: [Row]) -> [Letter] {
   letters_on(page, rows[..rows.size - 1]) + if last.page == page { last.letters } else { [] }
 }
 
-// A letter that's raised or lowered a little still belongs to its line. Between two types, such as
-// a word and its note's mark, that's judged by the larger.
+// A letter that's raised or lowered a little still belongs to its line. Between two types that's
+// judged by the larger if they're close, as a word and its note's mark are, or else by the smaller.
 fn continues_line(last: Letter, next: Letter, typicals: [Typical]) -> Bool {
   proved require last.type_id < typicals.size and next.type_id < typicals.size
 
-  next.x >= last.x
-    and (next.y - last.y).abs() <= max(typicals[last.type_id], typicals[next.type_id])
+  (first, second) = (typicals[last.type_id], typicals[next.type_id])
+  (step, larger) = (next.x - last.x, max(first, second))
+  step >= 0
+    and (next.y - last.y).abs() <= if step <= 3 * larger { larger } else { min(first, second) }
 }
 
 // The distance from the letter at an index to the next.

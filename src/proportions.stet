@@ -70,6 +70,8 @@ pub fn narrow(found: Metrics, rows: [Row], typicals: [Typical]) -> Metrics {
 
   claim every id, own in found.types { is_narrowing(result.types[id], own) }
 
+  // Most books have no letter that's too wide, and needn't be searched for spaces.
+  if found.types.all(own => narrow_type(own, Set()) == own) { return found }
   spaced = spaced_symbols(found, rows, typicals)
   Metrics {
     types: List.filled_by(found.types.size, id => narrow_type(found.types[id], spaced[id])),

@@ -4,12 +4,15 @@ set -eu
 
 letters=300000
 
-# Takes awk expressions for the x and y of letter i.
+# Takes awk expressions for the x and y of letter i, and for the number of its type if it has one.
 round_trip() {
   awk -v n=$letters "BEGIN {
     srand(1)
     print \"page\"
-    for (i = 0; i < n; i++) printf \"%d %d %c\\n\", $1, $2, 97 + int(rand() * rand() * 26)
+    for (i = 0; i < n; i++) {
+      if ((${3:-0}) != type) print \"type t\" (type = (${3:-0}))
+      printf \"%d %d %c\\n\", $1, $2, 97 + int(rand() * rand() * 26)
+    }
   }" > book
   timeout 120 "$PROGRAM" compress book packed
   timeout 120 "$PROGRAM" decompress packed restored
@@ -19,6 +22,8 @@ round_trip() {
 round_trip 'rand() * 600000' 'rand() * 800000'                 # scattered
 round_trip 'i * 500 + int(i / 5) * 300 + (i % 35 == 0)' 0      # one line, with uneven gaps
 round_trip '(i % 80) * 500' 'int(i / 80) * 1200 + 300 * sin(i / 7)'  # wavy lines
+round_trip '(i % 60) * 500' 'int(i / 60) * 1200' 'i + 1'       # a type for each letter
+round_trip 'i * 500 + int(i / 5) * 300' 0 '1 + int(i / 7) * 7919 % 5003'  # one line, whose types recur
 
 # In plain lines, everything but the text fits in a few hundred bytes.
 round_trip '(i % 60) * 500 + int(i % 60 / 6) * 250' 'int(i / 60) * 1200'

@@ -82,7 +82,7 @@ pub fn decompress(bytes: [u8]) -> Book fails Refusal {
   // No file, however it was damaged or forged, can crash the decoder or keep it going forever.
   claim never panics except [coder.count_byte]
   claim terminates
-  claim if succeeds { is_sealed(bytes) }
+  claim if succeeds { is_sealed(bytes) and result.is_sound() }
 
   contents = read(bytes)
   contents.layout.typeset() catch _ { fail :damaged }

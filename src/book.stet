@@ -214,6 +214,12 @@ pub fn Book.to_text(self) -> Text {
       )
 
       if letter.type_id != current {
+        proof adds_type(
+          text,
+          earlier + [@entries_for(page[..at])],
+          @type_names.spelling(current),
+          @type_names.of(letter.type_id),
+        )
         current = letter.type_id
         text.add("type {@type_names.of(current)}\n")
       }

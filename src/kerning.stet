@@ -133,6 +133,7 @@ fn tally_of(occurrences: [Occurrence]) -> Tally {
 }
 
 fn gather(lines: [Line], is_rough: [Bool]) -> Map<Pair, List<Occurrence>> {
+  proved require is_rough.size == lines.size
   claim is_gathered(result, steps_of(lines, is_rough))
 
   var pairs = Map<Pair, List<Occurrence>>()

@@ -82,6 +82,11 @@ pub fn TypeMetrics.width(self, symbol: Symbol) -> Length {
 
 // Has a width of zero for each symbol that the lines have in each type.
 pub fn Metrics.blank(lines: [Line], type_count: Size) -> Metrics {
+  proved require have_types(lines, type_count)
+  claim result.types.size == type_count and every line in lines {
+    every glyph in line.glyphs { result.has(glyph.type_id, glyph.symbol) }
+  }
+
   var metrics = Metrics { types: List.filled(type_count, TypeMetrics {}) }
   for line in lines {
     for glyph in line.glyphs { metrics.types[glyph.type_id].widths[glyph.symbol] = 0 }
@@ -137,6 +142,7 @@ pub fn Layout.typeset(self) -> Book fails Damaged {
   proved require @is_sound()
   claim never panics
   claim terminates
+  claim if succeeds { result.is_sound() }
   claim if every line in @lines { line.can_be_set(@metrics) } {
     succeeds
       and result.places == @places

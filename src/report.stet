@@ -7,6 +7,8 @@ import ./sharing { Sharing }
 import ./types { TypeId }
 
 pub fn of(contents: Contents, file_size: Int) -> Text {
+  proved require contents.layout.is_sound()
+
   layout = contents.layout
   (is_plain, plain) = (layout.type_names.are_just_plain(), layout.metrics.types[types.plain])
   var report = ""
@@ -41,6 +43,8 @@ pub fn of(contents: Contents, file_size: Int) -> Text {
 }
 
 fn add_types(edit report: Text, layout: Layout, plan: Plan) {
+  proved require layout.is_sound()
+
   var letter_counts = Map<TypeId, Int>()  // In order of first use.
   for line in layout.lines {
     for glyph in line.glyphs { letter_counts.increment(glyph.type_id) }

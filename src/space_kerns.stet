@@ -3,7 +3,7 @@
 // Gaps that are side by side were stretched alike, to within a grain. So the rest of the difference
 // between them is that between their letters' kerns. Each type has its own.
 import ./book { Symbol }
-import ./layout { Glyph, Line }
+import ./layout { Glyph, Line, have_types }
 import ./tally { Tally, median }
 
 // Small enough that an adjustment less a kern is a Length.
@@ -21,10 +21,7 @@ type Run = List<Glyph>
 
 // Returns the kerns of each type.
 pub fn find(lines: [Line], type_count: Size) -> List<SpaceKerns> {
-  proved require every line in lines {
-    every glyph in line.glyphs { glyph.type_id < type_count }
-  }
-
+  proved require have_types(lines, type_count)
   claim result.size == type_count
 
   var runs = List.filled(type_count, List<Run>())

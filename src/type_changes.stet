@@ -1,7 +1,7 @@
 // Stores the names of a book's types, and where its letters change from one to another.
 import ./coder { Coder, Damaged, Decoder, Encoder }
-import ./layout { Line }
-import ./numbers { Flag, Recent }
+import ./layout { Line, have_types }
+import ./numbers { Flag, Length, Recent }
 import ./text_model
 import ./types { Name, Names, TypeId }
 
@@ -49,17 +49,37 @@ type Changes { habits: List<Habits>, current: TypeId, recent: Recent = Recent(pl
   claim @current < @habits.size and @recent.tells_apart(place_count)
 
 fn Changes.code<C: Coder>(edit self, edit coder: C, place: Place, wanted: TypeId) fails Damaged {
+  claim @habits.size == old @habits.size
+  claim if (old coder).is_writing() and wanted < old @habits.size {
+    succeeds and coder.is_writing() and @current == wanted
+  }
+
   if not @habits[@current].ends_at[Int(place)].code(edit coder, wanted != @current) { return }
-  next = @recent.code(edit coder, Int(place), wanted)
+  next = @recent.code(edit coder, Int(place), Length.of(wanted) else fail Damaged {})
   if not (0 <= next < @habits.size) { fail Damaged {} }
   @current = next
 }
 
 fn Changes.code_line<C: Coder>(edit self, edit coder: C, edit line: Line) fails Damaged {
+  proved require line.glyphs.size > 0
+  claim @habits.size == old @habits.size
+  claim if succeeds { line.has_types(@habits.size) and is_retyped(line, old line) }
+  claim if (old coder).is_writing() and (old line).has_types(old @habits.size) {
+    succeeds and coder.is_writing() and line == old line
+  }
+
   @code(edit coder, place_of(line, 0), line.glyphs[0].type_id)
   any_other = line.glyphs.any(glyph => glyph.type_id != @current)
   is_mixed = @habits[@current].ends_inside_line.code(edit coder, any_other)
   for at in 0..line.glyphs.size {
+    invariant is_retyped(line, old line) and @habits.size == old @habits.size
+    invariant every i in 0..at { line.glyphs[i].type_id < @habits.size }
+    invariant if (old coder).is_writing() and (old line).has_types(@habits.size) {
+      coder.is_writing()
+        and line == old line
+        and (is_mixed and at > 0 or @current == line.glyphs[0].type_id)
+    }
+
     if is_mixed and at > 0 {
       @code(edit coder, place_of(line, at), line.glyphs[at].type_id)
     }
@@ -70,6 +90,23 @@ fn Changes.code_line<C: Coder>(edit self, edit coder: C, edit line: Line) fails 
 
 // Codes the type of every letter.
 pub fn code<C: Coder>(edit coder: C, edit lines: [Line], names: Names) fails Damaged {
+  proved require every line in lines { line.glyphs.size > 0 }
+  claim if succeeds {
+    have_types(lines, names.count())
+      and every at, line in lines { is_retyped(line, (old lines)[at]) }
+  }
+
+  claim if (old coder).is_writing() and have_types(old lines, names.count()) {
+    succeeds and lines == old lines
+  }
+
   var changes = Changes { habits: List.filled(names.count(), Habits {}), current: types.plain }
   for edit line in lines { changes.code_line(edit coder, edit line) }
+}
+
+// Whether the line still has as many letters, the same gaps and the same place.
+spec fn is_retyped(line: Line, was: Line) -> Bool {
+  line == Line { ..was, glyphs: line.glyphs }
+    and line.glyphs.size == was.glyphs.size
+    and every at, glyph in line.glyphs { glyph.has_space_after == was.glyphs[at].has_space_after }
 }

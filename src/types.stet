@@ -22,6 +22,7 @@ pub fn Names.are_just_plain(self) -> Bool { @after_plain.is_empty() }
 
 pub fn Names.of(self, id: TypeId) -> Str {
   proved require id < @count()
+  claim result == @spelling(id) and is_name(result)
 
   if id == plain { "plain" } else { @after_plain[id - 1] }
 }

@@ -147,6 +147,8 @@ fn guess_spaces(rows: [Row], typicals: [Typical]) -> List<Space> {
 fn guess_space(steps: Map<Symbol, Tally>, typical: Typical) -> Space {
   var differences = Tally()
   for _, tally in steps {
+    invariant every known, _ in differences.counts { 0 <= known <= 2 * typical }
+
     usual = tally.commonest() else continue
     for step, count in tally.counts {
       difference = (step - usual).abs()
@@ -227,6 +229,8 @@ fn usual_stretch(gaps: [Gap], metrics: Metrics) -> Stretch? {
 
 fn adopt_spaces(edit metrics: Metrics, spaces: [NaturalGaps], typicals: [Typical]) {
   proved require fits(metrics, typicals) and spaces.size == typicals.size
+  claim fits(metrics, typicals)
+  claim every id, own in metrics.types { own.widths == (old metrics).types[id].widths }
 
   for id, edit own in metrics.types {
     own.space = space_in(spaces[id].within, typicals[id])

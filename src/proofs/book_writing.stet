@@ -58,6 +58,15 @@ proof fn adds_page(text: [u8], pages: List<List<Entry>>, type_name: [u8]) {
   adds_line(text, pages, type_name, "page")
 }
 
+proof fn adds_type(text: [u8], pages: List<List<Entry>>, type_name: [u8], next: [u8]) {
+  require is_list_of(text, pages, type_name), text.size > 0, is_word(next)
+  claim is_list_of(text + "type " + next + "\n", pages, next)
+
+  splits_first_word("type", " " + next)
+  splits_first_word(next, "")
+  adds_line(text, pages, type_name, "type " + next)
+}
+
 proof fn adds_letter(
   text: [u8],
   earlier: List<List<Entry>>,

@@ -25,6 +25,14 @@ pub spec fn Line.is_sound(self, metrics: Metrics) -> Bool {
     and (@justified is none or @glyphs.any(glyph => glyph.has_space_after))
 }
 
+pub spec fn Line.has_types(self, type_count: Int) -> Bool {
+  every glyph in @glyphs { glyph.type_id < type_count }
+}
+
+pub spec fn have_types(lines: [Line], type_count: Int) -> Bool {
+  every line in lines { line.has_types(type_count) }
+}
+
 // Whether the lines have the same words and margins, whatever their other lengths.
 pub spec fn read_alike(lines: [Line], others: [Line]) -> Bool {
   lines.size == others.size and every at, line in lines { line.reads_like(others[at]) }

@@ -197,6 +197,7 @@ pub fn Book.to_text(self) -> Text {
 
   var text = "", current = types.plain
   for done, page in @pages {
+    // The text lists the pages that are done, and leaves its reader in the current type.
     invariant is_list_of(
       text,
       @pages[..done].map(each => @entries_for(each)),

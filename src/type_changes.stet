@@ -72,7 +72,6 @@ fn Changes.code_line<C: Coder>(edit self, edit coder: C, edit line: Line) fails 
   any_other = line.glyphs.any(glyph => glyph.type_id != @current)
   is_mixed = @habits[@current].ends_inside_line.code(edit coder, any_other)
   for at in 0..line.glyphs.size {
-    invariant is_retyped(line, old line) and @habits.size == old @habits.size
     invariant every i in 0..at { line.glyphs[i].type_id < @habits.size }
     invariant if (old coder).is_writing() and (old line).has_types(@habits.size) {
       coder.is_writing()

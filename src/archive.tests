@@ -388,11 +388,15 @@ test "a forged file doesn't crash or hang the decoder" (position: u16, garbage: 
   _ = tasks.isolated(limits: tasks.Limits { cpu: :total(20s) }, () => refusal(forged))
 }
 
+const shepherd_packed: [u8] = embed "../examples/version3/shepherd.packed"
+
 // Decompressing is proved not to crash, but the report isn't.
 test "a forged file doesn't crash the report" (from_end: u8, garbage: List<u8>) {
-  (_, body) = unseal(example_packed)
+  // The changes stay clear of the text, which would seldom decode.
+  (packed, reach) = each((example_packed, 120), (shepherd_packed, 250))
+  (_, body) = unseal(packed)
   var forged = copy body
-  for at, byte in garbage { forged[body.size - 1 - (Int(from_end) + at) % 120] ^= byte }
+  for at, byte in garbage { forged[body.size - 1 - (Int(from_end) + at) % reach] ^= byte }
   bytes = seal(each(1, 2, 3), forged)
   contents = read(bytes) catch refusal {
     expect refusal == :damaged

@@ -81,6 +81,7 @@ fn describe(
     and result.letters(metrics) == row.letters
 
   var glyphs = List<Glyph>()
+  glyphs.reserve(row.letters.size)
   for at, letter in row.letters {
     invariant glyphs.size == at
       and every i, glyph in glyphs { describes(glyph, row, i, tracking, metrics) }

@@ -237,7 +237,8 @@ pub fn Layout.from_text(text: Str) -> Layout fails Damaged {
       }
       '\n' if glyphs.is_empty() and opens is :line => opens = :stanza
       '\n' if glyphs.last() is some(last) and not last.has_space_after => {
-        layout.lines.push(Line { page: layout.page_count, opens, glyphs: replace(edit glyphs, []) })
+        layout.lines.push(Line { page: layout.page_count, opens, glyphs: copy glyphs })
+        glyphs.clear()  // The copy has no spare room, which in a long book is a lot of memory.
         opens = :line
       }
       ' ' if not glyphs.is_empty() => glyphs[glyphs.size - 1].has_space_after = true

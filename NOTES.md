@@ -1,7 +1,8 @@
 # Notes
 
 ## Open questions about the spec
-None.
+- **Should each type have its own line spacing?** I took it that a book still has just one, its commonest, since the ticket gives a type only widths, a word space and pair rules. So `text` prints a blank line inside a large title that runs to two lines. If closely set notes have more lines than the poems do, it can print one after every line of verse.
+- **Whose space is it where the type changes?** I took it to be that of the type before it, and that a letter and that space aren't a pair, since the next letter is in another type. A typesetter that uses the next type's space, or kerns there, costs a few bits at each such change, and `inspect` counts those as hand adjustments.
 
 ## Rules that must always hold
 1. Every letter comes back in the type that it was listed in, at its exact coordinates, on its page, in its original drawing order, however it was scattered.
@@ -17,9 +18,10 @@ None.
 - A line `type NAME` gives the type of the letters after it, across pages, and may stand anywhere. Letters before any are in `plain`. A name is 1 to 40 ASCII letters, digits, hyphens, dots or underscores, and begins with a letter. Case matters, a name says nothing about widths, and a book may have any number of types. Any other line that begins with the word `type` is refused.
 - `decompress` writes a `type` line directly before each letter whose type differs from the previous letter's, or from `plain` for the first, and nowhere else. So a type that no letter uses isn't kept. `text --types` prints `{NAME}` directly before the same letters, and a `{` of the book's own as `{{`.
 - Each type has its own widths, word space and pair rules, which are inferred from its own letters. Whether a gap is a space is judged by the size of the type before it. A change of type isn't itself a space or a new line, and its line can still be justified, centered or letterspaced.
-- A pair rule holds only in its own type, and not between letters of two types.
+- A pair rule holds only in its own type, and not between letters of two types, even across a space.
+- A letter that's raised or lowered at a change of type stays in its line if it's within about half an em: of the larger type if the two letters are close, and otherwise of the smaller. So a note's mark stays with its word, but a dropped capital can be a line of its own.
 - With its five types named, a collection like the press's takes at most a fifth more than it does in one type. Other type that the list doesn't name comes back exactly, but is paid for as corrections: 14% more than the text with a tenth of the paragraphs in italic, and 60% with half.
-- If any letter isn't `plain`, `inspect` gives `types: N`, and then each type in order of first use, with its name, number of letters, word space, widths and pair rules. Its parts of the bytes then have a line for the names and the changes of type.
+- If any letter isn't `plain`, `inspect` gives `types: N`, and then each type in order of first use, with its name, number of letters, word space, widths and pair rules. Its parts of the bytes then have a line for the names and the changes of type, and there's no word space, widths or rules for the book as a whole. `plain` is only counted if a letter uses it.
 - Lines run from left to right, and are justified between words only. Other books must come back exactly, and may cost more. One that's drawn from right to left or downward costs three to six times its text, and `text` prints a letter to a line. One that's also justified between letters costs twice its text.
 - The press opens only its own archives. So there's no limit on memory, and `text` prints a book's characters as they are, even control characters.
 - A coordinate is a plain decimal number. Written with as many places as the book's most exact one, it can have at most 15 digits, and a book with a longer one is refused.

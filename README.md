@@ -1,5 +1,5 @@
 # pagepress
-Compresses pages of positioned letters. It recovers the text, each letter's width, the adjustments between pairs, the line spacing and the way that lines were justified, centered or letterspaced. It stores the text with a context model, and the positions as corrections to that layout. Every letter comes back at its exact coordinates, in its drawing order.
+Compresses pages of positioned letters. It recovers the text, each letter's width, the adjustments between pairs, the line spacing and the way that lines were justified, centered or letterspaced. It stores the text with a context model, and the positions as corrections to that layout. Every letter comes back in its type, at its exact coordinates, in its drawing order.
 
 ## Running it
 `stet build` writes the program to tmp/main.
@@ -9,6 +9,7 @@ Compresses pages of positioned letters. It recovers the text, each letter's widt
     cmp examples/harbour.pages tmp/harbour.pages
     tmp/main inspect tmp/harbour.packed    # the rules that were found, and what each part costs
     tmp/main text tmp/harbour.packed       # the recovered text
+    tmp/main text --types examples/version3/shepherd.packed  # with {NAME} where the type changes
 
 A file can be `-`, for standard input or output. It exits with 1 if the input is refused, with 2 for a wrong command line or an input that can't be read, and with 3 if the output can't be written.
 
@@ -20,6 +21,14 @@ A book is UTF-8 text. A line `page` begins each page, and each letter has a line
 
 X is where the letter starts, measured from the left. Y is its baseline, measured from the head or the foot of the page. Any unit will do. A letter is one Unicode character. Spaces aren't listed.
 
+A line `type NAME` gives the type of the letters after it, across pages, until the next such line. A type is one font at one size, and each has its own widths, word space and pair rules. Letters before any such line are in the type `plain`. A name is 1 to 40 ASCII letters, digits, hyphens, dots or underscores, and begins with a letter.
+
+    page
+    type title
+    72.000 85.000 T
+    type plain
+    72.000 111.000 H
+
 ## What to expect
 The first two are English prose that groff justified, kerned and hyphenated. The times are for a slow shared machine.
 
@@ -29,43 +38,47 @@ The first two are English prose that groff justified, kerned and hyphenated. The
 | 146 pages | 5,791,727 | 916,824 | 75,792 | 74,119 | 1.1 s | 0.5 s |
 | One sonnet | 7,158 | 1,696 | 421 | 330 | under 0.01 s | under 0.01 s |
 
-A letter that's scattered at random costs a little more than the bits of its coordinates. If a book's coordinates were rounded after it was set, the rounding has to be stored too, which added 40% to the first book. Several fonts, lines that aren't drawn from left to right, and justifying between letters cost more too, as NOTES.md says. The whole book is held in memory: ten million letters took 30 s and 1.1 GB.
+Sixty poems that groff set in five types take 10,169 bytes with the types named, 9,594 in one type, and 32,182 if the five aren't named. Each type costs about 100 to 200 bytes for its widths and rules, and each change of type less than a byte.
 
-Where a letter is only ever last in its word, like the I of "I wandered", the coordinates can't settle its width. So each of a to z, A to Z and 0 to 9 is compared with its usual width, by a rule that NOTES.md gives, and one that's far too wide is taken to have the space in it. Words may still be joined or split in other scripts, in type of unusual proportions, and in a book of several types. That can also happen after a mark such as a dash, and at a rare letter in justified lines. An archive keeps the text that it was written with, so decompress an older one and compress it again to mend its words.
+A letter that's scattered at random costs a little more than the bits of its coordinates. If a book's coordinates were rounded after it was set, the rounding has to be stored too, which added 40% to the first book. Types that the list doesn't name, lines that aren't drawn from left to right, and justifying between letters cost more too, as NOTES.md says. The whole book is held in memory: ten million letters took 20 s and 1.4 GB.
+
+Where a letter is only ever last in its word, like the I of "I wandered", the coordinates can't settle its width. So each of a to z, A to Z and 0 to 9 is compared with its usual width, by a rule that NOTES.md gives, and one that's far too wide is taken to have the space in it. Words may still be joined or split in other scripts, in type of unusual proportions, and in a book whose types aren't named. That can also happen after a mark such as a dash, and at a rare letter in justified lines. An archive keeps the text that it was written with, so decompress an older one and compress it again to mend its words.
+
+A type is inferred from its own letters alone, so **a type with few letters may have its words joined or split.** The raised marks of notes are one, since they're nearly always last in a word.
 
 ## What's proved, checked and tested
 The proofs don't cover running out of memory. A forged archive, like a very repetitive book, can take a million times its own size in memory: one of 260 bytes took 250 MB.
 
 ### Every letter comes back
 **Proved:**
-- A list that's accepted is read as just its letters, on their pages and in their order, with exactly the values that were written. The list that `decompress` writes has just the book's letters, with exactly their values.
-- Typesetting the inferred layout gives the book back exactly, whatever the book is and whatever was guessed about it.
+- A list that's accepted is read as just its letters, in their types, on their pages and in their order, with exactly the values that were written. The list that `decompress` writes has just the book's letters, in their types and with exactly their values.
+- Typesetting the inferred layout gives the book back exactly, with each letter's type, whatever the book is and whatever was guessed about it.
 - Any bits that the arithmetic coder writes are read back, if the reader gives each the chance that the writer did.
 - Once a list has been read, nothing can stop `compress` from making its archive but the check below, or a count that overflows, which would take hundreds of billions of letters.
 
 **Checked on every run:** `compress` decompresses its result and compares every letter with the book that it read. It's proved to write nothing until that has passed.
 
-**Only tested:** that this check passes for every book. What the proofs leave out is turning a layout's words into text and back, and that the models for text and numbers read back what they wrote. Generated books and layouts test those, as do scattered, extreme and large books. Also only tested are that every well-formed list is accepted, and that the commands pass on the very bytes that they read and made.
+**Only tested:** that this check passes for every book. What the proofs leave out is turning a layout's words into text and back, and that the models for text, types and numbers read back what they wrote. Generated books and layouts test those, as do scattered, extreme and large books. Also only tested are that every well-formed list is accepted, that `decompress` and `text --types` name a type only where it changes, and that the commands pass on the very bytes that they read and made.
 
 ### A rule is stored only if it's cheaper
 **Proved:**
 - The rules and corrections for the whole book would cost more without any one of the rules, at the prices that the file uses. That counts every occurrence of every pair.
-- The file's rules are just those, and each step from one letter to the next is stored as its difference from its pair's rule, at its line's price.
+- The file's rules are just those, and each step from one letter to the next in the same type is stored as its difference from that type's rule for the pair, at its line's price. A step between two types counts toward no rule.
 - A length's cost is that of its flag for zero, and one bit for each other bit that's written for it.
 
-**Only tested:** the table of what those flags cost, that the coder's output is as long as the chances say, and that real files are no smaller without one of their rules, to within a byte.
+**Only tested:** how the steps between two types are stored, the table of what those flags cost, that the coder's output is as long as the chances say, and that real files are no smaller without one of their rules, to within a byte.
 
 ### A plainly set book costs little more than its text
-This is **only tested,** along with the inferences, against a typesetter in the tests and against groff. It's **proved** that each way of sharing out a justified line's spare room keeps the gaps' shares within one grain of each other. A grain is the least that the typesetter adds to a gap. The shares use every whole grain of the spare room, or all but the remainder in the one way that leaves that unused.
+This is **only tested,** along with the inferences, in one type and in several, against a typesetter in the tests and against groff. So is that a collection in five types takes at most a fifth more than in one. It's **proved** that each way of sharing out a justified line's spare room keeps the gaps' shares within one grain of each other. A grain is the least that the typesetter adds to a gap. The shares use every whole grain of the spare room, or all but the remainder in the one way that leaves that unused.
 
 ### The text has the words that were set
-**Proved:** the rule of usual widths never changes the width of a letter that has a gap after it anywhere in the book, as measured with the widths that were found. It only changes a letter that has a usual width, by just one word space, and never to zero or less.
+**Proved:** the rule of usual widths never changes the width of a letter that has a gap after it anywhere in its type, as measured with the widths that were found. It only changes a letter that has a usual width, by just one of its type's word spaces, and never to zero or less.
 
-**Only tested:** the table of usual widths, the book's scale and which letters are too wide, against a plain model of the rule. So is that `text` then has the right words, on generated books in Times and on the four in examples/short/.
+**Only tested:** the table of usual widths, a type's scale and which letters are too wide, against a plain model of the rule. So is that `text` then has the right words, on generated books in Times, on the four in examples/short/, and on books with types of several sizes.
 
 ### A damaged file is refused
 **Proved:**
-- A file is only decoded if it has the header of version 1 or 2 and its CRC-32 matches.
+- A file is only decoded if it has the header of version 1, 2 or 3 and its CRC-32 matches.
 - No file, even a forged one, can crash the decoder or keep it going forever, short of counting 2^56 bytes. Nor can writing out its list or its text crash.
 
 **Only tested:** that a flipped bit or a missing end is refused, and that a forged file doesn't crash `inspect`'s report. A CRC-32 misses about one in four billion files that are damaged at random, and is no defense against a forgery.
@@ -76,16 +89,16 @@ This is **only tested,** along with the inferences, against a typesetter in the 
 **Only tested:** that this test sees through links and redirections, and that after a kill, a power cut or a failing disk, an output file is whole, and is the old one or the new one.
 
 ### Earlier archives stay readable
-This is **only tested,** on the archives in examples/version1/ and version2/, which use every kind of line and both limits of the text model's tables. One in examples/short/ shows that an archive keeps its text.
+This is **only tested,** on the archives in examples/version1/, version2/ and version3/, which use every kind of line and both limits of the text model's tables. One in examples/short/ shows that an archive keeps its text. That a plain book gives the same archive and report as before there were types is tested on the books of versions 1 and 2, by examples/PLAIN_SHA256SUMS.
 
 ## The code
 | In src/ | Job |
 |-|-|
-| book | The list of letters |
+| book, types | The list of letters |
 | layout, sharing | A book as its typesetter would describe it, and typesetting that |
 | infer, rows, widths, proportions, justify, space_kerns | From coordinates to a layout |
 | kerning, price | Which pair adjustments are worth a rule |
-| archive, corrections, placement | The compressed format |
+| archive, type_changes, corrections, placement | The compressed format |
 | text_model, numbers, coder | The models and the arithmetic coder |
 | main, report | The commands |
 | steps, proofs/ | Definitions and lemmas for the proofs, which the commands don't run |

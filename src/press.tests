@@ -76,6 +76,7 @@ pub data Style {
   is_kerned: Bool = true,
   justified: Leftover? = none,
   margin: Int = right_margin,
+  line_spacing: Int = line_spacing,
 
   // Widths in place of the font's own.
   widths: Map<Char, Int> = Map(),
@@ -147,7 +148,7 @@ pub fn set(text: Str, style: Style = Style {}) -> Book {
   var book = Book { type_names: type_names(style.sizes.size) }, full_lines = 0
   for number, line in break_lines(text, style) {
     if number % lines_per_page == 0 { book.pages.push([]) }
-    y = 9000 + number % lines_per_page * line_spacing
+    y = 9000 + number % lines_per_page * style.line_spacing
     spare = style.margin - left_margin - natural_width(line.words, style)
     gaps = line.words.size - 1
     var x = left_margin + spare * style.halves_before / 2

@@ -1,8 +1,7 @@
 # Notes
 
 ## Open questions about the spec
-- **Should each type have its own line spacing?** I took it that a book still has just one, its commonest, since the ticket gives a type only widths, a word space and pair rules. So `text` prints a blank line inside a large title that runs to two lines. If closely set notes have more lines than the poems do, it can print one after every line of verse.
-- **Whose space is it where the type changes?** I took it to be that of the type before it, and that a letter and that space aren't a pair, since the next letter is in another type. A typesetter that uses the next type's space, or kerns there, costs a few bits at each such change, and `inspect` counts those as hand adjustments.
+- **What should `append` do with a coordinate that ARCHIVE's decimal places can't hold,** such as `72.0005` in a book of three? I took it that BOOK is refused, with exit 1 and that line's number. Rounding would move a letter, against rule 1, and more places would change the platesetter's number and the earlier pages, against rule 8.
 
 ## Rules that must always hold
 1. Every letter comes back in the type that it was listed in, at its exact coordinates, on its page, in its original drawing order, however it was scattered.
@@ -12,13 +11,16 @@
 5. A run that fails leaves my files as they were.
 6. The usual widths never change the width of a letter that already has a space after it, in that type, somewhere in the book.
 7. A book whose letters are all `plain` gives the same archive and the same report as it did before a list could name types.
+8. After `append`, the earlier pages come back byte for byte as they did before.
+9. Appending never changes ARCHIVE or BOOK.
 
 ## Other rules
 - The list of letters is the press's format, and its coordinates are exact. Rounded ones still come back exactly, but may cost about a bit more for each letter.
 - A line `type NAME` gives the type of the letters after it, across pages, and may stand anywhere. Letters before any are in `plain`. A name is 1 to 40 ASCII letters, digits, hyphens, dots or underscores, and begins with a letter. Case matters, a name says nothing about widths, and a book may have any number of types. Any other line that begins with the word `type` is refused.
 - `decompress` writes a `type` line directly before each letter whose type differs from the previous letter's, or from `plain` for the first, and nowhere else. So a type that no letter uses isn't kept. `text --types` prints `{NAME}` directly before the same letters, and a `{` of the book's own as `{{`.
 - Each type has its own widths, word space and pair rules, which are inferred from its own letters. Whether a gap is a space is judged by the size of the type before it. A change of type isn't itself a space or a new line, and its line can still be justified, centered or letterspaced.
-- A pair rule holds only in its own type, and not between letters of two types, even across a space.
+- A pair rule holds only in its own type. At a change of type, the gap has the space of the type before it, and no pair rule applies, even across a space.
+- A book has one line spacing, its commonest, whatever its types. So `text` may print blank lines between the lines of a more widely spaced type.
 - A letter that's raised or lowered at a change of type stays in its line if it's within about half an em: of the larger type if the two letters are close, and otherwise of the smaller. So a note's mark stays with its word, but a dropped capital can be a line of its own.
 - With its five types named, a collection like the press's takes at most a fifth more than it does in one type. Other type that the list doesn't name comes back exactly, but is paid for as corrections: 14% more than the text with a tenth of the paragraphs in italic, and 60% with half.
 - If any letter isn't `plain`, `inspect` gives `types: N`, and then each type in order of first use, with its name, number of letters, word space, widths and pair rules. Its parts of the bytes then have a line for the names and the changes of type, and there's no word space, widths or rules for the book as a whole. `plain` is only counted if a letter uses it.
@@ -27,7 +29,11 @@
 - A coordinate is a plain decimal number. Written with as many places as the book's most exact one, it can have at most 15 digits, and a book with a longer one is refused.
 - The letters and their values are kept, but not the list's spelling. It comes back with single spaces, LF line ends, no blank lines, and the same number of decimal places in every coordinate. A list that's already in that form comes back byte for byte.
 - Empty pages are kept, and an empty file is a book with no pages.
-- An output file that exists is replaced, unless it's the input. That's refused under any name, and through a redirection such as `< book` or `>> book`. It can't be seen behind a pipe, so `cat book | pagepress compress - book` replaces the book with an archive that restores it. The shell's `> book` empties the file before the program starts.
+- `append ARCHIVE BOOK OUTPUT` writes the archive that `compress` would make from ARCHIVE's pages and then BOOK's, empty ones too. ARCHIVE may be of any version. The whole book is inferred afresh, so `text` and `inspect` may read the earlier pages differently than they did.
+- BOOK is a list of its own: its first letter needs a `page` line, its letters before any `type` line are `plain`, and a bad line has its number in BOOK. A name that both use is one type.
+- The longer book has ARCHIVE's number of decimal places, or BOOK's if ARCHIVE has no letters. BOOK may write any number of zeros beyond ARCHIVE's places, and the limit of 15 digits is for a coordinate as the longer book writes it.
+- Any of `append`'s files may be `-`, but `-` for both inputs is a wrong command line.
+- An output file that exists is replaced, unless it's an input. That's refused under any name, and through a redirection such as `< book` or `>> book`. It can't be seen behind a pipe, so `cat book | pagepress compress - book` replaces the book with an archive that restores it. The shell's `> book` empties the file before the program starts.
 - A letter and the space after it count as a pair, so they can have a rule. A kern between a space and the next letter needs no rule, and `inspect` counts it as a hand adjustment.
 - `inspect` and `text` show inferences, which can differ from the font's own values where the book doesn't settle them. A letter that never has another after it has a width of 0. One that's mostly kerned has the kern in its width. One that's nearly always last in a word, or is kerned into the space by a quarter of it, may have the space in it, and unless the next rule takes that out, `text` runs those words together.
 - The letters a to z, A to Z and 0 to 9 have usual widths, which are listed in src/proportions.stet. This rule applies within each type. A type's scale is the median of found width ÷ usual width, over those whose found width is above zero, and of two middle values it's the lower. If one of them never has a space after it, and its found width exceeds its scaled usual width by two thirds of the word space or more, its width is one word space less, provided that this leaves it above zero. Its gaps are found from that width. Nothing is rounded, and the end of a line isn't a space.

@@ -46,6 +46,8 @@ Where a letter is only ever last in its word, like the I of "I wandered", the co
 
 A type is inferred from its own letters alone, so **a type with few letters may have its words joined or split.** The raised marks of notes are one, since they're nearly always last in a word.
 
+A book has one line spacing, its commonest, so **`text` may print blank lines between the lines of a more widely spaced type,** such as a large title of two lines.
+
 ## What's proved, checked and tested
 The proofs don't cover running out of memory. A forged archive, like a very repetitive book, can take a million times its own size in memory: one of 260 bytes took 250 MB.
 

@@ -33,19 +33,23 @@ pub table Problem | message: Str {
   no_page         | "expected `page` before the first letter"
   bad_number      | "a coordinate has to be a decimal number, such as 72 or -3.25"
   too_many_digits | "a coordinate needs more than 15 digits, with the book's decimal places"
+  too_exact       | "a coordinate needs more decimal places than the archive's book has"
   bad_letter      | "a letter has to be one character"
   bad_type        | "expected one name: an ASCII letter, and up to 39 more, digits, `-`, `.` or `_`"
 }
 
 pub data BadLine { number: Int, problem: Problem }
 
-pub fn parse(input: [u8]) -> Book fails BadLine {
+// A list that's to follow another book is given that book's names, and perhaps its decimal places.
+pub fn parse(input: [u8], known: Names = Names {}, fixed_places: Places? = none) -> Book
+    fails BadLine {
   // The book has just the letters that are listed, each in its type and with exactly the value that
   // was written.
   claim if succeeds { lists(input, result) and result.is_sound() }
   claim never panics
 
-  var book = Book {}, selection = Selection(), number = 0
+  var book = Book { places: fixed_places else 0, type_names: known }
+  var selection = Selection(known), number = 0
   spec lines = lines_of(input)
   for line in (input.strip_prefix("\u{feff}") else input).split('\n') {
     invariant 0 <= number <= lines.size and _rest.remaining() == lines[number..]
@@ -53,7 +57,7 @@ pub fn parse(input: [u8]) -> Book fails BadLine {
 
     spec listing = entries_in(lines[..number]) else Listing { pages: [], type_name: "plain" }
     number += 1
-    book.add_line(line, edit selection, proof_only(listing)) catch problem {
+    book.add_line(line, fixed_places, edit selection, proof_only(listing)) catch problem {
       fail BadLine { number, problem }
     }
   }
@@ -61,8 +65,21 @@ pub fn parse(input: [u8]) -> Book fails BadLine {
   book
 }
 
-fn Book.add_line(edit self, line: [u8], edit selection: Selection, listing: ProofOnly<Listing>)
-    fails Problem {
+// Returns the book with a list's pages after its own.
+pub fn Book.appended(take self, input: [u8]) -> Book fails BadLine {
+  more = parse(input, @type_names, fixed_places: if @has_letters() { @places } else { none })
+  Book { ..more, pages: @pages + more.pages }
+}
+
+fn Book.has_letters(self) -> Bool { @pages.any(page => not page.is_empty()) }
+
+fn Book.add_line(
+  edit self,
+  line: [u8],
+  fixed_places: Places?,
+  edit selection: Selection,
+  listing: ProofOnly<Listing>,
+) fails Problem {
   proved require @has_read(listing, selection)
   claim if succeeds {
     with_line(listing, line) is some(now) and @has_read(now, selection)
@@ -75,7 +92,8 @@ fn Book.add_line(edit self, line: [u8], edit selection: Selection, listing: Proo
     (some(name), none, _) if first == "type" => selection.select(Name.of(name) else fail :bad_type)
     _ if first == "type" => fail :bad_type
     (none, _, _) if first == "page" => @pages.push([])
-    (some(second), some(third), none) => @add_letter(first, second, third, edit selection, listing)
+    (some(second), some(third), none) =>
+      @add_letter(first, second, third, fixed_places, edit selection, listing)
     else => fail :bad_line
   }
 }
@@ -85,6 +103,7 @@ fn Book.add_letter(
   x_field: Str,
   y_field: Str,
   letter_field: Str,
+  fixed_places: Places?,
   edit selection: Selection,
   listing: ProofOnly<Listing>,
 ) fails Problem {
@@ -94,8 +113,8 @@ fn Book.add_letter(
   }
 
   if @pages.is_empty() { fail :no_page }
-  (x, x_places) = parse_decimal(x_field)
-  (y, y_places) = parse_decimal(y_field)
+  (x, x_places) = parse_decimal(x_field, fixed_places)
+  (y, y_places) = parse_decimal(y_field, fixed_places)
   symbol = parse_symbol(letter_field)
   type_id = selection.use(edit @type_names)
 
@@ -160,8 +179,9 @@ fn scale(value: Coordinate, added_places: Places) -> Coordinate fails Problem {
   scaled
 }
 
-// Returns the number without its point, and how many digits came after the point.
-fn parse_decimal(field: Str) -> (Coordinate, Places) fails Problem {
+// Returns the number without its point, and how many digits came after the point. Any beyond the
+// fixed places are left out, and have to be zeros, since rounding would move a letter.
+fn parse_decimal(field: Str, fixed_places: Places?) -> (Coordinate, Places) fails Problem {
   claim if succeeds {
     number_in(field) == Written { digits: result.0, places: result.1 }
   }
@@ -170,15 +190,26 @@ fn parse_decimal(field: Str) -> (Coordinate, Places) fails Problem {
   value = append_digits(0, whole)
   sign = if field.starts_with("-") { -1 } else { 1 }
   digits = fraction else return (sign * value, 0)
+  if fixed_places is some(places) and digits.size > places {
+    require_zeros(digits.bytes[places..])
+    if places == 0 { return (sign * value, 0) }
+    return (sign * append_digits(value, digits.bytes[..places]), places)
+  }
+
   (sign * append_digits(value, digits), Places.of(digits.size) else fail :too_many_digits)
 }
 
-fn append_digits(start: Coordinate, digits: Str) -> Coordinate fails Problem {
+fn require_zeros(digits: [u8]) fails Problem {
+  if not digits.all(byte => byte.is_digit()) { fail :bad_number }
+  if not digits.all(byte => byte == '0') { fail :too_exact }
+}
+
+fn append_digits(start: Coordinate, digits: [u8]) -> Coordinate fails Problem {
   claim if succeeds { are_digits(digits) and result == followed_by(start, digits) }
 
   if digits.is_empty() { fail :bad_number }
   var value = start
-  for byte in digits.bytes {
+  for byte in digits {
     digit = byte.to_digit(10) else fail :bad_number
     value = Coordinate.of(value * 10 + digit) else fail :too_many_digits
   }

@@ -142,3 +142,83 @@ test "a type is named just before each letter that changes to it" (lines: List<L
   book = parse(listed)
   expect book.to_text() == expected and book.type_names.after_plain.size == used.size
 }
+
+fn joined(first: Str, more: Str) -> Text { parse(first).appended(more).to_text() }
+
+test "appended pages come after the book's own, empty ones too" {
+  expect joined("page\n1 2 a\npage\n", "page\npage\n3 4 b\npage\n")
+    == "page\n1 2 a\npage\npage\npage\n3 4 b\npage\n"
+  expect joined("page\n1.0 2.0 a\n", "") == "page\n1.0 2.0 a\n"
+  expect joined("", "") == ""
+}
+
+test "what's appended is a list of its own" {
+  first = "page\ntype title\n1 2 a\n"
+  expect joined(first, "\u{feff}page\r\n3 4 b") == "{first}page\ntype plain\n3 4 b\n"
+  expect joined(first, "type title\n\n3 4 b\n") fails BadLine { number: 3, problem: :no_page }
+}
+
+test "the longer book keeps its decimal places" {
+  (earlier, written, kept) = each(
+    ("1.000", "72", "72.000"),
+    ("1.000", "-0.5", "-0.500"),
+    ("1.000", "-82.1080", "-82.108"),
+    ("1.000", "72.50000000000000000000", "72.500"),
+    ("1.000", "999999999999", "999999999999.000"),
+    ("1", "-70.00", "-70"),
+    ("1", "999999999999999.0", "999999999999999"),
+  )
+
+  first = "page\n{earlier} {earlier} a\npage\n"
+  expect joined(first, "page\n{written} {written} b\n") == "{first}page\n{kept} {kept} b\n"
+}
+
+test "a book with no letters takes the list's decimal places" {
+  first = each("", "page\npage\n")
+  expect joined(first, "page\n1 2.5 a\n3.250 4 b\n")
+    == "{first}page\n1.000 2.500 a\n3.250 4.000 b\n"
+}
+
+test "a coordinate that the book's places can't hold is refused, and never rounded" {
+  (earlier, written, problem) = each(
+    ("1.000", "72.0005", Problem.too_exact),
+    ("1.000", "-0.00010", Problem.too_exact),
+    ("1.000", "72.00000000000000000001", Problem.too_exact),
+    ("1", "0.5", Problem.too_exact),
+    ("1.000", "1000000000000", Problem.too_many_digits),
+    ("1.000", "1000000000000.0000", Problem.too_many_digits),
+    ("1", "72.", Problem.bad_number),
+    ("1", "72.0.0", Problem.bad_number),
+    ("1.0", "72.x0", Problem.bad_number),
+    ("1.0", "72.é", Problem.bad_number),
+  )
+
+  line = each("{written} 0 c", "0 {written} c")
+  expect joined("page\n{earlier} 0 a\n", "page\n1 2 b\n{line}\n") fails BadLine {
+    number: 3,
+    problem,
+  }
+}
+
+test "appending gives the book that the whole list does" (
+  first: List<ListLine>,
+  more: List<ListLine>,
+) {
+  earlier = list_of(first, "1.50 -2.00 a")
+  later = list_of(more, "3.2500 4 b")
+  as_joined = if first.has(:letter) { list_of(more, "3.25 4.00 b") } else { later }
+  expect parse(earlier).appended(later) == parse("{earlier}type plain\n{as_joined}")
+}
+
+fn list_of(lines: [ListLine], letter_line: Str) -> Text {
+  var listed = "page\n"
+  for line in lines {
+    listed.add(match line {
+      :page => "page\n"
+      :letter => "{letter_line}\n"
+      :naming(which) => "type {["plain", "Plain", "italic", "title"][which]}\n"
+    })
+  }
+
+  listed
+}

@@ -29,13 +29,14 @@ pub fn Names.of(self, id: TypeId) -> Str {
 
 // The type that a list's next letter is in. It only gets a place among the book's names once a
 // letter uses it.
-pub type Selection {
-  ids: Map<Text, TypeId> = Map.of_pairs([("plain", plain)]),
-  latest: TypeId = plain,
-  pending: Name? = none,
-}
+pub type Selection { ids: Map<Text, TypeId>, latest: TypeId = plain, pending: Name? = none }
 
-pub fn Selection.new() -> Selection { Selection {} }
+// A list begins in plain, and the names that are already known keep their places.
+pub fn Selection.new(known: Names) -> Selection {
+  var ids = Map<Text, TypeId>()
+  for id in 0..known.count() { ids[known.of(id)] = id }
+  Selection { ids }
+}
 
 pub fn Selection.select(edit self, take name: Name) { @pending = name }
 

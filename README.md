@@ -7,6 +7,7 @@ Compresses pages of positioned letters. It recovers the text, each letter's widt
     tmp/main compress examples/harbour.pages tmp/harbour.packed   # 11,048 bytes become 577
     tmp/main decompress tmp/harbour.packed tmp/harbour.pages
     cmp examples/harbour.pages tmp/harbour.pages
+    tmp/main append tmp/harbour.packed examples/short/cloud.pages tmp/longer.packed
     tmp/main inspect tmp/harbour.packed    # the rules that were found, and what each part costs
     tmp/main text tmp/harbour.packed       # the recovered text
     tmp/main text --types examples/version3/shepherd.packed  # with {NAME} where the type changes
@@ -28,6 +29,8 @@ A line `type NAME` gives the type of the letters after it, across pages, until t
     72.000 85.000 T
     type plain
     72.000 111.000 H
+
+`append ARCHIVE BOOK OUTPUT` writes the archive that `compress` would make from ARCHIVE's pages and then those of the list BOOK. Only one of the two inputs can be `-`. BOOK is a list of its own, so it needs a `page` line before its first letter, and begins in `plain`. A name that both use is one type. The longer book keeps ARCHIVE's number of decimal places, or takes BOOK's if ARCHIVE has no letters. In a book of three places, `72` and `72.0000` come back as `72.000`, and **`72.0005` is refused,** since no coordinate is ever rounded.
 
 ## What to expect
 The first two are English prose that groff justified, kerned and hyphenated. The times are for a slow shared machine.

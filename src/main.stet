@@ -12,8 +12,10 @@ import ./report
 
 // Compresses pages of positioned letters. A file can be -, for standard input or output.
 type Command =
-  | compress(book: cli.FileOrDash, output: cli.FileOrDash)  // compress a list of letters
+  | compress(book: cli.FileOrDash, output: cli.FileOrDash)       // compress a list of letters
   | decompress(archive: cli.FileOrDash, output: cli.FileOrDash)  // get the list of letters back
+  // write an archive with BOOK's pages after ARCHIVE's
+  | append(archive: cli.FileOrDash, book: cli.FileOrDash, output: cli.FileOrDash)
   | inspect(archive: cli.FileOrDash)  // show the rules that were found, and what each part costs
   | text(archive: cli.FileOrDash, TextOptions)  // print the recovered text
 
@@ -45,6 +47,14 @@ fn run(command: Command) fails Failure {
   match command {
     :compress(input, output) => convert(input, output.path(), bytes => compress(bytes))
     :decompress(input, output) => convert(input, output.path(), bytes => decompress(bytes))
+    :append(packed, listed, output) => {
+      if packed.path() is none and listed.path() is none {
+        fail Failure { exit_code: 2, message: "ARCHIVE and BOOK can't both be standard input" }
+      }
+
+      earlier = read_input(packed, output.path())
+      convert(listed, output.path(), bytes => append(earlier, bytes))
+    }
     :inspect(input) =>
       convert(input, none, bytes => report.of(open(bytes), bytes.size).into_bytes())
     :text(input, options) => convert(
@@ -63,11 +73,14 @@ fn compress(input: [u8]) -> List<u8> fails Failure {
       and archive.gives_back(result, listed)
   }
 
-  pages = book.parse(input) catch bad {
-    fail Failure { exit_code: 1, message: "line {bad.number}: {bad.problem.message}" }
-  }
-
+  pages = book.parse(input) catch bad { fail refused_line(bad) }
   archive.compress(pages)
+}
+
+fn append(packed: [u8], listed: [u8]) -> List<u8> fails Failure {
+  earlier = archive.decompress(packed) catch refusal { fail refused(refusal) }
+  longer = earlier.appended(listed) catch bad { fail refused_line(bad) }
+  archive.compress(longer)
 }
 
 fn decompress(input: [u8]) -> List<u8> fails Failure {
@@ -89,9 +102,20 @@ fn refused(refusal: archive.Refusal) -> Failure {
   Failure { exit_code: 1, message: refusal.message }
 }
 
+fn refused_line(bad: book.BadLine) -> Failure {
+  Failure { exit_code: 1, message: "line {bad.number}: {bad.problem.message}" }
+}
+
 // Nothing is written until the whole result is ready, and then a file is replaced in one step.
 fn convert(input: cli.FileOrDash, output: Path?, make: fn([u8]) -> List<u8> fails Failure)
     fails Failure {
+  bytes = read_input(input, output)
+  made = make(bytes)
+  io.save_or_print(output, add => add(made)) catch e { fail write_failed(e) }
+}
+
+// Refuses an input that the output would replace.
+fn read_input(input: cli.FileOrDash, output: Path?) -> List<u8> fails Failure {
   bytes = io.reader_or_stdin(input.path()).read_all() catch e {
     fail Failure { exit_code: 2, message: "{e}" }
   }
@@ -101,8 +125,7 @@ fn convert(input: cli.FileOrDash, output: Path?, make: fn([u8]) -> List<u8> fail
     fail Failure { exit_code: 2, message: "the output would replace the input" }
   }
 
-  made = make(bytes)
-  io.save_or_print(output, add => add(made)) catch e { fail write_failed(e) }
+  bytes
 }
 
 // A standard stream may have been redirected to a file, as in `compress - book < book`. A terminal

@@ -226,3 +226,97 @@ test "so is a decompressed one" with scenarios {
     check_all_or_nothing("decompress packed old")
   })
 }
+
+const first_edition = """
+  page
+  type title
+  72.000 85.000 O
+  82.892 85.000 d
+  90.676 85.000 e
+  type plain
+  72.000 111.000 s
+  75.890 111.000 o
+  type italic
+  72.000 124.000 o
+  77.000 124.000 n
+
+  """
+
+const added_pages = """
+  page
+  72 85 I
+  75.33 85.0 f
+  page
+
+  type title
+  page
+  72.0000 85.0000 A
+  82.1080 85.0000 h
+  type note
+  -0.5 700 *
+
+  """
+
+const second_edition = """
+  {first_edition}page
+  type plain
+  72.000 85.000 I
+  75.330 85.000 f
+  page
+  page
+  type title
+  72.000 85.000 A
+  82.108 85.000 h
+  type note
+  -0.500 700.000 *
+
+  """
+
+// Adds the archive `first` and the list `more`, which the scene has to leave as they were.
+fn with_first_edition(scene: fn()) {
+  with_tool(() => {
+    expect run_command("compress - first", input: first_edition) == CommandResult {}
+    scenarios.write_file("more", added_pages)
+    packed = scenarios.read_file_bytes("first")
+    scene()
+    expect scenarios.read_file_bytes("first") == packed and read_file("more") == added_pages
+  })
+}
+
+test "append makes the archive that compress makes from the longer list" with scenarios {
+  with_first_edition(() => {
+    command = each("append first more second", "append first - second")
+    expect run_command(command, input: added_pages) == CommandResult {}
+    expect run_command("decompress second -") == CommandResult { stdout: second_edition }
+    expect run_command("compress - whole", input: second_edition) == CommandResult {}
+    expect scenarios.read_file_bytes("second") == scenarios.read_file_bytes("whole")
+  })
+}
+
+test "an append that fails says why, and leaves the files as they were" with scenarios {
+  with_first_edition(() => {
+    expect run_command("append first - old", input: "type title\n\n72.000 137.000 x\n")
+      == failure(1, "line 3: expected `page` before the first letter")
+    expect run_command("append first - old", input: "page\n72.0005 137 x\n")
+      == failure(1, "line 2: a coordinate needs more decimal places than the archive's book has")
+    expect run_command("append book more old") == failure(1, "this isn't a compressed book")
+    for command in ["append nothing more old", "append first nothing old"] {
+      expect run_command(command) == failure(2, "\"nothing\": no such file or folder")
+    }
+
+    for command in ["append first more first", "append first more more"] {
+      expect run_command(command) == failure(2, "the output would replace the input")
+    }
+
+    expect run_command("append - - old")
+      == failure(2, "ARCHIVE and BOOK can't both be standard input")
+    expect run_command("append first more").exit_code == 2
+    expect run_command("append first more no/out").exit_code == 3
+    expect read_file("old") == "keep me"
+  })
+}
+
+test "whatever happens to the machine, an appended archive is the old one or the new one"
+    with scenarios {
+  with_first_edition(() => check_all_or_nothing("append first more old"))
+}

@@ -293,6 +293,15 @@ test "append makes the archive that compress makes from the longer list" with sc
   })
 }
 
+test "so it does from an earlier pagepress's archive, even with nothing to add" with scenarios {
+  with_tool(() => {
+    scenarios.write_file("packed", cloud_packed)
+    expect run_command("append packed - longer") == CommandResult {}
+    expect run_command("compress - whole", input: cloud_pages.utf8_lossy()) == CommandResult {}
+    expect scenarios.read_file_bytes("longer") == scenarios.read_file_bytes("whole")
+  })
+}
+
 test "an append that fails says why, and leaves the files as they were" with scenarios {
   with_first_edition(() => {
     expect run_command("append first - old", input: "type title\n\n72.000 137.000 x\n")

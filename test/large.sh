@@ -25,6 +25,11 @@ round_trip '(i % 80) * 500' 'int(i / 80) * 1200 + 300 * sin(i / 7)'  # wavy line
 round_trip '(i % 60) * 500' 'int(i / 60) * 1200' 'i + 1'       # a type for each letter
 round_trip 'i * 500 + int(i / 5) * 300' 0 '1 + int(i / 7) * 7919 % 5003'  # one line, whose types recur
 
+# Appending that book to its own archive meets each of its thousands of names again.
+cat book book | timeout 120 "$PROGRAM" compress - whole
+timeout 120 "$PROGRAM" append packed book longer
+cmp longer whole
+
 # In plain lines, everything but the text fits in a few hundred bytes.
 round_trip '(i % 60) * 500 + int(i % 60 / 6) * 250' 'int(i / 60) * 1200'
 text_size=$("$PROGRAM" inspect packed | sed -n 's/^  text: //p')

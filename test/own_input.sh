@@ -28,6 +28,13 @@ refused 'compress book - >> book'
 refused 'compress book - 1<> book'
 refused 'compress - - < book >> book'
 refused 'decompress - packed < packed'
+refused 'append packed book symbolic'
+refused 'append packed book hard'
+refused 'append packed book ./packed'
+refused 'append - book packed < packed'
+refused 'append packed - book < book'
+refused 'append packed book - >> packed'
+refused 'append packed book - >> book'
 refused 'inspect packed >> packed'
 refused 'text - < packed >> packed'
 

@@ -45,15 +45,22 @@ pub fn parse(input: [u8], known: Names = Names {}, fixed_places: Places? = none)
     fails BadLine {
   // The book has just the letters that are listed, each in its type and with exactly the value that
   // was written.
-  claim if succeeds { lists(input, result) and result.is_sound() }
+  claim if succeeds {
+    reads_as(input, result, drops_zeros: fixed_places is not none) and result.is_sound()
+  }
+
+  claim if succeeds { result.type_names.keep(known) }
+  claim if succeeds and fixed_places is some(places) { result.places == places }
   claim never panics
 
   var book = Book { places: fixed_places else 0, type_names: known }
   var selection = Selection(known), number = 0
   spec lines = lines_of(input)
   for line in (input.strip_prefix("\u{feff}") else input).split('\n') {
+    invariant book.type_names.keep(known)
     invariant 0 <= number <= lines.size and _rest.remaining() == lines[number..]
-    invariant entries_in(lines[..number]) is some(listing) and book.has_read(listing, selection)
+    invariant entries_in(lines[..number]) is some(listing)
+      and book.has_read(listing, selection, fixed_places)
 
     spec listing = entries_in(lines[..number]) else Listing { pages: [], type_name: "plain" }
     number += 1
@@ -67,6 +74,10 @@ pub fn parse(input: [u8], known: Names = Names {}, fixed_places: Places? = none)
 
 // Returns the book with a list's pages after its own.
 pub fn Book.appended(take self, input: [u8]) -> Book fails BadLine {
+  proved require @is_sound()
+  claim if succeeds { result.is_joined_from(old self, input) and result.is_sound() }
+  claim never panics
+
   more = parse(input, @type_names, fixed_places: if @has_letters() { @places } else { none })
   Book { ..more, pages: @pages + more.pages }
 }
@@ -80,9 +91,9 @@ fn Book.add_line(
   edit selection: Selection,
   listing: ProofOnly<Listing>,
 ) fails Problem {
-  proved require @has_read(listing, selection)
+  proved require @has_read(listing, selection, fixed_places)
   claim if succeeds {
-    with_line(listing, line) is some(now) and @has_read(now, selection)
+    with_line(listing, line) is some(now) and @has_read(now, selection, fixed_places)
   }
 
   text = line.utf8() else fail :not_utf8
@@ -107,9 +118,10 @@ fn Book.add_letter(
   edit selection: Selection,
   listing: ProofOnly<Listing>,
 ) fails Problem {
-  proved require @has_read(listing, selection)
+  proved require @has_read(listing, selection, fixed_places)
   claim if succeeds {
-    with_letter(listing, x_field, y_field, letter_field) is some(now) and @has_read(now, selection)
+    with_letter(listing, x_field, y_field, letter_field) is some(now)
+      and @has_read(now, selection, fixed_places)
   }
 
   if @pages.is_empty() { fail :no_page }
@@ -120,7 +132,10 @@ fn Book.add_letter(
 
   spec was = self
   @require_places(max(x_places, y_places))
-  proof scaling_keeps_values(was, self, listing.pages)
+  prove if fixed_places is none { @has_just(listing.pages, false) } by {
+    scaling_keeps_values(was, self, listing.pages)
+  }
+
   letter = Letter {
     symbol,
     x: scale(x, @places - x_places),
@@ -183,7 +198,9 @@ fn scale(value: Coordinate, added_places: Places) -> Coordinate fails Problem {
 // fixed places are left out, and have to be zeros, since rounding would move a letter.
 fn parse_decimal(field: Str, fixed_places: Places?) -> (Coordinate, Places) fails Problem {
   claim if succeeds {
-    number_in(field) == Written { digits: result.0, places: result.1 }
+    number_in(field) is some(written)
+      and result.1 == min(written.places, fixed_places else written.places)
+      and written.digits == shifted(result.0, written.places - result.1)
   }
 
   (whole, fraction) = field.trim_prefix("-").cut('.')
@@ -192,6 +209,7 @@ fn parse_decimal(field: Str, fixed_places: Places?) -> (Coordinate, Places) fail
   digits = fraction else return (sign * value, 0)
   if fixed_places is some(places) and digits.size > places {
     require_zeros(digits.bytes[places..])
+    proof last_zeros_shift(value, digits, places)
     if places == 0 { return (sign * value, 0) }
     return (sign * append_digits(value, digits.bytes[..places]), places)
   }

@@ -36,12 +36,18 @@ fn run(command: Command) fails Failure {
   claim if succeeds { io.save_or_print returned _ }
   claim io.save_or_print.calls.size <= 1
 
-  // The output was found not to be the input.
+  // The output was found not to be an input.
   claim before io.save_or_print(target, _) { last is_same_file(_, target) returned false }
+  claim before io.save_or_print(target, _) {
+    if command is :append(packed, listed, _) {
+      is_same_file(packed.path(), target) returned false
+        and is_same_file(listed.path(), target) returned false
+    }
+  }
 
-  // What `compress` writes has passed its check.
+  // An archive that's written has passed its check.
   claim before io.save_or_print(_, _) {
-    command is not :compress(_, _) or archive.compress returned _
+    command is not :compress(_, _) | :append(_, _, _) or archive.compress returned _
   }
 
   match command {
@@ -78,6 +84,13 @@ fn compress(input: [u8]) -> List<u8> fails Failure {
 }
 
 fn append(packed: [u8], listed: [u8]) -> List<u8> fails Failure {
+  // The book that's checked is the archive's, followed by the pages that are listed.
+  claim if succeeds {
+    archive.decompress(packed) returns first
+      and archive.decompress(result) returns second
+      and second.is_joined_from(first, listed)
+  }
+
   earlier = archive.decompress(packed) catch refusal { fail refused(refusal) }
   longer = earlier.appended(listed) catch bad { fail refused_line(bad) }
   archive.compress(longer)

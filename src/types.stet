@@ -33,6 +33,8 @@ pub type Selection { ids: Map<Text, TypeId>, latest: TypeId = plain, pending: Na
 
 // A list begins in plain, and the names that are already known keep their places.
 pub fn Selection.new(known: Names) -> Selection {
+  claim result.is_among(known) and result.name(known) == "plain"
+
   var ids = Map<Text, TypeId>()
   for id in 0..known.count() { ids[known.of(id)] = id }
   Selection { ids }
@@ -58,6 +60,12 @@ pub spec fn Selection.name(self, names: Names) -> [u8] {
 pub spec fn Selection.is_among(self, names: Names) -> Bool {
   @latest < names.count()
     and every name, id in @ids { id < names.count() and names.spelling(id) == name }
+}
+
+// Whether the earlier names all have their places among these.
+pub spec fn Names.keep(self, earlier: Names) -> Bool {
+  earlier.count() <= @count()
+    and every id in 0..earlier.count() { @spelling(id) == earlier.spelling(id) }
 }
 
 pub spec fn Names.spelling(self, id: Int) -> [u8] {

@@ -4,8 +4,24 @@ part of book
 
 // Whether the text is a list of just the book's letters, in their types, on their pages and in
 // their order.
-pub spec fn lists(text: [u8], book: Book) -> Bool {
-  entries_in(lines_of(text)) is some(listing) and book.has_just(listing.pages)
+pub spec fn lists(text: [u8], book: Book) -> Bool { reads_as(text, book, drops_zeros: false) }
+
+// If zeros are dropped, a number may have them beyond the book's decimal places.
+pub spec fn reads_as(text: [u8], book: Book, drops_zeros: Bool) -> Bool {
+  entries_in(lines_of(text)) is some(listing) and book.has_just(listing.pages, drops_zeros)
+}
+
+// Whether the book has the earlier one's pages, and then just those that the text lists.
+pub spec fn Book.is_joined_from(self, earlier: Book, text: [u8]) -> Bool {
+  @begins_with(earlier)
+    and reads_as(text, Book { ..self, pages: @pages[earlier.pages.size..] }, earlier.has_letters())
+}
+
+spec fn Book.begins_with(self, earlier: Book) -> Bool {
+  earlier.pages.size <= @pages.size
+    and @pages[..earlier.pages.size] == earlier.pages
+    and @type_names.keep(earlier.type_names)
+    and (@places == earlier.places or every page in earlier.pages { page.size == 0 })
 }
 
 // A number as it's written. For -3.25, the digits are -325 and there are two places.
@@ -67,30 +83,39 @@ spec fn shifted(value: Int, zeros: Int) -> Int {
   if zeros <= 0 { value } else { shifted(value, zeros - 1) * 10 }
 }
 
-spec fn Book.has_read(self, listing: Listing, selection: Selection) -> Bool {
-  @has_just(listing.pages)
+spec fn Book.has_read(self, listing: Listing, selection: Selection, fixed_places: Places?) -> Bool {
+  @has_just(listing.pages, fixed_places is not none)
+    and (fixed_places is none or fixed_places == @places)
     and selection.is_among(@type_names)
     and selection.name(@type_names) == listing.type_name
 }
 
-spec fn Book.has_just(self, pages: List<List<Entry>>) -> Bool {
-  @pages.size == pages.size
-    and every at, page in @pages { page_has_just(page, pages[at], @places, @type_names) }
+spec fn Book.has_just(self, pages: List<List<Entry>>, drops_zeros: Bool) -> Bool {
+  @pages.size == pages.size and every at, page in @pages {
+    page_has_just(page, pages[at], @places, @type_names, drops_zeros)
+  }
 }
 
-spec fn page_has_just(page: [Letter], entries: [Entry], places: Int, names: Names) -> Bool {
+spec fn page_has_just(
+  page: [Letter],
+  entries: [Entry],
+  places: Int,
+  names: Names,
+  drops_zeros: Bool,
+) -> Bool {
   page.size == entries.size and every at, letter in page {
     entries[at].letter == "{letter.symbol}"
       and letter.type_id < names.count()
       and entries[at].type_name == names.spelling(letter.type_id)
-      and entries[at].x.equals_units(letter.x, places)
-      and entries[at].y.equals_units(letter.y, places)
+      and entries[at].x.equals_units(letter.x, places, drops_zeros)
+      and entries[at].y.equals_units(letter.y, places, drops_zeros)
   }
 }
 
 // Whether the number is exactly this many units, in a book with this many decimal places.
-spec fn Written.equals_units(self, units: Int, places: Int) -> Bool {
-  @places <= places and units == shifted(@digits, places - @places)
+spec fn Written.equals_units(self, units: Int, places: Int, drops_zeros: Bool) -> Bool {
+  if @places <= places { return units == shifted(@digits, places - @places) }
+  drops_zeros and @digits == shifted(units, @places - places)
 }
 
 spec fn is_scaled(page: [Letter], was: [Letter], zeros: Int) -> Bool {
@@ -111,8 +136,18 @@ proof fn shifts_add_up(value: Int, first: Int, second: Int) {
 }
 
 proof fn scaling_keeps_values(was: Book, now: Book, entries: List<List<Entry>>) {
-  require was.has_just(entries), now.places >= was.places, now.pages.size == was.pages.size
+  require was.has_just(entries, false), now.places >= was.places, now.pages.size == was.pages.size
   require now.type_names == was.type_names
   require every at, page in now.pages { is_scaled(page, was.pages[at], now.places - was.places) }
-  claim now.has_just(entries)
+  claim now.has_just(entries, false)
+}
+
+proof fn last_zeros_shift(start: Int, digits: [u8], kept: Int) {
+  require 0 <= kept <= digits.size, every at in kept..digits.size { digits[at] == '0' }
+  claim followed_by(start, digits)
+    == shifted(followed_by(start, digits[..kept]), digits.size - kept)
+  claim -followed_by(start, digits)
+    == shifted(-followed_by(start, digits[..kept]), digits.size - kept)
+
+  if kept < digits.size { last_zeros_shift(start, digits[..digits.size - 1], kept) }
 }

@@ -2,7 +2,7 @@
 //
 // In a file, a line `page` begins each page, and each letter has a line such as `72.5 96 T`. A
 // line such as `type italic` gives the type of the letters after it.
-part proofs/book, proofs/book_writing
+part proofs/book, proofs/book_writing, proofs/book_appending
 
 import ./numbers { Length }
 import ./types { Name, Names, Selection, TypeId }
@@ -242,6 +242,7 @@ pub fn Book.to_text(self) -> Text {
 
   // The list has just the book's letters, each in its type and with exactly its value.
   claim lists(result, self)
+  claim result == @text_for(@pages)
   claim never panics
 
   var text = "", current = types.plain
@@ -252,8 +253,10 @@ pub fn Book.to_text(self) -> Text {
       @pages[..done].map(each => @entries_for(each)),
       @type_names.spelling(current),
     )
+    invariant text == @text_for(@pages[..done]) and current == last_type(@pages[..done])
 
     spec earlier = @pages[..done].map(each => @entries_for(each))
+    spec first_type = current
     proof adds_page(text, earlier, @type_names.spelling(current))
     text.add("page\n")
     for at, letter in page {
@@ -262,6 +265,8 @@ pub fn Book.to_text(self) -> Text {
         earlier + [@entries_for(page[..at])],
         @type_names.spelling(current),
       )
+      invariant text == @text_for(@pages[..done]) + @page_text(page[..at], first_type)
+      invariant current == type_after(page[..at], first_type)
 
       if letter.type_id != current {
         proof adds_type(

@@ -91,8 +91,17 @@ fn append(packed: [u8], listed: [u8]) -> List<u8> fails Failure {
       and second.is_joined_from(first, listed)
   }
 
+  // The earlier pages come back byte for byte as they did.
+  claim if succeeds {
+    archive.decompress(packed) returns first
+      and archive.decompress(result) returns second
+      and second.to_text().starts_with(first.to_text())
+  }
+
   earlier = archive.decompress(packed) catch refusal { fail refused(refusal) }
+  spec was = earlier
   longer = earlier.appended(listed) catch bad { fail refused_line(bad) }
+  proof book.keeps_earlier_text(was, longer, listed)
   archive.compress(longer)
 }
 

@@ -57,7 +57,6 @@ pub fn parse(input: [u8], known: Names = Names {}, fixed_places: Places? = none)
   var selection = Selection(known), number = 0
   spec lines = lines_of(input)
   for line in (input.strip_prefix("\u{feff}") else input).split('\n') {
-    invariant book.type_names.keep(known)
     invariant 0 <= number <= lines.size and _rest.remaining() == lines[number..]
     invariant entries_in(lines[..number]) is some(listing)
       and book.has_read(listing, selection, fixed_places)

@@ -37,21 +37,7 @@ proof fn same_text(earlier: Book, longer: Book, count: Int) {
   require earlier.is_sound(), longer.begins_with(earlier), 0 <= count <= earlier.pages.size
   claim longer.text_for(earlier.pages[..count]) == earlier.text_for(earlier.pages[..count])
 
-  if count > 0 {
-    same_text(earlier, longer, count - 1)
-    same_page_text(earlier, longer, earlier.pages[count - 1], last_type(earlier.pages[..count - 1]))
-  }
-}
-
-proof fn same_page_text(earlier: Book, longer: Book, letters: [Letter], first_type: Int) {
-  require longer.type_names.keep(earlier.type_names),
-    letters.size == 0 or longer.places == earlier.places
-  require every letter in letters { letter.type_id < earlier.type_names.count() }
-  claim longer.page_text(letters, first_type) == earlier.page_text(letters, first_type)
-
-  if letters.size > 0 {
-    same_page_text(earlier, longer, letters[..letters.size - 1], first_type)
-  }
+  if count > 0 { same_text(earlier, longer, count - 1) }
 }
 
 proof fn text_grows(book: Book, pages: [List<Letter>], count: Int) {

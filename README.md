@@ -43,7 +43,7 @@ The first two are English prose that groff justified, kerned and hyphenated. The
 
 Sixty poems that groff set in five types take 10,169 bytes with the types named, 9,594 in one type, and 32,182 if the five aren't named. Each type costs about 100 to 200 bytes for its widths and rules, and each change of type less than a byte.
 
-A letter that's scattered at random costs a little more than the bits of its coordinates. If a book's coordinates were rounded after it was set, the rounding has to be stored too, which added 40% to the first book. Types that the list doesn't name, lines that aren't drawn from left to right, and justifying between letters cost more too, as NOTES.md says. The whole book is held in memory: ten million letters took 20 s and 1.4 GB.
+A letter that's scattered at random costs a little more than the bits of its coordinates. If a book's coordinates were rounded after it was set, the rounding has to be stored too, which added 40% to the first book. Types that the list doesn't name, lines that aren't drawn from left to right, and justifying between letters cost more too, as NOTES.md says. The whole book is held in memory: ten million letters took 20 s and 1.4 GB. `append` decompresses ARCHIVE and compresses the whole longer book, so it takes as long as those do.
 
 Where a letter is only ever last in its word, like the I of "I wandered", the coordinates can't settle its width. So each of a to z, A to Z and 0 to 9 is compared with its usual width, by a rule that NOTES.md gives, and one that's far too wide is taken to have the space in it. Words may still be joined or split in other scripts, in type of unusual proportions, and in a book whose types aren't named. That can also happen after a mark such as a dash, and at a rare letter in justified lines. An archive keeps the text that it was written with, so decompress an older one and compress it again to mend its words.
 
@@ -61,9 +61,17 @@ The proofs don't cover running out of memory. A forged archive, like a very repe
 - Any bits that the arithmetic coder writes are read back, if the reader gives each the chance that the writer did.
 - Once a list has been read, nothing can stop `compress` from making its archive but the check below, or a count that overflows, which would take hundreds of billions of letters.
 
-**Checked on every run:** `compress` decompresses its result and compares every letter with the book that it read. It's proved to write nothing until that has passed.
+**Checked on every run:** `compress` and `append` decompress their result and compare every letter with the book that they read. They're proved to write nothing until that has passed.
 
 **Only tested:** that this check passes for every book. What the proofs leave out is turning a layout's words into text and back, and that the models for text, types and numbers read back what they wrote. Generated books and layouts test those, as do scattered, extreme and large books. Also only tested are that every well-formed list is accepted, that `decompress` and `text --types` name a type only where it changes, and that the commands pass on the very bytes that they read and made.
+
+### Appending keeps the earlier pages
+**Proved,** of any archive that `append` makes:
+- Its list begins, byte for byte, with the list that ARCHIVE gives.
+- Its other pages are just those of BOOK, read as a list of its own, with each letter in its type and at exactly the value that was written.
+- It has ARCHIVE's number of decimal places, if ARCHIVE has a letter.
+
+**Only tested:** that it's the very archive that `compress` makes from the longer list, that a name which both use is one type, that an ARCHIVE with no letters takes BOOK's places, that every BOOK whose coordinates fit is accepted, and the number of a line that's refused.
 
 ### A rule is stored only if it's cheaper
 **Proved:**
@@ -89,12 +97,12 @@ This is **only tested,** along with the inferences, in one type and in several, 
 **Only tested:** that a flipped bit or a missing end is refused, and that a forged file doesn't crash `inspect`'s report. A CRC-32 misses about one in four billion files that are damaged at random, and is no defense against a forgery.
 
 ### A run that fails leaves the files alone
-**Proved:** the program writes only by one call of the library's `io.save_or_print`. A run that exits with 1 or 2 hasn't made that call, and no run makes it before testing that the output isn't the input.
+**Proved:** the program writes only by one call of the library's `io.save_or_print`. A run that exits with 1 or 2 hasn't made that call, and no run makes it before testing that the output isn't the input. `append` tests both of its inputs.
 
 **Only tested:** that this test sees through links and redirections, and that after a kill, a power cut or a failing disk, an output file is whole, and is the old one or the new one.
 
 ### Earlier archives stay readable
-This is **only tested,** on the archives in examples/version1/, version2/ and version3/, which use every kind of line and both limits of the text model's tables. One in examples/short/ shows that an archive keeps its text. That a plain book gives the same archive and report as before there were types is tested on the books of versions 1 and 2, by examples/PLAIN_SHA256SUMS.
+This is **only tested,** on the archives in examples/version1/, version2/ and version3/, which use every kind of line and both limits of the text model's tables. One in examples/short/ shows that an archive keeps its text. Pages are appended to each version's archives too. That a plain book gives the same archive and report as before there were types is tested on the books of versions 1 and 2, by examples/PLAIN_SHA256SUMS.
 
 ## The code
 | In src/ | Job |

@@ -54,40 +54,43 @@ A book has one line spacing, its commonest, so **`text` may print blank lines be
 ## What's proved, checked and tested
 The proofs don't cover running out of memory. A forged archive, like a very repetitive book, can take a million times its own size in memory: one of 260 bytes took 250 MB.
 
+The proofs follow a book from the bytes that were read to the bytes that are to be written. Reading those from your file, and writing them out unchanged, is only tested.
+
 ### Every letter comes back
 **Proved:**
 - A list that's accepted is read as just its letters, in their types, on their pages and in their order, with exactly the values that were written. The list that `decompress` writes has just the book's letters, in their types and with exactly their values.
-- Typesetting the inferred layout gives the book back exactly, with each letter's type, whatever the book is and whatever was guessed about it.
+- A wrong guess about widths, spaces or lines never moves a letter or changes its type. Typesetting the inferred layout gives any book back exactly.
 - Any bits that the arithmetic coder writes are read back, if the reader gives each the chance that the writer did.
-- Once a list has been read, nothing can stop `compress` from making its archive but the check below, or a count that overflows, which would take hundreds of billions of letters.
+- Once a list has been read, compressing it can't crash, unless the check below fails or the book has hundreds of billions of letters.
 
 **Checked on every run:** `compress` and `append` decompress their result and compare every letter with the book that they read. They're proved to write nothing until that has passed.
 
-**Only tested:** that this check passes for every book. What the proofs leave out is turning a layout's words into text and back, and that the models for text, types and numbers read back what they wrote. Generated books and layouts test those, as do scattered, extreme and large books. Also only tested are that every well-formed list is accepted, that `decompress` and `text --types` name a type only where it changes, and that the commands pass on the very bytes that they read and made.
+**Only tested:** that compressing always finishes, and that this check passes for every book. What the proofs leave out is turning a layout's words into text and back, and that the models for text, types and numbers read back what they wrote. Generated books and layouts test those, as do scattered, extreme and large books. Also only tested are that every well-formed list is accepted, and that `decompress` and `text --types` name a type only where it changes.
 
 ### Appending keeps the earlier pages
-**Proved,** of any archive that `append` makes:
-- Its list begins, byte for byte, with the list that ARCHIVE gives.
+**Proved,** of any archive that `append` writes, with the help of the check on every run:
+- The list that it decompresses to begins, byte for byte, with ARCHIVE's.
 - Its other pages are just those of BOOK, read as a list of its own, with each letter in its type and at exactly the value that was written.
 - It has ARCHIVE's number of decimal places, if ARCHIVE has a letter.
+
+That's about the list alone. The whole book is inferred afresh, so **`text` and `inspect` may read the earlier pages differently.**
 
 **Only tested:** that it's the very archive that `compress` makes from the longer list, that a name which both use is one type, that an ARCHIVE with no letters takes BOOK's places, that every BOOK whose coordinates fit is accepted, and the number of a line that's refused.
 
 ### A rule is stored only if it's cheaper
 **Proved:**
-- The rules and corrections for the whole book would cost more without any one of the rules, at the prices that the file uses. That counts every occurrence of every pair.
-- The file's rules are just those, and each step from one letter to the next in the same type is stored as its difference from that type's rule for the pair, at its line's price. A step between two types counts toward no rule.
-- A length's cost is that of its flag for zero, and one bit for each other bit that's written for it.
+- Each pair rule costs less than correcting every occurrence of its pair in the book. Both are reckoned in bits, at the prices that the file uses. Those prices are fitted to the book, and aren't fitted again for the comparison.
+- The file has just those rules. Each step from one letter to the next in the same type is stored as a correction to its pair's rule. A step between two types counts toward no rule.
 
-**Only tested:** how the steps between two types are stored, the table of what those flags cost, that the coder's output is as long as the chances say, and that real files are no smaller without one of their rules, to within a byte.
+**Only tested:** that the reckoned costs match the bytes that are written, so that a file is no smaller without one of its rules, to within a byte. So is how the steps between two types are stored.
 
 ### A plainly set book costs little more than its text
 This is **only tested,** along with the inferences, in one type and in several, against a typesetter in the tests and against groff. So is that a collection in five types takes at most a fifth more than in one. It's **proved** that each way of sharing out a justified line's spare room keeps the gaps' shares within one grain of each other. A grain is the least that the typesetter adds to a gap. The shares use every whole grain of the spare room, or all but the remainder in the one way that leaves that unused.
 
 ### The text has the words that were set
-**Proved:** the rule of usual widths never changes the width of a letter that has a gap after it anywhere in its type, as measured with the widths that were found. It only changes a letter that has a usual width, by just one of its type's word spaces, and never to zero or less.
+**Proved:** the rule of usual widths never changes the width of a letter if a space was found after it anywhere in its type. It only changes a letter that has a usual width, by just one of its type's word spaces, and never to zero or less.
 
-**Only tested:** the table of usual widths, a type's scale and which letters are too wide, against a plain model of the rule. So is that `text` then has the right words, on generated books in Times, on the four in examples/short/, and on books with types of several sizes.
+**Only tested:** the table of usual widths, a type's scale and which letters are too wide, against a plain model of the rule. So is finding the spaces and the lines, and that `text` has the right words, on generated books in Times, on the four in examples/short/, and on books with types of several sizes.
 
 ### A damaged file is refused
 **Proved:**
@@ -97,9 +100,11 @@ This is **only tested,** along with the inferences, in one type and in several, 
 **Only tested:** that a flipped bit or a missing end is refused, and that a forged file doesn't crash `inspect`'s report. A CRC-32 misses about one in four billion files that are damaged at random, and is no defense against a forgery.
 
 ### A run that fails leaves the files alone
-**Proved:** the program writes only by one call of the library's `io.save_or_print`. A run that exits with 1 or 2 hasn't made that call, and no run makes it before testing that the output isn't the input. `append` tests both of its inputs.
+**Proved:** a run writes at most one output, and none if it exits with 1 or 2. `append` writes nothing until it has checked that OUTPUT is neither ARCHIVE nor BOOK.
 
-**Only tested:** that this test sees through links and redirections, and that after a kill, a power cut or a failing disk, an output file is whole, and is the old one or the new one.
+**Only tested:** that the other commands make that check on their input, and that it sees through links and redirections. So is that after a kill, a power cut or a failing disk, an output file is whole, and is the old one or the new one.
+
+The check can't see behind a pipe, so `cat more | pagepress append a - more` replaces `more`. And **the shell's `> a` empties `a` before the program starts,** so never redirect the output to an input.
 
 ### Earlier archives stay readable
 This is **only tested,** on the archives in examples/version1/, version2/ and version3/, which use every kind of line and both limits of the text model's tables. One in examples/short/ shows that an archive keeps its text. Pages are appended to each version's archives too. That a plain book gives the same archive and report as before there were types is tested on the books of versions 1 and 2, by examples/PLAIN_SHA256SUMS.

@@ -329,3 +329,16 @@ test "whatever happens to the machine, an appended archive is the old one or the
     with scenarios {
   with_first_edition(() => check_all_or_nothing("append first more old"))
 }
+
+test "a forgotten OUTPUT doesn't destroy a list or an archive" with scenarios {
+  with_first_edition(() => {
+    _ = run_command("compress book packed")
+    for command in ["append first book more", "compress book more"] {
+      expect run_command(command)
+        == failure(2, "the output would replace a file that isn't a compressed book")
+    }
+
+    expect run_command("decompress packed first")
+      == failure(2, "the output would replace a compressed book")
+  })
+}

@@ -342,3 +342,26 @@ test "a forgotten OUTPUT doesn't destroy a list or an archive" with scenarios {
       == failure(2, "the output would replace a compressed book")
   })
 }
+
+// The start of a header, and then anything at all.
+data Existing { header_bytes: Int where 0 <= it <= 3, rest: List<u8> }
+
+test "whatever an output holds, it's only replaced if it's empty or of the same kind" (
+  existing: Existing,
+) with scenarios {
+  held = concat(["PGP".bytes[..existing.header_bytes], existing.rest])
+  (command, writes_archive) =
+    each(("compress book", true), ("append first more", true), ("decompress first", false))
+
+  with_first_edition(() => {
+    scenarios.write_file("out", held)
+    result = run_command("{command} out")
+    if held.is_empty() or held.starts_with("PGP") == writes_archive {
+      expect result == CommandResult {} and run_command("{command} new") == CommandResult {}
+      expect scenarios.read_file_bytes("out") == scenarios.read_file_bytes("new")
+    } else {
+      expect result.exit_code == 2 and result.stderr.contains("would replace")
+      expect scenarios.read_file_bytes("out") == held
+    }
+  })
+}

@@ -1,7 +1,7 @@
 # Notes
 
 ## Open questions about the spec
-- **What should `append` do with a coordinate that ARCHIVE's decimal places can't hold,** such as `72.0005` in a book of three? I took it that BOOK is refused, with exit 1 and that line's number. Rounding would move a letter, against rule 1, and more places would change the platesetter's number and the earlier pages, against rule 8.
+None.
 
 ## Rules that must always hold
 1. Every letter comes back in the type that it was listed in, at its exact coordinates, on its page, in its original drawing order, however it was scattered.
@@ -13,6 +13,7 @@
 7. A book whose letters are all `plain` gives the same archive and the same report as it did before a list could name types.
 8. After `append`, the earlier pages come back byte for byte as they did before.
 9. Appending never changes ARCHIVE or BOOK.
+10. An archive never replaces a list, nor a list an archive, when I name it as OUTPUT.
 
 ## Other rules
 - The list of letters is the press's format, and its coordinates are exact. Rounded ones still come back exactly, but may cost about a bit more for each letter.
@@ -31,9 +32,10 @@
 - Empty pages are kept, and an empty file is a book with no pages.
 - `append ARCHIVE BOOK OUTPUT` writes the archive that `compress` would make from ARCHIVE's pages and then BOOK's, empty ones too. ARCHIVE may be of any version. The whole book is inferred afresh, so `text` and `inspect` may read the earlier pages differently than they did.
 - BOOK is a list of its own: its first letter needs a `page` line, its letters before any `type` line are `plain`, and a bad line has its number in BOOK. A name that both use is one type.
-- The longer book has ARCHIVE's number of decimal places, or BOOK's if ARCHIVE has no letters. BOOK may write any number of zeros beyond ARCHIVE's places, and the limit of 15 digits is for a coordinate as the longer book writes it.
+- The longer book has ARCHIVE's number of decimal places, or BOOK's if ARCHIVE has no letters. BOOK may write any number of zeros beyond ARCHIVE's places, but any other digit there is refused, with exit 1 and that line's number, and the limit of 15 digits is for a coordinate as the longer book writes it.
 - Any of `append`'s files may be `-`, but `-` for both inputs is a wrong command line.
-- An output file that exists is replaced, unless it's an input. That's refused under any name, and through a redirection such as `< book` or `>> book`. It can't be seen behind a pipe, so `cat book | pagepress compress - book` replaces the book with an archive that restores it. The shell's `> book` empties the file before the program starts.
+- An output file that exists is replaced, unless it's an input or of the other kind. An input is refused under any name, and through a redirection such as `< book` or `>> book`. It can't be seen behind a pipe, so `cat a | pagepress append - more a` replaces `a` with the longer archive. The shell's `> book` empties the file before the program starts.
+- `compress` and `append` refuse an OUTPUT that's an ordinary file, isn't empty and doesn't begin with `PGP`, and `decompress` refuses one that does begin so. That's exit 2, even if the input would have been refused too. A link is followed, even `/dev/stdout`, but `-`, a device or a pipe is written whatever it holds. An OUTPUT that can't be read to tell its kind is left alone, with exit 3.
 - A letter and the space after it count as a pair, so they can have a rule. A kern between a space and the next letter needs no rule, and `inspect` counts it as a hand adjustment.
 - `inspect` and `text` show inferences, which can differ from the font's own values where the book doesn't settle them. A letter that never has another after it has a width of 0. One that's mostly kerned has the kern in its width. One that's nearly always last in a word, or is kerned into the space by a quarter of it, may have the space in it, and unless the next rule takes that out, `text` runs those words together.
 - The letters a to z, A to Z and 0 to 9 have usual widths, which are listed in src/proportions.stet. This rule applies within each type. A type's scale is the median of found width ÷ usual width, over those whose found width is above zero, and of two middle values it's the lower. If one of them never has a space after it, and its found width exceeds its scaled usual width by two thirds of the word space or more, its width is one word space less, provided that this leaves it above zero. Its gaps are found from that width. Nothing is rounded, and the end of a line isn't a space.

@@ -14,6 +14,8 @@ Compresses pages of positioned letters. It recovers the text, each letter's widt
 
 A file can be `-`, for standard input or output. It exits with 1 if the input is refused, with 2 for a wrong command line or an input that can't be read, and with 3 if the output can't be written.
 
+An archive never replaces a list, nor a list an archive, so a forgotten OUTPUT can't turn one into the other. `compress` and `append` only replace a file that's empty or begins with an archive's `PGP`, and `decompress` only one that doesn't begin so. Otherwise they exit with 2.
+
 A book is UTF-8 text. A line `page` begins each page, and each letter has a line `X Y LETTER`, in drawing order:
 
     page
@@ -100,11 +102,11 @@ This is **only tested,** along with the inferences, in one type and in several, 
 **Only tested:** that a flipped bit or a missing end is refused, and that a forged file doesn't crash `inspect`'s report. A CRC-32 misses about one in four billion files that are damaged at random, and is no defense against a forgery.
 
 ### A run that fails leaves the files alone
-**Proved:** a run writes at most one output, and none if it exits with 1 or 2. `append` writes nothing until it has checked that OUTPUT is neither ARCHIVE nor BOOK.
+**Proved:** a run writes at most one output, and none if it exits with 1 or 2. `append` writes nothing until it has checked that OUTPUT is neither ARCHIVE nor BOOK. No command writes until it has checked that OUTPUT isn't of the other kind.
 
-**Only tested:** that the other commands make that check on their input, and that it sees through links and redirections. So is that after a kill, a power cut or a failing disk, an output file is whole, and is the old one or the new one.
+**Only tested:** that the other commands check their input too, that an input is recognized through links and redirections, and that a file's kind is told rightly. So is that after a kill, a power cut or a failing disk, an output file is whole, and is the old one or the new one.
 
-The check can't see behind a pipe, so `cat more | pagepress append a - more` replaces `more`. And **the shell's `> a` empties `a` before the program starts,** so never redirect the output to an input.
+An input can't be recognized behind a pipe, so `cat a | pagepress append - more a` replaces `a`. And **the shell's `> a` empties `a` before the program starts,** so never redirect the output to an input.
 
 ### Earlier archives stay readable
 This is **only tested,** on the archives in examples/version1/, version2/ and version3/, which use every kind of line and both limits of the text model's tables. One in examples/short/ shows that an archive keeps its text. Pages are appended to each version's archives too. That a plain book gives the same archive and report as before there were types is tested on the books of versions 1 and 2, by examples/PLAIN_SHA256SUMS.

@@ -21,7 +21,7 @@ import ./text_model
 import ./type_changes
 import ./widths
 
-const magic = "PGP"
+pub const magic = "PGP"
 const header_size = 4
 const checksum_size = 4
 

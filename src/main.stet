@@ -27,6 +27,12 @@ Command is cli.Cli
 
 data Failure { exit_code: u8, message: Text }
 
+// What a command writes. It may only replace a file of its own kind.
+table Kind | other: Str {
+  packed   | "a file that isn't a compressed book"
+  readable | "a compressed book"
+}
+
 // Files change in just one way, which replaces a whole file in one step.
 claim never uses files except [files.read, io.save_or_print]
 
@@ -45,27 +51,38 @@ fn run(command: Command) fails Failure {
     }
   }
 
+  // Nor is it of the other kind than what's written.
+  claim before io.save_or_print(target, _) {
+    if command is :compress(_, _) | :append(_, _, _) {
+      holds_other_kind(target, :packed) returned false
+    } else {
+      holds_other_kind(target, :readable) returned false
+    }
+  }
+
   // An archive that's written has passed its check.
   claim before io.save_or_print(_, _) {
     command is not :compress(_, _) | :append(_, _, _) or archive.compress returned _
   }
 
   match command {
-    :compress(input, output) => convert(input, output.path(), bytes => compress(bytes))
-    :decompress(input, output) => convert(input, output.path(), bytes => decompress(bytes))
+    :compress(input, output) => convert(input, output.path(), :packed, bytes => compress(bytes))
+    :decompress(input, output) =>
+      convert(input, output.path(), :readable, bytes => decompress(bytes))
     :append(packed, listed, output) => {
       if packed.path() is none and listed.path() is none {
         fail Failure { exit_code: 2, message: "ARCHIVE and BOOK can't both be standard input" }
       }
 
       earlier = read_input(packed, output.path())
-      convert(listed, output.path(), bytes => append(earlier, bytes))
+      convert(listed, output.path(), :packed, bytes => append(earlier, bytes))
     }
     :inspect(input) =>
-      convert(input, none, bytes => report.of(open(bytes), bytes.size).into_bytes())
+      convert(input, none, :readable, bytes => report.of(open(bytes), bytes.size).into_bytes())
     :text(input, options) => convert(
       input,
       none,
+      :readable,
       bytes => open(bytes).layout.text(shows_types: options.types).into_bytes(),
     )
   }
@@ -129,9 +146,18 @@ fn refused_line(bad: book.BadLine) -> Failure {
 }
 
 // Nothing is written until the whole result is ready, and then a file is replaced in one step.
-fn convert(input: cli.FileOrDash, output: Path?, make: fn([u8]) -> List<u8> fails Failure)
-    fails Failure {
+fn convert(
+  input: cli.FileOrDash,
+  output: Path?,
+  kind: Kind,
+  make: fn([u8]) -> List<u8> fails Failure,
+) fails Failure {
   bytes = read_input(input, output)
+  is_other_kind = holds_other_kind(output, kind) catch e { fail write_failed(e) }
+  if is_other_kind {
+    fail Failure { exit_code: 2, message: "the output would replace {kind.other}" }
+  }
+
   made = make(bytes)
   io.save_or_print(output, add => add(made)) catch e { fail write_failed(e) }
 }
@@ -156,6 +182,16 @@ fn is_same_file(input: Path?, output: Path?) -> Bool fails io.Error {
   source = io.stat(input else "/dev/stdin") else return false
   target = io.stat(output else "/dev/stdout") else return false
   source.kind is :file and source.is_same_file(target)
+}
+
+// Only an ordinary file is read, since reading from a pipe or a device could wait or take its data.
+fn holds_other_kind(output: Path?, kind: Kind) -> Bool fails io.Error {
+  path = output else return false
+  target = io.stat(path) else return false
+  if target.kind is not :file or target.size == 0 { return false }
+  is_packed =
+    io.open(path).read_exact(0, archive.magic.size) is some(start) and start == archive.magic
+  is_packed != (kind is :packed)
 }
 
 fn write_failed(error: io.Error) -> Failure { Failure { exit_code: 3, message: "{error}" } }

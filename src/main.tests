@@ -7,7 +7,12 @@ fn with_tool(scene: fn()) {
   scenarios.run(
     main,
     autostart: false,
-    files: [("book", pages), ("bad", "page\n1 2\n"), ("old", "keep me")],
+    files: [
+      ("book", pages),
+      ("bad", "page\n1 2\n"),
+      ("old", "PGP keep me"),
+      ("old_list", "keep me"),
+    ],
     scene,
   )
 }
@@ -207,12 +212,13 @@ test "a run that fails says why, and leaves the files as they were" with scenari
   with_tool(() => {
     expect run_command("compress bad old")
       == failure(1, "line 2: expected `page`, `type NAME` or `X Y LETTER`")
-    expect run_command("decompress book old") == failure(1, "this isn't a compressed book")
+    expect run_command("decompress book old_list") == failure(1, "this isn't a compressed book")
     expect run_command("compress nothing old") == failure(2, "\"nothing\": no such file or folder")
     expect run_command("compress book ./book") == failure(2, "the output would replace the input")
     expect run_command("compress book no/out").exit_code == 3
     expect run_command("compress book").exit_code == 2
-    expect read_file("old") == "keep me" and read_file("book") == pages
+    expect read_file("old") == "PGP keep me" and read_file("old_list") == "keep me"
+    expect read_file("book") == pages
   })
 }
 
@@ -223,7 +229,7 @@ test "whatever happens to the machine, the output is the old one or the new one"
 test "so is a decompressed one" with scenarios {
   with_tool(() => {
     _ = run_command("compress book packed")
-    check_all_or_nothing("decompress packed old")
+    check_all_or_nothing("decompress packed old_list")
   })
 }
 
@@ -321,7 +327,7 @@ test "an append that fails says why, and leaves the files as they were" with sce
       == failure(2, "ARCHIVE and BOOK can't both be standard input")
     expect run_command("append first more").exit_code == 2
     expect run_command("append first more no/out").exit_code == 3
-    expect read_file("old") == "keep me"
+    expect read_file("old") == "PGP keep me"
   })
 }
 

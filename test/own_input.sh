@@ -39,7 +39,7 @@ refused 'inspect packed >> packed'
 refused 'text - < packed >> packed'
 
 # Other files may be redirected, and a device may be both the input and the output.
-echo old > other
+echo PGP > other
 "$PROGRAM" compress - other < book
 cmp other packed
 "$PROGRAM" decompress - - < packed > other

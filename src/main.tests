@@ -371,3 +371,26 @@ test "whatever an output holds, it's only replaced if it's empty or of the same 
     }
   })
 }
+
+const tide = """
+  The tide goes out. The boats lean over
+  on the mud. We walk along the wall
+  to take the air. The weed lies waiting
+  and the water turns. The boats wait
+  all along the harbour to go out again.
+
+  """
+
+fn expect_text(listed: [u8], text: Str) {
+  with_tool(() => {
+    expect run_command("compress - packed", input: listed.utf8_lossy()) == CommandResult {}
+    expect run_command("text packed") == CommandResult { stdout: text }
+    expect run_command("decompress packed -") == CommandResult { stdout: listed.utf8_lossy() }
+  })
+}
+
+const stars_pages: [u8] = embed "../examples/shapes/stars.pages"
+
+test "spaced stars under a poem are a line of their own" with scenarios {
+  expect_text(stars_pages, "{tide}\n***\n\u{c}")
+}

@@ -17,6 +17,11 @@ pub fn layout_of(book: Book) -> Layout {
   claim result.is_sound() and result.typeset() == book
   claim can_be_stored(result.lines, result.metrics)
 
+  // No line runs on into another type that's a whole line above or below it.
+  claim every line in result.lines {
+    rows.changes_type_within(line.letters(result.metrics), result.metrics.line_spacing)
+  }
+
   typicals = rows.typical_steps(book)
   found = rows.find(book, typicals)
   measured = widths.infer(found, typicals)

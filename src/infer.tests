@@ -1,4 +1,5 @@
 import random
+import ./book { Letter }
 import ./press
 
 test "any book's layout gives its exact coordinates" (generated: Book) {
@@ -295,4 +296,46 @@ test "the usual widths apply within each type, at its own scale" {
   layout = layout_of(press.set("It is\n{text}{other}", style))
   expect layout.text() == "It is\n{text}{text}\u{c}"
   expect layout.metrics.width(1, 'I') == style.width(1, 'I')
+}
+
+// A row of marks in a type of their own, which starts this far to the right of the letter before.
+data Ornament {
+  step: Int where 300 <= it <= 20_000,
+  right: Int where 0 <= it <= 20_000,
+  drop: Int where press.line_spacing <= it <= 5 * press.line_spacing,
+  is_above: Bool,
+}
+
+test "another type that's a line or more away begins a line, however it's spaced" (
+  ornament: Ornament,
+) {
+  var book = press.set(press.poem(), press.Style { sizes: [100, 100] })
+  last = book.pages[0][book.pages[0].size - 1]
+  y = last.y + if ornament.is_above { -ornament.drop } else { ornament.drop }
+  for at in 0..3 {
+    x = last.x + ornament.right + at * ornament.step
+    book.pages[0].push(Letter { symbol: '*', x, y, type_id: 1 })
+  }
+
+  if each(false, true) {
+    for edit letter in book.pages[0] { letter.y = -letter.y }
+  }
+
+  blank = if not ornament.is_above and ornament.drop >= 1500 { "\n" } else { "" }
+  expect layout_of(book).text() == "{press.poem()}{blank}***\n\u{c}"
+}
+
+test "a mark in a large title stays in its line until it's raised by a whole line spacing" {
+  text = "{press.mark(1)}shore{press.mark(2)}1\n{press.poem()}"
+  var book = press.set(text, press.Style { sizes: [100, 300, 150] })
+  for edit letter in book.pages[0][6..] { letter.y += 2400 }
+  (lift, title) = each((press.line_spacing - 1, "shore1"), (press.line_spacing, "shore\n1"))
+  book.pages[0][5].y -= lift
+  expect layout_of(book).text() == "{title}\n\n{press.poem()}\u{c}"
+}
+
+test "a book with no line spacing keeps a raised mark in its line" {
+  var book = press.set("shore{press.mark(1)}1", press.Style { sizes: [100, 50] })
+  book.pages[0][5].y -= 300
+  expect layout_of(book).text() == "shore1\n\u{c}"
 }

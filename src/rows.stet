@@ -75,6 +75,14 @@ pub spec fn letters_on(page: Int, rows: [Row]) -> [Letter] {
   letters_on(page, rows[..rows.size - 1]) + if last.page == page { last.letters } else { [] }
 }
 
+// Whether each change of type is less than a line spacing up or down, if there is a line spacing.
+pub spec fn changes_type_within(letters: [Letter], line_spacing: Int) -> Bool {
+  line_spacing == 0 or every at in 1..letters.size {
+    (last, next) = (letters[at - 1], letters[at])
+    next.type_id == last.type_id or (next.y - last.y).abs() < line_spacing.abs()
+  }
+}
+
 // A letter that's raised or lowered a little still belongs to its line. Between two types that's
 // judged by the larger if they're close, as a word and its note's mark are, or else by the smaller.
 fn continues_line(last: Letter, next: Letter, typicals: [Typical]) -> Bool {

@@ -23,6 +23,7 @@ None.
 - A pair rule holds only in its own type. At a change of type, the gap has the space of the type before it, and no pair rule applies, even across a space.
 - A book has one line spacing, its commonest, whatever its types. So `text` may print blank lines between the lines of a more widely spaced type.
 - A letter that's raised or lowered at a change of type stays in its line if it's within about half an em: of the larger type if the two letters are close, and otherwise of the smaller. So a note's mark stays with its word, but a dropped capital can be a line of its own.
+- At a change of type, a letter that's a whole line spacing or more above or below the one before it always begins a new line, unless the book has no line spacing. The line spacing is found before those lines are parted, so stars between couplets don't change it.
 - With its five types named, a collection like the press's takes at most a fifth more than it does in one type. Other type that the list doesn't name comes back exactly, but is paid for as corrections: 14% more than the text with a tenth of the paragraphs in italic, and 60% with half.
 - If any letter isn't `plain`, `inspect` gives `types: N`, and then each type in order of first use, with its name, number of letters, word space, widths and pair rules. Its parts of the bytes then have a line for the names and the changes of type, and there's no word space, widths or rules for the book as a whole. `plain` is only counted if a letter uses it.
 - Lines run from left to right, and are justified between words only. Other books must come back exactly, and may cost more. One that's drawn from right to left or downward costs three to six times its text, and `text` prints a letter to a line. One that's also justified between letters costs twice its text.

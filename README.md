@@ -51,7 +51,7 @@ Where a letter is only ever last in its word, like the I of "I wandered", the co
 
 A type is inferred from its own letters alone, so **a type with few letters may have its words joined or split.** The raised marks of notes are one, since they're nearly always last in a word.
 
-A book has one line spacing, its commonest, so **`text` may print blank lines between the lines of a more widely spaced type,** such as a large title of two lines.
+A book has one line spacing, its commonest, so **`text` may print blank lines between the lines of a more widely spaced type,** such as a large title of two lines. At a change of type, a letter that's a whole line spacing or more above or below the one before it begins a new line, as a row of stars or a page number should. So **a mark that's raised that far in a large title is parted from it.**
 
 ## What's proved, checked and tested
 The proofs don't cover running out of memory. A forged archive, like a very repetitive book, can take a million times its own size in memory: one of 260 bytes took 250 MB.
@@ -90,7 +90,7 @@ That's about the list alone. The whole book is inferred afresh, so **`text` and 
 This is **only tested,** along with the inferences, in one type and in several, against a typesetter in the tests and against groff. So is that a collection in five types takes at most a fifth more than in one. It's **proved** that each way of sharing out a justified line's spare room keeps the gaps' shares within one grain of each other. A grain is the least that the typesetter adds to a gap. The shares use every whole grain of the spare room, or all but the remainder in the one way that leaves that unused.
 
 ### The text has the words that were set
-**Proved:** the rule of usual widths never changes the width of a letter if a space was found after it anywhere in its type. It only changes a letter that has a usual width, by just one of its type's word spaces, and never to zero or less.
+**Proved:** the rule of usual widths never changes the width of a letter if a space was found after it anywhere in its type. It only changes a letter that has a usual width, by just one of its type's word spaces, and never to zero or less. No line that's found has a change of type that's a whole line spacing or more up or down, if the book has a line spacing.
 
 **Only tested:** the table of usual widths, a type's scale and which letters are too wide, against a plain model of the rule. So is finding the spaces and the lines, and that `text` has the right words, on generated books in Times, on the four in examples/short/, and on books with types of several sizes.
 

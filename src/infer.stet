@@ -23,12 +23,10 @@ pub fn layout_of(book: Book) -> Layout {
   }
 
   typicals = rows.typical_steps(book)
-  found = rows.find(book, typicals)
+  line_spacing = rows.line_spacing(rows.find(book, typicals))
+  found = rows.find(book, typicals, line_spacing)
   measured = widths.infer(found, typicals)
-  metrics = Metrics {
-    ..proportions.narrow(measured, found, typicals),
-    line_spacing: rows.line_spacing(found),
-  }
+  metrics = Metrics { ..proportions.narrow(measured, found, typicals), line_spacing }
 
   var lines = List<Line>()
   for done, row in found {

@@ -39,12 +39,14 @@ pub fn typical_steps(book: Book) -> List<Typical> {
   sizes.map(((_, own)) => Typical(own else usual))
 }
 
-pub fn find(book: Book, typicals: [Typical]) -> List<Row> {
+// The line spacing is zero if there's none, or if it isn't known yet.
+pub fn find(book: Book, typicals: [Typical], line_spacing: Distance = 0) -> List<Row> {
   proved require book.is_sound() and typicals.size == book.type_names.count()
 
   // The rows have every letter once, on its page and in its order.
   claim every page, letters in book.pages { letters_on(page, result) == letters }
   claim every row in result { row.page < book.pages.size }
+  claim every row in result { changes_type_within(row.letters, line_spacing) }
 
   var rows = List<Row>()
   for page, letters in book.pages {
@@ -56,7 +58,11 @@ pub fn find(book: Book, typicals: [Typical]) -> List<Row> {
           == if other < page { theirs } else if other == page { letters[..start] } else { [] }
       }
 
-      if end < letters.size and continues_line(letters[end - 1], letters[end], typicals) {
+      invariant every row in rows { changes_type_within(row.letters, line_spacing) }
+      invariant end > letters.size or changes_type_within(letters[start..end], line_spacing)
+
+      if end < letters.size
+          and continues_line(letters[end - 1], letters[end], typicals, line_spacing) {
         continue
       }
 
@@ -85,13 +91,16 @@ pub spec fn changes_type_within(letters: [Letter], line_spacing: Int) -> Bool {
 
 // A letter that's raised or lowered a little still belongs to its line. Between two types that's
 // judged by the larger if they're close, as a word and its note's mark are, or else by the smaller.
-fn continues_line(last: Letter, next: Letter, typicals: [Typical]) -> Bool {
+// A type of a few spaced stars seems huge, so the line spacing is a limit too.
+fn continues_line(last: Letter, next: Letter, typicals: [Typical], line_spacing: Distance) -> Bool {
   proved require last.type_id < typicals.size and next.type_id < typicals.size
+
+  drop = (next.y - last.y).abs()
+  if next.type_id != last.type_id and 0 < line_spacing.abs() <= drop { return false }
 
   (first, second) = (typicals[last.type_id], typicals[next.type_id])
   (step, larger) = (next.x - last.x, max(first, second))
-  step >= 0
-    and (next.y - last.y).abs() <= if step <= 3 * larger { larger } else { min(first, second) }
+  step >= 0 and drop <= if step <= 3 * larger { larger } else { min(first, second) }
 }
 
 // The distance from the letter at an index to the next.

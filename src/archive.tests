@@ -405,3 +405,22 @@ test "a forged file doesn't crash the report" (from_end: u8, garbage: List<u8>) 
 
   expect report.of(contents, bytes.size).starts_with("pages: ")
 }
+
+const collection_packed: [u8] = embed "../examples/version3/collection.packed"
+
+// The same list, with more zeros at the end of every coordinate.
+fn with_more_places(book: Book, added: Int) -> Book {
+  Book { ..press.in_finer_unit(book, Int(10).pow(added)), places: book.places + added }
+}
+
+test "poems that were rounded to a tenth of a point cost no more with six places than with one" {
+  var book = decompress(collection_packed)
+  book.places = 1
+  for edit page in book.pages {
+    for edit letter in page {
+      (letter.x, letter.y) = ((letter.x + 50) / 100, (letter.y + 50) / 100)
+    }
+  }
+
+  expect round_trip(with_more_places(book, 5)) <= round_trip(book) + 8
+}

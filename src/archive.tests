@@ -424,3 +424,38 @@ test "poems that were rounded to a tenth of a point cost no more with six places
 
   expect round_trip(with_more_places(book, 5)) <= round_trip(book) + 8
 }
+
+type AddedZeros = Int where 1 <= it <= 9
+
+// The zeros may come after the point or before it.
+fn check_zeros(book: Book, added: AddedZeros) {
+  padded = with_more_places(book, added)
+  longer = if each(false, true) { padded } else { Book { ..padded, places: book.places } }
+  expect round_trip(longer) <= round_trip(book) + 8
+  expect read(compress(longer)).layout.text() == read(compress(book)).layout.text()
+}
+
+test "zeros that every coordinate ends in add at most 8 bytes to any doodle" (
+  strokes: List<press.TypedStroke>,
+  added: AddedZeros,
+) {
+  check_zeros(press.typed_doodle(strokes), added)
+}
+
+type Rounding = Int where 1 <= it <= 100
+
+test "or to a book, however it was set and rounded" (
+  seed: u64,
+  justified: press.Leftover?,
+  rounding: Rounding,
+  added: AddedZeros,
+) {
+  var book = press.set(press.prose(200, seed), press.Style { justified })
+  for edit page in book.pages {
+    for edit letter in page {
+      (letter.x, letter.y) = (letter.x / rounding, letter.y / rounding)
+    }
+  }
+
+  check_zeros(book, added)
+}

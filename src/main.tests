@@ -394,3 +394,12 @@ const stars_pages: [u8] = embed "../examples/shapes/stars.pages"
 test "spaced stars under a poem are a line of their own" with scenarios {
   expect_text(stars_pages, "{tide}\n***\n\u{c}")
 }
+
+test "append goes by the list's own places, even if they were all zeros" with scenarios {
+  with_tool(() => {
+    _ = run_command("compress - packed", input: "page\n70.000 90.000 a\n")
+    expect run_command("append packed - longer", input: "page\n72.125 96 b\n") == CommandResult {}
+    expect run_command("decompress longer -").stdout
+      == "page\n70.000 90.000 a\npage\n72.125 96.000 b\n"
+  })
+}

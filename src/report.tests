@@ -70,3 +70,13 @@ test "a type's rules are under its name, and the parts add up to the file" {
 }
 
 expect shown(' ') == "space" and shown('\u{1b}') == "U+001B" and shown('é') == "é"
+
+test "lengths have the list's own places, whatever zeros its coordinates end in" {
+  (listed, expected) = each(
+    ("0 0 a\n0.500 0 b\n0 -12.1 b", ["line spacing: -12.100", "  a 0.500", "  b 0.000"]),
+    ("0 0 a\n500.0 0 b\n0 1200 b", ["line spacing: 1200.0", "  a 500.0", "  b 0.0"]),
+    ("0 0 a\n500 0 b\n0 1200 b", ["line spacing: 1200", "  a 500", "  b 0"]),
+  )
+
+  for line in expected { expect report_of("page\n{listed}").lines().has(line) }
+}

@@ -10,13 +10,14 @@ None.
 4. A damaged file is refused. It never gives me a different book, and never crashes the program.
 5. A run that fails leaves my files as they were.
 6. The usual widths never change the width of a letter that already has a space after it, in that type, somewhere in the book.
-7. A book whose letters are all `plain` gives the same archive and the same report as it did before a list could name types.
+7. A book whose letters are all `plain` gives the same archive and the same report as it did before a list could name types, except where the rules below on zeros need a change.
 8. After `append`, the earlier pages come back byte for byte as they did before.
 9. Appending never changes ARCHIVE or BOOK.
 10. An archive never replaces a list, nor a list an archive, when I name it as OUTPUT.
 
 ## Other rules
-- The list of letters is the press's format, and its coordinates are exact. Rounded ones still come back exactly, but may cost about a bit more for each letter.
+- The list of letters is the press's format, and its coordinates are exact. Rounded ones still come back exactly, but cost from one to nine bits more for each letter, and the more places they're written with, the more they cost. In 10-point Times, rounding to a tenth of a point added 1.1 bits. Rounding to 300 dots an inch added up to 2.7 bits if listed in points, 4.4 in millimeters with three places, and 8.8 with six.
+- Zeros that every coordinate of a book ends in, before the point or after it, add at most 8 bytes. They come back, and `inspect` and `append` go by the list's own places. Zeros in only part of a book are paid for, as after appending a rounded list to an exact one: tenths of a point added up to 2.3 bits a letter in a book of three places, 4.3 in one of six, and 6.3 in one of nine.
 - A line `type NAME` gives the type of the letters after it, across pages, and may stand anywhere. Letters before any are in `plain`. A name is 1 to 40 ASCII letters, digits, hyphens, dots or underscores, and begins with a letter. Case matters, a name says nothing about widths, and a book may have any number of types. Any other line that begins with the word `type` is refused.
 - `decompress` writes a `type` line directly before each letter whose type differs from the previous letter's, or from `plain` for the first, and nowhere else. So a type that no letter uses isn't kept. `text --types` prints `{NAME}` directly before the same letters, and a `{` of the book's own as `{{`.
 - Each type has its own widths, word space and pair rules, which are inferred from its own letters. Whether a gap is a space is judged by the size of the type before it. A change of type isn't itself a space or a new line, and its line can still be justified, centered or letterspaced.
@@ -43,4 +44,4 @@ None.
 - The usual widths don't give way where they make a book dearer. With Times's v made two fifths wider, a justified book cost 10% more than its text, and not 2%.
 - That rule changes how no other character is read, nor any line's letterspacing. An archive that's already written keeps the text that it has.
 - `text` prints a blank line for a gap of a line and a quarter or more, and a form feed after each page.
-- The models are part of the format. A change to one needs a new version number, and archives of versions 1 to 3 must stay readable. Versions 1 and 2 open as all `plain`. Version 3 is only written for a book with a letter that isn't `plain`, and version 2 for a justified book whose list is more exact than its typesetter was, so an earlier pagepress can read every other book.
+- The models are part of the format. A change to one needs a new version number, and archives of versions 1 to 4 must stay readable. Versions 1 and 2 open as all `plain`. Version 4 is only written for a book whose coordinates all end in zeros, version 3 for one with a letter that isn't `plain`, and version 2 for a justified book whose list is more exact than its typesetter was, so an earlier pagepress can read every other book.

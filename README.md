@@ -45,7 +45,7 @@ The first two are English prose that groff justified, kerned and hyphenated. The
 
 Sixty poems that groff set in five types take 10,169 bytes with the types named, 9,594 in one type, and 32,182 if the five aren't named. Each type costs about 100 to 200 bytes for its widths and rules, and each change of type less than a byte.
 
-A letter that's scattered at random costs a little more than the bits of its coordinates. If a book's coordinates were rounded after it was set, the rounding has to be stored too, which added 40% to the first book. Types that the list doesn't name, lines that aren't drawn from left to right, and justifying between letters cost more too, as NOTES.md says. The whole book is held in memory: ten million letters took 20 s and 1.4 GB. `append` decompresses ARCHIVE and compresses the whole longer book, so it takes as long as those do.
+A letter that's scattered at random costs a little more than the bits of its coordinates. If a book's coordinates were rounded after it was set, the rounding has to be stored too, which takes one to nine bits a letter, as NOTES.md says. Zeros that every coordinate ends in, as in `72.100000`, add at most 8 bytes. Types that the list doesn't name, lines that aren't drawn from left to right, and justifying between letters cost more too, as NOTES.md says. The whole book is held in memory: ten million letters took 20 s and 1.4 GB. `append` decompresses ARCHIVE and compresses the whole longer book, so it takes as long as those do.
 
 Where a letter is only ever last in its word, like the I of "I wandered", the coordinates can't settle its width. So each of a to z, A to Z and 0 to 9 is compared with its usual width, by a rule that NOTES.md gives, and one that's far too wide is taken to have the space in it. Words may still be joined or split in other scripts, in type of unusual proportions, and in a book whose types aren't named. That can also happen after a mark such as a dash, and at a rare letter in justified lines. An archive keeps the text that it was written with, so decompress an older one and compress it again to mend its words.
 
@@ -61,7 +61,7 @@ The proofs follow a book from the bytes that were read to the bytes that are to 
 ### Every letter comes back
 **Proved:**
 - A list that's accepted is read as just its letters, in their types, on their pages and in their order, with exactly the values that were written. The list that `decompress` writes has just the book's letters, in their types and with exactly their values.
-- A wrong guess about widths, spaces or lines never moves a letter or changes its type. Typesetting the inferred layout gives any book back exactly.
+- A wrong guess about widths, spaces or lines never moves a letter or changes its type. Typesetting the inferred layout gives any book back exactly, and so does putting back the zeros that were taken off its coordinates.
 - Any bits that the arithmetic coder writes are read back, if the reader gives each the chance that the writer did.
 - Once a list has been read, compressing it can't crash, unless the check below fails or the book has hundreds of billions of letters.
 
@@ -87,7 +87,7 @@ That's about the list alone. The whole book is inferred afresh, so **`text` and 
 **Only tested:** that the reckoned costs match the bytes that are written, so that a file is no smaller without one of its rules, to within a byte. So is how the steps between two types are stored.
 
 ### A plainly set book costs little more than its text
-This is **only tested,** along with the inferences, in one type and in several, against a typesetter in the tests and against groff. So is that a collection in five types takes at most a fifth more than in one. It's **proved** that each way of sharing out a justified line's spare room keeps the gaps' shares within one grain of each other. A grain is the least that the typesetter adds to a gap. The shares use every whole grain of the spare room, or all but the remainder in the one way that leaves that unused.
+This is **only tested,** along with the inferences, in one type and in several, against a typesetter in the tests and against groff. So is that a collection in five types takes at most a fifth more than in one, and that needless zeros add at most 8 bytes. It's **proved** that each way of sharing out a justified line's spare room keeps the gaps' shares within one grain of each other. A grain is the least that the typesetter adds to a gap. The shares use every whole grain of the spare room, or all but the remainder in the one way that leaves that unused.
 
 ### The text has the words that were set
 **Proved:** the rule of usual widths never changes the width of a letter if a space was found after it anywhere in its type. It only changes a letter that has a usual width, by just one of its type's word spaces, and never to zero or less. No line that's found has a change of type that's a whole line spacing or more up or down, if the book has a line spacing.
@@ -96,7 +96,7 @@ This is **only tested,** along with the inferences, in one type and in several, 
 
 ### A damaged file is refused
 **Proved:**
-- A file is only decoded if it has the header of version 1, 2 or 3 and its CRC-32 matches.
+- A file is only decoded if it has the header of version 1, 2, 3 or 4 and its CRC-32 matches.
 - No file, even a forged one, can crash the decoder or keep it going forever, short of counting 2^56 bytes. Nor can writing out its list or its text crash.
 
 **Only tested:** that a flipped bit or a missing end is refused, and that a forged file doesn't crash `inspect`'s report. A CRC-32 misses about one in four billion files that are damaged at random, and is no defense against a forgery.
@@ -109,12 +109,13 @@ This is **only tested,** along with the inferences, in one type and in several, 
 An input can't be recognized behind a pipe, so `cat a | pagepress append - more a` replaces `a`. And **the shell's `> a` empties `a` before the program starts,** so never redirect the output to an input.
 
 ### Earlier archives stay readable
-This is **only tested,** on the archives in examples/version1/, version2/ and version3/, which use every kind of line and both limits of the text model's tables. One in examples/short/ shows that an archive keeps its text. Pages are appended to each version's archives too. That a plain book gives the same archive and report as before there were types is tested on the books of versions 1 and 2, by examples/PLAIN_SHA256SUMS.
+This is **only tested,** on the archives in examples/version1/ to version4/, which use every kind of line and both limits of the text model's tables. One in examples/short/ shows that an archive keeps its text. Pages are appended to each version's archives too. That a plain book gives the same archive and report as before there were types is tested on the books of versions 1 and 2, by examples/PLAIN_SHA256SUMS.
 
 ## The code
 | In src/ | Job |
 |-|-|
 | book, types | The list of letters |
+| zeros | The zeros that all of its coordinates end in |
 | layout, sharing | A book as its typesetter would describe it, and typesetting that |
 | infer, rows, widths, proportions, justify, space_kerns | From coordinates to a layout |
 | kerning, price | Which pair adjustments are worth a rule |

@@ -2,7 +2,9 @@
 //
 //   3 bytes   "PGP"
 //   1 byte    the format's version, which is 1, or 2 if justified lines have their grains, or 3 if
-//             they do and the letters have types
+//             they do and the letters have types, or 4 if every coordinate ends in zeros
+//   2 bytes   in version 4 alone: how many zeros, and the version of the body, which is for the
+//             book without them
 //   the body  one arithmetic-coded stream: the text, any types' names and the changes between them,
 //             and then what `code_geometry` describes
 //   4 bytes   the CRC-32 of all that's before it, lowest byte first
@@ -20,12 +22,16 @@ import ./tally
 import ./text_model
 import ./type_changes
 import ./widths
+import ./zeros { Zeros }
 
 pub const magic = "PGP"
 const header_size = 4
 const checksum_size = 4
 
-type Version = u8 where 1 <= it <= 3
+const with_zeros = 4
+
+type Version = u8 where 1 <= it <= with_zeros
+type BodyVersion = Version where it < with_zeros
 
 pub table Refusal | message: Str {
   not_an_archive  | "this isn't a compressed book"
@@ -42,8 +48,8 @@ pub table Part | description: Str {
   lines        | "line positions"
 }
 
-// A compressed file, decoded but not yet typeset.
-pub data Contents { layout: Layout, plan: Plan, part_ends: List<Int> }
+// A compressed file, decoded but not yet typeset. Every length in it leaves off the zeros.
+pub data Contents { layout: Layout, plan: Plan, zero_count: Zeros, part_ends: List<Int> }
 
 // The parts share a stream, so a byte on a boundary counts toward just one of them.
 pub fn Contents.size_of(self, part: Part) -> Int {
@@ -66,9 +72,15 @@ pub fn compress(book: Book) -> List<u8> {
     price.Demand.total,
   ]
 
-  layout = infer.layout_of(book)
+  zero_count = zeros.common_to(book)
+  layout = if zero_count == 0 {
+    infer.layout_of(book)
+  } else {
+    infer.layout_of(zeros.dropped(book, zero_count))
+  }
+
   plan = kerning.plan(layout.lines)
-  bytes = write(layout, plan)
+  bytes = write(layout, plan, zero_count)
   if not gives_back(bytes, book) { panic("the compressed book doesn't match the original") }
   bytes
 }
@@ -85,10 +97,10 @@ pub fn decompress(bytes: [u8]) -> Book fails Refusal {
   claim if succeeds { is_sealed(bytes) and result.is_sound() }
 
   contents = read(bytes)
-  contents.layout.typeset() catch _ { fail :damaged }
+  zeros.restored(contents.layout.typeset(), contents.zero_count) catch _ { fail :damaged }
 }
 
-fn write(take layout: Layout, take plan: Plan) -> List<u8> {
+fn write(take layout: Layout, take plan: Plan, zero_count: Zeros = 0) -> List<u8> {
   proved require layout.is_sound() and plan.is_rough.size == layout.lines.size
   proved require plan.needs_every_rule(layout.lines)
   proved require can_be_stored(layout.lines, layout.metrics)
@@ -107,11 +119,13 @@ fn write(take layout: Layout, take plan: Plan) -> List<u8> {
     panic("a length in a book's layout is out of range")
   }
 
-  seal(version, encoder.finish())
+  body = encoder.finish()
+  if zero_count == 0 { return seal(version, body) }
+  seal(with_zeros, concat([[u8(zero_count), version], body]))
 }
 
 // The earliest version that can hold the layout, so that as many programs as possible can read it.
-fn version_for(layout: Layout) -> Version {
+fn version_for(layout: Layout) -> BodyVersion {
   if not layout.type_names.are_just_plain() { return 3 }
   has_grains = layout.lines.any(line => line.justified is some(justified) and justified.grain > 1)
   if has_grains { 2 } else { 1 }
@@ -129,7 +143,7 @@ fn seal(version: Version, body: [u8]) -> List<u8> {
 pub spec fn is_sealed(bytes: [u8]) -> Bool {
   bytes.size >= 8
     and bytes[..3] == [0x50, 0x47, 0x50]
-    and bytes[3] is 1 | 2 | 3
+    and bytes[3] is 1 | 2 | 3 | 4
     and little_endian(bytes[bytes.size - 4..]) == crc.crc32(0, bytes[..bytes.size - 4])
 }
 
@@ -146,11 +160,23 @@ fn unseal(bytes: [u8]) -> (Version, [u8]) fails Refusal {
 pub fn read(bytes: [u8]) -> Contents fails Refusal {
   claim if succeeds { is_sealed(bytes) and result.layout.is_sound() }
 
-  (version, body) = unseal(bytes)
-  read_body(version, body) catch _ { fail :damaged }
+  (version, rest) = unseal(bytes)
+  if version == with_zeros {
+    return read_with_zeros(rest) catch _ { fail :damaged }
+  }
+
+  read_body(version, rest, zero_count: 0) catch _ { fail :damaged }
 }
 
-fn read_body(version: Version, body: [u8]) -> Contents fails Damaged {
+fn read_with_zeros(bytes: [u8]) -> Contents fails Damaged {
+  claim if succeeds { result.layout.is_sound() }
+
+  [count, body_version, ..] = bytes else fail Damaged {}
+  zero_count = Zeros.of(count) else fail Damaged {}
+  read_body(BodyVersion.of(body_version) else fail Damaged {}, bytes[2..], zero_count)
+}
+
+fn read_body(version: BodyVersion, body: [u8], zero_count: Zeros) -> Contents fails Damaged {
   claim if succeeds { result.layout.is_sound() }
 
   var decoder = Decoder(body)
@@ -166,14 +192,14 @@ fn read_body(version: Version, body: [u8]) -> Contents fails Damaged {
   var plan = Plan.blank(layout.lines)
   later_ends = code_geometry(edit decoder, version, edit layout, edit plan)
   decoder.finish()
-  Contents { layout, plan, part_ends: [text_end] + later_ends }
+  Contents { layout, plan, zero_count, part_ends: [text_end] + later_ends }
 }
 
 // Codes all that comes after the types, and returns where they and each later Part ended. An
 // encoder leaves the layout and the plan meaning what they did, and a decoder fills them in.
 fn code_geometry<C: Coder>(
   edit coder: C,
-  version: Version,
+  version: BodyVersion,
   edit layout: Layout,
   edit plan: Plan,
 ) -> List<Int> fails Damaged {

@@ -335,7 +335,7 @@ test "the second version's archive has lines of two grains" {
 test "the second version is only written for a book that needs it" {
   book = press.set(press.prose(300), press.Style { justified: :to_first })
   expect compress(book)[magic.size] == 1
-  expect compress(press.in_finer_unit(book, 10))[magic.size] == 2
+  expect compress(press.in_finer_unit(book, 7))[magic.size] == 2
 }
 
 test "the third version is only written for a book that has types" {
@@ -343,7 +343,13 @@ test "the third version is only written for a book that has types" {
   expect small_archive(has_types: true)[magic.size] == 3
 }
 
-fn small_archive(has_types: Bool) -> List<u8> {
+test "the fourth version is only written for a book whose coordinates all end in zeros" {
+  has_types = each(false, true)
+  (plain, padded) = (small_archive(has_types), small_archive(has_types, added_zeros: 3))
+  expect padded[magic.size..magic.size + 3] == [4, 3, plain[magic.size]]
+}
+
+fn small_archive(has_types: Bool, added_zeros: Int = 0) -> List<u8> {
   var book = press.set("To the wall,\n\nto the tide")
   book.pages[0][3].y += 5
   if has_types {
@@ -351,11 +357,11 @@ fn small_archive(has_types: Bool) -> List<u8> {
     for edit letter in book.pages[0][5..12] { letter.type_id = 1 }
   }
 
-  compress(book)
+  compress(with_more_places(book, added_zeros))
 }
 
 test "a file with any bit flipped, or cut short anywhere, is refused" {
-  bytes = small_archive(has_types: each(false, true))
+  bytes = small_archive(has_types: each(false, true), added_zeros: each(0, 3))
   for at in 0..bytes.size {
     expected: Refusal = if at < magic.size { :not_an_archive } else { :damaged }
     expect refusal(bytes[..at]) == expected
@@ -375,16 +381,28 @@ fn refusal(bytes: [u8]) -> Refusal? {
 }
 
 test "a later version's file is refused as such" {
-  var bytes = concat([magic, [each(u8(0), 4), 0]])
+  var bytes = concat([magic, [each(u8(0), 5), 0]])
   bytes.put_le32(crc.crc32(0, bytes))
   expect refusal(bytes) == :unknown_version
 }
 
-// The checksum would keep these from the decoder, so it's made to match.
+test "a file whose zeros or body can't be right is refused as damaged" {
+  (_, rest) = unseal(small_archive(has_types: false, added_zeros: 3))
+  start: List<u8> = each([15, 1], [14, 1], [3, 0], [3, 4])
+  expect refusal(seal(4, concat([start, rest[2..]]))) == :damaged
+  expect refusal(seal(4, rest[..each(0, 1, 2)])) == :damaged
+}
+
+// The checksum would keep a forged body from the decoder, so it's made to match.
+fn forge(body: [u8]) -> List<u8> {
+  version = each(u8(1), 2, 3)
+  if each(false, true) { seal(4, concat([[14, version], body])) } else { seal(version, body) }
+}
+
 test "a forged file doesn't crash or hang the decoder" (position: u16, garbage: List<u8>) {
   bytes = small_archive(has_types: each(false, true))
   (_, body) = unseal(bytes)
-  forged = seal(each(1, 2, 3), concat([body[..Int(position) % body.size], garbage]))
+  forged = forge(concat([body[..Int(position) % body.size], garbage]))
   _ = tasks.isolated(limits: tasks.Limits { cpu: :total(20s) }, () => refusal(forged))
 }
 
@@ -397,7 +415,7 @@ test "a forged file doesn't crash the report" (from_end: u8, garbage: List<u8>) 
   (_, body) = unseal(packed)
   var forged = copy body
   for at, byte in garbage { forged[body.size - 1 - (Int(from_end) + at) % reach] ^= byte }
-  bytes = seal(each(1, 2, 3), forged)
+  bytes = forge(forged)
   contents = read(bytes) catch refusal {
     expect refusal == :damaged
     return

@@ -302,12 +302,6 @@ fn add_letter_line(edit text: Text, letter: Letter, places: Places) {
   text.add(" {letter.symbol}\n")
 }
 
-pub fn decimal(value: Length, places: Places) -> Text {
-  var text = ""
-  add_decimal(edit text, value, places)
-  text
-}
-
 fn add_decimal(edit text: Text, value: Length, places: Places) {
   claim text == old text + decimal_for(value, places)
 

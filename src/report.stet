@@ -1,10 +1,10 @@
 // Describes a compressed book for a person: the rules that were found, and where the bytes went.
 import ./archive { Contents, Part }
-import ./book { Places, decimal }
-import ./kerning { Plan }
 import ./layout { Layout, Pair, TypeMetrics }
+import ./numbers { Length }
 import ./sharing { Sharing }
 import ./types { TypeId }
+import ./zeros
 
 pub fn of(contents: Contents, file_size: Int) -> Text {
   proved require contents.layout.is_sound()
@@ -15,10 +15,8 @@ pub fn of(contents: Contents, file_size: Int) -> Text {
   report.add("pages: {layout.page_count}\n")
   report.add("lines: {layout.lines.size}\n")
   report.add("letters: {layout.lines.sum(line => line.glyphs.size)}\n")
-  report.add("line spacing: {decimal(layout.metrics.line_spacing, layout.places)}\n")
-  if is_plain {
-    report.add("word space: {decimal(plain.space, layout.places)}\n")
-  }
+  report.add("line spacing: {decimal(layout.metrics.line_spacing, contents)}\n")
+  if is_plain { report.add("word space: {decimal(plain.space, contents)}\n") }
 
   add_alignments(edit report, layout)
   report.add("letterspaced lines: {layout.lines.count(line => line.tracking != 0)}\n")
@@ -34,46 +32,45 @@ pub fn of(contents: Contents, file_size: Int) -> Text {
   report.add("  header and checksum: {framing}\n")
 
   if is_plain {
-    report.add(widths_and_rules(plain, contents.plan.rules.keys(), contents.plan, layout.places))
+    report.add(widths_and_rules(plain, contents.plan.rules.keys(), contents))
   } else {
-    add_types(edit report, layout, contents.plan)
+    add_types(edit report, contents)
   }
 
   report
 }
 
-fn add_types(edit report: Text, layout: Layout, plan: Plan) {
-  proved require layout.is_sound()
+fn add_types(edit report: Text, contents: Contents) {
+  proved require contents.layout.is_sound()
 
+  layout = contents.layout
   var letter_counts = Map<TypeId, Int>()  // In order of first use.
   for line in layout.lines {
     for glyph in line.glyphs { letter_counts.increment(glyph.type_id) }
   }
 
   var pairs = List.filled(layout.type_names.count(), List<Pair>())
-  for pair, _ in plan.rules { pairs[pair.0].push(pair) }
+  for pair, _ in contents.plan.rules { pairs[pair.0].push(pair) }
 
   report.add("types: {letter_counts.size}\n")
   for id, letter_count in letter_counts {
     own = layout.metrics.types[id]
     report.add("type {layout.type_names.of(id)}\n")
     report.add("  letters: {letter_count}\n")
-    report.add("  word space: {decimal(own.space, layout.places)}\n")
-    for line in widths_and_rules(own, pairs[id], plan, layout.places).lines() {
-      report.add("  {line}\n")
-    }
+    report.add("  word space: {decimal(own.space, contents)}\n")
+    for line in widths_and_rules(own, pairs[id], contents).lines() { report.add("  {line}\n") }
   }
 }
 
-fn widths_and_rules(own: TypeMetrics, pairs: [Pair], plan: Plan, places: Places) -> Text {
+fn widths_and_rules(own: TypeMetrics, pairs: [Pair], contents: Contents) -> Text {
   var text = "widths: {own.widths.size}\n"
   for symbol in own.widths.keys().sorted() {
-    text.add("  {shown(symbol)} {decimal(own.width(symbol), places)}\n")
+    text.add("  {shown(symbol)} {decimal(own.width(symbol), contents)}\n")
   }
 
   text.add("pair rules: {pairs.size}\n")
   for pair in pairs.sorted() {
-    text.add("  {shown(pair.1)} {shown(pair.2)} {decimal(plan.rule(pair), places)}\n")
+    text.add("  {shown(pair.1)} {shown(pair.2)} {decimal(contents.plan.rule(pair), contents)}\n")
   }
 
   text
@@ -103,6 +100,14 @@ fn correction_count(contents: Contents) -> Int {
   }
 
   count
+}
+
+// Writes a length as the book's list would. With its zeros, it may be too long for an Int.
+fn decimal(length: Length, contents: Contents) -> Text {
+  places = contents.layout.places
+  digits = "{i128(length.abs()) * zeros.unit(contents.zero_count)}".pad_start(places + 1, '0')
+  (sign, point) = (if length < 0 { "-" } else { "" }, if places > 0 { "." } else { "" })
+  "{sign}{digits[..digits.size - places]}{point}{digits[digits.size - places..]}"
 }
 
 fn shown(char: Char) -> Text {

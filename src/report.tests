@@ -1,4 +1,5 @@
 import ./press
+import ./book
 
 test "the report has the rules that the book was set by, and counts its hand adjustments" {
   var book = press.set(press.prose(600) + "The Tide Turns", press.Style { justified: :to_last })

@@ -403,3 +403,11 @@ test "append goes by the list's own places, even if they were all zeros" with sc
       == "page\n70.000 90.000 a\npage\n72.125 96.000 b\n"
   })
 }
+
+const contents_pages: [u8] = embed "../examples/shapes/contents.pages"
+
+test "a contents page leaves the words alone, there and in the poem" with scenarios {
+  entries = [("The tide goes out", 26), ("We walk along the wall", 23), ("The water turns", 26)]
+  contents = entries.map(((title, dots)) => title + " .".repeat(dots) + "\n").join("")
+  expect_text(contents_pages, "{tide}\u{c}{contents}\u{c}")
+}

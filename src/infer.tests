@@ -339,3 +339,77 @@ test "a book with no line spacing keeps a raised mark in its line" {
   book.pages[0][5].y -= 300
   expect layout_of(book).text() == "shore1\n\u{c}"
 }
+
+data Contents {
+  seed: u64,
+  entries: Int where 1 <= it <= 20,
+  step: Int where 100 <= it <= 1500,
+  dots: Int where 4 <= it <= 60,
+  is_numbered: Bool,
+  type_id: Int where 0 <= it < 2,  // The dots' own.
+}
+
+// Each title has its dots from the next multiple of their step, and perhaps a number far beyond.
+fn contents_page(contents: Contents, dots: Int) -> List<Letter> {
+  words = press.prose(4 * contents.entries, contents.seed).replace(".", "")
+  var page = List<Letter>()
+  for number, title in words.words().list().chunks(4).list() {
+    y = 9000 + number * press.line_spacing
+    letters = press.set(title.join(" ")).pages[0]
+    page.append(letters.map(letter => Letter { ..letter, y }))
+    start = (letters[letters.size - 1].x + 1000).round_up(contents.step)
+    for at in 0..dots {
+      page.push(Letter { symbol: '.', x: start + at * contents.step, y, type_id: contents.type_id })
+    }
+
+    if contents.is_numbered {
+      page.push(Letter { symbol: Char("123456789"[number % 9]), x: 120_000, y })
+    }
+  }
+
+  page
+}
+
+fn with_page(text: Str, page: [Letter], justified: press.Leftover? = none) -> Book {
+  var book = press.set(text, press.Style { justified, sizes: [100, 100] })
+  book.pages.push(copy page)
+  book
+}
+
+type FewWords = Int where 20 <= it <= 400
+
+test "a book reads as it does with each leader cut to its first dot" (
+  contents: Contents,
+  word_count: FewWords,
+  justified: press.Leftover?,
+) {
+  text = press.prose(word_count, contents.seed)
+  whole = layout_of(with_page(text, contents_page(contents, contents.dots), justified))
+  cut = layout_of(with_page(text, contents_page(contents, 1), justified))
+  expect whole.lines.map(line => line.tracking) == cut.lines.map(line => line.tracking)
+
+  var shortened = whole.text()
+  for gap in ["", " "] {
+    shortened = shortened.replace("." + "{gap}.".repeat(contents.dots - 1), ".")
+  }
+
+  expect shortened == cut.text()
+}
+
+test "a gap between a leader's dots is a space if it's wide enough, even with no other full stop" {
+  text = each(press.poem(), press.poem().replace(".", ""))
+  (step, gap) = each((250, ""), (278, ""), (444, " "), (500, " "), (1000, " "))
+  is_numbered = each(false, true)
+  contents = Contents { seed: 1, entries: 20, step, dots: each(4, 30), is_numbered, type_id: 0 }
+  layout = layout_of(with_page(text, contents_page(contents, contents.dots)))
+
+  titles = press.prose(80).replace(".", "")
+  var expected = "{text}\u{c}"
+  for number, title in titles.words().list().chunks(4).list() {
+    folio = if is_numbered { " {number % 9 + 1}" } else { "" }
+    expected.add("{title.join(" ")} .{"{gap}.".repeat(contents.dots - 1)}{folio}\n")
+  }
+
+  expect layout.text() == "{expected}\u{c}"
+  expect layout.lines.all(line => line.tracking == 0)
+}

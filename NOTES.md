@@ -10,7 +10,7 @@ None.
 4. A damaged file is refused. It never gives me a different book, and never crashes the program.
 5. A run that fails leaves my files as they were.
 6. The usual widths never change the width of a letter that already has a space after it, in that type, somewhere in the book.
-7. A book whose letters are all `plain` gives the same archive and the same report as it did before a list could name types, except where the rules below on zeros need a change.
+7. A book whose letters are all `plain` gives the same archive and the same report as it did before a list could name types, except where the rules below on zeros and leaders need a change.
 8. After `append`, the earlier pages come back byte for byte as they did before.
 9. Appending never changes ARCHIVE or BOOK.
 10. An archive never replaces a list, nor a list an archive, when I name it as OUTPUT.
@@ -38,6 +38,8 @@ None.
 - Any of `append`'s files may be `-`, but `-` for both inputs is a wrong command line.
 - An output file that exists is replaced, unless it's an input or of the other kind. An input is refused under any name, and through a redirection such as `< book` or `>> book`. It can't be seen behind a pipe, so `cat a | pagepress append - more a` replaces `a` with the longer archive. The shell's `> book` empties the file before the program starts.
 - `compress` and `append` refuse an OUTPUT that's an ordinary file, isn't empty and doesn't begin with `PGP`, and `decompress` refuses one that does begin so. That's exit 2, even if the input would have been refused too. A link is followed, even `/dev/stdout`, but `-`, a device or a pipe is written whatever it holds. An OUTPUT that can't be read to tell its kind is left alone, with exit 3.
+- A leader is four or more full stops in a row, on one baseline, at exactly equal steps. The book's words, titles included, read as they do with each leader cut to its first dot, so what follows a leader is a new word even if it touches the last dot. A leader doesn't make its line letterspaced. A gap between its dots prints as a space if it's wide enough for one, and for that a dot is taken to be no wider than the word space.
+- A step of more than about two ems from a full stop, as to a page number, says nothing about its width.
 - A letter and the space after it count as a pair, so they can have a rule. A kern between a space and the next letter needs no rule, and `inspect` counts it as a hand adjustment.
 - `inspect` and `text` show inferences, which can differ from the font's own values where the book doesn't settle them. A letter that never has another after it has a width of 0. One that's mostly kerned has the kern in its width. One that's nearly always last in a word, or is kerned into the space by a quarter of it, may have the space in it, and unless the next rule takes that out, `text` runs those words together.
 - The letters a to z, A to Z and 0 to 9 have usual widths, which are listed in src/proportions.stet. This rule applies within each type. A type's scale is the median of found width ÷ usual width, over those whose found width is above zero, and of two middle values it's the lower. If one of them never has a space after it, and its found width exceeds its scaled usual width by two thirds of the word space or more, its width is one word space less, provided that this leaves it above zero. Its gaps are found from that width. Nothing is rounded, and the end of a line isn't a space.

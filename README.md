@@ -49,6 +49,8 @@ A letter that's scattered at random costs a little more than the bits of its coo
 
 Where a letter is only ever last in its word, like the I of "I wandered", the coordinates can't settle its width. So each of a to z, A to Z and 0 to 9 is compared with its usual width, by a rule that NOTES.md gives, and one that's far too wide is taken to have the space in it. Words may still be joined or split in other scripts, in type of unusual proportions, and in a book whose types aren't named. That can also happen after a mark such as a dash, and at a rare letter in justified lines. An archive keeps the text that it was written with, so decompress an older one and compress it again to mend its words.
 
+A leader, which is four or more full stops in a row at equal steps, counts as just its first dot when the words are found. **The steps have to be exactly equal,** so dots that were rounded unevenly may still spoil the words.
+
 A type is inferred from its own letters alone, so **a type with few letters may have its words joined or split.** The raised marks of notes are one, since they're nearly always last in a word.
 
 A book has one line spacing, its commonest, so **`text` may print blank lines between the lines of a more widely spaced type,** such as a large title of two lines. At a change of type, a letter that's a whole line spacing or more above or below the one before it begins a new line, as a row of stars or a page number should. So **a mark that's raised that far in a large title is parted from it.**
@@ -92,7 +94,7 @@ This is **only tested,** along with the inferences, in one type and in several, 
 ### The text has the words that were set
 **Proved:** the rule of usual widths never changes the width of a letter if a space was found after it anywhere in its type. It only changes a letter that has a usual width, by just one of its type's word spaces, and never to zero or less. No line that's found has a change of type that's a whole line spacing or more up or down, if the book has a line spacing.
 
-**Only tested:** the table of usual widths, a type's scale and which letters are too wide, against a plain model of the rule. So is finding the spaces and the lines, and that `text` has the right words, on generated books in Times, on the four in examples/short/, and on books with types of several sizes.
+**Only tested:** the table of usual widths, a type's scale and which letters are too wide, against a plain model of the rule. So is finding the spaces and the lines, and that `text` has the right words, on generated books in Times, on the four in examples/short/, and on books with types of several sizes. So is that a book reads as it does with its leaders cut.
 
 ### A damaged file is refused
 **Proved:**
@@ -118,6 +120,7 @@ This is **only tested,** on the archives in examples/version1/ to version4/, whi
 | zeros | The zeros that all of its coordinates end in |
 | layout, sharing | A book as its typesetter would describe it, and typesetting that |
 | infer, rows, widths, proportions, justify, space_kerns | From coordinates to a layout |
+| survey, leaders | Which letters are measured, and where a line's spaces are |
 | kerning, price | Which pair adjustments are worth a rule |
 | archive, type_changes, corrections, placement | The compressed format |
 | text_model, numbers, coder | The models and the arithmetic coder |

@@ -5,9 +5,9 @@
 import ./book { Book }
 import ./justify
 import ./layout { Glyph, Layout, Line, Metrics, Opening, can_be_stored, letters_on }
-import ./proportions
-import ./rows { Row, Typical }
-import ./widths { Tracking }
+import ./rows { Row }
+import ./survey { Gaps, Survey }
+import ./widths
 import ./numbers
 
 pub fn layout_of(book: Book) -> Layout {
@@ -22,11 +22,9 @@ pub fn layout_of(book: Book) -> Layout {
     rows.changes_type_within(line.letters(result.metrics), result.metrics.line_spacing)
   }
 
-  typicals = rows.typical_steps(book)
-  line_spacing = rows.line_spacing(rows.find(book, typicals))
-  found = rows.find(book, typicals, line_spacing)
-  measured = widths.infer(found, typicals)
-  metrics = Metrics { ..proportions.narrow(measured, found, typicals), line_spacing }
+  surveyed = Survey.of(book)
+  metrics = surveyed.metrics
+  found = rows.find(book, surveyed.typicals, metrics.line_spacing)
 
   var lines = List<Line>()
   for done, row in found {
@@ -38,11 +36,7 @@ pub fn layout_of(book: Book) -> Layout {
     }
 
     opens = opening(lines, row, metrics.line_spacing)
-
-    // A narrowed letter's gap could hide that a short line is letterspaced, and split all its
-    // words.
-    tracking = widths.slack(row, measured, typicals).tracking
-    lines.push(describe(row, opens, tracking, metrics, typicals))
+    lines.push(describe(row, opens, surveyed.gaps_in(row), metrics))
   }
 
   justify.find_margins(edit lines, metrics)
@@ -70,19 +64,16 @@ fn opening(earlier: [Line], row: Row, line_spacing: numbers.Length) -> Opening {
   if line_spacing != 0 and 4 * drop >= 5 * line_spacing.abs() { :stanza } else { :line }
 }
 
-fn describe(
-  row: Row,
-  opens: Opening,
-  tracking: Tracking,
-  metrics: Metrics,
-  typicals: [Typical],
-) -> Line {
-  proved require widths.fits(metrics, typicals) and widths.has_widths(row, metrics)
+fn describe(row: Row, opens: Opening, gaps: Gaps, metrics: Metrics) -> Line {
+  proved require widths.has_widths(row, metrics)
+    and every own in metrics.types { widths.is_modest(own) }
+  proved require gaps.are_spaces.size == row.letters.size - 1
   claim result.is_as_measured(metrics)
     and result.page == row.page
     and result.baseline == row.baseline
     and result.letters(metrics) == row.letters
 
+  tracking = gaps.tracking
   var glyphs = List<Glyph>()
   glyphs.reserve(row.letters.size)
   for at, letter in row.letters {
@@ -92,7 +83,7 @@ fn describe(
     is_last = at + 1 == row.letters.size
     width = metrics.width(letter.type_id, letter.symbol)
     extra = if is_last { 0 } else { row.step(at) - width - tracking }
-    has_space_after = widths.is_word_gap(extra, typicals[letter.type_id])
+    has_space_after = not is_last and gaps.are_spaces[at]
     glyphs.push(Glyph {
       symbol: letter.symbol,
       type_id: letter.type_id,

@@ -109,6 +109,17 @@ pub fn Row.step(self, at: Int) -> Distance { @letters[at + 1].x - @letters[at].x
 // The distance from the first letter to the last.
 pub fn Row.extent(self) -> Int { @letters[@letters.size - 1].x - @letters[0].x }
 
+// The step from each letter to the next, if they're level and it's always the same one rightward.
+pub fn even_step(letters: [Letter]) -> Distance? {
+  [first, second, ..] = letters else return none
+  step = second.x - first.x
+  for at in 1..letters.size {
+    if letters[at].x - letters[at - 1].x != step or letters[at].y != first.y { return none }
+  }
+
+  if step > 0 { step } else { none }
+}
+
 // This is negative if y is measured from the foot of the page.
 pub fn line_spacing(rows: [Row]) -> Distance {
   var drops = Tally()

@@ -19,7 +19,7 @@ pub fn infer(rows: [Row], typicals: [Typical]) -> Metrics {
   claim fits(result, typicals) and every row in rows { has_widths(row, result) }
 
   var spacings = List.filled(rows.size, Spacing { tracking: 0, stretch: 0 })
-  var metrics = vote(rows, spacings, guess_spaces(rows, typicals))
+  var metrics = vote(rows, spacings, guess_spaces(rows, typicals), typicals)
 
   // Rough widths are enough to measure each line's own spacing, which may have been stretched.
   var spaces = natural_gaps(rows, metrics, typicals)
@@ -30,7 +30,7 @@ pub fn infer(rows: [Row], typicals: [Typical]) -> Metrics {
   adopt_spaces(edit metrics, spaces, typicals)
 
   for number, row in rows { spacings[number] = spacing_of(row, metrics, typicals) }
-  vote(rows, spacings, metrics.types.map(own => Space(own.space)))
+  vote(rows, spacings, metrics.types.map(own => Space(own.space)), typicals)
 }
 
 // No width is more than a few times the largest distance, so a sum of several is still a Length.
@@ -264,9 +264,9 @@ fn Reading.support(self, votes: Votes) -> Votes {
 
 // Every step votes for both of its readings. The true width collects the votes from inside words
 // and from their ends, where a wrong one collects just one kind.
-fn vote(rows: [Row], spacings: [Spacing], spaces: [Space]) -> Metrics {
+fn vote(rows: [Row], spacings: [Spacing], spaces: [Space], typicals: [Typical]) -> Metrics {
   require spacings.size == rows.size
-  proved require every row in rows { has_types(row, spaces.size) }
+  proved require spaces.size == typicals.size and every row in rows { has_types(row, spaces.size) }
   claim result.types.size == spaces.size and every own in result.types { is_modest(own) }
   claim every row in rows { has_widths(row, result) }
 
@@ -279,6 +279,10 @@ fn vote(rows: [Row], spacings: [Spacing], spaces: [Space]) -> Metrics {
       Letter { symbol, type_id, .. } = row.letters[at]
       next = row.letters[at + 1].symbol
       (step, gap) = (row.step(at) - tracking, spaces[type_id] + stretch)
+
+      // A step of two ems, as from a leader's first dot to a page number, is no full stop's width.
+      if symbol == '.' and step > 4 * typicals[type_id] { continue }
+
       edit own = readings[type_id]
       add_votes(edit own, Reading { symbol, next, width: step, has_space: false }, 1)
       if 0 <= gap < step {

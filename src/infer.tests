@@ -413,3 +413,16 @@ test "a gap between a leader's dots is a space if it's wide enough, even with no
   expect layout.text() == "{expected}\u{c}"
   expect layout.lines.all(line => line.tracking == 0)
 }
+
+test "the gap before a leader isn't taken for the stretch of a justified line" {
+  text = "the tide goes out, the boats lean over\non the mud and wait along the wall\n"
+  var page = List<Letter>()
+  for number, title in ["tide, boats", "boats, mud", "mud, wall"] {
+    y = 9000 + number * press.line_spacing
+    page.append(press.set(title).pages[0].map(letter => Letter { ..letter, y }))
+    for at in 0..4 { page.push(Letter { symbol: '.', x: 15_000 + at * 1000, y }) }
+  }
+
+  expect layout_of(with_page(text, page)).text()
+    == "{text}\u{c}tide, boats . . . .\nboats, mud . . . .\nmud, wall . . . .\n\u{c}"
+}

@@ -97,7 +97,12 @@ pub fn slack(row: Row, metrics: Metrics, typicals: [Typical]) -> Slack {
 }
 
 // The room between two words, and the type before it.
-data Gap { type_id: TypeId, width: Int where 0 < it < 1 << 54, changes_type: Bool }
+data Gap {
+  type_id: TypeId,
+  width: Int where 0 < it < 1 << 54,
+  changes_type: Bool,
+  is_before_stop: Bool,
+}
 
 fn Slack.word_gaps(self, row: Row, typicals: [Typical]) -> List<Gap> {
   proved require has_types(row, typicals.size) and @extras.size < row.letters.size
@@ -108,7 +113,13 @@ fn Slack.word_gaps(self, row: Row, typicals: [Typical]) -> List<Gap> {
   for at, width in @extras {
     type_id = row.letters[at].type_id
     if is_word_gap(width, typicals[type_id]) {
-      gaps.push(Gap { type_id, width, changes_type: row.letters[at + 1].type_id != type_id })
+      next = row.letters[at + 1]
+      gaps.push(Gap {
+        type_id,
+        width,
+        changes_type: next.type_id != type_id,
+        is_before_stop: next.symbol == '.',
+      })
     }
   }
 
@@ -122,9 +133,13 @@ fn spacing_of(row: Row, metrics: Metrics, typicals: [Typical]) -> Spacing {
   gaps = found.word_gaps(row, typicals)
   usual = usual_stretch(gaps, metrics) else 0
 
-  // A line that has a natural space wasn't stretched, even if most of its gaps are kerned.
-  is_natural =
-    gaps.any(gap => gap.width == metrics.types[gap.type_id].space and 4 * usual.abs() < gap.width)
+  // A line that has a natural space wasn't stretched, even if most of its gaps are kerned, or are
+  // those beside a leader's first dot.
+  has_lone_stop = gaps.any(gap => gap.is_before_stop)
+  is_natural = gaps.any(
+    gap => gap.width == metrics.types[gap.type_id].space
+      and (has_lone_stop or 4 * usual.abs() < gap.width)
+  )
   Spacing { tracking: found.tracking, stretch: if is_natural { 0 } else { usual } }
 }
 

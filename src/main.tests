@@ -411,3 +411,10 @@ test "a contents page leaves the words alone, there and in the poem" with scenar
   contents = entries.map(((title, dots)) => title + " .".repeat(dots) + "\n").join("")
   expect_text(contents_pages, "{tide}\u{c}{contents}\u{c}")
 }
+
+const grid_pages: [u8] = embed "../examples/shapes/grid.pages"
+
+test "a grid of letters leaves the spaces in another poem" with scenarios {
+  grid = "s i l e n c e s i l e n c e\n".repeat(14)
+  expect_text(grid_pages, "{tide}\u{c}{grid}\u{c}")
+}

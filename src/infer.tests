@@ -426,3 +426,101 @@ test "the gap before a leader isn't taken for the stretch of a justified line" {
   expect layout_of(with_page(text, page)).text()
     == "{text}\u{c}tide, boats . . . .\nboats, mud . . . .\nmud, wall . . . .\n\u{c}"
 }
+
+data Grid {
+  lines: Int where 3 <= it <= 40,
+  columns: Int where 8 <= it <= 40,
+  step: Int where 100 <= it <= 3000,
+  drop: Int where 300 <= it <= 3000,
+  alphabet: Int where 0 <= it < 4,
+  type_id: Int where 0 <= it < 2,
+}
+
+fn grid_page(grid: Grid) -> List<Letter> {
+  symbols = ["silence", "o", "THESEA.", "潮落港空船斜泥上"][grid.alphabet].char_list()
+  List.filled_by(grid.lines * grid.columns, at => Letter {
+    symbol: symbols[at % symbols.size],
+    x: 7200 + at % grid.columns * grid.step,
+    y: 9000 + at / grid.columns * grid.drop,
+    type_id: grid.type_id,
+  })
+}
+
+// Every letter is as wide as a space.
+fn typewritten(text: Str) -> List<Letter> {
+  var page = List<Letter>()
+  for number, line in text.lines() {
+    for at, symbol in line.char_list() {
+      if symbol != ' ' {
+        page.push(Letter { symbol, x: at * 600, y: number * press.line_spacing })
+      }
+    }
+  }
+
+  page
+}
+
+test "verse and prose read as they do without a grid, with their stanzas" (
+  grid: Grid,
+  seed: u64,
+  word_count: FewWords,
+  justified: press.Leftover?,
+) {
+  text = each(press.poem(), press.prose(word_count, seed))
+  alone = layout_of(with_page(text, [], justified)).text()
+  found = layout_of(with_page(text, grid_page(grid), justified)).text()
+  expect found.starts_with(alone.trim_suffix("\u{c}"))
+}
+
+test "so does typewritten verse, whether or not the grid has the typewriter's step" (grid: Grid) {
+  pages = [typewritten(press.poem()), grid_page(Grid { ..grid, step: each(600, 1200, grid.step) })]
+  found = layout_of(Book { pages, type_names: press.type_names(2) }).text()
+  expect found.starts_with("{press.poem()}\u{c}")
+}
+
+test "a typewriter's letters that are only in a grid are as wide as its others" {
+  text = "{press.poem()}\n" + "quizzical\n".repeat(3)
+  layout = layout_of(Book { pages: [typewritten(text)] })
+  expect layout.text() == "{text}\u{c}"
+  expect layout.lines.all(line => line.glyphs.all(glyph => glyph.adjustment == 0))
+}
+
+// Stanzas of full lines, each with a short one at its end, under a title with wide gaps.
+fn chinese_text() -> Text {
+  var rng = random.new(1), text = ""
+  for _ in 0..20 {
+    for length in [2, 0, 16, 16, 16, 16, 5, 0] {
+      for at in 0..length {
+        if length == 2 and at == 1 { text.push(' ') }
+        text.push_char(Char.of(u32(0x4e00 + rng.below(40))) else panic("it's a character"))
+      }
+
+      text.push('\n')
+    }
+  }
+
+  text.trim_suffix("\n")
+}
+
+fn chinese_page() -> List<Letter> {
+  typewritten(chinese_text())
+    .map(letter => Letter { ..letter, x: letter.x * 2, y: letter.y * 3 / 2 })
+}
+
+test "Chinese, whose lines are grids, has its own widths and spaces" {
+  layout = layout_of(Book { pages: [chinese_page()] })
+  expect layout.text() == "{chinese_text()}\u{c}"
+  expect layout.metrics.line_spacing == 1800
+  expect layout.lines.all(line => line.glyphs.all(glyph => glyph.adjustment == 0))
+}
+
+test "beside English in the same type, its full lines still need no spaces or corrections" {
+  layout = layout_of(with_page(press.poem(), chinese_page()))
+  expect layout.text().starts_with("{press.poem()}\u{c}")
+  expect layout.text().replace(" ", "").ends_with("\u{c}{chinese_text().replace(" ", "")}\u{c}")
+  for line in layout.lines {
+    if line.page == 1 and line.glyphs.size > 2 {
+      expect line.glyphs.all(glyph => glyph.adjustment == 0 and not glyph.has_space_after)
+    }
+  }
+}

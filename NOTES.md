@@ -1,7 +1,8 @@
 # Notes
 
 ## Open questions about the spec
-None.
+- **Does the gap after a letter in a grid count as a space, for rule 6?** I took it that it doesn't. If it did, an I in a grid would keep the space in the width of a poem's I, and give `Iwandered`, where the poem has to read as it does without the grid.
+- **Should a letter that touches a leader's last dot be a new word,** as in `wait....and`? I took it that it is, since the words have to read as they do with the leader cut to its first dot. So `text` prints `wait.... and`.
 
 ## Rules that must always hold
 1. Every letter comes back in the type that it was listed in, at its exact coordinates, on its page, in its original drawing order, however it was scattered.
@@ -10,7 +11,7 @@ None.
 4. A damaged file is refused. It never gives me a different book, and never crashes the program.
 5. A run that fails leaves my files as they were.
 6. The usual widths never change the width of a letter that already has a space after it, in that type, somewhere in the book.
-7. A book whose letters are all `plain` gives the same archive and the same report as it did before a list could name types, except where the rules below on zeros and leaders need a change.
+7. A book whose letters are all `plain` gives the same archive and the same report as it did before a list could name types, except where the rules below on zeros, full stops and grids need a change.
 8. After `append`, the earlier pages come back byte for byte as they did before.
 9. Appending never changes ARCHIVE or BOOK.
 10. An archive never replaces a list, nor a list an archive, when I name it as OUTPUT.
@@ -22,7 +23,7 @@ None.
 - `decompress` writes a `type` line directly before each letter whose type differs from the previous letter's, or from `plain` for the first, and nowhere else. So a type that no letter uses isn't kept. `text --types` prints `{NAME}` directly before the same letters, and a `{` of the book's own as `{{`.
 - Each type has its own widths, word space and pair rules, which are inferred from its own letters. Whether a gap is a space is judged by the size of the type before it. A change of type isn't itself a space or a new line, and its line can still be justified, centered or letterspaced.
 - A pair rule holds only in its own type. At a change of type, the gap has the space of the type before it, and no pair rule applies, even across a space.
-- A book has one line spacing, its commonest, whatever its types. So `text` may print blank lines between the lines of a more widely spaced type.
+- A book has one line spacing, its commonest, whatever its types. So `text` may print blank lines between the lines of a more widely spaced type. Grids don't override the spacing of the book's prose, but a blank line in or after a grid goes by the commonest spacing with the grids counted.
 - A letter that's raised or lowered at a change of type stays in its line if it's within about half an em: of the larger type if the two letters are close, and otherwise of the smaller. So a note's mark stays with its word, but a dropped capital can be a line of its own.
 - At a change of type, a letter that's a whole line spacing or more above or below the one before it always begins a new line, unless the book has no line spacing. The line spacing is found before those lines are parted, so stars between couplets don't change it.
 - With its five types named, a collection like the press's takes at most a fifth more than it does in one type. Other type that the list doesn't name comes back exactly, but is paid for as corrections: 14% more than the text with a tenth of the paragraphs in italic, and 60% with half.
@@ -38,8 +39,11 @@ None.
 - Any of `append`'s files may be `-`, but `-` for both inputs is a wrong command line.
 - An output file that exists is replaced, unless it's an input or of the other kind. An input is refused under any name, and through a redirection such as `< book` or `>> book`. It can't be seen behind a pipe, so `cat a | pagepress append - more a` replaces `a` with the longer archive. The shell's `> book` empties the file before the program starts.
 - `compress` and `append` refuse an OUTPUT that's an ordinary file, isn't empty and doesn't begin with `PGP`, and `decompress` refuses one that does begin so. That's exit 2, even if the input would have been refused too. A link is followed, even `/dev/stdout`, but `-`, a device or a pipe is written whatever it holds. An OUTPUT that can't be read to tell its kind is left alone, with exit 3.
-- A leader is four or more full stops in a row, on one baseline, at exactly equal steps. The book's words, titles included, read as they do with each leader cut to its first dot, so what follows a leader is a new word even if it touches the last dot. A leader doesn't make its line letterspaced. A gap between its dots prints as a space if it's wide enough for one, and for that a dot is taken to be no wider than the word space.
-- A step of more than about two ems from a full stop, as to a page number, says nothing about its width.
+- A leader is four or more full stops in a row, on one baseline, at exactly equal steps. The book's words, titles included, read as they do with each leader cut to its first dot. A leader doesn't make its line letterspaced. A gap between its dots prints as a space if it's wide enough for one, and for that a dot is taken to be no wider than the word space.
+- A step of more than about two ems from a full stop, as to a page number, says nothing about its width. A line with a gap before a full stop and a plain word space isn't taken to be stretched when the widths are found.
+- A grid is three or more lines in a row, each of eight or more letters on one baseline, with every step the same. The book's verse and prose read as they do without it, with their blank lines, whatever type it's in.
+- A grid does count toward its type's widths and word space if that type has no prose, or two thirds of its prose's steps are the grid's, as in typewriter type or Chinese. Prose here is any other line of six or more letters whose steps differ. Beside other prose in the same type, Chinese keeps its widths, but a short line of it may lose a space.
+- A grid's own gaps print as spaces if they're wide enough beside the widths that the rest of the book shows, as in `s i l e n c e`. `inspect` gives a width of 0 for a letter that's only in such a grid.
 - A letter and the space after it count as a pair, so they can have a rule. A kern between a space and the next letter needs no rule, and `inspect` counts it as a hand adjustment.
 - `inspect` and `text` show inferences, which can differ from the font's own values where the book doesn't settle them. A letter that never has another after it has a width of 0. One that's mostly kerned has the kern in its width. One that's nearly always last in a word, or is kerned into the space by a quarter of it, may have the space in it, and unless the next rule takes that out, `text` runs those words together.
 - The letters a to z, A to Z and 0 to 9 have usual widths, which are listed in src/proportions.stet. This rule applies within each type. A type's scale is the median of found width ÷ usual width, over those whose found width is above zero, and of two middle values it's the lower. If one of them never has a space after it, and its found width exceeds its scaled usual width by two thirds of the word space or more, its width is one word space less, provided that this leaves it above zero. Its gaps are found from that width. Nothing is rounded, and the end of a line isn't a space.

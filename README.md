@@ -51,6 +51,8 @@ Where a letter is only ever last in its word, like the I of "I wandered", the co
 
 A leader, which is four or more full stops in a row at equal steps, counts as just its first dot when the words are found. **The steps have to be exactly equal,** so dots that were rounded unevenly may still spoil the words.
 
+A grid is three or more lines in a row, each of eight or more letters, with every step the same. The book's verse and prose read as they do without it, and typewriter type and Chinese, whose letters really are equally wide, are still measured by their steps. **Another shaped poem, such as a circle, needs a type of its own,** or it may spoil the words of the others.
+
 A type is inferred from its own letters alone, so **a type with few letters may have its words joined or split.** The raised marks of notes are one, since they're nearly always last in a word.
 
 A book has one line spacing, its commonest, so **`text` may print blank lines between the lines of a more widely spaced type,** such as a large title of two lines. At a change of type, a letter that's a whole line spacing or more above or below the one before it begins a new line, as a row of stars or a page number should. So **a mark that's raised that far in a large title is parted from it.**
@@ -92,9 +94,9 @@ That's about the list alone. The whole book is inferred afresh, so **`text` and 
 This is **only tested,** along with the inferences, in one type and in several, against a typesetter in the tests and against groff. So is that a collection in five types takes at most a fifth more than in one, and that needless zeros add at most 8 bytes. It's **proved** that each way of sharing out a justified line's spare room keeps the gaps' shares within one grain of each other. A grain is the least that the typesetter adds to a gap. The shares use every whole grain of the spare room, or all but the remainder in the one way that leaves that unused.
 
 ### The text has the words that were set
-**Proved:** the rule of usual widths never changes the width of a letter if a space was found after it anywhere in its type. It only changes a letter that has a usual width, by just one of its type's word spaces, and never to zero or less. No line that's found has a change of type that's a whole line spacing or more up or down, if the book has a line spacing.
+**Proved:** the rule of usual widths never changes the width of a letter if a space was found after it anywhere among the words that its type is measured by, which leave out a leader's later dots and most grids. It only changes a letter that has a usual width, by just one of its type's word spaces, and never to zero or less. No line that's found has a change of type that's a whole line spacing or more up or down, if the book has a line spacing.
 
-**Only tested:** the table of usual widths, a type's scale and which letters are too wide, against a plain model of the rule. So is finding the spaces and the lines, and that `text` has the right words, on generated books in Times, on the four in examples/short/, and on books with types of several sizes. So is that a book reads as it does with its leaders cut.
+**Only tested:** the table of usual widths, a type's scale and which letters are too wide, against a plain model of the rule. So is finding the spaces and the lines, and that `text` has the right words, on generated books in Times, on the four in examples/short/, and on books with types of several sizes. So is that a book reads as it does with its leaders cut, and as it does without its grids.
 
 ### A damaged file is refused
 **Proved:**
@@ -120,7 +122,7 @@ This is **only tested,** on the archives in examples/version1/ to version4/, whi
 | zeros | The zeros that all of its coordinates end in |
 | layout, sharing | A book as its typesetter would describe it, and typesetting that |
 | infer, rows, widths, proportions, justify, space_kerns | From coordinates to a layout |
-| survey, leaders | Which letters are measured, and where a line's spaces are |
+| survey, leaders, grids | Which letters are measured, and where a line's spaces are |
 | kerning, price | Which pair adjustments are worth a rule |
 | archive, type_changes, corrections, placement | The compressed format |
 | text_model, numbers, coder | The models and the arithmetic coder |

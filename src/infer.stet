@@ -23,8 +23,8 @@ pub fn layout_of(book: Book) -> Layout {
   }
 
   surveyed = Survey.of(book)
+  found = surveyed.rows
   metrics = surveyed.metrics
-  found = rows.find(book, surveyed.typicals, metrics.line_spacing)
 
   var lines = List<Line>()
   for done, row in found {
@@ -35,8 +35,8 @@ pub fn layout_of(book: Book) -> Layout {
         and line.letters(metrics) == found[at].letters
     }
 
-    opens = opening(lines, row, metrics.line_spacing)
-    lines.push(describe(row, opens, surveyed.gaps_in(row), metrics))
+    opens = opening(lines, row, surveyed.spacing_above(done))
+    lines.push(describe(row, opens, surveyed.gaps_in(done), metrics))
   }
 
   justify.find_margins(edit lines, metrics)

@@ -524,3 +524,10 @@ test "beside English in the same type, its full lines still need no spaces or co
     }
   }
 }
+
+test "a grid doesn't change a line spacing that other lines decide" {
+  short_lines = chinese_page().filter(letter => letter.x < 7 * 1200)
+  var book = with_page(press.poem(), short_lines)
+  book.pages.push(chinese_page())
+  expect layout_of(book).metrics.line_spacing == 1800
+}

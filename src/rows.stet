@@ -46,6 +46,10 @@ pub fn find(book: Book, typicals: [Typical], line_spacing: Distance = 0) -> List
   // The rows have every letter once, on its page and in its order.
   claim every page, letters in book.pages { letters_on(page, result) == letters }
   claim every row in result { row.page < book.pages.size }
+  claim every row in result {
+    every letter in row.letters { letter.type_id < typicals.size }
+  }
+
   claim every row in result { changes_type_within(row.letters, line_spacing) }
 
   var rows = List<Row>()
@@ -122,10 +126,18 @@ pub fn even_step(letters: [Letter]) -> Distance? {
 
 // This is negative if y is measured from the foot of the page.
 pub fn line_spacing(rows: [Row]) -> Distance {
+  line_spacing_among(rows, List.filled(rows.size, true))
+}
+
+// A drop only counts if the rows on both sides of it do.
+pub fn line_spacing_among(rows: [Row], counts: [Bool]) -> Distance {
+  proved require counts.size == rows.size
+
   var drops = Tally()
   for i in 1..rows.size {
     invariant every known, _ in drops.counts { known.abs() < 1 << 51 }
 
+    if not counts[i - 1] or not counts[i] { continue }
     drop = rows[i].baseline - rows[i - 1].baseline
     if rows[i].page == rows[i - 1].page and drop != 0 { drops.add(drop) }
   }

@@ -1,0 +1,162 @@
+// Finds grids of letters. One is three or more lines in a row, each of eight or more letters, with
+// every step the same.
+//
+// A poem may be set like that whatever its letters' widths. But so is most of a book in Chinese,
+// and there the step is the width. What tells them apart is the prose in the same type.
+import ./book { Symbol }
+import ./layout { Metrics }
+import ./leaders
+import ./rows { Distance, Row, Typical }
+import ./tally { Tally }
+import ./types { TypeId }
+import ./widths { fits, has_widths, is_word_gap }
+
+const least_lines = 3
+const least_letters = 8
+
+// A shorter line, such as a page number or a Chinese title, says too little about its type.
+const least_prose_letters = 6
+
+pub type Role =
+  | prose      // an unevenly stepped line of verse or prose
+  | minor      // any other line that isn't in a grid
+  | measured   // a grid's line, whose letters may really be as wide as its step
+  | set_aside  // a grid's line, whose step isn't that of its type's prose
+
+pub fn Role.is_in_grid(self) -> Bool { self is :measured | :set_aside }
+
+// Returns each row's role. It doesn't look for prose in a book that has no grid.
+pub fn roles(found: [Row]) -> List<Role> {
+  claim result.size == found.size
+
+  var marks = List.filled(found.size, Role.minor)
+  mark_grids(edit marks, found)
+  if not marks.has(:measured) { return marks }
+
+  var prose_steps = Map<TypeId, Steps>()
+  for at, row in found {
+    if marks[at].is_in_grid() { continue }
+    letters = leaders.cut(row.letters)
+    if letters.size < least_prose_letters or rows.even_step(letters) is not none { continue }
+    marks[at] = :prose
+    for i in 1..letters.size {
+      prose_steps.get_or_insert(letters[i - 1].type_id, Steps {})
+        .add(letters[i].x - letters[i - 1].x)
+    }
+  }
+
+  for at, row in found {
+    if marks[at] is :measured and differs_from_prose(row, prose_steps) { marks[at] = :set_aside }
+  }
+
+  marks
+}
+
+fn mark_grids(edit marks: [Role], found: [Row]) {
+  proved require marks.size == found.size
+
+  var step: Distance? = none, alike = 0
+  for at, row in found {
+    invariant 0 <= alike <= at
+
+    own = if row.letters.size >= least_letters { rows.even_step(row.letters) } else { none }
+    alike = if own == step { alike + 1 } else { 1 }
+    step = own
+    if step is not none and alike >= least_lines {
+      for edit mark in marks[at + 1 - least_lines..at + 1] { mark = :measured }
+    }
+  }
+}
+
+data Steps { tally: Tally = Tally(), total: Size = 0 }
+
+fn Steps.add(edit self, step: Distance) {
+  @tally.add(step)
+  @total += 1
+}
+
+// Three quarters of a typewriter's steps are its width. Even in Helvetica, only half are alike.
+fn differs_from_prose(row: Row, prose_steps: Map<TypeId, Steps>) -> Bool {
+  step = rows.even_step(row.letters) else return false
+  row.letters.any(
+    letter => prose_steps.get(letter.type_id) is some(own)
+      and 3 * own.tally.count(step) < 2 * own.total
+  )
+}
+
+// The book's line spacing, which is found without its grids if they would override its prose's.
+pub fn line_spacing(found: [Row]) -> Distance {
+  row_roles = roles(found)
+  overall = rows.line_spacing(found)
+  of_prose = rows.line_spacing_among(found, row_roles.map(role => role is :prose))
+  if of_prose == 0 or of_prose == overall { return overall }
+
+  // The rest of a page of Chinese may be just its titles and last lines, which are far apart.
+  of_rest = rows.line_spacing_among(found, row_roles.map(role => not role.is_in_grid()))
+  if of_rest == overall or of_rest.abs() < of_prose.abs() { of_rest } else { of_prose }
+}
+
+// A grid that was set aside may still be of letters that are as wide as its step, as Chinese is
+// beside English. Those take that width, unless they're commoner outside the grid.
+pub fn fit_widths(edit metrics: Metrics, found: [Row], row_roles: [Role], typicals: [Typical]) {
+  proved require row_roles.size == found.size and fits(metrics, typicals)
+  proved require every row in found { has_widths(row, metrics) }
+  claim fits(metrics, typicals) and every row in found { has_widths(row, metrics) }
+  claim metrics.line_spacing == old metrics.line_spacing
+
+  var votes = Map<(TypeId, Symbol), Tally>()
+  for at, row in found {
+    if row_roles[at] is not :set_aside { continue }
+    step = rows.even_step(row.letters) else continue
+    if is_spaced_out(row, step, metrics, typicals) { continue }
+    for letter in row.letters {
+      votes.get_or_insert((letter.type_id, letter.symbol), Tally()).add(step)
+    }
+  }
+
+  if votes.is_empty() { return }
+  for at, row in found {
+    if row_roles[at] is :set_aside { continue }
+    for letter in row.letters[..row.letters.size - 1] {
+      if edit votes.get((letter.type_id, letter.symbol)) is some(own) {
+        own.add(metrics.width(letter.type_id, letter.symbol))
+      }
+    }
+  }
+
+  for (type_id, symbol), own in votes {
+    if own.commonest() is some(width) { metrics.types[type_id].widths[symbol] = width }
+  }
+}
+
+// Whether most of a grid's line is letters that are known to be narrower than its step.
+fn is_spaced_out(row: Row, step: Distance, metrics: Metrics, typicals: [Typical]) -> Bool {
+  proved require fits(metrics, typicals) and has_widths(row, metrics)
+
+  narrow_count = row.letters.count(letter => {
+    width = metrics.width(letter.type_id, letter.symbol)
+    width > 0 and is_word_gap(step - width, typicals[letter.type_id])
+  })
+
+  2 * narrow_count > row.letters.size
+}
+
+// Each line is this many letters, at this step.
+fn grid_lines(lines: [(Int, Int)]) -> List<Bool> {
+  letters = lines.map(((count, step)) => List.filled_by(count, at => book.Letter {
+    symbol: 'o',
+    x: at * step,
+    y: 0,
+  }))
+
+  var found = List<Row>()
+  for own in letters { found.push(Row { page: 0, letters: own, baseline: 0 }) }
+  roles(found).map(role => role.is_in_grid())
+}
+
+test grid_lines {
+  [(8, 5), (9, 5), (8, 5)]                 => [true, true, true]
+  [(8, 5), (8, 5)]                         => [false, false]
+  [(8, 5), (7, 5), (8, 5)]                 => [false, false, false]
+  [(8, 6), (8, 5), (8, 5), (8, 5), (2, 5)] => [false, true, true, true, false]
+}

@@ -7,7 +7,7 @@ import ./book { Symbol }
 import ./layout { Metrics }
 import ./leaders
 import ./rows { Distance, Row, Typical }
-import ./tally { Tally }
+import ./tally { Tally, median }
 import ./types { TypeId }
 import ./widths { fits, has_widths, is_word_gap }
 
@@ -33,20 +33,27 @@ pub fn roles(found: [Row]) -> List<Role> {
   mark_grids(edit marks, found)
   if not marks.has(:measured) { return marks }
 
-  var prose_steps = Map<TypeId, Steps>()
+  var prose_steps = Map<TypeId, List<Int>>()
   for at, row in found {
     if marks[at].is_in_grid() { continue }
     letters = leaders.cut(row.letters)
     if letters.size < least_prose_letters or rows.even_step(letters) is not none { continue }
     marks[at] = :prose
     for i in 1..letters.size {
-      prose_steps.get_or_insert(letters[i - 1].type_id, Steps {})
-        .add(letters[i].x - letters[i - 1].x)
+      prose_steps.get_or_insert(letters[i - 1].type_id, []).push(letters[i].x - letters[i - 1].x)
     }
   }
 
+  var prose_widths = Map<TypeId, Int?>()
+  for type_id, steps in prose_steps { prose_widths[type_id] = even_width(steps) }
   for at, row in found {
-    if marks[at] is :measured and differs_from_prose(row, prose_steps) { marks[at] = :set_aside }
+    if marks[at] is not :measured { continue }
+    step = rows.even_step(row.letters) else continue
+    if row.letters.any(
+      letter => prose_widths.get(letter.type_id) is some(width) and width != step
+    ) {
+      marks[at] = :set_aside
+    }
   }
 
   marks
@@ -68,20 +75,11 @@ fn mark_grids(edit marks: [Role], found: [Row]) {
   }
 }
 
-data Steps { tally: Tally = Tally(), total: Size = 0 }
-
-fn Steps.add(edit self, step: Distance) {
-  @tally.add(step)
-  @total += 1
-}
-
-// Three quarters of a typewriter's steps are its width. Even in Helvetica, only half are alike.
-fn differs_from_prose(row: Row, prose_steps: Map<TypeId, Steps>) -> Bool {
-  step = rows.even_step(row.letters) else return false
-  row.letters.any(
-    letter => prose_steps.get(letter.type_id) is some(own)
-      and 3 * own.tally.count(step) < 2 * own.total
-  )
+// Returns the width of a type's letters, if they're equally wide. Three quarters of a typewriter's
+// steps are alike, and only half of Helvetica's.
+fn even_width(steps: [Int]) -> Int? {
+  usual = try median(copy steps)
+  if 3 * steps.count(step => step == usual) >= 2 * steps.size { usual } else { none }
 }
 
 // The book's line spacing, which is found without its grids if they would override its prose's.
@@ -104,7 +102,27 @@ pub fn fit_widths(edit metrics: Metrics, found: [Row], row_roles: [Role], typica
   claim fits(metrics, typicals) and every row in found { has_widths(row, metrics) }
   claim metrics.line_spacing == old metrics.line_spacing
 
-  var votes = Map<(TypeId, Symbol), Tally>()
+  for (type_id, symbol), own in width_votes(metrics, found, row_roles, typicals) {
+    invariant fits(metrics, typicals) and metrics.has_all_of(old metrics)
+
+    if own.commonest() is some(width) { metrics.types[type_id].widths[symbol] = width }
+  }
+}
+
+type Votes = Map<(TypeId, Symbol), Tally>
+
+spec fn are_modest(votes: Votes, type_count: Int) -> Bool {
+  every key, own in votes {
+    key.0 < type_count and every width, _ in own.counts { width.abs() < 1 << 53 }
+  }
+}
+
+fn width_votes(metrics: Metrics, found: [Row], row_roles: [Role], typicals: [Typical]) -> Votes {
+  proved require row_roles.size == found.size and fits(metrics, typicals)
+  proved require every row in found { has_widths(row, metrics) }
+  claim are_modest(result, typicals.size)
+
+  var votes: Votes = Map()
   for at, row in found {
     if row_roles[at] is not :set_aside { continue }
     step = rows.even_step(row.letters) else continue
@@ -114,7 +132,7 @@ pub fn fit_widths(edit metrics: Metrics, found: [Row], row_roles: [Role], typica
     }
   }
 
-  if votes.is_empty() { return }
+  if votes.is_empty() { return votes }
   for at, row in found {
     if row_roles[at] is :set_aside { continue }
     for letter in row.letters[..row.letters.size - 1] {
@@ -124,9 +142,7 @@ pub fn fit_widths(edit metrics: Metrics, found: [Row], row_roles: [Role], typica
     }
   }
 
-  for (type_id, symbol), own in votes {
-    if own.commonest() is some(width) { metrics.types[type_id].widths[symbol] = width }
-  }
+  votes
 }
 
 // Whether most of a grid's line is letters that are known to be narrower than its step.

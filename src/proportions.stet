@@ -56,7 +56,7 @@ fn Ratio.has_space_in_it(self, scale: Ratio, space: Length) -> Bool {
 // Returns the metrics that were found, with a space taken off each width that has one in it.
 pub fn narrow(found: Metrics, rows: [Row], typicals: [Typical]) -> Metrics {
   proved require fits(found, typicals) and every row in rows { has_widths(row, found) }
-  claim fits(result, typicals) and every row in rows { has_widths(row, result) }
+  claim fits(result, typicals) and result.has_all_of(found)
 
   // A letter that has a space after it anywhere in its type keeps its width.
   claim every row in rows {

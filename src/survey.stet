@@ -9,7 +9,7 @@ import ./leaders
 import ./numbers { Length }
 import ./proportions
 import ./rows { Distance, Row, Typical }
-import ./widths { Tracking, fits, has_types, has_widths, is_word_gap }
+import ./widths { Tracking, fits, has_types, has_widths, is_modest, is_word_gap }
 
 pub data Survey {
   rows: List<Row>,
@@ -76,6 +76,10 @@ fn ordinary_words(book: Book) -> Book {
 // Gives a width of zero to each of the rows' symbols that has none.
 fn add_unmeasured(edit metrics: Metrics, found: [Row]) {
   proved require every row in found { has_types(row, metrics.types.size) }
+  proved require every own in metrics.types { is_modest(own) }
+  claim metrics.types.size == old metrics.types.size
+    and every own in metrics.types { is_modest(own) }
+  claim metrics.has_all_of(old metrics) and every row in found { has_widths(row, metrics) }
 
   for row in found {
     for letter in row.letters {

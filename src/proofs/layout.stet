@@ -12,6 +12,13 @@ pub spec fn Metrics.has(self, type_id: Int, symbol: Symbol) -> Bool {
   @types.get(type_id) is some(own) and own.widths.has(symbol)
 }
 
+// Whether no symbol has lost its entry.
+pub spec fn Metrics.has_all_of(self, earlier: Metrics) -> Bool {
+  every id, own in earlier.types {
+    every symbol, _ in own.widths { @has(id, symbol) }
+  }
+}
+
 pub spec fn Metrics.width_of(self, type_id: Int, symbol: Symbol) -> Int {
   own = @types.get(type_id) else return 0
   own.widths.get(symbol) else 0

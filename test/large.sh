@@ -30,6 +30,19 @@ cat book book | timeout 120 "$PROGRAM" compress - whole
 timeout 120 "$PROGRAM" append packed book longer
 cmp longer whole
 
+# A page of prose, a huge grid, and one endless leader.
+awk -v n=$letters 'BEGIN {
+  print "page"
+  for (i = 0; i < 600; i++) printf "%d %d %c\n", i % 60 * 500 + int(i % 60 / 6) * 250, int(i / 60) * 1200, 97 + i % 7
+  print "page"
+  for (i = 0; i < n; i++) printf "%d %d %c\n", i % 8 * 1200, int(i / 8) * 900, 97 + i % 11
+  print "page"
+  for (i = 0; i < n; i++) printf "%d 0 .\n", i * 1000
+}' > book
+timeout 120 "$PROGRAM" compress book packed
+timeout 120 "$PROGRAM" decompress packed - | cmp book -
+[ "$("$PROGRAM" text packed | head -c 13)" = 'abcdef gabcde' ]
+
 # In plain lines, everything but the text fits in a few hundred bytes.
 round_trip '(i % 60) * 500 + int(i % 60 / 6) * 250' 'int(i / 60) * 1200'
 text_size=$("$PROGRAM" inspect packed | sed -n 's/^  text: //p')

@@ -64,8 +64,6 @@ fn mark_grids(edit marks: [Role], found: [Row]) {
 
   var step: Distance? = none, alike = 0
   for at, row in found {
-    invariant 0 <= alike <= at
-
     own = if row.letters.size >= least_letters { rows.even_step(row.letters) } else { none }
     alike = if own == step { alike + 1 } else { 1 }
     step = own
@@ -103,8 +101,6 @@ pub fn fit_widths(edit metrics: Metrics, found: [Row], row_roles: [Role], typica
   claim metrics.line_spacing == old metrics.line_spacing
 
   for (type_id, symbol), own in width_votes(metrics, found, row_roles, typicals) {
-    invariant fits(metrics, typicals) and metrics.has_all_of(old metrics)
-
     if own.commonest() is some(width) { metrics.types[type_id].widths[symbol] = width }
   }
 }

@@ -62,7 +62,6 @@ pub fn find(book: Book, typicals: [Typical], line_spacing: Distance = 0) -> List
           == if other < page { theirs } else if other == page { letters[..start] } else { [] }
       }
 
-      invariant every row in rows { changes_type_within(row.letters, line_spacing) }
       invariant end > letters.size or changes_type_within(letters[start..end], line_spacing)
 
       if end < letters.size

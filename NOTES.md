@@ -40,7 +40,7 @@
 - An output file that exists is replaced, unless it's an input or of the other kind. An input is refused under any name, and through a redirection such as `< book` or `>> book`. It can't be seen behind a pipe, so `cat a | pagepress append - more a` replaces `a` with the longer archive. The shell's `> book` empties the file before the program starts.
 - `compress` and `append` refuse an OUTPUT that's an ordinary file, isn't empty and doesn't begin with `PGP`, and `decompress` refuses one that does begin so. That's exit 2, even if the input would have been refused too. A link is followed, even `/dev/stdout`, but `-`, a device or a pipe is written whatever it holds. An OUTPUT that can't be read to tell its kind is left alone, with exit 3.
 - A leader is four or more full stops in a row, on one baseline, at exactly equal steps. The book's words, titles included, read as they do with each leader cut to its first dot. A leader doesn't make its line letterspaced. A gap between its dots prints as a space if it's wide enough for one, and for that a dot is taken to be no wider than the word space.
-- A step of more than about two ems from a full stop, as to a page number, says nothing about its width. A line with a gap before a full stop and a plain word space isn't taken to be stretched when the widths are found.
+- A step of more than about two ems from a full stop, as to a page number, says nothing about its width or the word space, and a type whose steps are mostly from full stops is taken to be the size of the commonest type. A line with a gap before a full stop and a plain word space isn't taken to be stretched when the widths are found.
 - A grid is three or more lines in a row, each of eight or more letters on one baseline, with every step the same. The book's verse and prose read as they do without it, with their blank lines, whatever type it's in.
 - A grid does count toward its type's widths and word space if that type has no prose, or two thirds of its prose's steps are the grid's, as in typewriter type or Chinese. Prose here is any other line of six or more letters whose steps differ. Beside other prose in the same type, Chinese keeps its widths, but a short line of it may lose a space.
 - A grid's own gaps print as spaces if they're wide enough beside the widths that the rest of the book shows, as in `s i l e n c e`. `inspect` gives a width of 0 for a letter that's only in such a grid.

@@ -400,7 +400,15 @@ test "a gap between a leader's dots is a space if it's wide enough, even with no
   text = each(press.poem(), press.poem().replace(".", ""))
   (step, gap) = each((250, ""), (278, ""), (444, " "), (500, " "), (1000, " "))
   is_numbered = each(false, true)
-  contents = Contents { seed: 1, entries: 20, step, dots: each(4, 30), is_numbered, type_id: 0 }
+  contents = Contents {
+    seed: 1,
+    entries: 20,
+    step,
+    dots: each(4, 30),
+    is_numbered,
+    type_id: each(0, 1),
+  }
+
   layout = layout_of(with_page(text, contents_page(contents, contents.dots)))
 
   titles = press.prose(80).replace(".", "")

@@ -17,6 +17,7 @@ pub fn typical_steps(book: Book) -> List<Typical> {
   claim result.size == book.type_names.count()
 
   var steps = List.filled(book.type_names.count(), List<Int>())
+  var stop_counts = Tally()  // By type.
   for page in book.pages {
     invariant every own in steps {
       every known in own { 0 < known < 1 << 51 }
@@ -29,14 +30,19 @@ pub fn typical_steps(book: Book) -> List<Typical> {
       // The step from a title of one letter to the line below says nothing about its size.
       if drop < step and (drop == 0 or next.type_id == last.type_id) {
         steps[last.type_id].push(step)
+        if last.symbol == '.' { stop_counts.add(last.type_id) }
       }
     }
   }
 
   // A type with no steps of its own, such as that of a note's raised mark, goes by the commonest.
+  // So does a leader's, whose steps are mostly the long ones from a full stop to a page number.
   sizes = steps.map(own => (own.size, median(own)))
   usual = sizes.max_by(((count, _)) => count)?.1 else 0
-  sizes.map(((_, own)) => Typical(own else usual))
+  List.filled_by(sizes.size, id => {
+    (count, own) = sizes[id]
+    Typical(if 2 * stop_counts.count(id) < count { own else usual } else { usual })
+  })
 }
 
 // The line spacing is zero if there's none, or if it isn't known yet.

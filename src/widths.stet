@@ -13,6 +13,11 @@ import ./types { TypeId }
 // A kern seldom adds an eighth of an em, and even a squeezed space adds more.
 pub fn is_word_gap(beyond_width: Int, typical: Int) -> Bool { beyond_width > typical / 4 }
 
+// A step of two ems, as from a leader's first dot to a page number, is no width and no space.
+fn is_leap_from_stop(symbol: Symbol, step: Int, typical: Typical) -> Bool {
+  symbol == '.' and step > 4 * typical
+}
+
 // A letter that never has another after it gets a width of zero.
 pub fn infer(rows: [Row], typicals: [Typical]) -> Metrics {
   proved require every row in rows { has_types(row, typicals.size) }
@@ -151,6 +156,7 @@ fn guess_spaces(rows: [Row], typicals: [Typical]) -> List<Space> {
   for row in rows {
     for at in 0..row.letters.size - 1 {
       letter = row.letters[at]
+      if is_leap_from_stop(letter.symbol, row.step(at), typicals[letter.type_id]) { continue }
       steps[letter.type_id].get_or_insert(letter.symbol, Tally()).add(row.step(at))
     }
   }
@@ -294,10 +300,7 @@ fn vote(rows: [Row], spacings: [Spacing], spaces: [Space], typicals: [Typical]) 
       Letter { symbol, type_id, .. } = row.letters[at]
       next = row.letters[at + 1].symbol
       (step, gap) = (row.step(at) - tracking, spaces[type_id] + stretch)
-
-      // A step of two ems, as from a leader's first dot to a page number, is no full stop's width.
-      if symbol == '.' and step > 4 * typicals[type_id] { continue }
-
+      if is_leap_from_stop(symbol, step, typicals[type_id]) { continue }
       edit own = readings[type_id]
       add_votes(edit own, Reading { symbol, next, width: step, has_space: false }, 1)
       if 0 <= gap < step {

@@ -17,7 +17,7 @@
 10. An archive never replaces a list, nor a list an archive, when I name it as OUTPUT.
 
 ## Other rules
-- The list of letters is the press's format, and its coordinates are exact. Rounded ones still come back exactly, but cost from one to nine bits more for each letter, and the more places they're written with, the more they cost. In 10-point Times, rounding to a tenth of a point added 1.1 bits. Rounding to 300 dots an inch added up to 2.7 bits if listed in points, 4.4 in millimeters with three places, and 8.8 with six.
+- The list of letters is the press's format, and its coordinates are exact. Rounded ones still come back exactly, but cost several bits more for each letter: one to nine in the books that were measured. The more digits a rounding error takes in the list, the more it costs. In 10-point Times, rounding to a tenth of a point added 1.1 bits. Rounding to 300 dots an inch added up to 2.7 bits if listed in points, 4.4 in millimeters with three places, and 8.8 with six.
 - Zeros that every coordinate of a book ends in, before the point or after it, add at most 8 bytes. They come back, and `inspect` and `append` go by the list's own places. Zeros in only part of a book are paid for, as after appending a rounded list to an exact one: tenths of a point added up to 2.3 bits a letter in a book of three places, 4.3 in one of six, and 6.3 in one of nine.
 - A line `type NAME` gives the type of the letters after it, across pages, and may stand anywhere. Letters before any are in `plain`. A name is 1 to 40 ASCII letters, digits, hyphens, dots or underscores, and begins with a letter. Case matters, a name says nothing about widths, and a book may have any number of types. Any other line that begins with the word `type` is refused.
 - `decompress` writes a `type` line directly before each letter whose type differs from the previous letter's, or from `plain` for the first, and nowhere else. So a type that no letter uses isn't kept. `text --types` prints `{NAME}` directly before the same letters, and a `{` of the book's own as `{{`.
@@ -42,7 +42,7 @@
 - A leader is four or more full stops in a row, on one baseline, at exactly equal steps. The book's words, titles included, read as they do with each leader cut to its first dot. A leader doesn't make its line letterspaced. A gap between its dots prints as a space if it's wide enough for one, and for that a dot is taken to be no wider than the word space.
 - A step of more than about two ems from a full stop, as to a page number, says nothing about its width or the word space, and a type whose steps are mostly from full stops is taken to be the size of the commonest type. A line with a gap before a full stop and a plain word space isn't taken to be stretched when the widths are found.
 - A grid is three or more lines in a row, each of eight or more letters on one baseline, with every step the same. The book's verse and prose read as they do without it, with their blank lines, whatever type it's in.
-- A grid does count toward its type's widths and word space if that type has no prose, or two thirds of its prose's steps are the grid's, as in typewriter type or Chinese. Prose here is any other line of six or more letters whose steps differ. Beside other prose in the same type, Chinese keeps its widths, but a short line of it may lose a space.
+- A grid does count toward its type's widths and word space if that type has no prose, or two thirds of its prose's steps are the grid's, as in typewriter type or Chinese. Prose here is any other line of six or more letters whose steps differ. Beside English in the same type, Chinese keeps its widths, but a line of it that isn't in a grid may lose a space or gain a blank line.
 - A grid's own gaps print as spaces if they're wide enough beside the widths that the rest of the book shows, as in `s i l e n c e`. `inspect` gives a width of 0 for a letter that's only in such a grid.
 - A letter and the space after it count as a pair, so they can have a rule. A kern between a space and the next letter needs no rule, and `inspect` counts it as a hand adjustment.
 - `inspect` and `text` show inferences, which can differ from the font's own values where the book doesn't settle them. A letter that never has another after it has a width of 0. One that's mostly kerned has the kern in its width. One that's nearly always last in a word, or is kerned into the space by a quarter of it, may have the space in it, and unless the next rule takes that out, `text` runs those words together.

@@ -45,13 +45,13 @@ The first two are English prose that groff justified, kerned and hyphenated. The
 
 Sixty poems that groff set in five types take 10,169 bytes with the types named, 9,594 in one type, and 32,182 if the five aren't named. Each type costs about 100 to 200 bytes for its widths and rules, and each change of type less than a byte.
 
-A letter that's scattered at random costs a little more than the bits of its coordinates. If a book's coordinates were rounded after it was set, the rounding has to be stored too, which takes one to nine bits a letter, as NOTES.md says. Zeros that every coordinate ends in, as in `72.100000`, add at most 8 bytes. Types that the list doesn't name, lines that aren't drawn from left to right, and justifying between letters cost more too, as NOTES.md says. The whole book is held in memory: ten million letters took 20 s and 1.4 GB. `append` decompresses ARCHIVE and compresses the whole longer book, so it takes as long as those do.
+A letter that's scattered at random costs a little more than the bits of its coordinates. If a book's coordinates were rounded after it was set, the rounding has to be stored too, which took one to nine bits a letter in the cases that NOTES.md gives. Zeros that every coordinate ends in, as in `72.100000`, add at most 8 bytes. Types that the list doesn't name, lines that aren't drawn from left to right, and justifying between letters cost more too, as NOTES.md says. The whole book is held in memory: ten million letters took 25 s and up to 1.5 GB. `append` decompresses ARCHIVE and compresses the whole longer book, so it takes as long as those do.
 
 Where a letter is only ever last in its word, like the I of "I wandered", the coordinates can't settle its width. So each of a to z, A to Z and 0 to 9 is compared with its usual width, by a rule that NOTES.md gives, and one that's far too wide is taken to have the space in it. Words may still be joined or split in other scripts, in type of unusual proportions, and in a book whose types aren't named. That can also happen after a mark such as a dash, and at a rare letter in justified lines. An archive keeps the text that it was written with, so decompress an older one and compress it again to mend its words.
 
 A leader, which is four or more full stops in a row at equal steps, counts as just its first dot when the words are found. **The steps have to be exactly equal,** so dots that were rounded unevenly may still spoil the words.
 
-A grid is three or more lines in a row, each of eight or more letters, with every step the same. The book's verse and prose read as they do without it, and typewriter type and Chinese, whose letters really are equally wide, are still measured by their steps. **Another shaped poem, such as a circle, needs a type of its own,** or it may spoil the words of the others.
+A grid is three or more lines in a row, each of eight or more letters, with every step the same. The book's verse and prose read as they do without it, and typewriter type and Chinese, whose letters really are equally wide, are still measured by their steps. Verse needs a line of six or more letters to be told from those. **Another shaped poem, such as a circle, needs a type of its own,** or it may spoil the words of the others.
 
 A type is inferred from its own letters alone, so **a type with few letters may have its words joined or split.** The raised marks of notes are one, since they're nearly always last in a word.
 
@@ -106,7 +106,7 @@ This is **only tested,** along with the inferences, in one type and in several, 
 **Only tested:** that a flipped bit or a missing end is refused, and that a forged file doesn't crash `inspect`'s report. A CRC-32 misses about one in four billion files that are damaged at random, and is no defense against a forgery.
 
 ### A run that fails leaves the files alone
-**Proved:** a run writes at most one output, and none if it exits with 1 or 2. `append` writes nothing until it has checked that OUTPUT is neither ARCHIVE nor BOOK. No command writes until it has checked that OUTPUT isn't of the other kind.
+**Proved:** a run writes at most one output, and none if it exits with 1 or 2. `append` writes nothing until it has checked that OUTPUT is neither ARCHIVE nor BOOK. No command writes until its check that OUTPUT isn't of the other kind has passed.
 
 **Only tested:** that the other commands check their input too, that an input is recognized through links and redirections, and that a file's kind is told rightly. So is that after a kill, a power cut or a failing disk, an output file is whole, and is the old one or the new one.
 

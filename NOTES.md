@@ -1,16 +1,12 @@
 # Notes
 
-## Open questions about the spec
-- **Does the gap after a letter in a grid count as a space, for rule 6?** I took it that it doesn't. If it did, an I in a grid would keep the space in the width of a poem's I, and give `Iwandered`, where the poem has to read as it does without the grid.
-- **Should a letter that touches a leader's last dot be a new word,** as in `wait....and`? I took it that it is, since the words have to read as they do with the leader cut to its first dot. So `text` prints `wait.... and`.
-
 ## Rules that must always hold
 1. Every letter comes back in the type that it was listed in, at its exact coordinates, on its page, in its original drawing order, however it was scattered.
 2. A pair adjustment is stored as a rule only when that's cheaper than correcting each occurrence.
 3. A plainly set book costs little more than its text, in one type or in several named ones.
 4. A damaged file is refused. It never gives me a different book, and never crashes the program.
 5. A run that fails leaves my files as they were.
-6. The usual widths never change the width of a letter that already has a space after it, in that type, somewhere in the book.
+6. The usual widths never change the width of a letter that already has a space after it, in that type, somewhere in the book. A gap in a grid that's left out of the measuring isn't a space for this rule.
 7. A book whose letters are all `plain` gives the same archive and the same report as it did before a list could name types, except where the rules below on zeros, full stops and grids need a change.
 8. After `append`, the earlier pages come back byte for byte as they did before.
 9. Appending never changes ARCHIVE or BOOK.
@@ -39,7 +35,7 @@
 - Any of `append`'s files may be `-`, but `-` for both inputs is a wrong command line.
 - An output file that exists is replaced, unless it's an input or of the other kind. An input is refused under any name, and through a redirection such as `< book` or `>> book`. It can't be seen behind a pipe, so `cat a | pagepress append - more a` replaces `a` with the longer archive. The shell's `> book` empties the file before the program starts.
 - `compress` and `append` refuse an OUTPUT that's an ordinary file, isn't empty and doesn't begin with `PGP`, and `decompress` refuses one that does begin so. That's exit 2, even if the input would have been refused too. A link is followed, even `/dev/stdout`, but `-`, a device or a pipe is written whatever it holds. An OUTPUT that can't be read to tell its kind is left alone, with exit 3.
-- A leader is four or more full stops in a row, on one baseline, at exactly equal steps. The book's words, titles included, read as they do with each leader cut to its first dot. A leader doesn't make its line letterspaced. A gap between its dots prints as a space if it's wide enough for one, and for that a dot is taken to be no wider than the word space.
+- A leader is four or more full stops in a row, on one baseline, at exactly equal steps. The book's words, titles included, read as they do with each leader cut to its first dot. So a letter that touches a leader's last dot begins a new word, and `wait....and` prints as `wait.... and`. A leader doesn't make its line letterspaced. A gap between its dots prints as a space if it's wide enough for one, and for that a dot is taken to be no wider than the word space.
 - A step of more than about two ems from a full stop, as to a page number, says nothing about its width or the word space, and a type whose steps are mostly from full stops is taken to be the size of the commonest type. A line with a gap before a full stop and a plain word space isn't taken to be stretched when the widths are found.
 - A grid is three or more lines in a row, each of eight or more letters on one baseline, with every step the same. The book's verse and prose read as they do without it, with their blank lines, whatever type it's in.
 - A grid does count toward its type's widths and word space if that type has no prose, or two thirds of its prose's steps are the grid's, as in typewriter type or Chinese. Prose here is any other line of six or more letters whose steps differ. Beside English in the same type, Chinese keeps its widths, but a line of it that isn't in a grid may lose a space or gain a blank line.

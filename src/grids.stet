@@ -80,38 +80,6 @@ fn even_width(steps: [Int]) -> Int? {
   if 3 * steps.count(step => step == usual) >= 2 * steps.size { usual } else { none }
 }
 
-// The book's line spacing, which is found without its grids if they would override its prose's.
-pub fn line_spacing(found: [Row]) -> Distance {
-  row_roles = roles(found)
-  overall = rows.line_spacing(found)
-  of_prose = rows.line_spacing_among(found, in_passages(found, row_roles))
-  if of_prose == 0 or of_prose == overall { return overall }
-
-  // The rest of a page of Chinese may be just its titles and last lines, which are far apart.
-  of_rest = rows.line_spacing_among(found, row_roles.map(role => not role.is_in_grid()))
-  if of_rest == overall or of_rest.abs() < of_prose.abs() { of_rest } else { of_prose }
-}
-
-// Whether each row is in a passage of verse or prose, which may have short lines too. A passage
-// ends at a grid or a page's end. One line of prose beside a grid may be just a running head.
-fn in_passages(found: [Row], row_roles: [Role]) -> List<Bool> {
-  proved require row_roles.size == found.size
-  claim result.size == found.size
-
-  var starts = List<Int>(), start = 0, prose_counts = Tally(), grid_pages = Set<Size>()
-  for at, row in found {
-    if row_roles[at].is_in_grid() or row.page != found[start].page { start = at }
-    starts.push(start)
-    if row_roles[at] is :prose { prose_counts.add(start) }
-    if row_roles[at].is_in_grid() { grid_pages.add(row.page) }
-  }
-
-  List.filled_by(found.size, at => {
-    least = if grid_pages.has(found[at].page) { 2 } else { 1 }
-    not row_roles[at].is_in_grid() and prose_counts.count(starts[at]) >= least
-  })
-}
-
 // A grid that was set aside may still be of letters that are as wide as its step, as Chinese is
 // beside English. Those take that width, unless they're commoner outside the grid.
 pub fn fit_widths(edit metrics: Metrics, found: [Row], row_roles: [Role], typicals: [Typical]) {

@@ -46,7 +46,7 @@ pub fn typical_steps(book: Book) -> List<Typical> {
 }
 
 // The line spacing is zero if there's none, or if it isn't known yet.
-pub fn find(book: Book, typicals: [Typical], line_spacing: Distance = 0) -> List<Row> {
+pub fn find(book: Book, typicals: [Typical], line_spacing: Distance) -> List<Row> {
   proved require book.is_sound() and typicals.size == book.type_names.count()
 
   // The rows have every letter once, on its page and in its order.
@@ -127,25 +127,4 @@ pub fn even_step(letters: [Letter]) -> Distance? {
   }
 
   if step > 0 { step } else { none }
-}
-
-// This is negative if y is measured from the foot of the page.
-pub fn line_spacing(rows: [Row]) -> Distance {
-  line_spacing_among(rows, List.filled(rows.size, true))
-}
-
-// A drop only counts if the rows on both sides of it do.
-pub fn line_spacing_among(rows: [Row], counts: [Bool]) -> Distance {
-  proved require counts.size == rows.size
-
-  var drops = Tally()
-  for i in 1..rows.size {
-    invariant every known, _ in drops.counts { known.abs() < 1 << 51 }
-
-    if not counts[i - 1] or not counts[i] { continue }
-    drop = rows[i].baseline - rows[i - 1].baseline
-    if rows[i].page == rows[i - 1].page and drop != 0 { drops.add(drop) }
-  }
-
-  drops.commonest() else 0
 }

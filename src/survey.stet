@@ -6,6 +6,7 @@ import ./book { Book, Letter }
 import ./grids { Role }
 import ./layout { Metrics }
 import ./leaders
+import ./line_spacing { LineSpacing }
 import ./numbers { Length }
 import ./proportions
 import ./rows { Distance, Row, Typical }
@@ -18,7 +19,7 @@ pub data Survey {
   measured: Metrics,  // As the ordinary words' coordinates give them.
   narrowed: Metrics,  // Those, with the usual widths applied.
   metrics: Metrics,   // Those, with the widths that only grids show, and the line spacing.
-  spacing_with_grids: Distance,
+  spacing: LineSpacing,
 }
 
 pub spec fn Survey.is_sound(self) -> Bool {
@@ -43,18 +44,17 @@ pub fn Survey.of(book: Book) -> Survey {
 
   sample = ordinary_words(book)
   typicals = rows.typical_steps(sample)
-  unparted = rows.find(book, typicals)
-  (line_spacing, spacing_with_grids) = (grids.line_spacing(unparted), rows.line_spacing(unparted))
-  found = rows.find(book, typicals, line_spacing)
+  spacing = LineSpacing.of(book, typicals)
+  found = rows.find(book, typicals, spacing.of_book)
   roles = grids.roles(found)
 
-  sampled = rows.find(sample, typicals, line_spacing)
+  sampled = rows.find(sample, typicals, spacing.of_book)
   var measured = widths.infer(sampled, typicals)
   add_unmeasured(edit measured, found)
   narrowed = proportions.narrow(measured, sampled, typicals)
-  var metrics = Metrics { ..narrowed, line_spacing }
+  var metrics = Metrics { ..narrowed, line_spacing: spacing.of_book }
   grids.fit_widths(edit metrics, found, roles, typicals)
-  Survey { rows: found, roles, typicals, measured, narrowed, metrics, spacing_with_grids }
+  Survey { rows: found, roles, typicals, measured, narrowed, metrics, spacing }
 }
 
 // Returns the book without the grids that are set aside, and with each leader cut to its first dot.
@@ -63,7 +63,7 @@ fn ordinary_words(book: Book) -> Book {
   claim result.is_sound() and result.type_names == book.type_names
 
   // The types' sizes aren't known yet, so these rows end wherever a letter is raised or lowered.
-  level = rows.find(book, List.filled(book.type_names.count(), Typical(0)))
+  level = rows.find(book, List.filled(book.type_names.count(), Typical(0)), line_spacing: 0)
   roles = grids.roles(level)
   var pages = List.filled(book.pages.size, List<Letter>())
   for at, row in level {
@@ -93,7 +93,7 @@ pub fn Survey.spacing_above(self, at: Size) -> Length {
   proved require @is_sound() and at < @rows.size
 
   is_by_grid = @roles[at].is_in_grid() or at > 0 and @roles[at - 1].is_in_grid()
-  if is_by_grid { @spacing_with_grids } else { @metrics.line_spacing }
+  if is_by_grid { @spacing.with_grids } else { @spacing.of_book }
 }
 
 // What a row adds between all of its letters, and whether each of its steps has a space too.

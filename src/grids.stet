@@ -3,13 +3,11 @@
 //
 // A poem may be set like that whatever its letters' widths. But so is most of a book in Chinese,
 // and there the step is the width. What tells them apart is the prose in the same type.
-import ./book { Symbol }
-import ./layout { Metrics }
+import ./book
 import ./leaders
-import ./rows { Distance, Row, Typical }
-import ./tally { Tally, median }
+import ./rows { Distance, Row }
+import ./tally { median }
 import ./types { TypeId }
-import ./widths { fits, has_widths, is_word_gap }
 
 const least_lines = 3
 const least_letters = 8
@@ -78,67 +76,6 @@ fn mark_grids(edit marks: [Role], found: [Row]) {
 fn even_width(steps: [Int]) -> Int? {
   usual = try median(copy steps)
   if 3 * steps.count(step => step == usual) >= 2 * steps.size { usual } else { none }
-}
-
-// A grid that was set aside may still be of letters that are as wide as its step, as Chinese is
-// beside English. Those take that width, unless they're commoner outside the grid.
-pub fn fit_widths(edit metrics: Metrics, found: [Row], row_roles: [Role], typicals: [Typical]) {
-  proved require row_roles.size == found.size and fits(metrics, typicals)
-  proved require every row in found { has_widths(row, metrics) }
-  claim fits(metrics, typicals) and every row in found { has_widths(row, metrics) }
-  claim metrics.line_spacing == old metrics.line_spacing
-
-  for (type_id, symbol), own in width_votes(metrics, found, row_roles, typicals) {
-    if own.commonest() is some(width) { metrics.types[type_id].widths[symbol] = width }
-  }
-}
-
-type Votes = Map<(TypeId, Symbol), Tally>
-
-spec fn are_modest(votes: Votes, type_count: Int) -> Bool {
-  every key, own in votes {
-    key.0 < type_count and every width, _ in own.counts { width.abs() < 1 << 53 }
-  }
-}
-
-fn width_votes(metrics: Metrics, found: [Row], row_roles: [Role], typicals: [Typical]) -> Votes {
-  proved require row_roles.size == found.size and fits(metrics, typicals)
-  proved require every row in found { has_widths(row, metrics) }
-  claim are_modest(result, typicals.size)
-
-  var votes: Votes = Map()
-  for at, row in found {
-    if row_roles[at] is not :set_aside { continue }
-    step = rows.even_step(row.letters) else continue
-    if is_spaced_out(row, step, metrics, typicals) { continue }
-    for letter in row.letters {
-      votes.get_or_insert((letter.type_id, letter.symbol), Tally()).add(step)
-    }
-  }
-
-  if votes.is_empty() { return votes }
-  for at, row in found {
-    if row_roles[at] is :set_aside { continue }
-    for letter in row.letters[..row.letters.size - 1] {
-      if edit votes.get((letter.type_id, letter.symbol)) is some(own) {
-        own.add(metrics.width(letter.type_id, letter.symbol))
-      }
-    }
-  }
-
-  votes
-}
-
-// Whether most of a grid's line is letters that are known to be narrower than its step.
-fn is_spaced_out(row: Row, step: Distance, metrics: Metrics, typicals: [Typical]) -> Bool {
-  proved require fits(metrics, typicals) and has_widths(row, metrics)
-
-  narrow_count = row.letters.count(letter => {
-    width = metrics.width(letter.type_id, letter.symbol)
-    width > 0 and is_word_gap(step - width, typicals[letter.type_id])
-  })
-
-  2 * narrow_count > row.letters.size
 }
 
 // Each line is this many letters, at this step.

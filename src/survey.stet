@@ -3,6 +3,7 @@
 // Only ordinary words are measured. A leader or a grid has so many like steps that it would outvote
 // them.
 import ./book { Book, Letter }
+import ./grid_widths
 import ./grids { Role }
 import ./layout { Metrics }
 import ./leaders
@@ -53,7 +54,7 @@ pub fn Survey.of(book: Book) -> Survey {
   add_unmeasured(edit measured, found)
   narrowed = proportions.narrow(measured, sampled, typicals)
   var metrics = Metrics { ..narrowed, line_spacing: spacing.of_book }
-  grids.fit_widths(edit metrics, found, roles, typicals)
+  grid_widths.fit(edit metrics, found, roles, typicals)
   Survey { rows: found, roles, typicals, measured, narrowed, metrics, spacing }
 }
 

@@ -42,7 +42,7 @@ fn count_widths(
 
   var tallies: WidthTallies = Map()
   for at, row in found {
-    if roles[at] is not :set_aside { continue }
+    if roles[at] is not :left_out_grid { continue }
     step = rows.even_step(row.letters) else continue
     if is_spaced_out(row, step, metrics, typicals) { continue }
     for letter in row.letters {
@@ -52,7 +52,7 @@ fn count_widths(
 
   if tallies.is_empty() { return tallies }
   for at, row in found {
-    if roles[at] is :set_aside { continue }
+    if roles[at] is :left_out_grid { continue }
     for letter in row.letters[..row.letters.size - 1] {
       if edit tallies.get((letter.type_id, letter.symbol)) is some(own) {
         own.add(metrics.width(letter.type_id, letter.symbol))

@@ -15,25 +15,27 @@ const least_letters = 8
 // A shorter line, such as a page number or a Chinese title, says too little about its type.
 const least_prose_letters = 6
 
+// What a row is to the measuring of a book.
 pub type Role =
-  | prose      // an unevenly stepped line of verse or prose
-  | minor      // any other line that isn't in a grid
-  | measured   // a grid's line, whose letters may really be as wide as its step
-  | set_aside  // a grid's line, whose step isn't that of its type's prose
+  | prose         // an unevenly stepped line of verse or prose, in a book that has a grid
+  | other         // any other line that isn't in a grid
+  | counted_grid  // a grid's line that's measured, since its letters may be as wide as its step
+  // a grid's line that isn't measured, since its type's prose doesn't have its step
+  | left_out_grid
 
-pub fn Role.is_in_grid(self) -> Bool { self is :measured | :set_aside }
+pub fn Role.is_in_grid(self) -> Bool { self is :counted_grid | :left_out_grid }
 
-// Returns each row's role. It doesn't look for prose in a book that has no grid.
+// Returns each row's role.
 pub fn roles(found: [Row]) -> List<Role> {
   claim result.size == found.size
 
-  var marks = List.filled(found.size, Role.minor)
-  mark_grids(edit marks, found)
-  if not marks.has(:measured) { return marks }
+  var marks = List.filled(found.size, Role.other)
+  steps = grid_steps(found)
+  if steps.all(step => step is none) { return marks }
 
   var prose_steps = Map<TypeId, List<Int>>()
   for at, row in found {
-    if marks[at].is_in_grid() { continue }
+    if steps[at] is not none { continue }
     letters = leaders.cut(row.letters)
     if letters.size < least_prose_letters or rows.even_step(letters) is not none { continue }
     marks[at] = :prose
@@ -43,32 +45,33 @@ pub fn roles(found: [Row]) -> List<Role> {
   }
 
   var prose_widths = Map<TypeId, Int?>()
-  for type_id, steps in prose_steps { prose_widths[type_id] = even_width(steps) }
+  for type_id, own in prose_steps { prose_widths[type_id] = even_width(own) }
   for at, row in found {
-    if marks[at] is not :measured { continue }
-    step = rows.even_step(row.letters) else continue
-    if row.letters.any(
-      letter => prose_widths.get(letter.type_id) is some(width) and width != step
-    ) {
-      marks[at] = :set_aside
-    }
+    step = steps[at] else continue
+    differs_from_prose =
+      row.letters.any(letter => prose_widths.get(letter.type_id) is some(width) and width != step)
+    marks[at] = if differs_from_prose { :left_out_grid } else { :counted_grid }
   }
 
   marks
 }
 
-fn mark_grids(edit marks: [Role], found: [Row]) {
-  proved require marks.size == found.size
+// Returns, for each row, the step of the grid that it's in, if it's in one.
+fn grid_steps(found: [Row]) -> List<Distance?> {
+  claim result.size == found.size
 
+  var steps: List<Distance?> = List.filled(found.size, none)
   var step: Distance? = none, alike = 0
   for at, row in found {
     own = if row.letters.size >= least_letters { rows.even_step(row.letters) } else { none }
     alike = if own == step { alike + 1 } else { 1 }
     step = own
     if step is not none and alike >= least_lines {
-      for edit mark in marks[at + 1 - least_lines..at + 1] { mark = :measured }
+      for edit known in steps[at + 1 - least_lines..at + 1] { known = step }
     }
   }
+
+  steps
 }
 
 // Returns the width of a type's letters, if they're equally wide. Three quarters of a typewriter's

@@ -58,7 +58,7 @@ pub fn Survey.of(book: Book) -> Survey {
   Survey { rows: found, roles, typicals, measured, narrowed, metrics, spacing }
 }
 
-// Returns the book without the grids that are set aside, and with each leader cut to its first dot.
+// Returns the book without the grids that are left out, and with each leader cut to its first dot.
 fn ordinary_words(book: Book) -> Book {
   proved require book.is_sound()
   claim result.is_sound() and result.type_names == book.type_names
@@ -68,7 +68,7 @@ fn ordinary_words(book: Book) -> Book {
   roles = grids.roles(level)
   var pages = List.filled(book.pages.size, List<Letter>())
   for at, row in level {
-    if roles[at] is not :set_aside { pages[row.page].append(leaders.cut(row.letters)) }
+    if roles[at] is not :left_out_grid { pages[row.page].append(leaders.cut(row.letters)) }
   }
 
   Book { places: book.places, pages, type_names: book.type_names }
@@ -104,7 +104,7 @@ pub fn Survey.gaps_in(self, at: Size) -> Gaps {
   proved require @is_sound() and at < @rows.size
   claim result.are_spaces.size == @rows[at].letters.size - 1
 
-  if @roles[at] is :set_aside { return find_gaps(@rows[at], @metrics, @metrics, @typicals) }
+  if @roles[at] is :left_out_grid { return find_gaps(@rows[at], @metrics, @metrics, @typicals) }
   find_gaps(@rows[at], @measured, @narrowed, @typicals)
 }
 

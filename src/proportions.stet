@@ -53,12 +53,13 @@ fn Ratio.has_space_in_it(self, scale: Ratio, space: Length) -> Bool {
   3 * excess >= 2 * i128(space) * scale.usual
 }
 
-// Returns the metrics that were found, with a space taken off each width that has one in it.
+// Returns the metrics that were found, with a space taken off each width that has one in it. The
+// rows are the sample that they were measured by, without a leader's later dots or most grids.
 pub fn narrow(found: Metrics, rows: [Row], typicals: [Typical]) -> Metrics {
   proved require fits(found, typicals) and every row in rows { has_widths(row, found) }
   claim fits(result, typicals) and result.has_all_of(found)
 
-  // A letter that has a space after it anywhere in its type keeps its width.
+  // A letter that has a space after it in any of these rows keeps its width in that type.
   claim every row in rows {
     every at, extra in slack(row, found, typicals).extras {
       Letter { symbol, type_id, .. } = row.letters[at]

@@ -2,6 +2,17 @@
 //
 // Only ordinary words are measured. A leader or a grid has so many like steps that it would outvote
 // them.
+//
+// Where a row ends depends on the types' sizes and the line spacing, and it takes rows to find
+// those. So `rows.find` runs four times, on what's known by then:
+//
+//   In                 Of          Knowing               To
+//   ordinary_words     the book    nothing               leave out grids and leaders
+//   LineSpacing.of     the book    the sizes             measure the drops between lines
+//   Survey.of          the book    sizes and spacing     find the lines that are stored
+//   WordMetrics.of     its words   sizes and spacing     measure widths and spaces
+//
+// Each of the three that has the whole book finds the grids among its own rows.
 import ./book { Book, Letter }
 import ./grid_widths
 import ./grids { Role }
@@ -17,20 +28,16 @@ pub data Survey {
   rows: List<Row>,
   roles: List<Role>,  // For each row.
   typicals: List<Typical>,
-  measured: Metrics,  // As the ordinary words' coordinates give them.
-  narrowed: Metrics,  // Those, with the usual widths applied.
-  metrics: Metrics,   // Those, with the widths that only grids show, and the line spacing.
   spacing: LineSpacing,
+  words: WordMetrics,
+  metrics: Metrics,  // What's stored: the words' metrics, with the widths that only grids show.
 }
 
 pub spec fn Survey.is_sound(self) -> Bool {
   @roles.size == @rows.size
-    and fits(@measured, @typicals)
-    and fits(@narrowed, @typicals)
+    and @words.cover(@rows, @typicals)
     and fits(@metrics, @typicals)
-    and every row in @rows {
-      has_widths(row, @measured) and has_widths(row, @narrowed) and has_widths(row, @metrics)
-    }
+    and every row in @rows { has_widths(row, @metrics) }
 }
 
 pub fn Survey.of(book: Book) -> Survey {
@@ -48,14 +55,11 @@ pub fn Survey.of(book: Book) -> Survey {
   spacing = LineSpacing.of(book, typicals)
   found = rows.find(book, typicals, spacing.of_book)
   roles = grids.roles(found)
+  words = WordMetrics.of(sample, found, typicals, spacing.of_book)
 
-  sampled = rows.find(sample, typicals, spacing.of_book)
-  var measured = widths.infer(sampled, typicals)
-  add_unmeasured(edit measured, found)
-  narrowed = proportions.narrow(measured, sampled, typicals)
-  var metrics = Metrics { ..narrowed, line_spacing: spacing.of_book }
+  var metrics = Metrics { ..words.for_spaces, line_spacing: spacing.of_book }
   grid_widths.fit(edit metrics, found, roles, typicals)
-  Survey { rows: found, roles, typicals, measured, narrowed, metrics, spacing }
+  Survey { rows: found, roles, typicals, spacing, words, metrics }
 }
 
 // Returns the book without the grids that are left out, and with each leader cut to its first dot.
@@ -72,6 +76,41 @@ fn ordinary_words(book: Book) -> Book {
   }
 
   Book { places: book.places, pages, type_names: book.type_names }
+}
+
+// What the ordinary words alone show. A row that's read by these reads as it would without grids.
+pub data WordMetrics {
+  // As the coordinates give them. A narrowed letter's gap could hide that a short line is
+  // letterspaced, and split all its words.
+  for_tracking: Metrics,
+
+  // The same, with each letter that's far wider than usual narrowed by a space.
+  for_spaces: Metrics,
+}
+
+pub spec fn WordMetrics.cover(self, found: [Row], typicals: [Typical]) -> Bool {
+  fits(@for_tracking, typicals) and fits(@for_spaces, typicals) and every row in found {
+    has_widths(row, @for_tracking) and has_widths(row, @for_spaces)
+  }
+}
+
+// Measures the sample of ordinary words. A letter that's only in the book's other rows has no
+// width.
+fn WordMetrics.of(
+  sample: Book,
+  book_rows: [Row],
+  typicals: [Typical],
+  line_spacing: Distance,
+) -> WordMetrics {
+  proved require sample.is_sound() and typicals.size == sample.type_names.count()
+  proved require every row in book_rows { has_types(row, typicals.size) }
+  claim result.cover(book_rows, typicals)
+
+  sample_rows = rows.find(sample, typicals, line_spacing)
+  var for_tracking = widths.infer(sample_rows, typicals)
+  add_unmeasured(edit for_tracking, book_rows)
+  for_spaces = proportions.narrow(for_tracking, sample_rows, typicals)
+  WordMetrics { for_tracking, for_spaces }
 }
 
 // Gives a width of zero to each of the rows' symbols that has none.
@@ -104,29 +143,39 @@ pub fn Survey.gaps_in(self, at: Size) -> Gaps {
   proved require @is_sound() and at < @rows.size
   claim result.are_spaces.size == @rows[at].letters.size - 1
 
-  if @roles[at] is :left_out_grid { return find_gaps(@rows[at], @metrics, @metrics, @typicals) }
-  find_gaps(@rows[at], @measured, @narrowed, @typicals)
+  row = @rows[at]
+  if @roles[at] is :left_out_grid {
+    // It wasn't among the words, so only the stored metrics may have its letters' widths.
+    tracking = find_tracking(row, @metrics, @typicals)
+    return Gaps { tracking, are_spaces: find_spaces(row, tracking, @metrics, @typicals) }
+  }
+
+  tracking = find_tracking(row, @words.for_tracking, @typicals)
+  Gaps { tracking, are_spaces: find_spaces(row, tracking, @words.for_spaces, @typicals) }
+}
+
+// A leader doesn't make its line letterspaced.
+fn find_tracking(row: Row, metrics: Metrics, typicals: [Typical]) -> Tracking {
+  proved require fits(metrics, typicals) and has_widths(row, metrics)
+
+  kept = leaders.cut(row.letters)
+  widths.slack(Row { ..row, letters: kept }, metrics, typicals).tracking
 }
 
 // The words are those that the row would have with each leader cut to its first dot.
-fn find_gaps(row: Row, measured: Metrics, narrowed: Metrics, typicals: [Typical]) -> Gaps {
-  proved require fits(measured, typicals) and has_widths(row, measured)
-  proved require fits(narrowed, typicals) and has_widths(row, narrowed)
-  claim result.are_spaces.size == row.letters.size - 1
-
-  // A narrowed letter's gap could hide that a short line is letterspaced, and split all its words.
-  kept = leaders.cut(row.letters)
-  tracking = widths.slack(Row { ..row, letters: kept }, measured, typicals).tracking
+fn find_spaces(row: Row, tracking: Tracking, metrics: Metrics, typicals: [Typical]) -> List<Bool> {
+  proved require fits(metrics, typicals) and has_widths(row, metrics)
+  claim result.size == row.letters.size - 1
 
   var are_spaces = List<Bool>(), last_kept = 0
   for at in 1..row.letters.size {
     is_dot = leaders.is_later_dot(row.letters, at)
     from = row.letters[if is_dot { at - 1 } else { last_kept }]
-    (own, typical) = (narrowed.types[from.type_id], typicals[from.type_id])
+    (own, typical) = (metrics.types[from.type_id], typicals[from.type_id])
     width = if is_dot { leaders.dot_width(own, typical) } else { own.width(from.symbol) }
     are_spaces.push(is_word_gap(row.letters[at].x - from.x - width - tracking, typical))
     if not is_dot { last_kept = at }
   }
 
-  Gaps { tracking, are_spaces }
+  are_spaces
 }

@@ -3,12 +3,14 @@
 // A grid that was left out of the measuring may still be of letters that are as wide as its step,
 // as Chinese is beside English. Those take that width, unless they're commoner outside the grid.
 import ./book { Symbol }
+import ./bounds { fits, has_widths, modest_limit }
 import ./grids { Role }
 import ./layout { Metrics }
-import ./rows { Distance, Row, Typical }
+import ./numbers { Distance }
+import ./rows { Row, Typical }
 import ./tally { Tally }
 import ./types { TypeId }
-import ./widths { fits, has_widths, is_word_gap }
+import ./widths { is_word_gap }
 
 pub fn fit(edit metrics: Metrics, found: [Row], roles: [Role], typicals: [Typical]) {
   proved require roles.size == found.size and fits(metrics, typicals)
@@ -26,7 +28,7 @@ type WidthTallies = Map<(TypeId, Symbol), Tally>
 
 spec fn are_modest(tallies: WidthTallies, type_count: Int) -> Bool {
   every key, own in tallies {
-    key.0 < type_count and every width, _ in own.counts { width.abs() < 1 << 53 }
+    key.0 < type_count and every width, _ in own.counts { width.abs() < modest_limit }
   }
 }
 

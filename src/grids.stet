@@ -5,7 +5,8 @@
 // and there the step is the width. What tells them apart is the prose in the same type.
 import ./book
 import ./leaders
-import ./rows { Distance, Row }
+import ./numbers { Distance }
+import ./rows { Row }
 import ./tally { median }
 import ./types { TypeId }
 

@@ -3,12 +3,12 @@
 // The inferences here are guesses. A wrong one costs bytes and never exactness, because whatever
 // it leaves unexplained becomes an adjustment.
 import ./book { Book }
+import ./bounds { has_widths, is_modest }
 import ./justify
 import ./layout { Glyph, Layout, Line, Metrics, Opening, can_be_stored, letters_on }
+import ./numbers { Length, length_limit }
 import ./rows { Row }
 import ./survey { Gaps, Survey }
-import ./widths
-import ./numbers
 
 pub fn layout_of(book: Book) -> Layout {
   proved require book.is_sound()
@@ -57,7 +57,7 @@ pub fn layout_of(book: Book) -> Layout {
 }
 
 // A drop of a quarter more than usual sets a stanza apart.
-fn opening(earlier: [Line], row: Row, line_spacing: numbers.Length) -> Opening {
+fn opening(earlier: [Line], row: Row, line_spacing: Length) -> Opening {
   above = earlier.last() else return :page
   if above.page != row.page { return :page }
   drop = (row.baseline - above.baseline) * line_spacing.sign()
@@ -65,8 +65,7 @@ fn opening(earlier: [Line], row: Row, line_spacing: numbers.Length) -> Opening {
 }
 
 fn describe(row: Row, opens: Opening, gaps: Gaps, metrics: Metrics) -> Line {
-  proved require widths.has_widths(row, metrics)
-    and every own in metrics.types { widths.is_modest(own) }
+  proved require has_widths(row, metrics) and every own in metrics.types { is_modest(own) }
   proved require gaps.are_spaces.size == row.letters.size - 1
   claim result.is_as_measured(metrics)
     and result.page == row.page
@@ -115,7 +114,7 @@ spec fn describes(glyph: Glyph, row: Row, at: Int, tracking: Int, metrics: Metri
     + if glyph.has_space_after { metrics.space_of(letter.type_id) } else { 0 }
   glyph.symbol == letter.symbol
     and glyph.type_id == letter.type_id
-    and glyph.adjustment.abs() < 1 << 55
+    and glyph.adjustment.abs() < length_limit / 2
     and row.baseline + glyph.lift == letter.y
     and if row.letters.get(at + 1) is some(next) {
       letter.x + metrics.width_of(letter.type_id, letter.symbol) + beyond_width + tracking == next.x

@@ -3,7 +3,7 @@ part proofs/layout
 
 import ./book { Book, Coordinate, Letter, Places, Symbol }
 import ./coder { Damaged }
-import ./numbers { Length, length_limit }
+import ./numbers { Length, distance_limit, length_limit }
 import ./sharing { Grain, Sharing, Spread }
 import ./types { Names, TypeId }
 

@@ -2,7 +2,8 @@
 // negative if y is measured from the foot of the page, and zero if the book has none.
 import ./book { Book }
 import ./grids { Role }
-import ./rows { Distance, Row, Typical }
+import ./numbers { Distance }
+import ./rows { Row, Typical }
 import ./tally { Tally }
 
 pub data LineSpacing {

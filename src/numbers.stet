@@ -10,6 +10,10 @@ pub type Number = Int where -(1 << max_width) < it < 1 << max_width
 pub type Length = Int where -length_limit < it < length_limit
 pub const length_limit = 1 << 56
 
+// How far one coordinate can be from another.
+pub type Distance = Int where -distance_limit < it < distance_limit
+pub const distance_limit = 1 << 51
+
 // Once a flag has been seen this often, it starts to forget the oldest ones.
 const flag_memory = 1000
 

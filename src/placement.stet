@@ -2,7 +2,7 @@
 // letters are from its baseline, and how they're adjusted where it changes type.
 import ./coder { Coder, Damaged }
 import ./layout { Align, Justified, Line, Metrics, Opening, can_be_stored, read_alike }
-import ./numbers { Flag, Length, Recent, code_choice }
+import ./numbers { Flag, Length, Recent, code_choice, distance_limit }
 import ./sharing { Grain, Sharing }
 
 // Without `has_grains`, every justified line has a grain of one unit.
@@ -20,7 +20,7 @@ pub fn code_lines<C: Coder>(edit coder: C, edit lines: [Line], metrics: Metrics,
     }
 
     invariant if coder.is_writing() and can_be_stored(old lines, metrics) {
-      baselines.latest.abs() < 1 << 51
+      baselines.latest.abs() < distance_limit
     }
 
     ends_stanza = number + 1 == lines.size or lines[number + 1].opens is :stanza

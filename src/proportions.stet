@@ -3,10 +3,11 @@
 // Every step from such a letter has a space in it, so the coordinates can't settle its width. What
 // gives it away is that it's far wider, beside the other letters of its type, than it usually is.
 import ./book { Letter, Symbol }
+import ./bounds { fits, has_widths, is_modest }
 import ./layout { Metrics, TypeMetrics }
 import ./numbers { Length }
 import ./rows { Row, Typical }
-import ./widths { fits, has_widths, is_modest, is_word_gap, slack }
+import ./widths { is_word_gap, slack }
 
 type Thousandths = Int where 0 < it < 1000
 

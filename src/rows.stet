@@ -1,9 +1,7 @@
 // Finds the lines in a book's drawing order, and the spacing between them.
 import ./book { Book, Coordinate, Letter }
+import ./numbers { Distance, distance_limit }
 import ./tally { Tally, median }
-
-// How far one coordinate can be from another.
-pub type Distance = Int where -(1 << 51) < it < 1 << 51
 
 pub type Typical = Distance where it >= 0
 
@@ -20,7 +18,7 @@ pub fn typical_steps(book: Book) -> List<Typical> {
   var stop_counts = Tally()  // By type.
   for page in book.pages {
     invariant every own in steps {
-      every known in own { 0 < known < 1 << 51 }
+      every known in own { 0 < known < distance_limit }
     }
 
     for i in 1..page.size {

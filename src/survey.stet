@@ -14,15 +14,16 @@
 //
 // Each of the three that has the whole book finds the grids among its own rows.
 import ./book { Book, Letter }
+import ./bounds { Tracking, fits, has_types, has_widths, is_modest }
 import ./grid_widths
 import ./grids { Role }
 import ./layout { Metrics }
 import ./leaders
 import ./line_spacing { LineSpacing }
-import ./numbers { Length }
+import ./numbers { Distance, Length, distance_limit }
 import ./proportions
-import ./rows { Distance, Row, Typical }
-import ./widths { Tracking, fits, has_types, has_widths, is_modest, is_word_gap }
+import ./rows { Row, Typical }
+import ./widths { is_word_gap }
 
 pub data Survey {
   rows: List<Row>,
@@ -43,7 +44,7 @@ pub spec fn Survey.is_sound(self) -> Bool {
 pub fn Survey.of(book: Book) -> Survey {
   proved require book.is_sound()
   claim result.is_sound() and result.typicals.size == book.type_names.count()
-  claim result.metrics.line_spacing.abs() < 1 << 51
+  claim result.metrics.line_spacing.abs() < distance_limit
   claim every page, letters in book.pages { rows.letters_on(page, result.rows) == letters }
   claim every row in result.rows {
     row.page < book.pages.size

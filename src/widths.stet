@@ -4,8 +4,11 @@
 // any adjustment for the pair, plus a space if a word ends there. So a step counts toward the type
 // of its first letter.
 import ./book { Letter, Symbol }
+import ./bounds {
+  Extra, Modest, Space, Tracking, extra_limit, fits, has_types, has_widths, is_modest, modest_limit,
+}
 import ./layout { Metrics, TypeMetrics }
-import ./numbers { Length }
+import ./numbers { Length, distance_limit }
 import ./rows { Row, Typical }
 import ./tally { Tally, median }
 import ./types { TypeId }
@@ -38,33 +41,8 @@ pub fn infer(rows: [Row], typicals: [Typical]) -> Metrics {
   vote(rows, spacings, metrics.types.map(own => Space(own.space)), typicals)
 }
 
-// No width is more than a few times the largest distance, so a sum of several is still a Length.
-pub spec fn is_modest(own: TypeMetrics) -> Bool {
-  0 <= own.space < 1 << 53 and every _, width in own.widths { width.abs() < 1 << 53 }
-}
-
-// Whether the metrics are modest ones for just these types.
-pub spec fn fits(metrics: Metrics, typicals: [Typical]) -> Bool {
-  metrics.types.size == typicals.size and every own in metrics.types { is_modest(own) }
-}
-
-pub spec fn has_types(row: Row, type_count: Int) -> Bool {
-  every letter in row.letters { letter.type_id < type_count }
-}
-
-pub spec fn has_widths(row: Row, metrics: Metrics) -> Bool {
-  every letter in row.letters { metrics.has(letter.type_id, letter.symbol) }
-}
-
-type Space = Modest where it >= 0
-type Modest = Int where -(1 << 53) < it < 1 << 53
-
-pub type Tracking = Int where -(1 << 52) < it < 1 << 52
-
-type Stretch = Int where -(1 << 54) < it < 1 << 54
-
 // What a row adds to each of its steps, and to each of its gaps.
-data Spacing { tracking: Tracking, stretch: Stretch }
+data Spacing { tracking: Tracking, stretch: Extra }
 
 // What a row's steps have beyond their letters' widths: a part that they share, and the rest of
 // each.
@@ -74,7 +52,7 @@ pub data Slack { tracking: Tracking, extras: List<Int> }
 // that's just a space, they're words of one letter.
 pub fn slack(row: Row, metrics: Metrics, typicals: [Typical]) -> Slack {
   proved require fits(metrics, typicals) and has_widths(row, metrics)
-  claim every extra in result.extras { extra.abs() < 1 << 54 }
+  claim every extra in result.extras { extra.abs() < extra_limit }
   claim result.extras.size == row.letters.size - 1
   claim every at, extra in result.extras {
     row.letters[at].x
@@ -87,7 +65,7 @@ pub fn slack(row: Row, metrics: Metrics, typicals: [Typical]) -> Slack {
   var extras = List<Int>()
   for at in 0..row.letters.size - 1 {
     // Each is a distance less a width.
-    invariant every extra in extras { extra.abs() < (1 << 51) + (1 << 53) }
+    invariant every extra in extras { extra.abs() < distance_limit + modest_limit }
 
     extras.push(row.step(at) - metrics.width(row.letters[at].type_id, row.letters[at].symbol))
   }
@@ -102,16 +80,11 @@ pub fn slack(row: Row, metrics: Metrics, typicals: [Typical]) -> Slack {
 }
 
 // The room between two words, and the type before it.
-data Gap {
-  type_id: TypeId,
-  width: Int where 0 < it < 1 << 54,
-  changes_type: Bool,
-  is_before_stop: Bool,
-}
+data Gap { type_id: TypeId, width: Extra where it > 0, changes_type: Bool, is_before_stop: Bool }
 
 fn Slack.word_gaps(self, row: Row, typicals: [Typical]) -> List<Gap> {
   proved require has_types(row, typicals.size) and @extras.size < row.letters.size
-  proved require every extra in @extras { extra.abs() < 1 << 54 }
+  proved require every extra in @extras { extra.abs() < extra_limit }
   claim every gap in result { gap.type_id < typicals.size }
 
   var gaps = List<Gap>()
@@ -185,7 +158,7 @@ fn guess_space(steps: Map<Symbol, Tally>, typical: Typical) -> Space {
 // How wide a type's gaps are without any stretch. One at a change may have the next type's space.
 data NaturalGaps { within: Tally = Tally(), at_changes: Tally = Tally() }
 
-fn NaturalGaps.add(edit self, gap: Gap, stretch: Stretch) {
+fn NaturalGaps.add(edit self, gap: Gap, stretch: Extra) {
   edit tally = if gap.changes_type { @at_changes } else { @within }
   tally.add(gap.width - stretch)
 }
@@ -240,12 +213,12 @@ fn add_gaps_beside_others(
   }
 }
 
-fn usual_stretch(gaps: [Gap], metrics: Metrics) -> Stretch? {
+fn usual_stretch(gaps: [Gap], metrics: Metrics) -> Extra? {
   proved require every gap in gaps {
     gap.type_id < metrics.types.size and is_modest(metrics.types[gap.type_id])
   }
 
-  Stretch(try median(gaps.map(gap => gap.width - metrics.types[gap.type_id].space)))
+  Extra(try median(gaps.map(gap => gap.width - metrics.types[gap.type_id].space)))
 }
 
 fn adopt_spaces(edit metrics: Metrics, spaces: [NaturalGaps], typicals: [Typical]) {

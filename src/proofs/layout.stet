@@ -152,6 +152,6 @@ pub spec fn Line.is_as_measured(self, metrics: Metrics) -> Bool {
 
 // Whether the differences between the lines' baselines are Lengths, as their widths are.
 pub spec fn can_be_stored(lines: [Line], metrics: Metrics) -> Bool {
-  metrics.line_spacing.abs() < 1 << 51
+  metrics.line_spacing.abs() < distance_limit
     and every line in lines { line.can_be_set(metrics) and is_coordinate(line.baseline) }
 }

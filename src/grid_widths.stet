@@ -8,9 +8,9 @@ import ./grids { Role }
 import ./layout { Metrics }
 import ./numbers { Distance }
 import ./rows { Row, Typical }
+import ./slack { is_word_gap }
 import ./tally { Tally }
 import ./types { TypeId }
-import ./widths { is_word_gap }
 
 pub fn fit(edit metrics: Metrics, found: [Row], roles: [Role], typicals: [Typical]) {
   proved require roles.size == found.size and fits(metrics, typicals)

@@ -1,10 +1,10 @@
 // Finds leaders, such as the rows of dots on a contents page. One is four or more full stops in a
 // row, at equal steps. Those steps say nothing about the widths and spaces of a type.
-import ./book { Book, Letter }
+import ./book { Letter }
 import ./layout { TypeMetrics }
 import ./numbers { Length }
 import ./rows { Typical }
-import ./widths
+import ./slack { is_word_gap }
 
 const least_dots = 4
 
@@ -45,7 +45,7 @@ pub fn dot_width(own: TypeMetrics, typical: Typical) -> Length {
   proved require own.widths.has('.')
 
   found = own.width('.')
-  if widths.is_word_gap(found, typical) { min(found, own.space) } else { own.space }
+  if is_word_gap(found, typical) { min(found, own.space) } else { own.space }
 }
 
 fn cut_from(xs: [Int]) -> List<Int> {

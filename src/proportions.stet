@@ -7,7 +7,7 @@ import ./bounds { fits, has_widths, is_modest }
 import ./layout { Metrics, TypeMetrics }
 import ./numbers { Length }
 import ./rows { Row, Typical }
-import ./widths { is_word_gap, slack }
+import ./slack { Slack, is_word_gap }
 
 type Thousandths = Int where 0 < it < 1000
 
@@ -62,7 +62,7 @@ pub fn narrow(found: Metrics, rows: [Row], typicals: [Typical]) -> Metrics {
 
   // A letter that has a space after it in any of these rows keeps its width in that type.
   claim every row in rows {
-    every at, extra in slack(row, found, typicals).extras {
+    every at, extra in Slack.of(row, found, typicals).extras {
       Letter { symbol, type_id, .. } = row.letters[at]
       if is_word_gap(extra, typicals[type_id]) {
         result.types[type_id].widths.get(symbol) == found.types[type_id].widths.get(symbol)
@@ -114,7 +114,7 @@ fn spaced_symbols(metrics: Metrics, rows: [Row], typicals: [Typical]) -> List<Se
   proved require fits(metrics, typicals) and every row in rows { has_widths(row, metrics) }
   claim result.size == typicals.size
   claim every row in rows {
-    every at, extra in slack(row, metrics, typicals).extras {
+    every at, extra in Slack.of(row, metrics, typicals).extras {
       Letter { symbol, type_id, .. } = row.letters[at]
       if is_word_gap(extra, typicals[type_id]) { result[type_id].has(symbol) }
     }
@@ -122,7 +122,7 @@ fn spaced_symbols(metrics: Metrics, rows: [Row], typicals: [Typical]) -> List<Se
 
   var spaced = List.filled(typicals.size, Set<Symbol>())
   for row in rows {
-    for at, extra in slack(row, metrics, typicals).extras {
+    for at, extra in Slack.of(row, metrics, typicals).extras {
       Letter { symbol, type_id, .. } = row.letters[at]
       if is_word_gap(extra, typicals[type_id]) { spaced[type_id].add(symbol) }
     }

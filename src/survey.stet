@@ -23,7 +23,8 @@ import ./line_spacing { LineSpacing }
 import ./numbers { Distance, Length, distance_limit }
 import ./proportions
 import ./rows { Row, Typical }
-import ./widths { is_word_gap }
+import ./slack { Slack, is_word_gap }
+import ./widths
 
 pub data Survey {
   rows: List<Row>,
@@ -160,7 +161,7 @@ fn find_tracking(row: Row, metrics: Metrics, typicals: [Typical]) -> Tracking {
   proved require fits(metrics, typicals) and has_widths(row, metrics)
 
   kept = leaders.cut(row.letters)
-  widths.slack(Row { ..row, letters: kept }, metrics, typicals).tracking
+  Slack.of(Row { ..row, letters: kept }, metrics, typicals).tracking
 }
 
 // The words are those that the row would have with each leader cut to its first dot.

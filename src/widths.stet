@@ -5,16 +5,14 @@
 // of its first letter.
 import ./book { Letter, Symbol }
 import ./bounds {
-  Extra, Modest, Space, Tracking, extra_limit, fits, has_types, has_widths, is_modest, modest_limit,
+  Extra, Modest, Space, Tracking, extra_limit, fits, has_types, has_widths, is_modest,
 }
 import ./layout { Metrics, TypeMetrics }
-import ./numbers { Length, distance_limit }
+import ./numbers { Length }
 import ./rows { Row, Typical }
+import ./slack { Slack, is_word_gap }
 import ./tally { Tally, median }
 import ./types { TypeId }
-
-// A kern seldom adds an eighth of an em, and even a squeezed space adds more.
-pub fn is_word_gap(beyond_width: Int, typical: Int) -> Bool { beyond_width > typical / 4 }
 
 // A step of two ems, as from a leader's first dot to a page number, is no width and no space.
 fn is_leap_from_stop(symbol: Symbol, step: Int, typical: Typical) -> Bool {
@@ -44,51 +42,16 @@ pub fn infer(rows: [Row], typicals: [Typical]) -> Metrics {
 // What a row adds to each of its steps, and to each of its gaps.
 data Spacing { tracking: Tracking, stretch: Extra }
 
-// What a row's steps have beyond their letters' widths: a part that they share, and the rest of
-// each.
-pub data Slack { tracking: Tracking, extras: List<Int> }
-
-// A row is letterspaced if most of its steps, and at least three, are out by the same amount. If
-// that's just a space, they're words of one letter.
-pub fn slack(row: Row, metrics: Metrics, typicals: [Typical]) -> Slack {
-  proved require fits(metrics, typicals) and has_widths(row, metrics)
-  claim every extra in result.extras { extra.abs() < extra_limit }
-  claim result.extras.size == row.letters.size - 1
-  claim every at, extra in result.extras {
-    row.letters[at].x
-        + metrics.width_of(row.letters[at].type_id, row.letters[at].symbol)
-        + result.tracking
-        + extra
-      == row.letters[at + 1].x
-  }
-
-  var extras = List<Int>()
-  for at in 0..row.letters.size - 1 {
-    // Each is a distance less a width.
-    invariant every extra in extras { extra.abs() < distance_limit + modest_limit }
-
-    extras.push(row.step(at) - metrics.width(row.letters[at].type_id, row.letters[at].symbol))
-  }
-
-  usual = median(extras) else 0
-  count = extras.count(extra => extra == usual)
-  type_id = row.letters[extras.find(usual) else 0].type_id
-  is_plausible = usual != metrics.types[type_id].space and usual.abs() <= 2 * typicals[type_id]
-  tracking = if is_plausible and count >= 3 and 2 * count > extras.size { usual } else { 0 }
-  for edit extra in extras { extra -= tracking }
-  Slack { tracking, extras }
-}
-
 // The room between two words, and the type before it.
 data Gap { type_id: TypeId, width: Extra where it > 0, changes_type: Bool, is_before_stop: Bool }
 
-fn Slack.word_gaps(self, row: Row, typicals: [Typical]) -> List<Gap> {
-  proved require has_types(row, typicals.size) and @extras.size < row.letters.size
-  proved require every extra in @extras { extra.abs() < extra_limit }
+fn word_gaps(found: Slack, row: Row, typicals: [Typical]) -> List<Gap> {
+  proved require has_types(row, typicals.size) and found.extras.size < row.letters.size
+  proved require every extra in found.extras { extra.abs() < extra_limit }
   claim every gap in result { gap.type_id < typicals.size }
 
   var gaps = List<Gap>()
-  for at, width in @extras {
+  for at, width in found.extras {
     type_id = row.letters[at].type_id
     if is_word_gap(width, typicals[type_id]) {
       next = row.letters[at + 1]
@@ -107,8 +70,8 @@ fn Slack.word_gaps(self, row: Row, typicals: [Typical]) -> List<Gap> {
 fn spacing_of(row: Row, metrics: Metrics, typicals: [Typical]) -> Spacing {
   proved require fits(metrics, typicals) and has_widths(row, metrics)
 
-  found = slack(row, metrics, typicals)
-  gaps = found.word_gaps(row, typicals)
+  found = Slack.of(row, metrics, typicals)
+  gaps = word_gaps(found, row, typicals)
   usual = usual_stretch(gaps, metrics) else 0
 
   // A line that has a natural space wasn't stretched, even if most of its gaps are kerned, or are
@@ -172,7 +135,7 @@ fn natural_gaps(rows: [Row], metrics: Metrics, typicals: [Typical]) -> List<Natu
   var spaces = List.filled(typicals.size, NaturalGaps {})
   for i in 1..rows.size {
     if is_short(rows[i], rows[i - 1], typicals) {
-      for gap in slack(rows[i], metrics, typicals).word_gaps(rows[i], typicals) {
+      for gap in word_gaps(Slack.of(rows[i], metrics, typicals), rows[i], typicals) {
         spaces[gap.type_id].add(gap, 0)
       }
     }
@@ -200,7 +163,7 @@ fn add_gaps_beside_others(
     and spaces.size == typicals.size
 
   if row.letters.all(letter => letter.type_id == row.letters[0].type_id) { return }
-  gaps = slack(row, metrics, typicals).word_gaps(row, typicals)
+  gaps = word_gaps(Slack.of(row, metrics, typicals), row, typicals)
   var counts = Tally()
   for gap in gaps { counts.add(gap.type_id) }
   main_type = counts.commonest() else return

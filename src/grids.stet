@@ -4,7 +4,7 @@
 // A poem may be set like that whatever its letters' widths. But so is most of a book in Chinese,
 // and there the step is the width. What tells them apart is the prose in the same type.
 import ./book
-import ./leaders
+import ./full_stops
 import ./numbers { Distance }
 import ./rows { Row }
 import ./tally { median }
@@ -37,7 +37,7 @@ pub fn roles(found: [Row]) -> List<Role> {
   var prose_steps = Map<TypeId, List<Int>>()
   for at, row in found {
     if steps[at] is not none { continue }
-    letters = leaders.cut(row.letters)
+    letters = full_stops.cut_leaders(row.letters)
     if letters.size < least_prose_letters or rows.even_step(letters) is not none { continue }
     marks[at] = :prose
     for i in 1..letters.size {

@@ -1,47 +1,14 @@
-// Finds the lines in a book's drawing order, and the spacing between them.
+// Finds the lines in a book's drawing order.
 import ./book { Book, Coordinate, Letter }
-import ./numbers { Distance, distance_limit }
-import ./tally { Tally, median }
+import ./numbers { Distance }
+import ./tally { median }
 
+// The usual distance from one of a type's letters to the next, which is about half an em. Whether a
+// distance is near or far is judged by this, so that a book can use any unit.
 pub type Typical = Distance where it >= 0
 
 // The letters of one line, of which there's at least one. None is left of the one before it.
 pub data Row { page: Size, letters: [Letter], baseline: Coordinate } where letters.size > 0
-
-// Returns, for each type, the usual distance from one of its letters to the next, which is about
-// half an em. Whether a distance is near or far is judged by this, so that a book can use any unit.
-pub fn typical_steps(book: Book) -> List<Typical> {
-  proved require book.is_sound()
-  claim result.size == book.type_names.count()
-
-  var steps = List.filled(book.type_names.count(), List<Int>())
-  var stop_counts = Tally()  // By type.
-  for page in book.pages {
-    invariant every own in steps {
-      every known in own { 0 < known < distance_limit }
-    }
-
-    for i in 1..page.size {
-      (last, next) = (page[i - 1], page[i])
-      (step, drop) = (next.x - last.x, (next.y - last.y).abs())
-
-      // The step from a title of one letter to the line below says nothing about its size.
-      if drop < step and (drop == 0 or next.type_id == last.type_id) {
-        steps[last.type_id].push(step)
-        if last.symbol == '.' { stop_counts.add(last.type_id) }
-      }
-    }
-  }
-
-  // A type with no steps of its own, such as that of a note's raised mark, goes by the commonest.
-  // So does a leader's, whose steps are mostly the long ones from a full stop to a page number.
-  sizes = steps.map(own => (own.size, median(own)))
-  usual = sizes.max_by(((count, _)) => count)?.1 else 0
-  List.filled_by(sizes.size, id => {
-    (count, own) = sizes[id]
-    Typical(if 2 * stop_counts.count(id) < count { own else usual } else { usual })
-  })
-}
 
 // The line spacing is zero if there's none, or if it isn't known yet.
 pub fn find(book: Book, typicals: [Typical], line_spacing: Distance) -> List<Row> {

@@ -15,15 +15,16 @@
 // Each of the three that has the whole book finds the grids among its own rows.
 import ./book { Book, Letter }
 import ./bounds { Tracking, fits, has_types, has_widths, is_modest }
+import ./full_stops
 import ./grid_widths
 import ./grids { Role }
 import ./layout { Metrics }
-import ./leaders
 import ./line_spacing { LineSpacing }
 import ./numbers { Distance, Length, distance_limit }
 import ./proportions
 import ./rows { Row, Typical }
 import ./slack { Slack, is_word_gap }
+import ./type_sizes
 import ./widths
 
 pub data Survey {
@@ -53,7 +54,7 @@ pub fn Survey.of(book: Book) -> Survey {
   }
 
   sample = ordinary_words(book)
-  typicals = rows.typical_steps(sample)
+  typicals = type_sizes.typical_steps(sample)
   spacing = LineSpacing.of(book, typicals)
   found = rows.find(book, typicals, spacing.of_book)
   roles = grids.roles(found)
@@ -74,7 +75,9 @@ fn ordinary_words(book: Book) -> Book {
   roles = grids.roles(level)
   var pages = List.filled(book.pages.size, List<Letter>())
   for at, row in level {
-    if roles[at] is not :left_out_grid { pages[row.page].append(leaders.cut(row.letters)) }
+    if roles[at] is not :left_out_grid {
+      pages[row.page].append(full_stops.cut_leaders(row.letters))
+    }
   }
 
   Book { places: book.places, pages, type_names: book.type_names }
@@ -160,24 +163,17 @@ pub fn Survey.gaps_in(self, at: Size) -> Gaps {
 fn find_tracking(row: Row, metrics: Metrics, typicals: [Typical]) -> Tracking {
   proved require fits(metrics, typicals) and has_widths(row, metrics)
 
-  kept = leaders.cut(row.letters)
+  kept = full_stops.cut_leaders(row.letters)
   Slack.of(Row { ..row, letters: kept }, metrics, typicals).tracking
 }
 
-// The words are those that the row would have with each leader cut to its first dot.
+// Whether each of a row's steps has a space in it.
 fn find_spaces(row: Row, tracking: Tracking, metrics: Metrics, typicals: [Typical]) -> List<Bool> {
   proved require fits(metrics, typicals) and has_widths(row, metrics)
   claim result.size == row.letters.size - 1
 
-  var are_spaces = List<Bool>(), last_kept = 0
-  for at in 1..row.letters.size {
-    is_dot = leaders.is_later_dot(row.letters, at)
-    from = row.letters[if is_dot { at - 1 } else { last_kept }]
-    (own, typical) = (metrics.types[from.type_id], typicals[from.type_id])
-    width = if is_dot { leaders.dot_width(own, typical) } else { own.width(from.symbol) }
-    are_spaces.push(is_word_gap(row.letters[at].x - from.x - width - tracking, typical))
-    if not is_dot { last_kept = at }
-  }
-
-  are_spaces
+  List.filled_by(row.letters.size - 1, at => {
+    (from, width) = full_stops.start_of_gap(row, at + 1, metrics, typicals)
+    is_word_gap(row.letters[at + 1].x - from.x - width - tracking, typicals[from.type_id])
+  })
 }

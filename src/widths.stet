@@ -13,11 +13,7 @@ import ./rows { Row, Typical }
 import ./slack { Slack, is_word_gap }
 import ./tally { Tally, median }
 import ./types { TypeId }
-
-// A step of two ems, as from a leader's first dot to a page number, is no width and no space.
-fn is_leap_from_stop(symbol: Symbol, step: Int, typical: Typical) -> Bool {
-  symbol == '.' and step > 4 * typical
-}
+import ./full_stops
 
 // A letter that never has another after it gets a width of zero.
 pub fn infer(rows: [Row], typicals: [Typical]) -> Metrics {
@@ -92,7 +88,7 @@ fn guess_spaces(rows: [Row], typicals: [Typical]) -> List<Space> {
   for row in rows {
     for at in 0..row.letters.size - 1 {
       letter = row.letters[at]
-      if is_leap_from_stop(letter.symbol, row.step(at), typicals[letter.type_id]) { continue }
+      if full_stops.is_leap(letter.symbol, row.step(at), typicals[letter.type_id]) { continue }
       steps[letter.type_id].get_or_insert(letter.symbol, Tally()).add(row.step(at))
     }
   }
@@ -236,7 +232,7 @@ fn vote(rows: [Row], spacings: [Spacing], spaces: [Space], typicals: [Typical]) 
       Letter { symbol, type_id, .. } = row.letters[at]
       next = row.letters[at + 1].symbol
       (step, gap) = (row.step(at) - tracking, spaces[type_id] + stretch)
-      if is_leap_from_stop(symbol, step, typicals[type_id]) { continue }
+      if full_stops.is_leap(symbol, step, typicals[type_id]) { continue }
       edit own = readings[type_id]
       add_votes(edit own, Reading { symbol, next, width: step, has_space: false }, 1)
       if 0 <= gap < step {

@@ -1,6 +1,6 @@
-// All that the inference does differently for a full stop.
+// Every rule of the inference that singles out the full stop.
 //
-// It's all for the sake of leaders, such as the rows of dots on a contents page. One is four or
+// They're for the sake of leaders, such as the rows of dots on a contents page. One is four or
 // more full stops in a row, at equal steps. Those steps say nothing about the widths and spaces of
 // a type, so a book is measured and read with each leader cut to its first dot.
 //

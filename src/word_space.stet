@@ -56,8 +56,8 @@ pub fn measure(edit metrics: Metrics, rows: [Row], typicals: [Typical]) {
   adopt_spaces(edit metrics, spaces, typicals)
 }
 
-// The room between two words, and the type before it.
-data Gap { type_id: TypeId, width: Extra where it > 0, changes_type: Bool, is_before_stop: Bool }
+// The room between two words, the type before it and the symbol after it.
+data Gap { type_id: TypeId, width: Extra where it > 0, changes_type: Bool, next: Symbol }
 
 fn word_gaps(found: Slack, row: Row, typicals: [Typical]) -> List<Gap> {
   proved require has_types(row, typicals.size) and found.extras.size < row.letters.size
@@ -69,12 +69,7 @@ fn word_gaps(found: Slack, row: Row, typicals: [Typical]) -> List<Gap> {
     type_id = row.letters[at].type_id
     if is_word_gap(width, typicals[type_id]) {
       next = row.letters[at + 1]
-      gaps.push(Gap {
-        type_id,
-        width,
-        changes_type: next.type_id != type_id,
-        is_before_stop: next.symbol == '.',
-      })
+      gaps.push(Gap { type_id, width, changes_type: next.type_id != type_id, next: next.symbol })
     }
   }
 
@@ -167,12 +162,11 @@ pub fn Spacing.of(row: Row, metrics: Metrics, typicals: [Typical]) -> Spacing {
   gaps = word_gaps(found, row, typicals)
   usual = usual_stretch(gaps, metrics) else 0
 
-  // A line that has a natural space wasn't stretched, even if most of its gaps are kerned, or are
-  // those beside a leader's first dot.
-  has_lone_stop = gaps.any(gap => gap.is_before_stop)
+  // A line that has a natural space wasn't stretched, even if most of its gaps are kerned.
+  is_stretch_hidden = gaps.any(gap => full_stops.hides_stretch(gap.next))
   is_natural = gaps.any(
     gap => gap.width == metrics.types[gap.type_id].space
-      and (has_lone_stop or 4 * usual.abs() < gap.width)
+      and (is_stretch_hidden or 4 * usual.abs() < gap.width)
   )
   Spacing { tracking: found.tracking, stretch: if is_natural { 0 } else { usual } }
 }

@@ -14,10 +14,11 @@ import ./coder { Coder, Damaged, Decoder, Encoder }
 import ./corrections
 import ./infer
 import ./kerning { Plan }
-import ./layout { Layout, Metrics, TypeMetrics, can_be_stored }
-import ./numbers { Numbers, Recent }
+import ./layout { Layout, Metrics, can_be_stored }
+import ./numbers { Numbers }
 import ./placement
 import ./price
+import ./stored_metrics
 import ./tally
 import ./text_model
 import ./type_changes
@@ -217,7 +218,7 @@ fn code_geometry<C: Coder>(
 
   var ends: List<Int> = [coder.bytes_used()]
   layout.places = Places.of(Numbers().code(edit coder, layout.places)) else fail Damaged {}
-  code_metrics(edit coder, edit layout.metrics)
+  stored_metrics.code(edit coder, edit layout.metrics)
   ends.push(coder.bytes_used())
 
   corrections.code_rules(edit coder, edit plan, layout.lines)
@@ -232,31 +233,4 @@ fn code_geometry<C: Coder>(
   placement.code_lines(edit coder, edit layout.lines, layout.metrics, has_grains: version >= 2)
   ends.push(coder.bytes_used())
   ends
-}
-
-fn code_metrics<C: Coder>(edit coder: C, edit metrics: Metrics) fails Damaged {
-  claim metrics.types.size == old metrics.types.size
-  claim every id, own in old metrics.types {
-    every symbol, _ in own.widths { metrics.has(id, symbol) }
-  }
-
-  claim if (old coder).is_writing() { succeeds and identical(metrics, old metrics) }
-
-  var lengths = Numbers(), widths = Recent(1)
-  for edit own in metrics.types { own.space = lengths.code_length(edit coder, own.space) }
-  metrics.line_spacing = lengths.code_length(edit coder, metrics.line_spacing)
-  for edit own in metrics.types { code_widths(edit coder, edit widths, edit own) }
-}
-
-fn code_widths<C: Coder>(edit coder: C, edit model: Recent, edit own: TypeMetrics) fails Damaged {
-  proved require model.tells_apart(1)
-  claim model.tells_apart(1) and every symbol, _ in old own.widths { own.widths.has(symbol) }
-  claim if (old coder).is_writing() { succeeds and coder.is_writing() and identical(own, old own) }
-
-  for symbol in own.widths.keys().sorted() {
-    invariant every known, _ in old own.widths { own.widths.has(known) }
-
-    width = model.code(edit coder, 0, own.width(symbol))
-    if width != own.width(symbol) { own.widths[symbol] = width }
-  }
 }

@@ -1,6 +1,6 @@
 import tasks
 import ./book { Symbol }
-import ./layout { Align, Glyph, Justified, Line, Opening }
+import ./layout { Align, Glyph, Justified, Line, Opening, TypeMetrics }
 import ./press
 import ./report
 import ./sharing { Sharing }

@@ -22,17 +22,13 @@ import ./stored_metrics
 import ./tally
 import ./text_model
 import ./type_changes
+import ./versions { Version }
 import ./widths
 import ./zeros { Zeros }
 
 pub const magic = "PGP"
 const header_size = 4
 const checksum_size = 4
-
-const with_zeros = 4
-
-type Version = u8 where 1 <= it <= with_zeros
-type BodyVersion = Version where it < with_zeros
 
 pub table Refusal | message: Str {
   not_an_archive  | "this isn't a compressed book"
@@ -101,15 +97,15 @@ pub fn decompress(bytes: [u8]) -> Book fails Refusal {
   zeros.restored(contents.layout.typeset(), contents.zero_count) catch _ { fail :damaged }
 }
 
-fn write(take layout: Layout, take plan: Plan, zero_count: Zeros = 0) -> List<u8> {
+fn write(take layout: Layout, take plan: Plan, zero_count: Zeros) -> List<u8> {
   proved require layout.is_sound() and plan.is_rough.size == layout.lines.size
   proved require plan.needs_every_rule(layout.lines)
   proved require can_be_stored(layout.lines, layout.metrics)
 
-  version = version_for(layout)
+  version = Version.needed_for(layout)
   var encoder = Encoder()
   text_model.write(edit encoder, layout.text())
-  if version >= 3 {
+  if version.has_types {
     type_changes.write_names(edit encoder, layout.type_names)
     type_changes.code(edit encoder, edit layout.lines, layout.type_names) catch _ {
       panic("a letter's type has no name")
@@ -121,21 +117,14 @@ fn write(take layout: Layout, take plan: Plan, zero_count: Zeros = 0) -> List<u8
   }
 
   body = encoder.finish()
-  if zero_count == 0 { return seal(version, body) }
-  seal(with_zeros, concat([[u8(zero_count), version], body]))
+  if zero_count == 0 { return seal(version.number, body) }
+  seal(versions.with_zeros, concat([[u8(zero_count), version.number], body]))
 }
 
-// The earliest version that can hold the layout, so that as many programs as possible can read it.
-fn version_for(layout: Layout) -> BodyVersion {
-  if not layout.type_names.are_just_plain() { return 3 }
-  has_grains = layout.lines.any(line => line.justified is some(justified) and justified.grain > 1)
-  if has_grains { 2 } else { 1 }
-}
-
-fn seal(version: Version, body: [u8]) -> List<u8> {
+fn seal(number: versions.Number, body: [u8]) -> List<u8> {
   claim is_sealed(result) and result[header_size..result.size - checksum_size] == body
 
-  var bytes = concat([magic, [version], body])
+  var bytes = concat([magic, [number], body])
   bytes.put_le32(crc.crc32(0, bytes))
   bytes
 }
@@ -148,24 +137,25 @@ pub spec fn is_sealed(bytes: [u8]) -> Bool {
     and little_endian(bytes[bytes.size - 4..]) == crc.crc32(0, bytes[..bytes.size - 4])
 }
 
-fn unseal(bytes: [u8]) -> (Version, [u8]) fails Refusal {
+fn unseal(bytes: [u8]) -> (versions.Number, [u8]) fails Refusal {
   claim succeeds == is_sealed(bytes)
 
   if not bytes.starts_with(magic) { fail :not_an_archive }
   end = bytes.size - checksum_size
   if end < header_size or bytes.le32(end) != crc.crc32(0, bytes[..end]) { fail :damaged }
-  version = Version.of(bytes[magic.size]) else fail :unknown_version
-  (version, bytes[header_size..end])
+  number = versions.Number.of(bytes[magic.size]) else fail :unknown_version
+  (number, bytes[header_size..end])
 }
 
 pub fn read(bytes: [u8]) -> Contents fails Refusal {
   claim if succeeds { is_sealed(bytes) and result.layout.is_sound() }
 
-  (version, rest) = unseal(bytes)
-  if version == with_zeros {
+  (number, rest) = unseal(bytes)
+  if number == versions.with_zeros {
     return read_with_zeros(rest) catch _ { fail :damaged }
   }
 
+  version = Version.numbered(number) else fail :unknown_version
   read_body(version, rest, zero_count: 0) catch _ { fail :damaged }
 }
 
@@ -174,17 +164,17 @@ fn read_with_zeros(bytes: [u8]) -> Contents fails Damaged {
 
   [count, body_version, ..] = bytes else fail Damaged {}
   zero_count = Zeros.of(count) else fail Damaged {}
-  read_body(BodyVersion.of(body_version) else fail Damaged {}, bytes[2..], zero_count)
+  read_body(Version.numbered(body_version) else fail Damaged {}, bytes[2..], zero_count)
 }
 
-fn read_body(version: BodyVersion, body: [u8], zero_count: Zeros) -> Contents fails Damaged {
+fn read_body(version: Version, body: [u8], zero_count: Zeros) -> Contents fails Damaged {
   claim if succeeds { result.layout.is_sound() }
 
   var decoder = Decoder(body)
   text = text_model.read(edit decoder).into_text() else fail Damaged {}
   var layout = Layout.from_text(text)
   text_end = decoder.bytes_used()
-  if version >= 3 {
+  if version.has_types {
     layout.type_names = type_changes.read_names(edit decoder)
     type_changes.code(edit decoder, edit layout.lines, layout.type_names)
     layout.metrics = Metrics.blank(layout.lines, layout.type_names.count())
@@ -200,7 +190,7 @@ fn read_body(version: BodyVersion, body: [u8], zero_count: Zeros) -> Contents fa
 // encoder leaves the layout and the plan meaning what they did, and a decoder fills them in.
 fn code_geometry<C: Coder>(
   edit coder: C,
-  version: BodyVersion,
+  version: Version,
   edit layout: Layout,
   edit plan: Plan,
 ) -> List<Int> fails Damaged {
@@ -230,7 +220,12 @@ fn code_geometry<C: Coder>(
   ends.push(coder.bytes_used())
 
   placement.code_tracking(edit coder, edit layout.lines)
-  placement.code_lines(edit coder, edit layout.lines, layout.metrics, has_grains: version >= 2)
+  placement.code_lines(
+    edit coder,
+    edit layout.lines,
+    layout.metrics,
+    has_grains: version.has_grains,
+  )
   ends.push(coder.bytes_used())
   ends
 }

@@ -165,13 +165,13 @@ test "no file would be smaller without one of its rules" (
   }
 
   plan = kerning.plan(layout.lines)
-  size = write(layout, plan).size
+  size = write(layout, plan, zero_count: 0).size
   for pair in plan.rules.keys() {
     var without = copy plan
     _ = without.rules.swap_remove(pair)
 
     // Two streams of nearly the same cost can end a byte apart, either way.
-    expect write(layout, without).size >= size - 1
+    expect write(layout, without, zero_count: 0).size >= size - 1
   }
 }
 
@@ -185,7 +185,7 @@ test "a line's justification is stored" (sharing: Sharing, margin: i16) {
   var layout = infer.layout_of(press.set(press.poem()))
   grain = each(1, 10)
   for edit line in layout.lines[..6] { line.justified = Justified { margin, sharing, grain } }
-  expect decompress(write(layout, kerning.plan(layout.lines))) == layout.typeset()
+  expect decompress(write(layout, kerning.plan(layout.lines), zero_count: 0)) == layout.typeset()
 }
 
 // Any line that the format has room for, whether or not it would be inferred.
@@ -273,7 +273,7 @@ test "any layout is read back, with the plan that it was written by" (
   // The repeats make rules pay, and let the models recall positions.
   layout = layout_from(sketches + sketches + sketches.reversed(), types[..each(1, 3)], line_spacing)
   plan = kerning.plan(layout.lines)
-  contents = read(write(layout, plan))
+  contents = read(write(layout, plan, zero_count: 0))
   expect contents.layout.typeset() == layout.typeset()
   expect contents.layout.text() == layout.text() and contents.layout.metrics == layout.metrics
   expect contents.plan == plan

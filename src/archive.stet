@@ -1,17 +1,11 @@
-// The compressed file:
+// Compresses a book, and gets it back.
 //
-//   3 bytes   "PGP"
-//   1 byte    the format's version, which is 1, or 2 if justified lines have their grains, or 3 if
-//             they do and the letters have types, or 4 if every coordinate ends in zeros
-//   2 bytes   in version 4 alone: how many zeros, and the version of the body, which is for the
-//             book without them
-//   the body  one arithmetic-coded stream: the text, any types' names and the changes between them,
-//             and then what `code_geometry` describes
-//   4 bytes   the CRC-32 of all that's before it, lowest byte first
-import crc
+// An archive's body is one arithmetic-coded stream: the text, any types' names and the changes
+// between them, and then what `code_geometry` describes. `framing` adds a header and a checksum.
 import ./book { Book, Places }
 import ./coder { Coder, Damaged, Decoder, Encoder }
 import ./corrections
+import ./framing { Frame, Refusal, is_sealed }
 import ./infer
 import ./kerning { Plan }
 import ./layout { Layout, Metrics, can_be_stored }
@@ -25,16 +19,6 @@ import ./type_changes
 import ./versions { Version }
 import ./widths
 import ./zeros { Zeros }
-
-pub const magic = "PGP"
-const header_size = 4
-const checksum_size = 4
-
-pub table Refusal | message: Str {
-  not_an_archive  | "this isn't a compressed book"
-  unknown_version | "this book was compressed in a format that this version can't read"
-  damaged         | "the compressed book is damaged or incomplete"
-}
 
 pub table Part | description: Str {
   text         | "text"
@@ -116,55 +100,14 @@ fn write(take layout: Layout, take plan: Plan, zero_count: Zeros) -> List<u8> {
     panic("a length in a book's layout is out of range")
   }
 
-  body = encoder.finish()
-  if zero_count == 0 { return seal(version.number, body) }
-  seal(versions.with_zeros, concat([[u8(zero_count), version.number], body]))
-}
-
-fn seal(number: versions.Number, body: [u8]) -> List<u8> {
-  claim is_sealed(result) and result[header_size..result.size - checksum_size] == body
-
-  var bytes = concat([magic, [number], body])
-  bytes.put_le32(crc.crc32(0, bytes))
-  bytes
-}
-
-// Whether a file has a known version's header, and ends with the CRC-32 of all the rest.
-pub spec fn is_sealed(bytes: [u8]) -> Bool {
-  bytes.size >= 8
-    and bytes[..3] == [0x50, 0x47, 0x50]
-    and bytes[3] is 1 | 2 | 3 | 4
-    and little_endian(bytes[bytes.size - 4..]) == crc.crc32(0, bytes[..bytes.size - 4])
-}
-
-fn unseal(bytes: [u8]) -> (versions.Number, [u8]) fails Refusal {
-  claim succeeds == is_sealed(bytes)
-
-  if not bytes.starts_with(magic) { fail :not_an_archive }
-  end = bytes.size - checksum_size
-  if end < header_size or bytes.le32(end) != crc.crc32(0, bytes[..end]) { fail :damaged }
-  number = versions.Number.of(bytes[magic.size]) else fail :unknown_version
-  (number, bytes[header_size..end])
+  framing.write(version, zero_count, encoder.finish())
 }
 
 pub fn read(bytes: [u8]) -> Contents fails Refusal {
   claim if succeeds { is_sealed(bytes) and result.layout.is_sound() }
 
-  (number, rest) = unseal(bytes)
-  if number == versions.with_zeros {
-    return read_with_zeros(rest) catch _ { fail :damaged }
-  }
-
-  version = Version.numbered(number) else fail :unknown_version
-  read_body(version, rest, zero_count: 0) catch _ { fail :damaged }
-}
-
-fn read_with_zeros(bytes: [u8]) -> Contents fails Damaged {
-  claim if succeeds { result.layout.is_sound() }
-
-  [count, body_version, ..] = bytes else fail Damaged {}
-  zero_count = Zeros.of(count) else fail Damaged {}
-  read_body(Version.numbered(body_version) else fail Damaged {}, bytes[2..], zero_count)
+  Frame { version, zero_count, body } = framing.read(bytes)
+  read_body(version, body, zero_count) catch _ { fail :damaged }
 }
 
 fn read_body(version: Version, body: [u8], zero_count: Zeros) -> Contents fails Damaged {

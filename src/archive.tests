@@ -1,16 +1,11 @@
 import tasks
+import ./archive_helpers { refusal, round_trip, small_archive, with_more_places }
 import ./book { Symbol }
 import ./layout { Align, Glyph, Justified, Line, Opening, TypeMetrics }
 import ./press
 import ./report
 import ./sharing { Sharing }
 import ./types { Names }
-
-fn round_trip(book: Book) -> Int {
-  bytes = compress(book)
-  expect decompress(bytes) == book
-  bytes.size
-}
 
 fn size_of_text(text: Str) -> Int {
   var encoder = Encoder()
@@ -293,131 +288,31 @@ fn mixed_book() -> Book {
 
 test "a book with a little of everything comes back exactly" { _ = round_trip(mixed_book()) }
 
-const example_pages: [u8] = embed "../examples/harbour.pages"
-const example_packed: [u8] = embed "../examples/harbour.packed"
-
-// If this fails, a change to a model has changed the format. The press's archives must stay
-// readable.
-test "a book that was compressed by the first version still comes back" {
-  expect decompress(example_packed).to_text().bytes == example_pages
-}
-
-const layouts_packed: [u8] = embed "../examples/version1/layouts.packed"
-const remainders_packed: [u8] = embed "../examples/version1/remainders.packed"
-
-// test/versions.sh can only notice a change to a part of the format that its archives use.
-test "the first version's archives have every kind of line" {
-  contents = read(layouts_packed)
-  lines = contents.layout.lines + read(remainders_packed).layout.lines
-  for sharing in Sharing.all { expect lines.any(line => line.justified?.sharing == sharing) }
-  for align in Align.all {
-    for opens in Opening.all {
-      expect lines.any(line => line.align == align and line.opens == opens)
-    }
-  }
-
-  expect lines.any(line => line.tracking > 0) and lines.any(line => line.tracking < 0)
-  expect lines.any(line => line.glyphs.any(glyph => glyph.lift != 0))
-  expect contents.plan.is_rough.has(true) and contents.plan.rules.any((pair, _) => pair.2 == ' ')
-  expect contents.layout.lines.any(line => {
-    width = line.natural_width(contents.layout.metrics) catch _ { return false }
-    line.justified is some(justified) and justified.margin < line.x + width
-  })
-}
-
-const grains_packed: [u8] = embed "../examples/version2/grains.packed"
-
-test "the second version's archive has lines of two grains" {
-  lines = read(grains_packed).layout.lines
-  for grain in [1, 10] { expect lines.any(line => line.justified?.grain == grain) }
-}
-
-test "the second version is only written for a book that needs it" {
-  book = press.set(press.prose(300), press.Style { justified: :to_first })
-  expect compress(book)[magic.size] == 1
-  expect compress(press.in_finer_unit(book, 7))[magic.size] == 2
-}
-
-test "the third version is only written for a book that has types" {
-  expect small_archive(has_types: false)[magic.size] == 1
-  expect small_archive(has_types: true)[magic.size] == 3
-}
-
-test "the fourth version is only written for a book whose coordinates all end in zeros" {
-  has_types = each(false, true)
-  (plain, padded) = (small_archive(has_types), small_archive(has_types, added_zeros: 3))
-  expect padded[magic.size..magic.size + 3] == [4, 3, plain[magic.size]]
-}
-
-fn small_archive(has_types: Bool, added_zeros: Int = 0) -> List<u8> {
-  var book = press.set("To the wall,\n\nto the tide")
-  book.pages[0][3].y += 5
-  if has_types {
-    book.type_names = press.type_names(2)
-    for edit letter in book.pages[0][5..12] { letter.type_id = 1 }
-  }
-
-  compress(with_more_places(book, added_zeros))
-}
-
-test "a file with any bit flipped, or cut short anywhere, is refused" {
-  bytes = small_archive(has_types: each(false, true), added_zeros: each(0, 3))
-  for at in 0..bytes.size {
-    expected: Refusal = if at < magic.size { :not_an_archive } else { :damaged }
-    expect refusal(bytes[..at]) == expected
-    for bit in 0..8 {
-      var flipped = copy bytes
-      flipped[at] ^= u8(1) << bit
-      expect refusal(flipped) == expected
-    }
-  }
-
-  expect refusal(bytes + [0]) == :damaged
-}
-
-fn refusal(bytes: [u8]) -> Refusal? {
-  _ = decompress(bytes) catch reason { return reason }
-  none
-}
-
-test "a later version's file is refused as such" {
-  var bytes = concat([magic, [each(u8(0), 5), 0]])
-  bytes.put_le32(crc.crc32(0, bytes))
-  expect refusal(bytes) == :unknown_version
-}
-
-test "a file whose zeros or body can't be right is refused as damaged" {
-  (_, rest) = unseal(small_archive(has_types: false, added_zeros: 3))
-  start: List<u8> = each([15, 1], [14, 1], [3, 0], [3, 4])
-  expect refusal(seal(4, concat([start, rest[2..]]))) == :damaged
-  expect refusal(seal(4, rest[..each(0, 1, 2)])) == :damaged
-}
-
 // The checksum would keep a forged body from the decoder, so it's made to match.
 fn forge(body: [u8]) -> List<u8> {
-  version = each(u8(1), 2, 3)
-  if each(false, true) { seal(4, concat([[14, version], body])) } else { seal(version, body) }
+  framing.write(each(Version.all), zero_count: each(0, 14), body)
 }
 
 test "a forged file doesn't crash or hang the decoder" (position: u16, garbage: List<u8>) {
   bytes = small_archive(has_types: each(false, true))
-  (_, body) = unseal(bytes)
+  body = framing.read(bytes).body
   forged = forge(concat([body[..Int(position) % body.size], garbage]))
   _ = tasks.isolated(limits: tasks.Limits { cpu: :total(20s) }, () => refusal(forged))
 }
 
+const example_packed: [u8] = embed "../examples/harbour.packed"
 const shepherd_packed: [u8] = embed "../examples/version3/shepherd.packed"
 
 // Decompressing is proved not to crash, but the report isn't.
 test "a forged file doesn't crash the report" (from_end: u8, garbage: List<u8>) {
   // The changes stay clear of the text, which would seldom decode.
   (packed, reach) = each((example_packed, 120), (shepherd_packed, 250))
-  (_, body) = unseal(packed)
+  body = framing.read(packed).body
   var forged = copy body
   for at, byte in garbage { forged[body.size - 1 - (Int(from_end) + at) % reach] ^= byte }
   bytes = forge(forged)
-  contents = read(bytes) catch refusal {
-    expect refusal == :damaged
+  contents = read(bytes) catch reason {
+    expect reason == :damaged
     return
   }
 
@@ -425,11 +320,6 @@ test "a forged file doesn't crash the report" (from_end: u8, garbage: List<u8>) 
 }
 
 const collection_packed: [u8] = embed "../examples/version3/collection.packed"
-
-// The same list, with more zeros at the end of every coordinate.
-fn with_more_places(book: Book, added: Int) -> Book {
-  Book { ..press.in_finer_unit(book, Int(10).pow(added)), places: book.places + added }
-}
 
 test "poems that were rounded to a tenth of a point cost no more with six places than with one" {
   var book = decompress(collection_packed)

@@ -8,6 +8,7 @@ import system
 import ./archive
 import ./book
 import ./coder
+import ./framing
 import ./report
 
 // Compresses pages of positioned letters. A file can be -, for standard input or output.
@@ -137,7 +138,7 @@ fn open(input: [u8]) -> archive.Contents fails Failure {
   archive.read(input) catch refusal { fail refused(refusal) }
 }
 
-fn refused(refusal: archive.Refusal) -> Failure {
+fn refused(refusal: framing.Refusal) -> Failure {
   Failure { exit_code: 1, message: refusal.message }
 }
 
@@ -190,7 +191,7 @@ fn holds_other_kind(output: Path?, kind: Kind) -> Bool fails io.Error {
   target = io.stat(path) else return false
   if target.kind is not :file or target.size == 0 { return false }
   is_packed =
-    io.open(path).read_exact(0, archive.magic.size) is some(start) and start == archive.magic
+    io.open(path).read_exact(0, framing.magic.size) is some(start) and start == framing.magic
   is_packed != (kind is :packed)
 }
 

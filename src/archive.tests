@@ -50,9 +50,15 @@ test "a plainly set poem costs little more than its text" {
   expect round_trip(book) < size_of_text(press.poem()) + 100
 }
 
+// Any changes of type are paid for, as they would be in a text that marked them.
+fn expect_little_more_than_text(book: Book) {
+  text = infer.layout_of(book).text(shows_types: true)
+  expect round_trip(book) < size_of_text(text) * 106 / 100
+}
+
 test "a plainly set book costs little more than its text, however it's justified" {
   book = press.set(press.prose(3000), press.Style { justified: each(press.Leftover.all) })
-  expect round_trip(book) < size_of_text(infer.layout_of(book).text()) * 106 / 100
+  expect_little_more_than_text(book)
 }
 
 test "so does a ragged one, and one whose margins take turns" {
@@ -63,21 +69,21 @@ test "so does a ragged one, and one whose margins take turns" {
     for edit letter in page { letter.x += number % 2 * 3000 }
   }
 
-  expect round_trip(book) < size_of_text(infer.layout_of(book).text()) * 106 / 100
+  expect_little_more_than_text(book)
 }
 
 test "so does one whose coordinates have a last digit that at most one letter needs" {
   var book =
     press.in_finer_unit(press.set(press.prose(3000), press.Style { justified: :to_first }), 10)
   book.pages[0][20].x += each(0, 5)
-  expect round_trip(book) < size_of_text(infer.layout_of(book).text()) * 106 / 100
+  expect_little_more_than_text(book)
 }
 
 test "so does a narrow column in a font that kerns letters against the space" {
   more_kerns = Map.of_pairs([(('r', ' '), -18), (('e', ' '), -15), (('d', ' '), 20)])
   book =
     press.set(press.prose(3000), press.Style { justified: :to_first, margin: 17_200, more_kerns })
-  expect round_trip(book) < size_of_text(infer.layout_of(book).text()) * 106 / 100
+  expect_little_more_than_text(book)
 }
 
 test "so does a ragged one in which a kerned gap is taken for the space" {
@@ -86,7 +92,7 @@ test "so does a ragged one in which a kerned gap is taken for the space" {
     more_kerns: Map.of_pairs([(('e', ' '), -1)]),
   })
 
-  expect round_trip(book) < size_of_text(infer.layout_of(book).text()) * 106 / 100
+  expect_little_more_than_text(book)
 }
 
 test "so does one with letters that are only ever last in a word" {
@@ -94,7 +100,7 @@ test "so does one with letters that are only ever last in a word" {
   style = press.Style { widths: press.times_widths(), justified: each(none, :to_first) }
   book = press.set(text, style)
   expect infer.layout_of(book).text().words().list() == text.words().list()
-  expect round_trip(book) < size_of_text(infer.layout_of(book).text()) * 106 / 100
+  expect_little_more_than_text(book)
 }
 
 test "so does one with phrases in another type, whichever type's space comes after them" {
@@ -104,9 +110,7 @@ test "so does one with phrases in another type, whichever type's space comes aft
     sizes: [100, 80],
   })
 
-  // The changes are paid for, as they would be in a text that marked them.
-  layout = infer.layout_of(book)
-  expect round_trip(book) < size_of_text(layout.text(shows_types: true)) * 106 / 100
+  expect_little_more_than_text(book)
 }
 
 type Margin = Int where 19_200 <= it <= press.right_margin

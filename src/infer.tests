@@ -217,8 +217,7 @@ test "so does a large type with a line of one letter" { check_sizes(4, [100, 40,
 
 fn check_sizes(seed: u64, sizes: List<Int>) {
   source = press.prose(500, seed) + press.poem()
-  text =
-    [0, 1, 2].map(id => source.lines().map(line => press.in_type(id, line)).join("\n")).join("\n")
+  text = [0, 1, 2].map(id => press.in_type(id, source)).join("\n")
 
   // The lines have room for the largest type. Any that overprint by half would be read as one.
   line_spacing = press.line_spacing * (sizes.max() else 100) / 100
@@ -252,7 +251,7 @@ test "so does one that no short line has" {
 
 test "a line that changes type, even inside a word, can be centered or letterspaced" {
   mixed = "The {press.mark(1)}har{press.mark(0)}bour wall {press.in_type(1, "is the")} sea"
-  other = press.poem().lines().map(line => press.in_type(1, line)).join("\n")
+  other = press.in_type(1, press.poem())
   text = "{mixed}\n{press.poem()}{other}\n"
   var book = press.set(text, press.Style { is_kerned: false, halves_before: 1, sizes: [100, 120] })
   tracking = each(0, 200)
@@ -284,7 +283,7 @@ test "an indented line that's close under a large title is a line of its own" {
 
 test "the usual widths apply within each type, at its own scale" {
   text = "I saw the sea was as wide as I saw it\nand I was away as the waves were\n"
-  other = text.lines().map(line => press.in_type(1, line)).join("\n")
+  other = press.in_type(1, text)
   style = press.Style {
     widths: press.times_widths(),
     is_kerned: false,

@@ -52,7 +52,7 @@ test "a kern against the space is a rule too" {
 
 test "each type has its own rules" {
   text = press.prose(600) + "The Tide Turns"
-  larger = text.lines().map(line => press.in_type(1, line)).join("\n")
+  larger = press.in_type(1, text)
   book = press.set("{text}\n{larger}", press.Style { sizes: [100, 200] })
   rules = plan(infer.layout_of(book).lines).rules
   expect rules.size == 10

@@ -21,6 +21,13 @@ fn failure(exit_code: Int, message: Str) -> CommandResult {
   CommandResult { exit_code, stderr: "pagepress: {message}\n" }
 }
 
+// Compresses a list to the file `packed`, and expects this text and the same list from that.
+fn expect_text(listed: [u8], text: Str) {
+  expect run_command("compress - packed", input: listed.utf8_lossy()) == CommandResult {}
+  expect run_command("text packed") == CommandResult { stdout: text }
+  expect run_command("decompress packed -") == CommandResult { stdout: listed.utf8_lossy() }
+}
+
 test "a book comes back through files or through the standard streams" with scenarios {
   with_tool(() => {
     expect run_command("compress book packed") == CommandResult {}
@@ -84,11 +91,7 @@ test "text prints the words of a few lines as they were set" with scenarios {
     ),
   )
 
-  with_tool(() => {
-    expect run_command("compress - packed", input: listed.utf8_lossy()) == CommandResult {}
-    expect run_command("text packed") == CommandResult { stdout: "{text}\n\u{c}" }
-    expect run_command("decompress packed -") == CommandResult { stdout: listed.utf8_lossy() }
-  })
+  with_tool(() => expect_text(listed, "{text}\n\u{c}"))
 }
 
 test "inspect shows a letter's width without the space" with scenarios {
@@ -142,10 +145,8 @@ test "a large title, a small epigraph and justified lines with italics all have 
   }
 
   with_tool(() => {
-    expect run_command("compress - packed", input: shepherd_pages.utf8_lossy()) == CommandResult {}
-    expect run_command("text packed") == CommandResult { stdout: unmarked }
+    expect_text(shepherd_pages, unmarked)
     expect run_command("text --types packed") == CommandResult { stdout: marked }
-    expect run_command("decompress packed -").stdout == shepherd_pages.utf8_lossy()
   })
 }
 
@@ -381,18 +382,10 @@ const tide = """
 
   """
 
-fn expect_text(listed: [u8], text: Str) {
-  with_tool(() => {
-    expect run_command("compress - packed", input: listed.utf8_lossy()) == CommandResult {}
-    expect run_command("text packed") == CommandResult { stdout: text }
-    expect run_command("decompress packed -") == CommandResult { stdout: listed.utf8_lossy() }
-  })
-}
-
 const stars_pages: [u8] = embed "../examples/shapes/stars.pages"
 
 test "spaced stars under a poem are a line of their own" with scenarios {
-  expect_text(stars_pages, "{tide}\n***\n\u{c}")
+  with_tool(() => expect_text(stars_pages, "{tide}\n***\n\u{c}"))
 }
 
 test "append goes by the list's own places, even if they were all zeros" with scenarios {
@@ -409,14 +402,14 @@ const contents_pages: [u8] = embed "../examples/shapes/contents.pages"
 test "a contents page leaves the words alone, there and in the poem" with scenarios {
   entries = [("The tide goes out", 26), ("We walk along the wall", 23), ("The water turns", 26)]
   contents = entries.map(((title, dots)) => title + " .".repeat(dots) + "\n").join("")
-  expect_text(contents_pages, "{tide}\u{c}{contents}\u{c}")
+  with_tool(() => expect_text(contents_pages, "{tide}\u{c}{contents}\u{c}"))
 }
 
 const grid_pages: [u8] = embed "../examples/shapes/grid.pages"
 
 test "a grid of letters leaves the spaces in another poem" with scenarios {
   grid = "s i l e n c e s i l e n c e\n".repeat(14)
-  expect_text(grid_pages, "{tide}\u{c}{grid}\u{c}")
+  with_tool(() => expect_text(grid_pages, "{tide}\u{c}{grid}\u{c}"))
 }
 
 const mixed_pages: [u8] = embed "../examples/shapes/mixed.pages"
@@ -432,7 +425,7 @@ test "a letter that touches a leader begins a word, and a grid's I doesn't keep 
     """
 
   grid = "I s o l a t e d\n".repeat(3)
-  expect_text(mixed_pages, "{poem}\u{c}{grid}\u{c}")
+  with_tool(() => expect_text(mixed_pages, "{poem}\u{c}{grid}\u{c}"))
 }
 
 const tenths_pages: [u8] = embed "../examples/short/tenths.pages"

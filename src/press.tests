@@ -102,8 +102,9 @@ fn type_marked_by(char: Char) -> Int? {
   if Int(char) >= first_mark { Int(char) - first_mark } else { none }
 }
 
-pub fn in_type(type_id: Int, line: Str) -> Text {
-  line.words().map(word => "{mark(type_id)}{word}").join(" ")
+// Sets every word of a text in one type. The last line gets no line end.
+pub fn in_type(type_id: Int, text: Str) -> Text {
+  text.lines().map(line => line.words().map(word => "{mark(type_id)}{word}").join(" ")).join("\n")
 }
 
 // Sets three words in every twenty in type 1. The gap after them has its space, or else plain's.

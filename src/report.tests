@@ -54,7 +54,7 @@ test "each type is described in order of first use, and plain only if it's used"
 
 test "a type's rules are under its name, and the parts add up to the file" {
   text = press.prose(600) + "The Tide Turns"
-  larger = text.lines().map(line => press.in_type(1, line)).join("\n")
+  larger = press.in_type(1, text)
   bytes = archive.compress(press.set("{text}\n{larger}", press.Style { sizes: [100, 200] }))
   report = of(archive.read(bytes), bytes.size)
 

@@ -22,11 +22,11 @@ test "any doodle comes back exactly" (strokes: List<press.Stroke>) {
   _ = round_trip(press.doodle(strokes))
 }
 
-test "so does one in several types" (strokes: List<press.TypedStroke>) {
+test "any doodle in several types comes back exactly" (strokes: List<press.TypedStroke>) {
   _ = round_trip(press.typed_doodle(strokes))
 }
 
-test "so does a poem in which every letter has a type of its own" {
+test "a poem in which every letter has a type of its own comes back exactly" {
   var book = press.set(press.poem())
   book.type_names = press.type_names(book.pages[0].size)
   for at, edit letter in book.pages[0] { letter.type_id = at }
@@ -61,7 +61,7 @@ test "a plainly set book costs little more than its text, however it's justified
   expect_little_more_than_text(book)
 }
 
-test "so does a ragged one, and one whose margins take turns" {
+test "a book whose margins take turns costs little more than its text, even if it's ragged" {
   style =
     each(press.Style {}, press.Style { halves_before: 1 }, press.Style { justified: :dropped })
   var book = press.set(press.prose(3000), style)
@@ -72,21 +72,21 @@ test "so does a ragged one, and one whose margins take turns" {
   expect_little_more_than_text(book)
 }
 
-test "so does one whose coordinates have a last digit that at most one letter needs" {
+test "a book with a last digit that at most one letter needs costs little more than its text" {
   var book =
     press.in_finer_unit(press.set(press.prose(3000), press.Style { justified: :to_first }), 10)
   book.pages[0][20].x += each(0, 5)
   expect_little_more_than_text(book)
 }
 
-test "so does a narrow column in a font that kerns letters against the space" {
+test "a narrow column with kerns against the space costs little more than its text" {
   more_kerns = Map.of_pairs([(('r', ' '), -18), (('e', ' '), -15), (('d', ' '), 20)])
   book =
     press.set(press.prose(3000), press.Style { justified: :to_first, margin: 17_200, more_kerns })
   expect_little_more_than_text(book)
 }
 
-test "so does a ragged one in which a kerned gap is taken for the space" {
+test "a ragged book whose kerned gap is taken for the space costs little more than its text" {
   book = press.set(press.prose(2000), press.Style {
     margin: 19_200,
     more_kerns: Map.of_pairs([(('e', ' '), -1)]),
@@ -95,7 +95,7 @@ test "so does a ragged one in which a kerned gap is taken for the space" {
   expect_little_more_than_text(book)
 }
 
-test "so does one with letters that are only ever last in a word" {
+test "a book with letters that are only ever last in a word costs little more than its text" {
   text = press.prose(3000).replace("It ", "I ").replace("apron ", "1987 ") + "in 10 books"
   style = press.Style { widths: press.times_widths(), justified: each(none, :to_first) }
   book = press.set(text, style)
@@ -103,7 +103,7 @@ test "so does one with letters that are only ever last in a word" {
   expect_little_more_than_text(book)
 }
 
-test "so does one with phrases in another type, whichever type's space comes after them" {
+test "phrases in another type cost little more than their text, with either space after them" {
   text = press.with_phrases(press.prose(6000), ends_before_gap: each(false, true))
   book = press.set(text, press.Style {
     justified: each(none, :to_first, :by_rounding),
@@ -356,7 +356,7 @@ test "zeros that every coordinate ends in add at most 8 bytes to any doodle" (
 
 type Rounding = Int where 1 <= it <= 100
 
-test "or to a book, however it was set and rounded" (
+test "needless zeros add at most 8 bytes to a book, however it was set and rounded" (
   seed: u64,
   justified: press.Leftover?,
   rounding: Rounding,

@@ -7,12 +7,12 @@ test "any book's layout gives its exact coordinates" (generated: Book) {
   expect layout_of(book).typeset() == book
 }
 
-test "so does a doodle's" (strokes: List<press.Stroke>) {
+test "any doodle's layout gives its exact coordinates" (strokes: List<press.Stroke>) {
   book = press.doodle(strokes)
   expect layout_of(book).typeset() == book
 }
 
-test "so does a scattered poem's" (seed: u64) {
+test "a scattered poem's layout gives its exact coordinates" (seed: u64) {
   book = press.scattered(seed)
   expect layout_of(book).typeset() == book
 }
@@ -63,7 +63,7 @@ test "a letter whose pairs are all kerned keeps the space after it" {
   expect found.text().words().list() == text.words().list()
 }
 
-test "so does a full stop, or the word I, in lines whose other gaps are kerned" {
+test "a full stop or the word I keeps the space after it, in lines whose other gaps are kerned" {
   text = press.prose(1500, each(u64(10869154461367542481), 5087028601425196133))
   found = layout_of(press.set(text, press.Style { more_kerns: Map.of_pairs([(('e', ' '), 1)]) }))
   expect found.text().words().list() == text.words().list()
@@ -189,7 +189,7 @@ test "a letterspaced line keeps its words, and needs one number" {
   expect layout.lines[1..].all(line => line.tracking == 0)
 }
 
-test "so does a short one that has a narrowed letter" {
+test "a short letterspaced line that has a narrowed letter keeps its words" {
   text = "I saw\nthe sea was as wide as I saw it\nand I was away as the waves were\n"
   var book = press.set(text, press.Style { widths: press.times_widths(), is_kerned: false })
   for at, edit letter in book.pages[0][..4] { letter.x += at * 200 }
@@ -199,7 +199,9 @@ test "so does a short one that has a narrowed letter" {
   expect layout.lines[0].tracking == 200
 }
 
-test "a doodle in several types has its exact coordinates too" (strokes: List<press.TypedStroke>) {
+test "the layout of a doodle in several types gives its exact coordinates" (
+  strokes: List<press.TypedStroke>,
+) {
   book = press.typed_doodle(strokes)
   expect layout_of(book).typeset() == book
 }
@@ -213,7 +215,9 @@ test "each type has its own widths and space, and its words, whatever its size" 
   check_sizes(seed, [100, sizes[0], sizes[1]])
 }
 
-test "so does a large type with a line of one letter" { check_sizes(4, [100, 40, 282]) }
+test "a large type with a line of one letter has its own widths and space, and its words" {
+  check_sizes(4, [100, 40, 282])
+}
 
 fn check_sizes(seed: u64, sizes: List<Int>) {
   source = press.prose(500, seed) + press.poem()
@@ -238,7 +242,7 @@ test "a type that's only used inside justified lines has its own space, and its 
   expect layout.metrics.types[1].space == style.scaled(1, press.space)
 }
 
-test "so does one that no short line has" {
+test "a type that no short line has still has its own space, and its words" {
   // Only the first line of each paragraph has any of it, and that's a full one.
   words = press.prose(1500).words().map(word => "{word}")
   text = words.chunks(24).map(paragraph => paragraph.join(" ")).join("\n")
@@ -479,7 +483,7 @@ test "verse and prose read as they do without a grid, with their stanzas" (
   expect found.starts_with(alone.trim_suffix("\u{c}"))
 }
 
-test "so does typewritten verse, whether or not the grid has the typewriter's step" (grid: Grid) {
+test "typewritten verse reads as it does without a grid, even one with its own step" (grid: Grid) {
   pages = [typewritten(press.poem()), grid_page(Grid { ..grid, step: each(600, 1200, grid.step) })]
   found = layout_of(Book { pages, type_names: press.type_names(2) }).text()
   expect found.starts_with("{press.poem()}\u{c}")
@@ -521,7 +525,7 @@ test "Chinese, whose lines are grids, has its own widths and spaces" {
   expect layout.lines.all(line => line.glyphs.all(glyph => glyph.adjustment == 0))
 }
 
-test "beside English in the same type, its full lines still need no spaces or corrections" {
+test "beside English in the same type, full lines of Chinese need no spaces or corrections" {
   layout = layout_of(with_page(press.poem(), chinese_page()))
   expect layout.text().starts_with("{press.poem()}\u{c}")
   expect layout.text().replace(" ", "").ends_with("\u{c}{chinese_text().replace(" ", "")}\u{c}")

@@ -178,7 +178,7 @@ test "type lines come back only where a letter changes type" with scenarios {
   })
 }
 
-test "text marks those changes if it's asked to" with scenarios {
+test "text --types marks where a letter changes type" with scenarios {
   with_tool(() => {
     _ = run_command("compress - packed", input: loose_pages.utf8_lossy())
     stdout =
@@ -223,11 +223,13 @@ test "a run that fails says why, and leaves the files as they were" with scenari
   })
 }
 
-test "whatever happens to the machine, the output is the old one or the new one" with scenarios {
+test "whatever happens to the machine, a compressed book is the old one or the new one"
+    with scenarios {
   with_tool(() => check_all_or_nothing("compress book old"))
 }
 
-test "so is a decompressed one" with scenarios {
+test "whatever happens to the machine, a decompressed list is the old one or the new one"
+    with scenarios {
   with_tool(() => {
     _ = run_command("compress book packed")
     check_all_or_nothing("decompress packed old_list")
@@ -300,7 +302,8 @@ test "append makes the archive that compress makes from the longer list" with sc
   })
 }
 
-test "so it does from an earlier pagepress's archive, even with nothing to add" with scenarios {
+test "appending nothing to an earlier pagepress's archive gives the one that compress makes"
+    with scenarios {
   with_tool(() => {
     scenarios.write_file("packed", cloud_packed)
     expect run_command("append packed - longer") == CommandResult {}

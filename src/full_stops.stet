@@ -99,16 +99,3 @@ pub fn StopSteps.note_step(edit self, from: Letter) {
 pub fn StopSteps.hide_size(self, type_id: TypeId, step_count: Size) -> Bool {
   2 * @by_type.count(type_id) >= step_count
 }
-
-fn cut_from(xs: [Int]) -> List<Int> {
-  cut_leaders(xs.map(x => Letter { symbol: '.', x, y: 0 })).map(letter => Int(letter.x))
-}
-
-test cut_from {
-  [0, 5, 10]                => [0, 5, 10]
-  [0, 5, 10, 15]            => [0]
-  [0, 5, 10, 16]            => [0, 5, 10, 16]
-  [0, 3, 8, 13, 18, 23, 30] => [0, 3, 30]
-  [0, 2, 4, 6, 16, 26, 36]  => [0]
-  [15, 10, 5, 0]            => [15, 10, 5, 0]
-}

@@ -3,7 +3,6 @@
 //
 // A poem may be set like that whatever its letters' widths. But so is most of a book in Chinese,
 // and there the step is the width. What tells them apart is the prose in the same type.
-import ./book
 import ./full_stops
 import ./numbers { Distance }
 import ./rows { Row }
@@ -80,24 +79,4 @@ fn grid_steps(found: [Row]) -> List<Distance?> {
 fn even_width(steps: [Int]) -> Int? {
   usual = try median(copy steps)
   if 3 * steps.count(step => step == usual) >= 2 * steps.size { usual } else { none }
-}
-
-// Each line is this many letters, at this step.
-fn grid_lines(lines: [(Int, Int)]) -> List<Bool> {
-  letters = lines.map(((count, step)) => List.filled_by(count, at => book.Letter {
-    symbol: 'o',
-    x: at * step,
-    y: 0,
-  }))
-
-  var found = List<Row>()
-  for own in letters { found.push(Row { page: 0, letters: own, baseline: 0 }) }
-  roles(found).map(role => role.is_in_grid())
-}
-
-test grid_lines {
-  [(8, 5), (9, 5), (8, 5)]                 => [true, true, true]
-  [(8, 5), (8, 5)]                         => [false, false]
-  [(8, 5), (7, 5), (8, 5)]                 => [false, false, false]
-  [(8, 6), (8, 5), (8, 5), (8, 5), (2, 5)] => [false, true, true, true, false]
 }

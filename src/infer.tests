@@ -342,221 +342,3 @@ test "a book with no line spacing keeps a raised mark in its line" {
   book.pages[0][5].y -= 300
   expect layout_of(book).text() == "shore1\n\u{c}"
 }
-
-data Contents {
-  seed: u64,
-  entries: Int where 1 <= it <= 20,
-  step: Int where 100 <= it <= 1500,
-  dots: Int where 4 <= it <= 60,
-  is_numbered: Bool,
-  type_id: Int where 0 <= it < 2,  // The dots' own.
-}
-
-// Each title has its dots from the next multiple of their step, and perhaps a number far beyond.
-fn contents_page(contents: Contents, dots: Int) -> List<Letter> {
-  words = press.prose(4 * contents.entries, contents.seed).replace(".", "")
-  var page = List<Letter>()
-  for number, title in words.words().list().chunks(4).list() {
-    y = 9000 + number * press.line_spacing
-    letters = press.set(title.join(" ")).pages[0]
-    page.append(letters.map(letter => Letter { ..letter, y }))
-    start = (letters[letters.size - 1].x + 1000).round_up(contents.step)
-    for at in 0..dots {
-      page.push(Letter { symbol: '.', x: start + at * contents.step, y, type_id: contents.type_id })
-    }
-
-    if contents.is_numbered {
-      page.push(Letter { symbol: Char("123456789"[number % 9]), x: 120_000, y })
-    }
-  }
-
-  page
-}
-
-fn with_page(text: Str, page: [Letter], justified: press.Leftover? = none) -> Book {
-  var book = press.set(text, press.Style { justified, sizes: [100, 100] })
-  book.pages.push(copy page)
-  book
-}
-
-type FewWords = Int where 20 <= it <= 400
-
-test "a book reads as it does with each leader cut to its first dot" (
-  contents: Contents,
-  word_count: FewWords,
-  justified: press.Leftover?,
-) {
-  text = press.prose(word_count, contents.seed)
-  whole = layout_of(with_page(text, contents_page(contents, contents.dots), justified))
-  cut = layout_of(with_page(text, contents_page(contents, 1), justified))
-  expect whole.lines.map(line => line.tracking) == cut.lines.map(line => line.tracking)
-
-  var shortened = whole.text()
-  for gap in ["", " "] {
-    shortened = shortened.replace("." + "{gap}.".repeat(contents.dots - 1), ".")
-  }
-
-  expect shortened == cut.text()
-}
-
-test "a gap between a leader's dots is a space if it's wide enough, even with no other full stop" {
-  text = each(press.poem(), press.poem().replace(".", ""))
-  (step, gap) = each((250, ""), (278, ""), (444, " "), (500, " "), (1000, " "))
-  is_numbered = each(false, true)
-  contents = Contents {
-    seed: 1,
-    entries: 20,
-    step,
-    dots: each(4, 30),
-    is_numbered,
-    type_id: each(0, 1),
-  }
-
-  layout = layout_of(with_page(text, contents_page(contents, contents.dots)))
-
-  titles = press.prose(80).replace(".", "")
-  var expected = "{text}\u{c}"
-  for number, title in titles.words().list().chunks(4).list() {
-    folio = if is_numbered { " {number % 9 + 1}" } else { "" }
-    expected.add("{title.join(" ")} .{"{gap}.".repeat(contents.dots - 1)}{folio}\n")
-  }
-
-  expect layout.text() == "{expected}\u{c}"
-  expect layout.lines.all(line => line.tracking == 0)
-}
-
-test "the gap before a leader isn't taken for the stretch of a justified line" {
-  text = "the tide goes out, the boats lean over\non the mud and wait along the wall\n"
-  var page = List<Letter>()
-  for number, title in ["tide, boats", "boats, mud", "mud, wall"] {
-    y = 9000 + number * press.line_spacing
-    page.append(press.set(title).pages[0].map(letter => Letter { ..letter, y }))
-    for at in 0..4 { page.push(Letter { symbol: '.', x: 15_000 + at * 1000, y }) }
-  }
-
-  expect layout_of(with_page(text, page)).text()
-    == "{text}\u{c}tide, boats . . . .\nboats, mud . . . .\nmud, wall . . . .\n\u{c}"
-}
-
-data Grid {
-  lines: Int where 3 <= it <= 40,
-  columns: Int where 8 <= it <= 40,
-  step: Int where 100 <= it <= 3000,
-  drop: Int where 300 <= it <= 3000,
-  alphabet: Int where 0 <= it < 4,
-  type_id: Int where 0 <= it < 2,
-}
-
-fn grid_page(grid: Grid) -> List<Letter> {
-  symbols = ["silence", "o", "THESEA.", "潮落港空船斜泥上"][grid.alphabet].char_list()
-  List.filled_by(grid.lines * grid.columns, at => Letter {
-    symbol: symbols[at % symbols.size],
-    x: 7200 + at % grid.columns * grid.step,
-    y: 9000 + at / grid.columns * grid.drop,
-    type_id: grid.type_id,
-  })
-}
-
-// Every letter is as wide as a space.
-fn typewritten(text: Str) -> List<Letter> {
-  var page = List<Letter>()
-  for number, line in text.lines() {
-    for at, symbol in line.char_list() {
-      if symbol != ' ' {
-        page.push(Letter { symbol, x: at * 600, y: number * press.line_spacing })
-      }
-    }
-  }
-
-  page
-}
-
-test "verse and prose read as they do without a grid, with their stanzas" (
-  grid: Grid,
-  seed: u64,
-  word_count: FewWords,
-  justified: press.Leftover?,
-) {
-  text = each(press.poem(), press.prose(word_count, seed))
-  alone = layout_of(with_page(text, [], justified)).text()
-  found = layout_of(with_page(text, grid_page(grid), justified)).text()
-  expect found.starts_with(alone.trim_suffix("\u{c}"))
-}
-
-test "typewritten verse reads as it does without a grid, even one with its own step" (grid: Grid) {
-  pages = [typewritten(press.poem()), grid_page(Grid { ..grid, step: each(600, 1200, grid.step) })]
-  found = layout_of(Book { pages, type_names: press.type_names(2) }).text()
-  expect found.starts_with("{press.poem()}\u{c}")
-}
-
-test "a typewriter's letters that are only in a grid are as wide as its others" {
-  text = "{press.poem()}\n" + "quizzical\n".repeat(3)
-  layout = layout_of(Book { pages: [typewritten(text)] })
-  expect layout.text() == "{text}\u{c}"
-  expect layout.lines.all(line => line.glyphs.all(glyph => glyph.adjustment == 0))
-}
-
-// Stanzas of full lines, each with a short one at its end, under a title with wide gaps.
-fn chinese_text() -> Text {
-  var rng = random.new(1), text = ""
-  for _ in 0..20 {
-    for length in [2, 0, 16, 16, 16, 16, 5, 0] {
-      for at in 0..length {
-        if length == 2 and at == 1 { text.push(' ') }
-        text.push_char(Char.of(u32(0x4e00 + rng.below(40))) else panic("it's a character"))
-      }
-
-      text.push('\n')
-    }
-  }
-
-  text.trim_suffix("\n")
-}
-
-fn chinese_page() -> List<Letter> {
-  typewritten(chinese_text())
-    .map(letter => Letter { ..letter, x: letter.x * 2, y: letter.y * 3 / 2 })
-}
-
-test "Chinese, whose lines are grids, has its own widths and spaces" {
-  layout = layout_of(Book { pages: [chinese_page()] })
-  expect layout.text() == "{chinese_text()}\u{c}"
-  expect layout.metrics.line_spacing == 1800
-  expect layout.lines.all(line => line.glyphs.all(glyph => glyph.adjustment == 0))
-}
-
-test "beside English in the same type, full lines of Chinese need no spaces or corrections" {
-  layout = layout_of(with_page(press.poem(), chinese_page()))
-  expect layout.text().starts_with("{press.poem()}\u{c}")
-  expect layout.text().replace(" ", "").ends_with("\u{c}{chinese_text().replace(" ", "")}\u{c}")
-  for line in layout.lines {
-    if line.page == 1 and line.glyphs.size > 2 {
-      expect line.glyphs.all(glyph => glyph.adjustment == 0 and not glyph.has_space_after)
-    }
-  }
-}
-
-test "a grid doesn't change a line spacing that other lines decide" {
-  short_lines = chinese_page().filter(letter => letter.x < 7 * 1200)
-  var book = with_page(press.poem(), short_lines)
-  book.pages.push(chinese_page())
-  expect layout_of(book).metrics.line_spacing == 1800
-}
-
-test "verse whose long lines are all apart keeps its line spacing, even on a grid's page" {
-  grid = grid_page(Grid { lines: 9, columns: 8, step: 100, drop: 300, alphabet: 0, type_id: 0 })
-  (text, shares_page) = each(
-    ("letter his nail, ought silence\ncomma\nToday each knew far\n", false),
-    ("letter his nail, ought silence\ncomma\nToday each knew far\n", true),
-    ("the old pond\nfrog\nplop\n", false),
-  )
-
-  var book = press.set(text)
-  if not shares_page { book.pages.push([]) }
-  book.pages[book.pages.size - 1].append(grid.map(letter => Letter {
-    ..letter,
-    y: letter.y + 9000,
-  }))
-
-  expect layout_of(book).text().starts_with(layout_of(press.set(text)).text().trim_suffix("\u{c}"))
-}

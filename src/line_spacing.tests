@@ -3,6 +3,14 @@ import ./infer { layout_of }
 import ./press
 import ./shapes { Grid, chinese_page, grid_page, with_page }
 
+test "y may be measured from the foot of the page" {
+  var book = press.set(press.poem())
+  for edit letter in book.pages[0] { letter.y = 80_000 - letter.y }
+  layout = layout_of(book)
+  expect layout.text() == press.poem() + "\u{c}"
+  expect layout.metrics.line_spacing == -press.line_spacing
+}
+
 test "a grid doesn't change a line spacing that other lines decide" {
   short_lines = chinese_page().filter(letter => letter.x < 7 * 1200)
   var book = with_page(press.poem(), short_lines)

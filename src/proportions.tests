@@ -1,4 +1,6 @@
+import random
 import ./book { Letter }
+import ./infer { layout_of }
 import ./press
 
 const typical = 400
@@ -75,4 +77,84 @@ test "the widths are those that the owner's rule gives, in any unit" (
     is_narrowed = has_space_in_it and not spaced.has("{symbol}") and width - small_space > 0
     expect result.get(symbol) == width * unit - if is_narrowed { space } else { 0 }
   }
+}
+
+// A letter that's in just one place in every word that has it.
+data Rarity { letter: Int where 0 <= it < 62, place: Place, words: Int where 1 <= it <= 3 }
+type Place = first | last | alone
+
+// Replaces the letter with another wherever it is, and then puts it in a few words.
+fn make_rare(edit words: List<Text>, letter: Char, rarity: Rarity, edit free: List<Int>) {
+  for edit word in words {
+    word = word.replace("{letter}", if letter == 'n' { "o" } else { "n" })
+  }
+
+  for _ in 0..rarity.words {
+    edit word = words[free.pop() else panic("there are enough words")]
+    word = match rarity.place {
+      :first => "{letter}{word}"
+      :last => "{word}{letter}"
+      :alone => "{letter}"
+    }
+  }
+}
+
+// Each letter of a text, and whether it's the last of its word.
+fn word_ends(text: Str) -> List<(Char, Bool)> {
+  var letters = List<(Char, Bool)>()
+  for word in text.words() {
+    chars = word.char_list()
+    for at, char in chars { letters.push((char, at + 1 == chars.size)) }
+  }
+
+  letters
+}
+
+type WordCount = Int where 100 <= it <= 600
+
+test "in type of the usual proportions, a word comes back whole whatever letters it has" (
+  seed: u64,
+  word_count: WordCount,
+  rarities: [Rarity; 4],
+  justified: press.Leftover?,
+) {
+  times = press.times_widths()
+  var words: List<Text> = press.prose(word_count, seed).words().map(word => "{word}")
+  var rng = random.new(seed), free = List.filled_by(words.size, at => at)
+  rng.shuffle(edit free)
+  for rarity in rarities {
+    make_rare(edit words, times.keys()[rarity.letter], rarity, edit free)
+  }
+
+  // The short lines at the ends of paragraphs show the space that a justified book was set with.
+  text = words.chunks(40).map(paragraph => paragraph.join(" ")).join("\n")
+  unit = each(1, 1_000_000_007)
+  book = press.in_finer_unit(press.set(text, press.Style { widths: times, justified }), unit)
+  layout = layout_of(book)
+  found = word_ends(layout.text())
+
+  // Stretched lines can hide the word space. If a letter is in several, they can also put its width
+  // out by more than a space. The rule doesn't make up for either.
+  has_true_space = layout.metrics.types[0].space == press.space * unit
+  for at, (letter, is_last) in word_ends(text) {
+    if justified is none or has_true_space and text.count("{letter}") == 1 {
+      expect found[at] == (letter, is_last)
+    }
+  }
+}
+
+test "the usual widths apply within each type, at its own scale" {
+  text = "I saw the sea was as wide as I saw it\nand I was away as the waves were\n"
+  other = press.in_type(1, text)
+  style = press.Style {
+    widths: press.times_widths(),
+    is_kerned: false,
+    margin: 60_000,
+    sizes: [100, each(60, 200)],
+  }
+
+  // In plain, I is also inside a word, which mustn't settle its width in the other type.
+  layout = layout_of(press.set("It is\n{text}{other}", style))
+  expect layout.text() == "It is\n{text}{text}\u{c}"
+  expect layout.metrics.width(1, 'I') == style.width(1, 'I')
 }

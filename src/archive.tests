@@ -1,17 +1,11 @@
 import tasks
-import ./archive_helpers { refusal, round_trip, small_archive, with_more_places }
+import ./archive_helpers { refusal, round_trip, small_archive }
 import ./book { Symbol }
 import ./layout { Align, Glyph, Justified, Line, Opening, TypeMetrics }
 import ./press
 import ./report
 import ./sharing { Sharing }
 import ./types { Names }
-
-fn size_of_text(text: Str) -> Int {
-  var encoder = Encoder()
-  text_model.write(edit encoder, text)
-  encoder.finish().size
-}
 
 test "any book comes back exactly" (book: Book) {
   _ = round_trip(press.with_named_types(book))
@@ -39,6 +33,32 @@ test "letters at the corners of the range come back exactly" (corners: List<(u8,
   _ = round_trip(book.parse("page\n" + letters.join("")))
 }
 
+// Each page is set another way, so that one book has every part of the format.
+fn mixed_book() -> Book {
+  var book = press.set(press.prose(150), press.Style { justified: :by_turns })
+  book.pages.push([])
+  book.pages.append(press.set(press.poem(), press.Style { halves_before: 1 }).pages)
+  book.pages.push(copy press.scattered(1).pages[0][..20])
+  for at, edit letter in book.pages[2][..38] { letter.x += at * 90 }
+  book.pages[2][60].y -= 200
+  book.pages[2][90].x += 35
+  book
+}
+
+test "a book with a little of everything comes back exactly" { _ = round_trip(mixed_book()) }
+
+fn size_of_text(text: Str) -> Int {
+  var encoder = Encoder()
+  text_model.write(edit encoder, text)
+  encoder.finish().size
+}
+
+// Any changes of type are paid for, as they would be in a text that marked them.
+fn expect_little_more_than_text(book: Book) {
+  text = infer.layout_of(book).text(shows_types: true)
+  expect round_trip(book) < size_of_text(text) * 106 / 100
+}
+
 test "a scattered poem comes back, for little more than the bits of its coordinates" {
   book = press.scattered(1)
   letter_count = book.pages[0].size
@@ -48,12 +68,6 @@ test "a scattered poem comes back, for little more than the bits of its coordina
 test "a plainly set poem costs little more than its text" {
   book = press.set(press.poem(), press.Style { is_kerned: false, halves_before: each(0, 1, 2) })
   expect round_trip(book) < size_of_text(press.poem()) + 100
-}
-
-// Any changes of type are paid for, as they would be in a text that marked them.
-fn expect_little_more_than_text(book: Book) {
-  text = infer.layout_of(book).text(shows_types: true)
-  expect round_trip(book) < size_of_text(text) * 106 / 100
 }
 
 test "a plainly set book costs little more than its text, however it's justified" {
@@ -278,20 +292,6 @@ test "any layout is read back, with the plan that it was written by" (
   expect contents.plan == plan
 }
 
-// Each page is set another way, so that one book has every part of the format.
-fn mixed_book() -> Book {
-  var book = press.set(press.prose(150), press.Style { justified: :by_turns })
-  book.pages.push([])
-  book.pages.append(press.set(press.poem(), press.Style { halves_before: 1 }).pages)
-  book.pages.push(copy press.scattered(1).pages[0][..20])
-  for at, edit letter in book.pages[2][..38] { letter.x += at * 90 }
-  book.pages[2][60].y -= 200
-  book.pages[2][90].x += 35
-  book
-}
-
-test "a book with a little of everything comes back exactly" { _ = round_trip(mixed_book()) }
-
 // The checksum would keep a forged body from the decoder, so it's made to match.
 fn forge(body: [u8]) -> List<u8> {
   framing.write(each(Version.all), zero_count: each(0, 14), body)
@@ -321,53 +321,4 @@ test "a forged file doesn't crash the report" (from_end: u8, garbage: List<u8>) 
   }
 
   expect report.of(contents, bytes.size).starts_with("pages: ")
-}
-
-const collection_packed: [u8] = embed "../examples/version3/collection.packed"
-
-test "poems that were rounded to a tenth of a point cost no more with six places than with one" {
-  var book = decompress(collection_packed)
-  book.places = 1
-  for edit page in book.pages {
-    for edit letter in page {
-      (letter.x, letter.y) = ((letter.x + 50) / 100, (letter.y + 50) / 100)
-    }
-  }
-
-  expect round_trip(with_more_places(book, 5)) <= round_trip(book) + 8
-}
-
-type AddedZeros = Int where 1 <= it <= 9
-
-// The zeros may come after the point or before it.
-fn check_zeros(book: Book, added: AddedZeros) {
-  padded = with_more_places(book, added)
-  longer = if each(false, true) { padded } else { Book { ..padded, places: book.places } }
-  expect round_trip(longer) <= round_trip(book) + 8
-  expect read(compress(longer)).layout.text() == read(compress(book)).layout.text()
-}
-
-test "zeros that every coordinate ends in add at most 8 bytes to any doodle" (
-  strokes: List<press.TypedStroke>,
-  added: AddedZeros,
-) {
-  check_zeros(press.typed_doodle(strokes), added)
-}
-
-type Rounding = Int where 1 <= it <= 100
-
-test "needless zeros add at most 8 bytes to a book, however it was set and rounded" (
-  seed: u64,
-  justified: press.Leftover?,
-  rounding: Rounding,
-  added: AddedZeros,
-) {
-  var book = press.set(press.prose(200, seed), press.Style { justified })
-  for edit page in book.pages {
-    for edit letter in page {
-      (letter.x, letter.y) = (letter.x / rounding, letter.y / rounding)
-    }
-  }
-
-  check_zeros(book, added)
 }

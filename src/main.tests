@@ -112,6 +112,87 @@ test "an archive that's already written keeps the text that it has" with scenari
   })
 }
 
+const tenths_pages: [u8] = embed "../examples/short/tenths.pages"
+
+test "inspect reports a book with needless zeros in the list's own places" with scenarios {
+  stdout = """
+    pages: 1
+    lines: 3
+    letters: 26
+    line spacing: 12.300000
+    word space: 2.500000
+    justified lines: 0
+    centered lines: 0
+    flush right lines: 0
+    letterspaced lines: 0
+    hand adjustments: 0
+    bytes: 50
+      text: 22
+      widths and spacing: 8
+      pair rules: 1
+      corrections: 3
+      line positions: 6
+      header and checksum: 10
+    widths: 3
+      e 4.400000
+      n 5.000000
+      o 5.100000
+    pair rules: 0
+
+    """
+
+  with_tool(() => {
+    expect run_command("compress - packed", input: tenths_pages.utf8_lossy()) == CommandResult {}
+    expect run_command("inspect packed") == CommandResult { stdout }
+  })
+}
+
+const tide = """
+  The tide goes out. The boats lean over
+  on the mud. We walk along the wall
+  to take the air. The weed lies waiting
+  and the water turns. The boats wait
+  all along the harbour to go out again.
+
+  """
+
+const stars_pages: [u8] = embed "../examples/shapes/stars.pages"
+
+test "spaced stars under a poem are a line of their own" with scenarios {
+  with_tool(() => expect_text(stars_pages, "{tide}\n***\n\u{c}"))
+}
+
+const contents_pages: [u8] = embed "../examples/shapes/contents.pages"
+
+test "a contents page leaves the words alone, there and in the poem" with scenarios {
+  entries = [("The tide goes out", 26), ("We walk along the wall", 23), ("The water turns", 26)]
+  contents = entries.map(((title, dots)) => title + " .".repeat(dots) + "\n").join("")
+  with_tool(() => expect_text(contents_pages, "{tide}\u{c}{contents}\u{c}"))
+}
+
+const grid_pages: [u8] = embed "../examples/shapes/grid.pages"
+
+test "a grid of letters leaves the spaces in another poem" with scenarios {
+  grid = "s i l e n c e s i l e n c e\n".repeat(14)
+  with_tool(() => expect_text(grid_pages, "{tide}\u{c}{grid}\u{c}"))
+}
+
+const mixed_pages: [u8] = embed "../examples/shapes/mixed.pages"
+
+test "a letter that touches a leader begins a word, and a grid's I doesn't keep a poem's I wide"
+    with scenarios {
+  poem = """
+    I wandered lonely as a cloud
+    and on the wall we wait.... and look
+    as all the boats lean on the sand
+    and I saw the tide was slow to turn
+
+    """
+
+  grid = "I s o l a t e d\n".repeat(3)
+  with_tool(() => expect_text(mixed_pages, "{poem}\u{c}{grid}\u{c}"))
+}
+
 const shepherd_pages: [u8] = embed "../examples/types/shepherd.pages"
 
 test "a large title, a small epigraph and justified lines with italics all have their words"
@@ -206,6 +287,13 @@ test "a bad type line is refused with its number" with scenarios {
   with_tool(() => {
     expect run_command("compress - -", input)
       == failure(1, "line {number}: {book.Problem.bad_type.message}")
+  })
+}
+
+test "an archive that was cut short is refused as damaged" with scenarios {
+  with_tool(() => {
+    expect run_command("decompress - -", input: "PGP\u{1}cut short")
+      == failure(1, "the compressed book is damaged or incomplete")
   })
 }
 
@@ -312,6 +400,29 @@ test "appending nothing to an earlier pagepress's archive gives the one that com
   })
 }
 
+test "append goes by the list's own places, even if they were all zeros" with scenarios {
+  with_tool(() => {
+    _ = run_command("compress - packed", input: "page\n70.000 90.000 a\n")
+    expect run_command("append packed - longer", input: "page\n72.125 96 b\n") == CommandResult {}
+    expect run_command("decompress longer -").stdout
+      == "page\n70.000 90.000 a\npage\n72.125 96.000 b\n"
+  })
+}
+
+test "append may use all of a list's places, and no more, though most were zeros" with scenarios {
+  with_tool(() => {
+    _ = run_command("compress - packed", input: tenths_pages.utf8_lossy())
+    expect run_command("append packed - longer", input: "page\n72.125 96 a\n77.0000005 96 b\n")
+      == failure(1, "line 3: {book.Problem.too_exact.message}")
+
+    input = "page\ntype note\n72.125 96 a\n77.0000010 96 b\n"
+    expect run_command("append packed - longer", input) == CommandResult {}
+    added = "page\ntype note\n72.125000 96.000000 a\n77.000001 96.000000 b\n"
+    expect run_command("decompress longer -")
+      == CommandResult { stdout: tenths_pages.utf8_lossy() + added }
+  })
+}
+
 test "an append that fails says why, and leaves the files as they were" with scenarios {
   with_first_edition(() => {
     expect run_command("append first - old", input: "type title\n\n72.000 137.000 x\n")
@@ -373,116 +484,5 @@ test "whatever an output holds, it's only replaced if it's empty or of the same 
       expect result.exit_code == 2 and result.stderr.contains("would replace")
       expect scenarios.read_file_bytes("out") == held
     }
-  })
-}
-
-const tide = """
-  The tide goes out. The boats lean over
-  on the mud. We walk along the wall
-  to take the air. The weed lies waiting
-  and the water turns. The boats wait
-  all along the harbour to go out again.
-
-  """
-
-const stars_pages: [u8] = embed "../examples/shapes/stars.pages"
-
-test "spaced stars under a poem are a line of their own" with scenarios {
-  with_tool(() => expect_text(stars_pages, "{tide}\n***\n\u{c}"))
-}
-
-test "append goes by the list's own places, even if they were all zeros" with scenarios {
-  with_tool(() => {
-    _ = run_command("compress - packed", input: "page\n70.000 90.000 a\n")
-    expect run_command("append packed - longer", input: "page\n72.125 96 b\n") == CommandResult {}
-    expect run_command("decompress longer -").stdout
-      == "page\n70.000 90.000 a\npage\n72.125 96.000 b\n"
-  })
-}
-
-const contents_pages: [u8] = embed "../examples/shapes/contents.pages"
-
-test "a contents page leaves the words alone, there and in the poem" with scenarios {
-  entries = [("The tide goes out", 26), ("We walk along the wall", 23), ("The water turns", 26)]
-  contents = entries.map(((title, dots)) => title + " .".repeat(dots) + "\n").join("")
-  with_tool(() => expect_text(contents_pages, "{tide}\u{c}{contents}\u{c}"))
-}
-
-const grid_pages: [u8] = embed "../examples/shapes/grid.pages"
-
-test "a grid of letters leaves the spaces in another poem" with scenarios {
-  grid = "s i l e n c e s i l e n c e\n".repeat(14)
-  with_tool(() => expect_text(grid_pages, "{tide}\u{c}{grid}\u{c}"))
-}
-
-const mixed_pages: [u8] = embed "../examples/shapes/mixed.pages"
-
-test "a letter that touches a leader begins a word, and a grid's I doesn't keep a poem's I wide"
-    with scenarios {
-  poem = """
-    I wandered lonely as a cloud
-    and on the wall we wait.... and look
-    as all the boats lean on the sand
-    and I saw the tide was slow to turn
-
-    """
-
-  grid = "I s o l a t e d\n".repeat(3)
-  with_tool(() => expect_text(mixed_pages, "{poem}\u{c}{grid}\u{c}"))
-}
-
-const tenths_pages: [u8] = embed "../examples/short/tenths.pages"
-
-test "inspect reports a book with needless zeros in the list's own places" with scenarios {
-  stdout = """
-    pages: 1
-    lines: 3
-    letters: 26
-    line spacing: 12.300000
-    word space: 2.500000
-    justified lines: 0
-    centered lines: 0
-    flush right lines: 0
-    letterspaced lines: 0
-    hand adjustments: 0
-    bytes: 50
-      text: 22
-      widths and spacing: 8
-      pair rules: 1
-      corrections: 3
-      line positions: 6
-      header and checksum: 10
-    widths: 3
-      e 4.400000
-      n 5.000000
-      o 5.100000
-    pair rules: 0
-
-    """
-
-  with_tool(() => {
-    expect run_command("compress - packed", input: tenths_pages.utf8_lossy()) == CommandResult {}
-    expect run_command("inspect packed") == CommandResult { stdout }
-  })
-}
-
-test "append may use all of a list's places, and no more, though most were zeros" with scenarios {
-  with_tool(() => {
-    _ = run_command("compress - packed", input: tenths_pages.utf8_lossy())
-    expect run_command("append packed - longer", input: "page\n72.125 96 a\n77.0000005 96 b\n")
-      == failure(1, "line 3: {book.Problem.too_exact.message}")
-
-    input = "page\ntype note\n72.125 96 a\n77.0000010 96 b\n"
-    expect run_command("append packed - longer", input) == CommandResult {}
-    added = "page\ntype note\n72.125000 96.000000 a\n77.000001 96.000000 b\n"
-    expect run_command("decompress longer -")
-      == CommandResult { stdout: tenths_pages.utf8_lossy() + added }
-  })
-}
-
-test "an archive that was cut short is refused as damaged" with scenarios {
-  with_tool(() => {
-    expect run_command("decompress - -", input: "PGP\u{1}cut short")
-      == failure(1, "the compressed book is damaged or incomplete")
   })
 }

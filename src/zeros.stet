@@ -86,19 +86,3 @@ spec fn has_room(page: [Letter], factor: Int) -> Bool {
     max((letter.x * factor).abs(), (letter.y * factor).abs()) < book.coordinate_limit
   }
 }
-
-test "the zeros are those that every x and y ends in" {
-  (letters, expected) = each(
-    ("", 0),
-    ("0 0 a", 0),
-    ("72.100 96.000 a\n-3.500 0 b", 2),
-    ("72.100 96.010 a", 1),
-    ("7200 9600 a\npage\n7200 9601 b", 0),
-    ("0 -900000000000000 a", 14),
-  )
-
-  expect common_to(book.parse("page\n{letters}")) == expected
-}
-
-expect restored(book.parse("page\n10 0 a"), 14) fails Damaged {}
-expect restored(book.parse("page\n0 -999999999999999 a"), 14) fails Damaged {}

@@ -76,13 +76,13 @@ fn dot_width(own: TypeMetrics, typical: Typical) -> Length {
 
 // The rules from here on act on any full stop, in any book.
 
-// A step of two ems, as from a leader's first dot to a page number, is no width and no space.
+// A step of over two ems, as from a leader's first dot to a page number, is no width and no space.
 pub fn is_leap(from: Symbol, step: Int, typical: Typical) -> Bool {
   from == '.' and step > 4 * typical
 }
 
-// The gap before a leader is as wide as it takes to line up the dots. So if a line has a gap before
-// a full stop, its usual gap doesn't show that it was stretched.
+// The gap before a leader is as wide as it takes to line up the dots, and may pass for its line's
+// stretch. So with a gap before a full stop, one natural space shows that a line wasn't stretched.
 pub fn hides_stretch(after_gap: Symbol) -> Bool { after_gap == '.' }
 
 // Counts the steps that are from a full stop, in each type.

@@ -99,8 +99,7 @@ pub spec fn WordMetrics.cover(self, found: [Row], typicals: [Typical]) -> Bool {
   }
 }
 
-// Measures the sample of ordinary words. A letter that's only in the book's other rows has no
-// width.
+// Measures the sample of ordinary words. A letter that's only elsewhere gets a width of zero.
 fn WordMetrics.of(
   sample: Book,
   book_rows: [Row],
